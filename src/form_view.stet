@@ -1,0 +1,41 @@
+// The dialogs that are typed into.
+import extra/term_ui as ui
+import extra/tui { Style }
+import ./forms { MeetForm, Mistake }
+
+pub type Answer = typing | submitted | canceled
+
+const width = 62
+const label_width = 12
+
+pub fn meet_form(edit form: MeetForm, mistake: Mistake?) -> Answer {
+  dialog("The meet", mistake, () => {
+    field("Name", edit form.name, "NSW State Relay Meet")
+    field("Ages on", edit form.age_date, "the date that the meet states, as day/month/year")
+  })
+}
+
+fn dialog(title: Str, mistake: Mistake?, fields: fn()) -> Answer {
+  var answer = Answer.typing
+  ui.dialog("form", title, width: :fixed(width), () => {
+    // Enter accepts the whole form, whichever field it's pressed in.
+    ui.intercept_keys(event => {
+      if event is :key(:enter, :plain) { answer = :submitted }
+      event is :key(:enter, :plain)
+    })
+
+    fields()
+    ui.text(mistake?.message else "", style: Style { color: :red, bold: true })
+    ui.label("Tab next field   Enter accept   Esc cancel", style: Style { dim: true })
+    if ui.is_pressed(:escape) { answer = :canceled }
+  })
+
+  answer
+}
+
+fn field(label: Str, edit value: Text, hint: Str) {
+  ui.row(() => {
+    ui.label(label, width: :fixed(label_width))
+    _ = ui.text_input(label, edit value, placeholder: hint)
+  })
+}

@@ -1,0 +1,15 @@
+// The names of meets, swimmers and events.
+import unicode
+
+// A name goes on the screen and in the entries, so it can't hold a line break or an escape.
+pub type Name = Text where is_name(it), "must be one line of text"
+
+pub fn is_name(text: Str) -> Bool {
+  not unicode.trim(text).is_empty() and not text.chars.any(char => char.is_unsafe_to_print())
+}
+
+// Reads a name as it was typed, without its stray spaces.
+pub fn parse(text: Str) -> Name? { Name.of(unicode.trim(text).words().list().join(" ")) }
+
+expect parse("  Zoë   O'Neil ") == "Zoë O'Neil"
+expect parse(each("", "  ", "Ann\x1b[2J")) is none

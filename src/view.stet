@@ -1,0 +1,63 @@
+// The frame of the screen, and the keys that work on every page.
+import extra/term_ui as ui
+import extra/tui { Style }
+import ./app { App, Stage }
+import ./dates
+import ./form_view
+import ./forms { MeetForm, Mistake }
+import ./meet { Meet }
+
+// This runs again after every key or timer, so it changes the state only inside a handler.
+pub fn show(edit stage: Stage) {
+  match edit stage {
+    :running(app) => show_app(edit app)
+    :setup(form, mistake) => if ask_for_meet(edit form, edit mistake) is some(meet) {
+      stage = Stage.new(meet)
+    }
+  }
+}
+
+fn ask_for_meet(edit form: MeetForm, edit mistake: Mistake?) -> Meet? {
+  ui.label(" Masters relay entry form", style: Style { bold: true })
+  answer = form_view.meet_form(edit form, mistake)
+  if answer is :canceled { ui.quit() }
+  if answer is not :submitted { return none }
+
+  (name, age_date) = form.read() catch found {
+    point_out(found, edit mistake)
+    return none
+  }
+
+  Meet.new(name, age_date)
+}
+
+fn show_app(edit app: App) {
+  header(app)
+  ui.spacer()
+  if ui.is_pressed(:char('m'), help: "meet") { app.dialog = :meet(MeetForm.of(app.meet)) }
+  if ui.is_pressed(:char('q'), help: "quit") { ui.quit() }
+  ui.key_help()
+  show_dialog(edit app) catch found { point_out(found, edit app.mistake) }
+}
+
+fn header(app: App) {
+  ui.row(gap: 2, padding: (1, 0), () => {
+    ui.label(app.meet.name, style: Style { bold: true }, width: :fill)
+    ui.label("Ages on {dates.format(app.meet.age_date)}")
+  })
+}
+
+fn show_dialog(edit app: App) {
+  edit dialog = app.dialog else return
+  answer = match edit dialog {
+    :meet(form) => form_view.meet_form(edit form, app.mistake)
+  }
+
+  if answer is :submitted { app.submit_dialog() }
+  if answer is :canceled { app.close_dialog() }
+}
+
+fn point_out(found: Mistake, edit shown: Mistake?) {
+  ui.focus(found.field)
+  shown = found
+}
