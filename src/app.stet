@@ -12,6 +12,8 @@ pub data App {
   dialog: Dialog? = none,
   // What's wrong with the form in the dialog.
   mistake: Mistake? = none,
+  // Why the latest changes aren't in the meet's file.
+  save_problem: Text? = none,
 }
 
 pub fn Stage.new(saved: Meet?) -> Stage {

@@ -1,25 +1,42 @@
-// relays
+// relays MEET
 //
-// An entry form for the relays at a Masters swim meet.
+// An entry form for the relays at a Masters swim meet. The form is saved in MEET as it changes.
 import cli
 import io
 import screen_io { ScreenIo }
 import terminal
 import extra/term_ui as ui
-import ./app { Stage }
+import ./app { App, Stage }
+import ./meet_file { MeetFile }
 import ./view
 
 // Picks relay teams for a Masters swim meet.
-data Options is cli.Cli {}
+data Options {
+  meet: cli.File,  // where the form is kept, which is created if it's new
+}
+
+Options is cli.Cli { meet as "MEET" }
 
 // How long the program has to finish after a signal such as SIGTERM.
 const time_to_stop = 5s
+const save_interval = 200ms
+
+type State { stage: Stage, file: MeetFile }
+
+// After a failure the coach can go on working, and the save is tried again.
+fn autosave(options: Options, edit file: MeetFile, edit app: App) {
+  if not file.holds(app.meet) and ui.every("save", save_interval) {
+    app.save_problem = none
+    file.save(options.meet.path(), app.meet) catch e { app.save_problem = "{e.unquoted()}" }
+  }
+}
 
 // Takes over the terminal, runs the view until it ends, and then puts the terminal back.
-fn run_on_screen(edit stage: Stage) -> ui.Ending {
+fn run_on_screen(options: Options, edit state: State) -> ui.Ending {
   (ending, received) = terminal.full_screen(time_to_stop, screen => with ScreenIo = screen.io() {
-    ui.run(edit stage, (edit draft, edit provider) => with ui.View = edit provider {
-      view.show(edit draft)
+    ui.run(edit state, (edit draft, edit provider) => with ui.View = edit provider {
+      view.show(edit draft.stage)
+      if edit draft.stage is :running(app) { autosave(options, edit draft.file, edit app) }
     })
   })
 
@@ -29,10 +46,21 @@ fn run_on_screen(edit stage: Stage) -> ui.Ending {
 }
 
 fn main() -> u8 {
-  _ = cli.read<Options>("relays") catch e { return cli.report(e) }
-  var stage = Stage.new(none)
-  ending = run_on_screen(edit stage) catch e {
+  options = cli.read<Options>("relays") catch e { return cli.report(e) }
+  file = MeetFile.open(options.meet.path()) catch e {
+    return io.report(1, "relays: can't read the meet: {e}")
+  }
+
+  var state = State { stage: Stage.new(file.meet()), file }
+  ending = run_on_screen(options, edit state) catch e {
     return io.report(1, "relays: can't use the terminal: {e}")
+  }
+
+  if state.stage is :running(app) and not state.file.holds(app.meet) {
+    state.file.save(options.meet.path(), app.meet) catch e {
+      Console.print(meet_file.to_json(app.meet))
+      return io.report(1, "relays: can't save the meet, so it's printed above: {e}")
+    }
   }
 
   match ending {

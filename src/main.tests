@@ -1,38 +1,134 @@
-// These tests run the real main on a fake terminal. Time is simulated, so waiting takes no time.
-import sockets { FakeSignals }
-import system { FakeEnv, FakeLog, FakeStdin, FakeStdout }
-import unix { FakeTerminal }
+// These tests run the real main on a simulated machine.
+import json
+import extra/tui
+import server/scenarios {
+  HostProcess, becomes_true, read_file, run_command, set_disk_fault, start_command, wait,
+  write_file,
+}
+import ./meet
 
-with Env = FakeEnv.new(),
-  Log = FakeLog.new(),
-  Signals = FakeSignals.new(),
-  Stdin = FakeStdin { input: [], stays_open: true },
-  Stdout, Console = FakeStdout.new(),
-  Terminal = FakeTerminal.new()
+const arguments = "meet.json"
+const leave_full_screen = "\x1b[?1049l"
+const erase_field = "\x15"
 
-test "q quits, and the terminal is put back" {
-  // If the q were lost, the program would rightly keep running.
-  run_as_written()
-  Stdin.after(1s, "State Relays\t31/12/2027\r")
-  Stdin.after(2s, "q")
-  expect main() == 0 and Terminal.mode is :normal
-  expect Stdout.out.contains("Ages on")
+fn on_machine(scene: fn()) { scenarios.run(main, autostart: false, scene) }
+
+fn screen(program: HostProcess) -> Text {
+  var pane = tui.Pane.new(80, 24, 0)
+  _ = pane.push(program.terminal_output().bytes)
+  pane.frame(0).text()
 }
 
-test "Ctrl-C isn't a success" {
-  run_as_written()
-  Stdin.after(1s, "\x03")
-  expect main() == 130
+// Types the keys, and waits for the screen to show the text.
+fn press(program: HostProcess, keys: Str, expected: Str) {
+  program.type_text(keys)
+  expect becomes_true(2s, () => screen(program).contains(expected))
 }
 
-test "the terminal is put back after SIGTERM" {
-  run_as_written()  // If the signal were lost, the program would rightly keep running.
-  Signals.after(1s, :term)
-  _ = main()
-  expect Terminal.mode is :normal and Signals.exit_signal == :term
+fn start_form() -> HostProcess { start_command(arguments, has_terminal: true) }
+
+fn start_new_meet() -> HostProcess {
+  program = start_form()
+  press(program, "State Relays\t31/12/2027\r", "Ages on 31/12/2027")
+  wait(1s)
+  program
 }
 
-test "it says so if there's no terminal" {
-  Terminal.attached = false
-  expect main() == 1 and Log.lines.any(line => line.contains("can't use the terminal"))
+fn saved_name() -> Text {
+  saved = read_file("meet.json") else return "no file"
+  json.decode<meet.Meet>(saved).name
+}
+
+test "a change is kept and the terminal is put back, however the program ends" with scenarios {
+  on_machine(() => {
+    program = start_new_meet()
+    press(program, "m{erase_field}Nationals\r", "Nationals")
+    ending = each("q", "Ctrl-C", "SIGTERM", "SIGKILL")
+    match ending {
+      "q" => {
+        program.type_text("q")
+        expect program.wait_for_exit(5s) == 0
+      }
+      "Ctrl-C" => {
+        program.type_text("\x03")
+        expect program.wait_for_exit(5s) == 130
+      }
+      "SIGTERM" => program.signal(:term)
+      else => {
+        wait(300ms)
+        program.signal(:kill)
+      }
+    }
+
+    expect program.wait_for_exit(5s) is not none
+    expect ending == "SIGKILL" or program.terminal_output().contains(leave_full_screen)
+    press(start_form(), "", "Nationals")
+  })
+}
+
+test "whatever fails during a save, the file holds the old meet or the new one" with scenarios {
+  on_machine(() => {
+    program = start_new_meet()
+    simulate(() => {
+      program.type_text("m{erase_field}Nationals\r")
+      wait(1s)
+    })
+
+    expect saved_name() is "State Relays" | "Nationals"
+  })
+}
+
+test "a save that fails is shown, and is made once there's room" with scenarios {
+  on_machine(() => {
+    program = start_new_meet()
+    set_disk_fault(:full)
+    press(program, "m{erase_field}Nationals\r", "Not saved")
+    set_disk_fault(:ok)
+    expect becomes_true(1s, () => not screen(program).contains("Not saved"))
+    expect saved_name() == "Nationals"
+  })
+}
+
+test "of two runs on one file, the second to save overwrites nothing and prints its meet"
+    with scenarios {
+  on_machine(() => {
+    first = start_new_meet()
+    second = start_form()
+    press(second, "", "State Relays")
+    press(first, "m{erase_field}Nationals\r", "Nationals")
+    wait(1s)
+    press(second, "m{erase_field}Worlds\r", "Not saved")
+    second.type_text("q")
+    expect second.wait_for_exit(5s) == 1 and second.terminal_output().contains(`"name": "Worlds"`)
+    expect saved_name() == "Nationals"
+  })
+}
+
+test "of two runs that save at once, one is saved and the other is told" with scenarios {
+  on_machine(() => {
+    first = start_new_meet()
+    second = start_form()
+    press(second, "", "State Relays")
+    first.type_text("m{erase_field}Nationals\r")
+    second.type_text("m{erase_field}Worlds\r")
+    wait(2s)
+    expect screen(first).contains("Not saved") == (saved_name() != "Nationals")
+    expect screen(second).contains("Not saved") == (saved_name() != "Worlds")
+    expect saved_name() != "State Relays"
+  })
+}
+
+test "a file that isn't a meet is left alone" with scenarios {
+  on_machine(() => {
+    write_file("meet.json", "shopping list")
+    expect run_command(arguments, has_terminal: true).exit_code == 1
+    expect read_file("meet.json") == "shopping list"
+  })
+}
+
+test "it says so if there's no terminal" with scenarios {
+  on_machine(() => {
+    result = run_command(arguments)
+    expect result.exit_code == 1 and result.stderr.contains("can't use the terminal")
+  })
 }

@@ -1,8 +1,11 @@
 // All that the coach has entered for one meet.
+import json { Json }
 import time { Date }
 import ./names { Name }
 
 pub type Meet { pub readonly name: Name, pub readonly age_date: Date }
+
+pub Meet is Json { is_saved = true }
 
 pub fn Meet.new(name: Name, age_date: Date) -> Meet { Meet { name, age_date } }
 

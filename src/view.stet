@@ -36,6 +36,10 @@ fn show_app(edit app: App) {
   ui.spacer()
   if ui.is_pressed(:char('m'), help: "meet") { app.dialog = :meet(MeetForm.of(app.meet)) }
   if ui.is_pressed(:char('q'), help: "quit") { ui.quit() }
+  if app.save_problem is some(problem) {
+    ui.text("Not saved: {problem}", style: Style { color: :red, bold: true })
+  }
+
   ui.key_help()
   show_dialog(edit app) catch found { point_out(found, edit app.mistake) }
 }

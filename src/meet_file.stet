@@ -1,0 +1,38 @@
+// Keeps the meet in a file between runs.
+import file_changes
+import io
+import json
+import ./meet { Meet }
+
+pub type MeetFile {
+  // The meet that the file is known to hold.
+  saved: Meet?,
+  // What this run may have left in the file, where none means no file. There can be several, since
+  // a save that fails may still have happened.
+  own_versions: List<List<u8>?>,
+}
+
+pub fn MeetFile.open(path: Path) -> MeetFile {
+  bytes = file_changes.snapshot(path).bytes
+  saved: Meet? = if bytes is some(contents) { json.decode_saved<Meet>(contents) } else { none }
+  MeetFile { saved, own_versions: [bytes] }
+}
+
+pub fn MeetFile.meet(self) -> Meet? { @saved }
+
+pub fn MeetFile.holds(self, meet: Meet) -> Bool { @saved is some(saved) and saved == meet }
+
+// Fails with `changed` instead of overwriting what another program or another run has saved.
+pub fn MeetFile.save(edit self, path: Path, meet: Meet) {
+  @saved = none
+  current = file_changes.snapshot(path)
+  if not @own_versions.has(current.bytes) { fail io.error(path, :changed) }
+
+  contents = to_json(meet).into_bytes()
+  @own_versions.push_unique(contents)
+  current.replace_if_unchanged(path, contents)
+  @own_versions = [contents]
+  @saved = meet
+}
+
+pub fn to_json(meet: Meet) -> Text { json.pretty(json.encode(meet)) + "\n" }
