@@ -10,7 +10,7 @@ pub data Mistake { field: Text, message: Text }
 pub data MeetForm { name: Text = "", age_date: Text = "" }
 
 pub fn MeetForm.of(meet: Meet) -> MeetForm {
-  MeetForm { name: meet.name, age_date: dates.format(meet.age_date) }
+  MeetForm { name: meet.name, age_date: dates.format(meet.squad.age_date) }
 }
 
 pub fn MeetForm.read(self) -> (Name, Date) { (read_name(@name), read_date("Ages on", @age_date)) }

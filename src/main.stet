@@ -58,7 +58,7 @@ fn main() -> u8 {
 
   if state.stage is :running(app) and not state.file.holds(app.meet) {
     state.file.save(options.meet.path(), app.meet) catch e {
-      Console.print(meet_file.to_json(app.meet))
+      Console.print(app.meet.to_json())
       return io.report(1, "relays: can't save the meet, so it's printed above: {e}")
     }
   }

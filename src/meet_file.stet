@@ -1,7 +1,6 @@
 // Keeps the meet in a file between runs.
 import file_changes
 import io
-import json
 import ./meet { Meet }
 
 pub type MeetFile {
@@ -14,7 +13,7 @@ pub type MeetFile {
 
 pub fn MeetFile.open(path: Path) -> MeetFile {
   bytes = file_changes.snapshot(path).bytes
-  saved: Meet? = if bytes is some(contents) { json.decode_saved<Meet>(contents) } else { none }
+  saved: Meet? = if bytes is some(contents) { Meet.from_json(contents) } else { none }
   MeetFile { saved, own_versions: [bytes] }
 }
 
@@ -28,11 +27,9 @@ pub fn MeetFile.save(edit self, path: Path, meet: Meet) {
   current = file_changes.snapshot(path)
   if not @own_versions.has(current.bytes) { fail io.error(path, :changed) }
 
-  contents = to_json(meet).into_bytes()
+  contents = meet.to_json().into_bytes()
   @own_versions.push_unique(contents)
   current.replace_if_unchanged(path, contents)
   @own_versions = [contents]
   @saved = meet
 }
-
-pub fn to_json(meet: Meet) -> Text { json.pretty(json.encode(meet)) + "\n" }

@@ -11,5 +11,8 @@ pub fn is_name(text: Str) -> Bool {
 // Reads a name as it was typed, without its stray spaces.
 pub fn parse(text: Str) -> Name? { Name.of(unicode.trim(text).words().list().join(" ")) }
 
+// Names that differ only in case or spacing have the same key.
+pub fn key(name: Str) -> Text { unicode.name_key(name).words().list().join(" ") }
+
 expect parse("  Zoë   O'Neil ") == "Zoë O'Neil"
 expect parse(each("", "  ", "Ann\x1b[2J")) is none

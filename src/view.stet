@@ -47,7 +47,7 @@ fn show_app(edit app: App) {
 fn header(app: App) {
   ui.row(gap: 2, padding: (1, 0), () => {
     ui.label(app.meet.name, style: Style { bold: true }, width: :fill)
-    ui.label("Ages on {dates.format(app.meet.age_date)}")
+    ui.label("Ages on {dates.format(app.meet.squad.age_date)}")
   })
 }
 
