@@ -1,14 +1,19 @@
 // The state of the interface, and what the coach can do to it.
-import ./forms { MeetForm, Mistake }
-import ./meet { Meet }
+import ./forms { MeetForm, Mistake, SwimmerForm }
+import ./meet { Meet, NameTaken }
+import ./squad { Swimmer }
 
 // Nothing can be worked out until the meet's date is known, so a new meet begins by asking for it.
 pub type Stage = setup(MeetForm, Mistake?) | running(App)
 
-pub type Dialog = meet(MeetForm)
+pub type Dialog =
+  | meet(MeetForm)
+  | swimmer(Size?, SwimmerForm)  // none for a new swimmer
 
 pub data App {
   meet: Meet,
+  // The selected swimmer, unless the squad is empty.
+  swimmer: Size = 0,
   dialog: Dialog? = none,
   // What's wrong with the form in the dialog.
   mistake: Mistake? = none,
@@ -36,7 +41,32 @@ pub fn App.submit_dialog(edit self) {
       (name, age_date) = form.read()
       @meet.set_details(name, age_date)
     }
+    :swimmer(at, form) => @submit_swimmer(at, form.read()) catch NameTaken(_) {
+      fail Mistake { field: "Name", message: "Someone has that name already. Add an initial." }
+    }
   }
 
   @close_dialog()
+}
+
+fn App.submit_swimmer(edit self, at: Size?, swimmer: Swimmer) {
+  if at is some(existing) { return @meet.replace_swimmer(existing, swimmer) }
+  @meet.add_swimmer(swimmer)
+  @swimmer = @meet.squad.swimmers.size - 1
+}
+
+pub fn App.open_swimmer(edit self) {
+  @dialog = :swimmer(@swimmer, SwimmerForm.of(@meet.squad.swimmers[@swimmer]))
+}
+
+pub fn App.toggle_coming(edit self) {
+  @meet.set_coming(@swimmer, not @meet.squad.swimmers[@swimmer].is_coming)
+}
+
+// The selection stays on the same row of the list, or moves up from the last one.
+pub fn App.remove_swimmer(edit self) {
+  row = @meet.squad.by_name().find(@swimmer) else panic("the selected swimmer is in the squad")
+  @meet.remove_swimmer(@swimmer)
+  order = @meet.squad.by_name()
+  @swimmer = order.get(row) else order.last() else 0
 }

@@ -1,7 +1,8 @@
 // The dialogs that are typed into.
 import extra/term_ui as ui
 import extra/tui { Style }
-import ./forms { MeetForm, Mistake }
+import ./forms { MeetForm, Mistake, SwimmerForm }
+import ./squad { Stroke }
 
 pub type Answer = typing | submitted | canceled
 
@@ -12,6 +13,21 @@ pub fn meet_form(edit form: MeetForm, mistake: Mistake?) -> Answer {
   dialog("The meet", mistake, () => {
     field("Name", edit form.name, "NSW State Relay Meet")
     field("Ages on", edit form.age_date, "the date that the meet states, as day/month/year")
+  })
+}
+
+pub fn swimmer_form(edit form: SwimmerForm, mistake: Mistake?) -> Answer {
+  dialog("Swimmer", mistake, () => {
+    field("Name", edit form.name, "")
+    field("Born", edit form.born, "day/month/year")
+    field("Sex", edit form.sex, "F or M, for women's, men's and mixed relays")
+    for stroke in Stroke.all {
+      field(
+        stroke.title,
+        edit form.times[Int(stroke)],
+        "like 34.56, or blank if they don't swim it",
+      )
+    }
   })
 }
 

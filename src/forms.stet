@@ -3,6 +3,8 @@ import time { Date }
 import ./dates
 import ./meet { Meet }
 import ./names { Name }
+import ./squad { Sex, Stroke, Swimmer, Times }
+import ./swim_time { SwimTime }
 
 // Why a form can't be accepted, and the label of the field to correct.
 pub data Mistake { field: Text, message: Text }
@@ -14,6 +16,60 @@ pub fn MeetForm.of(meet: Meet) -> MeetForm {
 }
 
 pub fn MeetForm.read(self) -> (Name, Date) { (read_name(@name), read_date("Ages on", @age_date)) }
+
+pub data SwimmerForm {
+  name: Text = "",
+  born: Text = "",
+  sex: Text = "",
+  // In the order of `Stroke.all`.
+  times: List<Text> = ["", "", "", ""],
+  is_coming: Bool = true,
+}
+
+pub fn SwimmerForm.of(swimmer: Swimmer) -> SwimmerForm {
+  SwimmerForm {
+    name: swimmer.name,
+    born: dates.format(swimmer.born),
+    sex: swimmer.sex?.letter else "",
+    times: Stroke.all.map(
+      stroke => swimmer.times.get(stroke).map(time => swim_time.format(time)) else ""
+    ),
+    is_coming: swimmer.is_coming,
+  }
+}
+
+pub fn SwimmerForm.read(self) -> Swimmer {
+  Swimmer {
+    name: read_name(@name),
+    born: read_date("Born", @born),
+    sex: read_sex(@sex),
+    is_coming: @is_coming,
+    times: Times {
+      back: @read_time(:back),
+      breast: @read_time(:breast),
+      fly: @read_time(:fly),
+      free: @read_time(:free),
+    },
+  }
+}
+
+fn SwimmerForm.read_time(self, stroke: Stroke) -> SwimTime? {
+  text = @times[Int(stroke)].trim()
+  if text.is_empty() { return none }
+  time = swim_time.parse(text) else fail Mistake {
+    field: stroke.title,
+    message: "Type a time like 34.56 or 1:04.56, or leave it blank.",
+  }
+
+  time
+}
+
+fn read_sex(text: Str) -> Sex? {
+  if text.is_blank() { return none }
+  sex = Sex.all.first_where(each => each.letter.equals_no_case_ascii(text.trim()))
+    else fail Mistake { field: "Sex", message: "Type F or M, or leave it blank." }
+  sex
+}
 
 fn read_name(text: Str) -> Name {
   names.parse(text) else fail Mistake { field: "Name", message: "Type a name." }

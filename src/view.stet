@@ -6,6 +6,7 @@ import ./dates
 import ./form_view
 import ./forms { MeetForm, Mistake }
 import ./meet { Meet }
+import ./squad_view
 
 // This runs again after every key or timer, so it changes the state only inside a handler.
 pub fn show(edit stage: Stage) {
@@ -33,7 +34,7 @@ fn ask_for_meet(edit form: MeetForm, edit mistake: Mistake?) -> Meet? {
 
 fn show_app(edit app: App) {
   header(app)
-  ui.spacer()
+  squad_view.show(edit app)
   if ui.is_pressed(:char('m'), help: "meet") { app.dialog = :meet(MeetForm.of(app.meet)) }
   if ui.is_pressed(:char('q'), help: "quit") { ui.quit() }
   if app.save_problem is some(problem) {
@@ -55,6 +56,7 @@ fn show_dialog(edit app: App) {
   edit dialog = app.dialog else return
   answer = match edit dialog {
     :meet(form) => form_view.meet_form(edit form, app.mistake)
+    :swimmer(_, form) => form_view.swimmer_form(edit form, app.mistake)
   }
 
   if answer is :submitted { app.submit_dialog() }

@@ -1,0 +1,63 @@
+// The page that lists the swimmers.
+import extra/term_ui as ui
+import extra/tui { Style }
+import ./app { App }
+import ./dates
+import ./forms { SwimmerForm }
+import ./squad { Squad, Stroke }
+import ./swim_time
+
+const columns = [
+  ui.TableColumn { title: "In", width: :fixed(2) },
+  ui.TableColumn { title: "Name" },
+  ui.TableColumn { title: "Sex", width: :fixed(3) },
+  ui.TableColumn { title: "Born", width: :fixed(10) },
+  ui.TableColumn { title: "Age", width: :fixed(3), align: :right },
+  time_column(:back),
+  time_column(:breast),
+  time_column(:fly),
+  time_column(:free),
+]
+
+fn time_column(stroke: Stroke) -> ui.TableColumn {
+  ui.TableColumn { title: stroke.title, width: :fixed(7), align: :right }
+}
+
+pub fn show(edit app: App) {
+  swimmers = app.meet.squad.swimmers
+  title = "{swimmers.count(swimmer => swimmer.is_coming)} of {swimmers.size} coming"
+  ui.panel(title, height: :fill, () => {
+    if ui.is_pressed(:char('a'), help: "add") { app.dialog = :swimmer(none, SwimmerForm {}) }
+    if app.meet.squad.swimmers.is_empty() {
+      return ui.text("Nobody is in the squad yet. Press a to add a swimmer.")
+    }
+
+    swimmer_table(edit app)
+    if ui.is_pressed(:enter, help: "edit") { app.open_swimmer() }
+    if ui.is_pressed(:char(' '), help: "coming") { app.toggle_coming() }
+    if ui.is_pressed(:char('d'), help: "delete") { app.remove_swimmer() }
+  })
+}
+
+fn swimmer_table(edit app: App) {
+  order = app.meet.squad.by_name()
+  current = order.find(app.swimmer) else panic("the selected swimmer is in the squad")
+  selected = ui.table_list("swimmers", columns, order.size, current, (row, column) => {
+    style = Style { dim: not app.meet.squad.swimmers[order[row]].is_coming }
+    ui.label(cell(app.meet.squad, order[row], column), style: style, align: columns[column].align)
+  })
+
+  app.swimmer = order[selected]
+}
+
+fn cell(squad: Squad, at: Size, column: Size) -> Text {
+  swimmer = squad.swimmers[at]
+  match column {
+    0 => if swimmer.is_coming { "✓" } else { "" }
+    1 => swimmer.name
+    2 => swimmer.sex?.letter else ""
+    3 => dates.format(swimmer.born)
+    4 => "{squad.age(at)}"
+    else => swimmer.times.get(Stroke.all[column - 5]).map(time => swim_time.format(time)) else "-"
+  }
+}
