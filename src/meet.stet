@@ -1,14 +1,28 @@
 // All that the coach has entered for one meet.
+import arrays
 import json { Json }
 import time { Date }
 import ./names { Name }
+import ./relay { Band, Category, Entry, Event, Leg, Places, Relay }
 import ./squad { Squad, Swimmer }
 
-pub type Meet { pub readonly name: Name, pub readonly squad: Squad }
+pub type Meet {
+  pub readonly name: Name,
+  pub readonly squad: Squad,
+  pub readonly events: List<Event> = [],
+}
+  // Whoever is fixed in a place is in the squad.
+  claim every event in @events {
+    every entry in event.entries {
+      every leg in 0..4 {
+        if entry.fixed[leg] is some(swimmer) { swimmer < @squad.swimmers.size }
+      }
+    }
+  }
 
 pub Meet is Json { is_saved = true }
 
-// Someone who was listed twice could be picked twice for one event.
+// If a swimmer or an event were listed twice, someone could be picked twice for one event.
 pub data NameTaken { name: Text }
 
 NameTaken is Shown {
@@ -20,6 +34,7 @@ pub fn Meet.new(name: Name, age_date: Date) -> Meet { Meet { name, squad: Squad 
 pub fn Meet.from_json(saved: [u8]) -> Meet {
   meet = json.decode_saved<Meet>(saved)
   check_names(meet.squad.swimmers.map(swimmer => swimmer.name))
+  check_names(meet.events.map(event => event.name))
   meet
 }
 
@@ -46,7 +61,73 @@ pub fn Meet.set_coming(edit self, swimmer: Size, is_coming: Bool) {
   @squad.swimmers[swimmer].is_coming = is_coming
 }
 
-pub fn Meet.remove_swimmer(edit self, swimmer: Size) { @squad.swimmers.remove(swimmer) }
+// Opens the places that were fixed for the swimmer. Those after them in the squad move down by one.
+pub fn Meet.remove_swimmer(edit self, swimmer: Size) {
+  require swimmer < @squad.swimmers.size
+
+  @squad.swimmers.remove(swimmer)
+  @events = @events.map(event => Event {
+    ..event,
+    entries: event.entries.map(entry => Entry { ..entry, fixed: renumbered(entry.fixed, swimmer) }),
+  })
+}
+
+fn renumbered(fixed: Places, removed: Size) -> Places {
+  arrays.map(fixed, place => {
+    swimmer = try place
+    if swimmer == removed { none } else if swimmer > removed { swimmer - 1 } else { swimmer }
+  })
+}
+
+pub fn Meet.add_event(edit self, name: Name, category: Category, relay: Relay) {
+  check_names(@events.map(event => event.name) + [name])
+  @events.push(Event { name, category, relay })
+}
+
+pub fn Meet.change_event(edit self, at: Size, name: Name, category: Category, relay: Relay) {
+  var all_names = @events.map(event => event.name)
+  all_names[at] = name
+  check_names(all_names)
+  @events[at] = Event { name, category, relay, entries: @events[at].entries }
+}
+
+pub fn Meet.remove_event(edit self, event: Size) { @events.remove(event) }
+
+pub fn Meet.add_entry(edit self, event: Size, band: Band) {
+  @events[event].entries.push(Entry { band })
+}
+
+pub fn Meet.remove_entry(edit self, event: Size, entry: Size) {
+  @events[event].entries.remove(entry)
+}
+
+pub fn Meet.swap_entries(edit self, event: Size, first: Size, second: Size) {
+  @events[event].entries.swap(first, second)
+}
+
+pub fn Meet.set_band(edit self, event: Size, entry: Size, band: Band) {
+  @events[event].entries[entry].band = band
+}
+
+pub data AlreadyFixed { swimmer: Size }
+
+// Sets all four of an entry's places. This refuses a swimmer who would then be fixed twice in the
+// event, since it's for the coach to say which place they give up.
+pub fn Meet.set_fixed(edit self, event: Size, entry: Size, fixed: Places) {
+  require every leg in 0..4 {
+    if fixed[leg] is some(swimmer) { swimmer < @squad.swimmers.size }
+  }
+
+  var changed = copy @events[event]
+  changed.entries[entry].fixed = relay.all_open
+  for leg in 0..4 {
+    swimmer = fixed[leg] else continue
+    if changed.fixed_place(swimmer) is not none { fail AlreadyFixed { swimmer } }
+    changed.entries[entry].fixed[leg] = swimmer
+  }
+
+  @events[event] = changed
+}
 
 fn check_names(all_names: [Name]) {
   var seen = Set<Text>()

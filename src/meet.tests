@@ -15,3 +15,56 @@ test "nobody can be listed twice" {
 test "a meet reads back as it was saved" {
   expect Meet.from_json(club_meet().to_json()) == club_meet()
 }
+
+// One event, with two teams.
+fn with_fixed(first: Places, second: Places) -> Meet {
+  var club = club_meet()
+  club.add_event("Event 1", :open, :medley)
+  for entry, fixed in [first, second] {
+    club.add_entry(0, :from_160)
+    club.set_fixed(0, entry, fixed)
+  }
+
+  club
+}
+
+test "an event can't be listed twice" {
+  var club = with_fixed(relay.all_open, relay.all_open)
+  club.add_event("Event 2", :open, :medley)
+  expect club.add_event("event 1", :men, :freestyle) fails NameTaken { .. }
+  expect club.change_event(1, "Event 1", :open, :medley) fails NameTaken { .. }
+  expect Meet.from_json(club.to_json().replace("Event 2", "Event 1")) fails NameTaken { .. }
+}
+
+test "nobody can be fixed twice in one event, though they can in two" {
+  before = with_fixed([0, none, none, none], [none, 1, none, none])
+  var club = copy before
+  expect club.set_fixed(0, 1, [2, 1, 0, none]) fails AlreadyFixed { swimmer: 0 }
+  expect club.set_fixed(0, 1, [none, 1, 1, none]) fails AlreadyFixed { swimmer: 1 }
+  expect club == before
+
+  club.add_event("Event 2", :open, :medley)
+  club.add_entry(1, :from_160)
+  club.set_fixed(1, 0, [0, 1, none, none])
+  expect Meet.from_json(club.to_json()) == club
+}
+
+fn fixed_names(club: Meet) -> List<Text> {
+  club.events[0].entries.flat_map(entry => entry.fixed.map(place => {
+    if place is some(at) { club.squad.swimmers[at].name } else { "" }
+  }))
+}
+
+test "deleting a swimmer opens their place, and leaves everyone else in theirs" {
+  var club = with_fixed([7, none, 0, 3], [4, 1, none, 2])
+  removed = each(0..8)
+  name = club.squad.swimmers[removed].name
+  expected = fixed_names(club).map(fixed => fixed.replace(name, ""))
+  club.remove_swimmer(removed)
+  expect fixed_names(club) == expected
+}
+
+test "a file that fixes someone who isn't in the squad is refused" {
+  saved = json.encode(with_fixed([7, none, none, none], relay.all_open))
+  expect Meet.from_json(saved.replace("[7,", "[8,")) fails json.Error { .. }
+}
