@@ -88,7 +88,8 @@ pub fn Meet.change_event(edit self, at: Size, name: Name, category: Category, re
   var all_names = @events.map(event => event.name)
   all_names[at] = name
   check_names(all_names)
-  @events[at] = Event { name, category, relay, entries: @events[at].entries }
+  edit event = @events[at]
+  (event.name, event.category, event.relay) = (name, category, relay)
 }
 
 pub fn Meet.remove_event(edit self, event: Size) { @events.remove(event) }
