@@ -1,0 +1,83 @@
+// Finds the fastest four swimmers whose ages add up to a total in a range.
+//
+// Trying every team would take n⁴ steps. But two partial teams that have the same legs filled, the
+// same total age and as many women can be finished in the same ways, so only the faster is worth
+// keeping. That leaves a few thousand, and each swimmer in turn is tried in each of those.
+import ./relay { Leg, Places }
+import ./swim_time { SwimTime }
+
+// The swimmer in each leg.
+pub type Team = [Size; 4]
+
+pub data Candidate {
+  age: Size,
+  // Whether they count toward the goal's `women`.
+  counts_as_woman: Bool,
+  // Their time in each leg that they may take.
+  times: [SwimTime?; 4],
+}
+
+pub data Goal { min_age: Int, max_age: Int, women: Int }
+
+// All that decides how a partial team can be finished.
+data Shape { filled: [Bool; 4], age: Int, women: Int }
+data Partial { places: Places, time: Int }
+
+// Returns positions in `candidates`. Among teams that tie, the youngest wins, and the choice never
+// depends on a candidate who isn't in it, so that a suggestion doesn't change for no reason.
+pub fn fastest(candidates: [Candidate], goal: Goal) -> Team? {
+  var best = Map<Shape, Partial>()
+  best[Shape { filled: [false; 4], age: 0, women: 0 }] = Partial { places: relay.all_open, time: 0 }
+  for next in 0..candidates.size {
+    without = copy best
+    for leg in 0..4 { try_in_leg(candidates, goal, next, leg, without, edit best) }
+  }
+
+  [some(first), some(second), some(third), some(fourth)] =
+    (try fastest_finished(best, goal)).places else panic("a finished team has no open place")
+  [first, second, third, fourth]
+}
+
+// Tries the next candidate in this leg of each partial team that was made without them.
+fn try_in_leg(
+  candidates: [Candidate],
+  goal: Goal,
+  next: Size,
+  leg: Leg,
+  without: Map<Shape, Partial>,
+  edit best: Map<Shape, Partial>,
+) {
+  candidate = candidates[next]
+  time = candidate.times[leg] else return
+  for shape, partial in without {
+    if shape.filled[leg] { continue }
+    longer = shape.with_swimmer(candidate, leg)
+    if longer.age > goal.max_age or longer.women > goal.women { continue }
+    if best.get(longer) is some(known) and known.time <= partial.time + time { continue }
+
+    var places = partial.places
+    places[leg] = next
+    best[longer] = Partial { places, time: partial.time + time }
+  }
+}
+
+fn Shape.with_swimmer(self, candidate: Candidate, leg: Leg) -> Shape {
+  var filled = @filled
+  filled[leg] = true
+  Shape {
+    filled,
+    age: @age + candidate.age,
+    women: @women + if candidate.counts_as_woman { 1 } else { 0 },
+  }
+}
+
+fn fastest_finished(best: Map<Shape, Partial>, goal: Goal) -> Partial? {
+  var winner: Partial? = none
+  for age in goal.min_age..goal.max_age + 1 {
+    team = best.get(Shape { filled: [true; 4], age, women: goal.women }) else continue
+    if winner is some(known) and known.time <= team.time { continue }
+    winner = team
+  }
+
+  winner
+}
