@@ -3,6 +3,8 @@
 // Trying every team would take n⁴ steps. But two partial teams that have the same legs filled, the
 // same total age and as many women can be finished in the same ways, so only the faster is worth
 // keeping. That leaves a few thousand, and each swimmer in turn is tried in each of those.
+part search_proof
+
 import ./relay { Leg, Places }
 import ./swim_time { SwimTime }
 
@@ -26,16 +28,49 @@ data Partial { places: Places, time: Int }
 // Returns positions in `candidates`. Among teams that tie, the youngest wins, and the choice never
 // depends on a candidate who isn't in it, so that a suggestion doesn't change for no reason.
 pub fn fastest(candidates: [Candidate], goal: Goal) -> Team? {
+  claim if result is some(team) { is_allowed(candidates, goal, team) }
+  claim every rival: Team {
+    if is_allowed(candidates, goal, rival) {
+      result is some(team) and team_time(candidates, team) <= team_time(candidates, rival)
+    }
+  }
+
   var best = Map<Shape, Partial>()
   best[Shape { filled: [false; 4], age: 0, women: 0 }] = Partial { places: relay.all_open, time: 0 }
   for next in 0..candidates.size {
-    without = copy best
-    for leg in 0..4 { try_in_leg(candidates, goal, next, leg, without, edit best) }
+    invariant is_sound(candidates, best, next)
+    invariant is_complete(candidates, goal, best, next)
+
+    add_candidate(candidates, goal, next, edit best)
   }
 
   [some(first), some(second), some(third), some(fourth)] =
     (try fastest_finished(best, goal)).places else panic("a finished team has no open place")
   [first, second, third, fourth]
+}
+
+fn add_candidate(candidates: [Candidate], goal: Goal, next: Size, edit best: Map<Shape, Partial>) {
+  proved require next < candidates.size
+  proved require is_sound(candidates, best, next), is_complete(candidates, goal, best, next)
+  claim is_sound(candidates, best, next + 1)
+  claim is_complete(candidates, goal, best, next + 1)
+
+  without = copy best
+  for leg in 0..4 {
+    invariant is_sound(candidates, best, next + 1)
+    invariant is_no_slower(best, without)
+    invariant every done in 0..leg { was_tried(candidates[next], goal, done, without, best) }
+
+    try_in_leg(candidates, goal, next, leg, without, edit best)
+  }
+
+  prove every places: Places {
+    if fits(candidates, places, next + 1) and is_within(goal, shape_of(candidates, places)) {
+      has_as_fast(best, shape_of(candidates, places), time_of(candidates, places))
+    }
+  } by {
+    is_covered(candidates, goal, next, without, best, places)
+  }
 }
 
 // Tries the next candidate in this leg of each partial team that was made without them.
@@ -47,9 +82,21 @@ fn try_in_leg(
   without: Map<Shape, Partial>,
   edit best: Map<Shape, Partial>,
 ) {
+  proved require next < candidates.size
+  proved require is_sound(candidates, without, next), is_sound(candidates, best, next + 1)
+  claim is_sound(candidates, best, next + 1)
+  claim is_no_slower(best, old best)
+  claim was_tried(candidates[next], goal, leg, without, best)
+
   candidate = candidates[next]
   time = candidate.times[leg] else return
   for shape, partial in without {
+    invariant is_sound(candidates, best, next + 1)
+    invariant is_no_slower(best, old best)
+    invariant every done, shorter in without {
+      if not _rest.has(done) { was_extended(candidate, goal, leg, done, shorter.time, best) }
+    }
+
     if shape.filled[leg] { continue }
     longer = shape.with_swimmer(candidate, leg)
     if longer.age > goal.max_age or longer.women > goal.women { continue }
@@ -72,12 +119,24 @@ fn Shape.with_swimmer(self, candidate: Candidate, leg: Leg) -> Shape {
 }
 
 fn fastest_finished(best: Map<Shape, Partial>, goal: Goal) -> Partial? {
+  claim if result is some(winner) {
+    any age in goal.min_age..goal.max_age + 1 { best.get(finished(age, goal)) == winner }
+  }
+
+  claim every age in goal.min_age..goal.max_age + 1 {
+    if best.get(finished(age, goal)) is some(team) {
+      result is some(winner) and winner.time <= team.time
+    }
+  }
+
   var winner: Partial? = none
   for age in goal.min_age..goal.max_age + 1 {
-    team = best.get(Shape { filled: [true; 4], age, women: goal.women }) else continue
+    team = best.get(finished(age, goal)) else continue
     if winner is some(known) and known.time <= team.time { continue }
     winner = team
   }
 
   winner
 }
+
+fn finished(age: Int, goal: Goal) -> Shape { Shape { filled: [true; 4], age, women: goal.women } }

@@ -1,0 +1,195 @@
+// The terms of the search's claims, and why no team is missed.
+part of search
+
+pub spec fn is_allowed(candidates: [Candidate], goal: Goal, team: Team) -> Bool {
+  places = places_of(team)
+  fits(candidates, places, candidates.size)
+    and goal.min_age <= age_of(candidates, places) <= goal.max_age
+    and women_in(candidates, places) == goal.women
+}
+
+pub spec fn team_time(candidates: [Candidate], team: Team) -> Int {
+  time_of(candidates, places_of(team))
+}
+
+spec fn places_of(team: Team) -> Places { [team[0], team[1], team[2], team[3]] }
+
+// The places hold different swimmers from among the first `count`, each in a leg that they may
+// take.
+spec fn fits(candidates: [Candidate], places: Places, count: Int) -> Bool {
+  fits_leg(candidates, places, count, 0)
+    and fits_leg(candidates, places, count, 1)
+    and fits_leg(candidates, places, count, 2)
+    and fits_leg(candidates, places, count, 3)
+}
+
+spec fn fits_leg(candidates: [Candidate], places: Places, count: Int, leg: Leg) -> Bool {
+  at = places[leg] else return true
+  at < count
+    and at < candidates.size
+    and candidates[at].times[leg] is not none
+    and (leg == 0 or places[0] != at)
+    and (leg == 1 or places[1] != at)
+    and (leg == 2 or places[2] != at)
+    and (leg == 3 or places[3] != at)
+}
+
+spec fn age_of(candidates: [Candidate], places: Places) -> Int {
+  age_in(candidates, places[0])
+    + age_in(candidates, places[1])
+    + age_in(candidates, places[2])
+    + age_in(candidates, places[3])
+}
+
+spec fn age_in(candidates: [Candidate], place: Size?) -> Int {
+  if place is some(at) and at < candidates.size { candidates[at].age } else { 0 }
+}
+
+spec fn women_in(candidates: [Candidate], places: Places) -> Int {
+  woman_in(candidates, places[0])
+    + woman_in(candidates, places[1])
+    + woman_in(candidates, places[2])
+    + woman_in(candidates, places[3])
+}
+
+spec fn woman_in(candidates: [Candidate], place: Size?) -> Int {
+  if place is some(at) and at < candidates.size and candidates[at].counts_as_woman { 1 } else { 0 }
+}
+
+spec fn time_of(candidates: [Candidate], places: Places) -> Int {
+  time_in(candidates, places, 0)
+    + time_in(candidates, places, 1)
+    + time_in(candidates, places, 2)
+    + time_in(candidates, places, 3)
+}
+
+spec fn time_in(candidates: [Candidate], places: Places, leg: Leg) -> Int {
+  if places[leg] is some(at) and at < candidates.size {
+    candidates[at].times[leg] else 0
+  } else {
+    0
+  }
+}
+
+spec fn shape_of(candidates: [Candidate], places: Places) -> Shape {
+  Shape {
+    filled: [
+      places[0] is not none,
+      places[1] is not none,
+      places[2] is not none,
+      places[3] is not none,
+    ],
+    age: age_of(candidates, places),
+    women: women_in(candidates, places),
+  }
+}
+
+spec fn is_within(goal: Goal, shape: Shape) -> Bool {
+  shape.age <= goal.max_age and shape.women <= goal.women
+}
+
+spec fn has_as_fast(best: Map<Shape, Partial>, shape: Shape, time: Int) -> Bool {
+  best.get(shape) is some(known) and known.time <= time
+}
+
+// Each partial team is made from the first `count` candidates, and is what it's recorded to be.
+spec fn is_sound(candidates: [Candidate], best: Map<Shape, Partial>, count: Int) -> Bool {
+  every shape, partial in best {
+    fits(candidates, partial.places, count)
+      and shape == shape_of(candidates, partial.places)
+      and partial.time == time_of(candidates, partial.places)
+  }
+}
+
+// No partial team of the first `count` candidates beats the one that's kept for its shape.
+spec fn is_complete(
+  candidates: [Candidate],
+  goal: Goal,
+  best: Map<Shape, Partial>,
+  count: Int,
+) -> Bool {
+  every places: Places {
+    if fits(candidates, places, count) and is_within(goal, shape_of(candidates, places)) {
+      has_as_fast(best, shape_of(candidates, places), time_of(candidates, places))
+    }
+  }
+}
+
+spec fn is_no_slower(after: Map<Shape, Partial>, before: Map<Shape, Partial>) -> Bool {
+  every shape, partial in before { has_as_fast(after, shape, partial.time) }
+}
+
+spec fn was_tried(
+  candidate: Candidate,
+  goal: Goal,
+  leg: Leg,
+  without: Map<Shape, Partial>,
+  best: Map<Shape, Partial>,
+) -> Bool {
+  every shape, partial in without {
+    was_extended(candidate, goal, leg, shape, partial.time, best)
+  }
+}
+
+spec fn was_extended(
+  candidate: Candidate,
+  goal: Goal,
+  leg: Leg,
+  shape: Shape,
+  time: Int,
+  best: Map<Shape, Partial>,
+) -> Bool {
+  leg_time = candidate.times[leg] else return true
+  longer = shape.with_swimmer(candidate, leg)
+  shape.filled[leg] or not is_within(goal, longer) or has_as_fast(best, longer, time + leg_time)
+}
+
+// A partial team either leaves out the next candidate, or is a shorter one with them added.
+proof fn is_covered(
+  candidates: [Candidate],
+  goal: Goal,
+  next: Size,
+  without: Map<Shape, Partial>,
+  best: Map<Shape, Partial>,
+  places: Places,
+) {
+  require next < candidates.size,
+    is_complete(candidates, goal, without, next),
+    is_no_slower(best, without)
+  require every leg in 0..4 { was_tried(candidates[next], goal, leg, without, best) }
+  claim if fits(candidates, places, next + 1) and is_within(goal, shape_of(candidates, places)) {
+    has_as_fast(best, shape_of(candidates, places), time_of(candidates, places))
+  }
+
+  if not (fits(candidates, places, next + 1) and is_within(goal, shape_of(candidates, places))) {
+    return
+  }
+
+  if places[0] != next and places[1] != next and places[2] != next and places[3] != next {
+    prove fits(candidates, places, next)
+    prove has_as_fast(without, shape_of(candidates, places), time_of(candidates, places))
+    return
+  }
+
+  leg: Leg = if places[0] == next {
+    0
+  } else if places[1] == next {
+    1
+  } else if places[2] == next {
+    2
+  } else {
+    3
+  }
+
+  shorter: Places = [
+    if leg == 0 { none } else { places[0] },
+    if leg == 1 { none } else { places[1] },
+    if leg == 2 { none } else { places[2] },
+    if leg == 3 { none } else { places[3] },
+  ]
+  prove fits(candidates, shorter, next)
+  prove shape_of(candidates, shorter).with_swimmer(candidates[next], leg)
+    == shape_of(candidates, places)
+  prove has_as_fast(without, shape_of(candidates, shorter), time_of(candidates, shorter))
+  prove was_tried(candidates[next], goal, leg, without, best)
+}
