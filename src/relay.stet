@@ -5,6 +5,8 @@ import ./squad { Stroke }
 // A place in a team, in swimming order.
 pub type Leg = Int where 0 <= it < 4
 
+pub const legs: [Leg; 4] = [0, 1, 2, 3]
+
 // The swimmer in each leg, where there is one.
 pub type Places = [Size?; 4]
 

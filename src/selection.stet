@@ -1,0 +1,93 @@
+// Who may swim where, and the team that's suggested for each entry.
+import arrays
+import ./relay { Category, Event, Leg, stroke_of }
+import ./search { Candidate, Goal, Team }
+import ./squad { Sex, Squad }
+import ./swim_time { SwimTime }
+
+const masters_age = 18
+
+// Why a swimmer can't take a leg, whoever else is in the team.
+pub type Obstacle = not_coming | too_young | wrong_category | no_time
+
+pub fn obstacle(squad: Squad, event: Event, swimmer: Size, leg: Leg) -> Obstacle? {
+  member = squad.swimmers[swimmer]
+  if not member.is_coming { return :not_coming }
+  if squad.age(swimmer) < masters_age { return :too_young }
+  if not admits(event.category, member.sex) { return :wrong_category }
+  if leg_time(squad, event, swimmer, leg) is none { return :no_time }
+  none
+}
+
+table admits(category: Category, sex: Sex?) -> Bool {
+  :open            | _             => true
+  :women or :mixed | some(:female) => true
+  :men or :mixed   | some(:male)   => true
+  _                | _             => false
+}
+
+pub fn leg_time(squad: Squad, event: Event, swimmer: Size, leg: Leg) -> SwimTime? {
+  squad.swimmers[swimmer].times.get(stroke_of(event.relay, leg))
+}
+
+pub fn total_age(squad: Squad, team: Team) -> Int {
+  squad.age(team[0]) + squad.age(team[1]) + squad.age(team[2]) + squad.age(team[3])
+}
+
+pub fn total_time(squad: Squad, event: Event, team: Team) -> Int {
+  var total = 0
+  for leg, swimmer in team {
+    total += leg_time(squad, event, swimmer, leg) else panic("nobody is picked without a time")
+  }
+
+  total
+}
+
+// A team for each of the event's entries, or none for one that can't be filled.
+pub fn fill(squad: Squad, event: Event) -> List<Team?> {
+  var teams = List<Team?>()
+  for entry in 0..event.entries.size { teams.push(suggest(squad, event, entry, teams)) }
+  teams
+}
+
+// The fastest team for an entry, given the teams of the entries above it.
+pub fn suggest(squad: Squad, event: Event, entry: Size, above: [Team?]) -> Team? {
+  band = event.entries[entry].band
+  goal = Goal {
+    min_age: band.low,
+    max_age: band.high,
+    women: if event.category is :mixed { 2 } else { 0 },
+  }
+
+  candidates =
+    List.filled_by(squad.swimmers.size, swimmer => candidate(squad, event, entry, above, swimmer))
+  search.fastest(candidates, goal)
+}
+
+// A fixed place needs no case of its own in the search, since only its swimmer has a time for it.
+fn candidate(squad: Squad, event: Event, entry: Size, above: [Team?], swimmer: Size) -> Candidate {
+  age = Size.of(squad.age(swimmer)) else {
+    // They were born after the meet's date, so they're too young for any leg.
+    return Candidate { age: 0, counts_as_woman: false, times: [none; 4] }
+  }
+
+  is_free = not is_in_team(above, swimmer) and not is_fixed_elsewhere(event, entry, swimmer)
+  fixed = event.entries[entry].fixed
+  Candidate {
+    age,
+    counts_as_woman: event.category is :mixed and squad.swimmers[swimmer].sex is some(:female),
+    times: arrays.map(relay.legs, leg => {
+      is_theirs = fixed[leg] is none or fixed[leg] == swimmer
+      may_swim = is_free and is_theirs and obstacle(squad, event, swimmer, leg) is none
+      if may_swim { leg_time(squad, event, swimmer, leg) } else { none }
+    }),
+  }
+}
+
+fn is_in_team(teams: [Team?], swimmer: Size) -> Bool {
+  teams.any(picked => picked is some(team) and team.has(swimmer))
+}
+
+fn is_fixed_elsewhere(event: Event, entry: Size, swimmer: Size) -> Bool {
+  any other in 0..event.entries.size { other != entry and event.entries[other].fixed.has(swimmer) }
+}
