@@ -1,6 +1,7 @@
 // Who may swim where, and the team that's suggested for each entry.
 import arrays
 import ./relay { Category, Event, Leg, stroke_of }
+import ./rules
 import ./search { Candidate, Goal, Team }
 import ./squad { Sex, Squad }
 import ./swim_time { SwimTime }
@@ -11,6 +12,8 @@ const masters_age = 18
 pub type Obstacle = not_coming | too_young | wrong_category | no_time
 
 pub fn obstacle(squad: Squad, event: Event, swimmer: Size, leg: Leg) -> Obstacle? {
+  claim (result is none) == rules.can_swim(squad, event, swimmer, leg)
+
   member = squad.swimmers[swimmer]
   if not member.is_coming { return :not_coming }
   if squad.age(swimmer) < masters_age { return :too_young }
@@ -31,27 +34,45 @@ pub fn leg_time(squad: Squad, event: Event, swimmer: Size, leg: Leg) -> SwimTime
 }
 
 pub fn total_age(squad: Squad, team: Team) -> Int {
+  claim result == rules.age_of(squad, team)
+
   squad.age(team[0]) + squad.age(team[1]) + squad.age(team[2]) + squad.age(team[3])
 }
 
 pub fn total_time(squad: Squad, event: Event, team: Team) -> Int {
-  var total = 0
-  for leg, swimmer in team {
-    total += leg_time(squad, event, swimmer, leg) else panic("nobody is picked without a time")
-  }
+  claim result == rules.time_of(squad, event, team)
 
-  total
+  times = arrays.map(
+    relay.legs,
+    leg => leg_time(squad, event, team[leg], leg) else panic("nobody is picked without a time"),
+  )
+  times[0] + times[1] + times[2] + times[3]
 }
 
 // A team for each of the event's entries, or none for one that can't be filled.
 pub fn fill(squad: Squad, event: Event) -> List<Team?> {
+  claim rules.is_filled(squad, event, result)
+  claim rules.nobody_swims_twice(result)
+
   var teams = List<Team?>()
-  for entry in 0..event.entries.size { teams.push(suggest(squad, event, entry, teams)) }
+  for entry in 0..event.entries.size {
+    invariant teams.size == entry
+    invariant every done in 0..entry {
+      rules.is_best(squad, event, done, teams[..done], teams[done])
+    }
+
+    invariant rules.nobody_swims_twice(teams)
+
+    teams.push(suggest(squad, event, entry, teams))
+  }
+
   teams
 }
 
 // The fastest team for an entry, given the teams of the entries above it.
 pub fn suggest(squad: Squad, event: Event, entry: Size, above: [Team?]) -> Team? {
+  claim rules.is_best(squad, event, entry, above, result)
+
   band = event.entries[entry].band
   goal = Goal {
     min_age: band.low,
@@ -61,6 +82,16 @@ pub fn suggest(squad: Squad, event: Event, entry: Size, above: [Team?]) -> Team?
 
   candidates =
     List.filled_by(squad.swimmers.size, swimmer => candidate(squad, event, entry, above, swimmer))
+  prove every team: Team {
+    search.is_allowed(candidates, goal, team) == rules.is_possible(squad, event, entry, above, team)
+  }
+
+  prove every team: Team {
+    if search.is_allowed(candidates, goal, team) {
+      search.team_time(candidates, team) == rules.time_of(squad, event, team)
+    }
+  }
+
   search.fastest(candidates, goal)
 }
 

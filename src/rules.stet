@@ -1,0 +1,128 @@
+// The rules of NOTES.md, as terms for claims. They're written apart from the code that picks teams,
+// and have to stay so, or one slip would change both.
+import ./relay { Band, Event, Leg }
+import ./search { Team }
+import ./squad { Squad, Swimmer, age_on }
+import ./swim_time { SwimTime }
+
+// Every entry has the fastest team that's possible for it, or has none because none is.
+pub spec fn is_filled(squad: Squad, event: Event, teams: [Team?]) -> Bool {
+  teams.size == event.entries.size
+    and every entry in 0..teams.size { is_best(squad, event, entry, teams[..entry], teams[entry]) }
+}
+
+pub spec fn is_best(squad: Squad, event: Event, entry: Int, above: [Team?], picked: Team?) -> Bool {
+  (if picked is some(team) { is_possible(squad, event, entry, above, team) } else { true })
+    and every rival: Team {
+      if is_possible(squad, event, entry, above, rival) {
+        picked is some(team) and time_of(squad, event, team) <= time_of(squad, event, rival)
+      }
+    }
+}
+
+// The team is legal, keeps the entry's fixed places, and takes nobody who is spoken for.
+pub spec fn is_possible(
+  squad: Squad,
+  event: Event,
+  entry: Int,
+  above: [Team?],
+  team: Team,
+) -> Bool {
+  0 <= entry < event.entries.size
+    and is_legal(squad, event, event.entries[entry].band, team)
+    and every leg in 0..4 {
+      (event.entries[entry].fixed[leg] is none or event.entries[entry].fixed[leg] == team[leg])
+        and not is_spoken_for(event, entry, above, team[leg])
+    }
+}
+
+// The swimmer is in one of these teams, or is fixed in another of the event's entries.
+pub spec fn is_spoken_for(event: Event, entry: Int, teams: [Team?], swimmer: Size) -> Bool {
+  (any picked in teams { picked is some(team) and team.has(swimmer) })
+    or any other in 0..event.entries.size {
+      other != entry and event.entries[other].fixed.has(swimmer)
+    }
+}
+
+// The meet would accept this team in this band.
+pub spec fn is_legal(squad: Squad, event: Event, band: Band, team: Team) -> Bool {
+  can_swim(squad, event, team[0], 0)
+    and can_swim(squad, event, team[1], 1)
+    and can_swim(squad, event, team[2], 2)
+    and can_swim(squad, event, team[3], 3)
+    and team[0] != team[1]
+    and team[0] != team[2]
+    and team[0] != team[3]
+    and team[1] != team[2]
+    and team[1] != team[3]
+    and team[2] != team[3]
+    and band.low <= age_of(squad, team) <= band.high
+    and (event.category is not :mixed or women_in(squad, team) == 2)
+}
+
+pub spec fn can_swim(squad: Squad, event: Event, at: Size, leg: Leg) -> Bool {
+  swimmer = squad.swimmers.get(at) else return false
+  suits_category = match event.category {
+    :open => true
+    :women => swimmer.sex is some(:female)
+    :men => swimmer.sex is some(:male)
+    :mixed => swimmer.sex is not none
+  }
+
+  swimmer.is_coming
+    and age(squad, at) >= 18
+    and suits_category
+    and time_for(event, swimmer, leg) is not none
+}
+
+pub spec fn age_of(squad: Squad, team: Team) -> Int {
+  age(squad, team[0]) + age(squad, team[1]) + age(squad, team[2]) + age(squad, team[3])
+}
+
+spec fn age(squad: Squad, at: Size) -> Int {
+  if at < squad.swimmers.size { age_on(squad.swimmers[at].born, squad.age_date) } else { 0 }
+}
+
+spec fn women_in(squad: Squad, team: Team) -> Int {
+  woman(squad, team[0]) + woman(squad, team[1]) + woman(squad, team[2]) + woman(squad, team[3])
+}
+
+spec fn woman(squad: Squad, at: Size) -> Int {
+  if at < squad.swimmers.size and squad.swimmers[at].sex is some(:female) { 1 } else { 0 }
+}
+
+pub spec fn time_of(squad: Squad, event: Event, team: Team) -> Int {
+  time(squad, event, team[0], 0)
+    + time(squad, event, team[1], 1)
+    + time(squad, event, team[2], 2)
+    + time(squad, event, team[3], 3)
+}
+
+spec fn time(squad: Squad, event: Event, at: Size, leg: Leg) -> Int {
+  if at < squad.swimmers.size { time_for(event, squad.swimmers[at], leg) else 0 } else { 0 }
+}
+
+spec fn time_for(event: Event, swimmer: Swimmer, leg: Leg) -> SwimTime? {
+  if event.relay is :freestyle { return swimmer.times.free }
+  match leg {
+    0 => swimmer.times.back
+    1 => swimmer.times.breast
+    2 => swimmer.times.fly
+    else => swimmer.times.free
+  }
+}
+
+// No two legs of the event, in one team or in two, have the same swimmer.
+pub spec fn nobody_swims_twice(teams: [Team?]) -> Bool {
+  every first in 0..teams.size {
+    every second in 0..teams.size {
+      if teams[first] is some(one) and teams[second] is some(other) {
+        every leg in 0..4 {
+          every other_leg in 0..4 {
+            one[leg] != other[other_leg] or (first == second and leg == other_leg)
+          }
+        }
+      }
+    }
+  }
+}
