@@ -25,9 +25,9 @@ type State { stage: Stage, file: MeetFile }
 
 // After a failure the coach can go on working, and the save is tried again.
 fn autosave(options: Options, edit file: MeetFile, edit app: App) {
-  if not file.holds(app.meet) and ui.every("save", save_interval) {
+  if not file.holds(app.plan.meet) and ui.every("save", save_interval) {
     app.save_problem = none
-    file.save(options.meet.path(), app.meet) catch e { app.save_problem = "{e.unquoted()}" }
+    file.save(options.meet.path(), app.plan.meet) catch e { app.save_problem = "{e.unquoted()}" }
   }
 }
 
@@ -56,9 +56,9 @@ fn main() -> u8 {
     return io.report(1, "relays: can't use the terminal: {e}")
   }
 
-  if state.stage is :running(app) and not state.file.holds(app.meet) {
-    state.file.save(options.meet.path(), app.meet) catch e {
-      Console.print(app.meet.to_json())
+  if state.stage is :running(app) and not state.file.holds(app.plan.meet) {
+    state.file.save(options.meet.path(), app.plan.meet) catch e {
+      Console.print(app.plan.meet.to_json())
       return io.report(1, "relays: can't save the meet, so it's printed above: {e}")
     }
   }

@@ -24,11 +24,11 @@ fn time_column(stroke: Stroke) -> ui.TableColumn {
 }
 
 pub fn show(edit app: App) {
-  swimmers = app.meet.squad.swimmers
+  swimmers = app.plan.meet.squad.swimmers
   title = "{swimmers.count(swimmer => swimmer.is_coming)} of {swimmers.size} coming"
   ui.panel(title, height: :fill, () => {
     if ui.is_pressed(:char('a'), help: "add") { app.dialog = :swimmer(none, SwimmerForm {}) }
-    if app.meet.squad.swimmers.is_empty() {
+    if app.plan.meet.squad.swimmers.is_empty() {
       return ui.text("Nobody is in the squad yet. Press a to add a swimmer.")
     }
 
@@ -40,11 +40,15 @@ pub fn show(edit app: App) {
 }
 
 fn swimmer_table(edit app: App) {
-  order = app.meet.squad.by_name()
+  order = app.plan.meet.squad.by_name()
   current = order.find(app.swimmer) else panic("the selected swimmer is in the squad")
   selected = ui.table_list("swimmers", columns, order.size, current, (row, column) => {
-    style = Style { dim: not app.meet.squad.swimmers[order[row]].is_coming }
-    ui.label(cell(app.meet.squad, order[row], column), style: style, align: columns[column].align)
+    style = Style { dim: not app.plan.meet.squad.swimmers[order[row]].is_coming }
+    ui.label(
+      cell(app.plan.meet.squad, order[row], column),
+      style: style,
+      align: columns[column].align,
+    )
   })
 
   app.swimmer = order[selected]

@@ -35,7 +35,7 @@ fn ask_for_meet(edit form: MeetForm, edit mistake: Mistake?) -> Meet? {
 fn show_app(edit app: App) {
   header(app)
   squad_view.show(edit app)
-  if ui.is_pressed(:char('m'), help: "meet") { app.dialog = :meet(MeetForm.of(app.meet)) }
+  if ui.is_pressed(:char('m'), help: "meet") { app.dialog = :meet(MeetForm.of(app.plan.meet)) }
   if ui.is_pressed(:char('q'), help: "quit") { ui.quit() }
   if app.save_problem is some(problem) {
     ui.text("Not saved: {problem}", style: Style { color: :red, bold: true })
@@ -47,8 +47,8 @@ fn show_app(edit app: App) {
 
 fn header(app: App) {
   ui.row(gap: 2, padding: (1, 0), () => {
-    ui.label(app.meet.name, style: Style { bold: true }, width: :fill)
-    ui.label("Ages on {dates.format(app.meet.squad.age_date)}")
+    ui.label(app.plan.meet.name, style: Style { bold: true }, width: :fill)
+    ui.label("Ages on {dates.format(app.plan.meet.squad.age_date)}")
   })
 }
 

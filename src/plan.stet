@@ -1,0 +1,35 @@
+// A meet, and the teams that follow from it. Teams are never saved, so they can't go out of date.
+import ./meet { Meet }
+import ./rules
+import ./search { Team }
+import ./selection
+
+// `teams` has a list for each event, with a team or none for each of its entries.
+pub type Plan { pub readonly meet: Meet, pub readonly teams: List<List<Team?>> }
+  claim @teams.size == @meet.events.size
+  claim every event in 0..@teams.size {
+    rules.is_filled(@meet.squad, @meet.events[event], @teams[event])
+      and rules.nobody_swims_twice(@teams[event])
+  }
+
+pub fn Plan.new(meet: Meet) -> Plan {
+  claim result.meet == meet
+
+  Plan { meet, teams: meet.events.map(event => selection.fill(meet.squad, event)) }
+}
+
+// The plan for a changed meet. Most keys change one event, so the others' teams are reused.
+pub fn Plan.revised(self, meet: Meet) -> Plan {
+  claim result.meet == meet
+
+  if meet.squad != @meet.squad { return Plan.new(meet) }
+  teams = meet.events.map(event => {
+    if @meet.events.find(event) is some(same) {
+      @teams[same]
+    } else {
+      selection.fill(meet.squad, event)
+    }
+  })
+
+  Plan { meet, teams }
+}

@@ -1,0 +1,22 @@
+import ./examples { club_meet, date }
+import ./relay
+
+test "a revised plan is the one that a fresh start would give" {
+  var club = club_meet()
+  for event, name in ["Event 1", "Event 2"] {
+    club.add_event(name, :open, relay.Relay.all[event])
+    club.add_entry(event, :from_160)
+  }
+
+  before = Plan.new(club)
+  match each(0..5) {
+    0 => club.set_coming(1, false)
+    1 => club.set_details(club.name, date("1/1/2027"))
+    2 => club.set_band(1, 0, :from_200)
+    3 => club.remove_event(0)
+    else => club.remove_swimmer(0)
+  }
+
+  after = before.revised(club)
+  expect after.teams == Plan.new(club).teams and after.teams != before.teams
+}
