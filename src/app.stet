@@ -1,7 +1,9 @@
 // The state of the interface, and what the coach can do to it.
-import ./forms { MeetForm, Mistake, SwimmerForm }
+import ./forms { EventForm, MeetForm, Mistake, SwimmerForm }
 import ./meet { Meet, NameTaken }
 import ./plan { Plan }
+import ./relay { Band }
+import ./search { Team }
 import ./squad { Swimmer }
 
 // Nothing can be worked out until the meet's date is known, so a new meet begins by asking for it.
@@ -10,9 +12,22 @@ pub type Stage = setup(MeetForm, Mistake?) | running(App)
 pub type Dialog =
   | meet(MeetForm)
   | swimmer(Size?, SwimmerForm)  // none for a new swimmer
+  | event(Size?, EventForm)      // none for a new event
+  | band(BandPicker)
+
+// `teams` has what the entry would get in each band. `entry` is none for a new one.
+pub data BandPicker { event: Size, entry: Size?, teams: List<Team?>, selected: Size }
+
+pub type Page = squad | relays
+
+// A line of the relays page, which is an event's heading or one of its entries.
+pub data Row { event: Size, entry: Size? }
 
 pub data App {
   plan: Plan,
+  page: Page = :squad,
+  // A position in `rows()`, unless there are no events.
+  row: Size = 0,
   // The selected swimmer, unless the squad is empty.
   swimmer: Size = 0,
   dialog: Dialog? = none,
@@ -52,6 +67,10 @@ pub fn App.submit_dialog(edit self) {
     :swimmer(at, form) => @submit_swimmer(at, form.read()) catch NameTaken(_) {
       fail Mistake { field: "Name", message: "Someone has that name already. Add an initial." }
     }
+    :event(at, form) => @submit_event(at, form) catch NameTaken(_) {
+      fail Mistake { field: "Name", message: "Another event has that name." }
+    }
+    :band(picker) => @submit_band(picker)
   }
 
   @close_dialog()
@@ -82,4 +101,67 @@ pub fn App.remove_swimmer(edit self) {
   @change((edit meet) => meet.remove_swimmer(swimmer))
   order = @plan.meet.squad.by_name()
   @swimmer = order.get(row) else order.last() else 0
+}
+
+pub fn App.rows(self) -> List<Row> {
+  var rows = List<Row>()
+  for event, teams in @plan.teams {
+    rows.push(Row { event, entry: none })
+    for entry in 0..teams.size { rows.push(Row { event, entry }) }
+  }
+
+  rows
+}
+
+pub fn App.selected_row(self) -> Row? { @rows().get(@row) }
+
+fn App.select_row(edit self, row: Row) { @row = @rows().find(row) else panic("that row exists") }
+
+fn App.submit_event(edit self, at: Size?, form: EventForm) {
+  (name, category, kind) = form.read()
+  if at is some(existing) {
+    return @change((edit meet) => meet.change_event(existing, name, category, kind))
+  }
+
+  @change((edit meet) => meet.add_event(name, category, kind))
+  @select_row(Row { event: @plan.teams.size - 1, entry: none })
+}
+
+// A new entry starts at the youngest band that can be filled.
+pub fn App.open_bands(edit self, event: Size, entry: Size?) {
+  teams = Band.all.map(band => @plan.team_in_band(event, entry, band))
+  selected: Size = if entry is some(at) {
+    Int(@plan.meet.events[event].entries[at].band)
+  } else {
+    teams.find_where(team => team is not none) else 0
+  }
+
+  @dialog = :band(BandPicker { event, entry, teams, selected })
+}
+
+fn App.submit_band(edit self, picker: BandPicker) {
+  band = Band.all[picker.selected]
+  if picker.entry is some(entry) {
+    return @change((edit meet) => meet.set_band(picker.event, entry, band))
+  }
+
+  @change((edit meet) => meet.add_entry(picker.event, band))
+  @select_row(Row { event: picker.event, entry: @plan.teams[picker.event].size - 1 })
+}
+
+pub fn App.move_entry(edit self, event: Size, from: Size, to: Size) {
+  @change((edit meet) => meet.swap_entries(event, from, to))
+  @select_row(Row { event, entry: to })
+}
+
+pub fn App.remove_row(edit self, row: Row) {
+  @change((edit meet) => {
+    if row.entry is some(entry) {
+      meet.remove_entry(row.event, entry)
+    } else {
+      meet.remove_event(row.event)
+    }
+  })
+
+  if @row > 0 and @selected_row()?.event != row.event { @row -= 1 }
 }

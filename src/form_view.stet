@@ -1,10 +1,11 @@
 // The dialogs that are typed into.
 import extra/term_ui as ui
 import extra/tui { Style }
-import ./forms { MeetForm, Mistake, SwimmerForm }
+import ./forms { EventForm, MeetForm, Mistake, SwimmerForm }
+import ./relay { Category, Relay }
 import ./squad { Stroke }
 
-pub type Answer = typing | submitted | canceled
+pub type Answer = undecided | submitted | canceled
 
 const width = 62
 const label_width = 12
@@ -31,8 +32,16 @@ pub fn swimmer_form(edit form: SwimmerForm, mistake: Mistake?) -> Answer {
   })
 }
 
+pub fn event_form(edit form: EventForm, mistake: Mistake?) -> Answer {
+  dialog("Event", mistake, () => {
+    field("Name", edit form.name, "as in the program, like Event 12")
+    choice("For", Category.all.map(category => copy category.title), edit form.category)
+    choice("Relay", Relay.all.map(kind => copy kind.title), edit form.relay)
+  })
+}
+
 fn dialog(title: Str, mistake: Mistake?, fields: fn()) -> Answer {
-  var answer = Answer.typing
+  var answer = Answer.undecided
   ui.dialog("form", title, width: :fixed(width), () => {
     // Enter accepts the whole form, whichever field it's pressed in.
     ui.intercept_keys(event => {
@@ -53,5 +62,14 @@ fn field(label: Str, edit value: Text, hint: Str) {
   ui.row(() => {
     ui.label(label, width: :fixed(label_width))
     _ = ui.text_input(label, edit value, placeholder: hint)
+  })
+}
+
+fn choice(label: Str, titles: [Text], edit selected: Size) {
+  ui.row(() => {
+    ui.label(label, width: :fixed(label_width))
+    ui.tabs(label, titles.map(title => title[..]), edit selected)
+    ui.spacer()
+    if ui.has_focus(label) { ui.label("← → choose", style: Style { dim: true }) }
   })
 }

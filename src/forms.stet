@@ -3,6 +3,7 @@ import time { Date }
 import ./dates
 import ./meet { Meet }
 import ./names { Name }
+import ./relay { Category, Event, Relay }
 import ./squad { Sex, Stroke, Swimmer, Times }
 import ./swim_time { SwimTime }
 
@@ -69,6 +70,17 @@ fn read_sex(text: Str) -> Sex? {
   sex = Sex.all.first_where(each => each.letter.equals_no_case_ascii(text.trim()))
     else fail Mistake { field: "Sex", message: "Type F or M, or leave it blank." }
   sex
+}
+
+// The choices are positions in `Category.all` and `Relay.all`.
+pub data EventForm { name: Text = "", category: Size = 0, relay: Size = 0 }
+
+pub fn EventForm.of(event: Event) -> EventForm {
+  EventForm { name: event.name, category: Int(event.category), relay: Int(event.relay) }
+}
+
+pub fn EventForm.read(self) -> (Name, Category, Relay) {
+  (read_name(@name), Category.all[@category], Relay.all[@relay])
 }
 
 fn read_name(text: Str) -> Name {

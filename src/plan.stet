@@ -1,5 +1,6 @@
 // A meet, and the teams that follow from it. Teams are never saved, so they can't go out of date.
 import ./meet { Meet }
+import ./relay { Band, Entry, Places }
 import ./rules
 import ./search { Team }
 import ./selection
@@ -32,4 +33,18 @@ pub fn Plan.revised(self, meet: Meet) -> Plan {
   })
 
   Plan { meet, teams }
+}
+
+// Who is in each of an entry's places. If it has no team, that's just its fixed swimmers.
+pub fn Plan.places(self, event: Size, entry: Size) -> Places {
+  team = @teams[event][entry] else return @meet.events[event].entries[entry].fixed
+  [team[0], team[1], team[2], team[3]]
+}
+
+// The team that an entry would get in this band. With no entry, it's for a new one below the rest.
+pub fn Plan.team_in_band(self, event: Size, entry: Size?, band: Band) -> Team? {
+  var trial = copy @meet.events[event]
+  at = entry else trial.entries.size
+  if entry is none { trial.entries.push(Entry { band }) } else { trial.entries[at].band = band }
+  selection.suggest(@meet.squad, trial, at, @teams[event][..at])
 }

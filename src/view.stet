@@ -6,6 +6,8 @@ import ./dates
 import ./form_view
 import ./forms { MeetForm, Mistake }
 import ./meet { Meet }
+import ./picker_view
+import ./relays_view
 import ./squad_view
 
 // This runs again after every key or timer, so it changes the state only inside a handler.
@@ -34,9 +36,17 @@ fn ask_for_meet(edit form: MeetForm, edit mistake: Mistake?) -> Meet? {
 
 fn show_app(edit app: App) {
   header(app)
-  squad_view.show(edit app)
-  if ui.is_pressed(:char('m'), help: "meet") { app.dialog = :meet(MeetForm.of(app.plan.meet)) }
-  if ui.is_pressed(:char('q'), help: "quit") { ui.quit() }
+  match app.page {
+    :squad => squad_view.show(edit app)
+    :relays => relays_view.show(edit app)
+  }
+
+  if ui.is_pressed(:tab) {
+    app.page = if app.page is :squad { :relays } else { :squad }
+  }
+
+  if ui.is_pressed(:char('m')) { app.dialog = :meet(MeetForm.of(app.plan.meet)) }
+  if ui.is_pressed(:char('q')) { ui.quit() }
   if app.save_problem is some(problem) {
     ui.text("Not saved: {problem}", style: Style { color: :red, bold: true })
   }
@@ -50,6 +60,12 @@ fn header(app: App) {
     ui.label(app.plan.meet.name, style: Style { bold: true }, width: :fill)
     ui.label("Ages on {dates.format(app.plan.meet.squad.age_date)}")
   })
+
+  ui.row(gap: 1, padding: (1, 0), () => {
+    ui.label(" Squad ", style: Style { reverse: app.page is :squad })
+    ui.label(" Relays ", style: Style { reverse: app.page is :relays })
+    ui.label("Tab page  m meet  q quit", style: Style { dim: true }, align: :right, width: :fill)
+  })
 }
 
 fn show_dialog(edit app: App) {
@@ -57,6 +73,8 @@ fn show_dialog(edit app: App) {
   answer = match edit dialog {
     :meet(form) => form_view.meet_form(edit form, app.mistake)
     :swimmer(_, form) => form_view.swimmer_form(edit form, app.mistake)
+    :event(_, form) => form_view.event_form(edit form, app.mistake)
+    :band(picker) => picker_view.band_picker(app.plan, edit picker)
   }
 
   if answer is :submitted { app.submit_dialog() }

@@ -1,6 +1,8 @@
 // These tests type into the view, which a Session runs with no terminal.
 import ./examples { club_meet }
 
+const up = "\x1b[A"
+const right = "\x1b[C"
 const down = "\x1b[B"
 const escape = "\x1b"
 const erase_field = "\x15"
@@ -74,4 +76,44 @@ test "swimmers are deleted one after another" {
   screen = desk.press("{down}dd")
   expect screen.contains("Ann") and not screen.contains("Bob") and not screen.contains("Cat")
   expect desk.press("ddddddd").contains("Nobody is in the squad yet.")
+}
+
+// The relays page, with an open medley and its fastest team in 120-159 selected.
+fn medley_desk() -> Desk {
+  var desk = Desk.new(club_meet())
+  _ = desk.press("\taEvent 1\t\t{right}\rt\r")
+  desk
+}
+
+test "a new team is chosen from the fastest in each band" {
+  var desk = Desk.new(club_meet())
+  screen = desk.words("\taEvent 1\t{right}\rt")
+  expect screen.contains("120-159 no team")
+    and screen.contains("160-199 175 2:06.00 Fay, Eve, Cat, Ann")
+  expect desk.words("\r").contains("Team 1, 160-199 Ages 175 2:06.00")
+  expect desk.words("b{down}\r").contains("No four available swimmers fit 200-239.")
+}
+
+test "the teams follow the squad" {
+  var desk = medley_desk()
+  expect desk.words("").contains("2 Breast Bob 35 35.00")
+  expect desk.words("\t{down} \t").contains("Team 1 120-159 no team")
+  expect desk.words("\t \t").contains("2 Breast Bob 35 35.00")
+}
+
+test "a team that's moved up chooses first" {
+  var desk = medley_desk()
+  expect desk.words("t{up}{up}\r").contains("Team 2 160-199 no team")
+  screen = desk.words("[")
+  expect screen.contains("Team 1, 160-199 Ages") and screen.contains("Team 2 120-159 no team")
+  expect desk.words("]").contains("Team 2, 160-199")
+}
+
+test "an event is edited and deleted" {
+  var desk = medley_desk()
+  expect desk.press("aevent 1\r").contains("Another event has that name.")
+  _ = desk.press(escape)
+  expect desk.press("{up}\r\t{right}{right}\r").contains("Event 1: Men's medley relay")
+  expect desk.press("{down}d").contains("No teams yet.")
+  expect desk.press("d").contains("No events yet.")
 }

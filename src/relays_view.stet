@@ -1,0 +1,127 @@
+// The page that lists the events and their teams, and shows the selected one in full.
+import extra/term_ui as ui
+import extra/tui { Style }
+import ./app { App, Row }
+import ./forms { EventForm }
+import ./plan { Plan }
+import ./relay { Leg, stroke_of }
+import ./selection
+import ./wording
+
+const list_width = 31
+const warning = Style { color: :red }
+
+pub fn show(edit app: App) {
+  ui.row(height: :fill, () => {
+    ui.panel("Events", width: :fixed(list_width), () => event_list(edit app))
+    if app.selected_row() is some(row) {
+      event = app.plan.meet.events[row.event]
+      ui.panel("{event.name}: {event.kind()}", width: :fill, () => {
+        if row.entry is some(entry) {
+          team_details(app.plan, row.event, entry)
+        } else {
+          event_details(app.plan, row.event)
+        }
+      })
+    }
+  })
+
+  if ui.is_pressed(:char('a'), help: "add event") { app.dialog = :event(none, EventForm {}) }
+  row = app.selected_row() else return
+  if ui.is_pressed(:char('t'), help: "add team") { app.open_bands(row.event, none) }
+  if ui.is_pressed(:char('d'), help: "delete") { return app.remove_row(row) }
+  if row.entry is some(entry) {
+    team_keys(edit app, row.event, entry)
+  } else if ui.is_pressed(:enter, help: "edit") {
+    app.dialog = :event(row.event, EventForm.of(app.plan.meet.events[row.event]))
+  }
+}
+
+fn team_keys(edit app: App, event: Size, entry: Size) {
+  if ui.is_pressed(:char('b'), help: "band") { app.open_bands(event, entry) }
+  if entry > 0 and ui.is_pressed(:char('['), help: "move up") {
+    app.move_entry(event, entry, entry - 1)
+  }
+
+  is_last = entry + 1 == app.plan.teams[event].size
+  if not is_last and ui.is_pressed(:char(']'), help: "move down") {
+    app.move_entry(event, entry, entry + 1)
+  }
+}
+
+fn event_list(edit app: App) {
+  rows = app.rows()
+  if rows.is_empty() { return ui.text("No events yet. Press a to add one.") }
+  app.row = ui.list("events", rows.size, app.row, at => list_row(app.plan, rows[at]))
+}
+
+fn list_row(plan: Plan, row: Row) {
+  event = plan.meet.events[row.event]
+  entry = row.entry
+    else return ui.label(
+      "{event.name} {event.category.title} {event.relay.title.lower_ascii()}",
+      style: Style { bold: true },
+    )
+
+  picked = plan.teams[row.event][entry]
+  time = picked.map(team => wording.team_time(plan.meet.squad, event, team)) else "no team"
+  ui.label(
+    "  Team {entry + 1}  {event.entries[entry].band.title().pad_start(7)} {time.pad_start(8)}",
+    style: if picked is none { warning } else { Style {} },
+  )
+}
+
+fn event_details(plan: Plan, event: Size) {
+  if plan.teams[event].is_empty() { return ui.text("No teams yet. Press t to add one.") }
+  squad = plan.meet.squad
+  for entry, picked in plan.teams[event] {
+    band = plan.meet.events[event].entries[entry].band
+    ui.label("Team {entry + 1}, {band.title()}", style: Style { bold: true })
+    if picked is some(team) {
+      ui.text(wording.team_names(squad, team))
+    } else {
+      ui.text(wording.why_no_team(squad, plan.meet.events[event], entry), style: warning)
+    }
+
+    ui.label("")
+  }
+}
+
+fn team_details(plan: Plan, at: Size, entry: Size) {
+  (squad, event) = (plan.meet.squad, plan.meet.events[at])
+  heading = "Team {entry + 1}, {event.entries[entry].band.title()}"
+  if plan.teams[at][entry] is some(team) {
+    ui.row(() => {
+      ui.label(heading, style: Style { bold: true }, width: :fill)
+      ui.label(
+        "Ages {selection.total_age(squad, team)}   {wording.team_time(squad, event, team)}",
+        style: Style { bold: true, color: :green },
+      )
+    })
+  } else {
+    ui.label(heading, style: Style { bold: true })
+    ui.text(wording.why_no_team(squad, event, entry), style: warning)
+  }
+
+  for leg in relay.legs {
+    ui.label("")
+    place_row(plan, at, entry, leg)
+  }
+}
+
+fn place_row(plan: Plan, at: Size, entry: Size, leg: Leg) {
+  (squad, event) = (plan.meet.squad, plan.meet.events[at])
+  ui.row(gap: 1, () => {
+    ui.label("{leg + 1} {stroke_of(event.relay, leg).title}", width: :fixed(8))
+    swimmer = plan.places(at, entry)[leg] else return ui.label("open", style: Style { dim: true })
+    style = if selection.obstacle(squad, event, swimmer, leg) is none {
+      Style { bold: true }
+    } else {
+      warning
+    }
+
+    ui.label(squad.swimmers[swimmer].name, style: style, width: :fill)
+    ui.label("{squad.age(swimmer)}", align: :right, width: :fixed(3))
+    ui.label(wording.leg_time(squad, event, swimmer, leg), align: :right, width: :fixed(8))
+  })
+}

@@ -1,0 +1,51 @@
+// How teams are described, both on the screen and in the written entries.
+import ./relay { Event, Leg, stroke_of }
+import ./search { Team }
+import ./selection { Obstacle }
+import ./squad { Sex, Squad }
+import ./swim_time
+
+pub fn team_names(squad: Squad, team: Team) -> Text {
+  team.map(swimmer => squad.swimmers[swimmer].name).join(", ")
+}
+
+pub fn team_time(squad: Squad, event: Event, team: Team) -> Text {
+  swim_time.format(selection.total_time(squad, event, team))
+}
+
+pub fn leg_time(squad: Squad, event: Event, swimmer: Size, leg: Leg) -> Text {
+  selection.leg_time(squad, event, swimmer, leg).map(time => swim_time.format(time)) else "-"
+}
+
+// This reads on from the swimmer's name.
+pub fn obstacle(found: Obstacle, squad: Squad, event: Event, swimmer: Size, leg: Leg) -> Text {
+  match found {
+    :not_coming => "isn't coming"
+    :too_young => "is under 18"
+    :wrong_category if squad.swimmers[swimmer].sex is none => "isn't marked F or M"
+    :wrong_category => "can't swim a {event.category.title.lower_ascii()} relay"
+    :no_time => "has no {stroke_of(event.relay, leg).title.lower_ascii()} time"
+  }
+}
+
+pub fn why_no_team(squad: Squad, event: Event, at: Size) -> Text {
+  entry = event.entries[at]
+  for leg in relay.legs {
+    swimmer = entry.fixed[leg] else continue
+    found = selection.obstacle(squad, event, swimmer, leg) else continue
+    return "{squad.swimmers[swimmer].name} {obstacle(found, squad, event, swimmer, leg)}."
+  }
+
+  fixed = entry.fixed.filter_map(place => place)
+  for sex in Sex.all {
+    if event.category is :mixed and fixed.count(swimmer => squad.swimmers[swimmer].sex == sex) > 2 {
+      return "A mixed team is two women and two men."
+    }
+  }
+
+  match fixed.size {
+    0 => "No four available swimmers fit {entry.band.title()}."
+    4 => "Their ages total {fixed.sum(swimmer => squad.age(swimmer))}, which is outside {entry.band.title()}."
+    else => "No available swimmers complete the fixed places within {entry.band.title()}."
+  }
+}
