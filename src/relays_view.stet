@@ -4,11 +4,16 @@ import extra/tui { Style }
 import ./app { App, Row }
 import ./forms { EventForm }
 import ./plan { Plan }
-import ./relay { Leg, stroke_of }
+import ./relay { Event, Leg, stroke_of }
 import ./selection
+import ./squad { Squad }
+import ./substitutes
 import ./wording
 
 const list_width = 31
+const title_width = 8
+const shown_substitutes = 2
+const bold = Style { bold: true }
 const warning = Style { color: :red }
 
 pub fn show(edit app: App) {
@@ -57,11 +62,10 @@ fn event_list(edit app: App) {
 
 fn list_row(plan: Plan, row: Row) {
   event = plan.meet.events[row.event]
-  entry = row.entry
-    else return ui.label(
-      "{event.name} {event.category.title} {event.relay.title.lower_ascii()}",
-      style: Style { bold: true },
-    )
+  entry = row.entry else return ui.label(
+    "{event.name} {event.category.title} {event.relay.title.lower_ascii()}",
+    style: bold,
+  )
 
   picked = plan.teams[row.event][entry]
   time = picked.map(team => wording.team_time(plan.meet.squad, event, team)) else "no team"
@@ -76,7 +80,7 @@ fn event_details(plan: Plan, event: Size) {
   squad = plan.meet.squad
   for entry, picked in plan.teams[event] {
     band = plan.meet.events[event].entries[entry].band
-    ui.label("Team {entry + 1}, {band.title()}", style: Style { bold: true })
+    ui.label("Team {entry + 1}, {band.title()}", style: bold)
     if picked is some(team) {
       ui.text(wording.team_names(squad, team))
     } else {
@@ -92,36 +96,48 @@ fn team_details(plan: Plan, at: Size, entry: Size) {
   heading = "Team {entry + 1}, {event.entries[entry].band.title()}"
   if plan.teams[at][entry] is some(team) {
     ui.row(() => {
-      ui.label(heading, style: Style { bold: true }, width: :fill)
+      ui.label(heading, style: bold, width: :fill)
       ui.label(
         "Ages {selection.total_age(squad, team)}   {wording.team_time(squad, event, team)}",
         style: Style { bold: true, color: :green },
       )
     })
   } else {
-    ui.label(heading, style: Style { bold: true })
+    ui.label(heading, style: bold)
     ui.text(wording.why_no_team(squad, event, entry), style: warning)
   }
 
   for leg in relay.legs {
     ui.label("")
-    place_row(plan, at, entry, leg)
+    place_rows(plan, at, entry, leg)
   }
 }
 
-fn place_row(plan: Plan, at: Size, entry: Size, leg: Leg) {
+fn place_rows(plan: Plan, at: Size, entry: Size, leg: Leg) {
   (squad, event) = (plan.meet.squad, plan.meet.events[at])
-  ui.row(gap: 1, () => {
-    ui.label("{leg + 1} {stroke_of(event.relay, leg).title}", width: :fixed(8))
-    swimmer = plan.places(at, entry)[leg] else return ui.label("open", style: Style { dim: true })
-    style = if selection.obstacle(squad, event, swimmer, leg) is none {
-      Style { bold: true }
-    } else {
-      warning
-    }
+  title = "{leg + 1} {stroke_of(event.relay, leg).title}"
+  if plan.places(at, entry)[leg] is some(swimmer) {
+    can_swim = selection.obstacle(squad, event, swimmer, leg) is none
+    swimmer_row(title, squad, event, swimmer, leg, if can_swim { bold } else { warning })
+  } else {
+    ui.label("{title.pad_end(title_width)} open")
+  }
 
+  for swimmer in substitutes.find(plan, at, entry, leg).first_items(shown_substitutes) {
+    swimmer_row("or".pad_start(title_width), squad, event, swimmer, leg, Style { dim: true })
+  }
+}
+
+fn swimmer_row(title: Str, squad: Squad, event: Event, swimmer: Size, leg: Leg, style: Style) {
+  ui.row(gap: 1, () => {
+    ui.label(title, style: style, width: :fixed(title_width))
     ui.label(squad.swimmers[swimmer].name, style: style, width: :fill)
-    ui.label("{squad.age(swimmer)}", align: :right, width: :fixed(3))
-    ui.label(wording.leg_time(squad, event, swimmer, leg), align: :right, width: :fixed(8))
+    ui.label("{squad.age(swimmer)}", style: style, align: :right, width: :fixed(4))
+    ui.label(
+      wording.leg_time(squad, event, swimmer, leg),
+      style: style,
+      align: :right,
+      width: :fixed(8),
+    )
   })
 }

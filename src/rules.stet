@@ -1,6 +1,6 @@
 // The rules of NOTES.md, as terms for claims. They're written apart from the code that picks teams,
 // and have to stay so, or one slip would change both.
-import ./relay { Band, Event, Leg }
+import ./relay { Band, Entry, Event, Leg }
 import ./search { Team }
 import ./squad { Squad, Swimmer, age_on }
 import ./swim_time { SwimTime }
@@ -42,6 +42,35 @@ pub spec fn is_spoken_for(event: Event, entry: Int, teams: [Team?], swimmer: Siz
     or any other in 0..event.entries.size {
       other != entry and event.entries[other].fixed.has(swimmer)
     }
+}
+
+// The swimmer isn't in the event yet, and makes a legal team with the entry's other three.
+pub spec fn is_substitute(
+  squad: Squad,
+  event: Event,
+  teams: [Team?],
+  entry: Size,
+  leg: Leg,
+  swimmer: Size,
+) -> Bool {
+  if entry >= teams.size or entry >= event.entries.size { return false }
+  first = member(event.entries[entry], teams[entry], 0, leg, swimmer) else return false
+  second = member(event.entries[entry], teams[entry], 1, leg, swimmer) else return false
+  third = member(event.entries[entry], teams[entry], 2, leg, swimmer) else return false
+  fourth = member(event.entries[entry], teams[entry], 3, leg, swimmer) else return false
+  is_legal(squad, event, event.entries[entry].band, [first, second, third, fourth])
+    and not is_spoken_for(event, entry, teams, swimmer)
+}
+
+// Who swims a leg once the substitute has stepped in.
+spec fn member(entry: Entry, picked: Team?, leg: Leg, changed: Leg, substitute: Size) -> Size? {
+  if leg == changed {
+    substitute
+  } else if picked is some(team) {
+    team[leg]
+  } else {
+    entry.fixed[leg]
+  }
 }
 
 // The meet would accept this team in this band.

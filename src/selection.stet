@@ -102,23 +102,25 @@ fn candidate(squad: Squad, event: Event, entry: Size, above: [Team?], swimmer: S
     return Candidate { age: 0, counts_as_woman: false, times: [none; 4] }
   }
 
-  is_free = not is_in_team(above, swimmer) and not is_fixed_elsewhere(event, entry, swimmer)
+  is_available = is_free(event, entry, above, swimmer)
   fixed = event.entries[entry].fixed
   Candidate {
     age,
     counts_as_woman: event.category is :mixed and squad.swimmers[swimmer].sex is some(:female),
     times: arrays.map(relay.legs, leg => {
       is_theirs = fixed[leg] is none or fixed[leg] == swimmer
-      may_swim = is_free and is_theirs and obstacle(squad, event, swimmer, leg) is none
+      may_swim = is_available and is_theirs and obstacle(squad, event, swimmer, leg) is none
       if may_swim { leg_time(squad, event, swimmer, leg) } else { none }
     }),
   }
 }
 
-fn is_in_team(teams: [Team?], swimmer: Size) -> Bool {
-  teams.any(picked => picked is some(team) and team.has(swimmer))
-}
+// Whether the swimmer is neither in one of these teams nor fixed in another entry.
+pub fn is_free(event: Event, entry: Size, teams: [Team?], swimmer: Size) -> Bool {
+  claim result == not rules.is_spoken_for(event, entry, teams, swimmer)
 
-fn is_fixed_elsewhere(event: Event, entry: Size, swimmer: Size) -> Bool {
-  any other in 0..event.entries.size { other != entry and event.entries[other].fixed.has(swimmer) }
+  if teams.any(picked => picked is some(team) and team.has(swimmer)) { return false }
+  every other in 0..event.entries.size {
+    other == entry or not event.entries[other].fixed.has(swimmer)
+  }
 }

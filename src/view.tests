@@ -117,3 +117,10 @@ test "an event is edited and deleted" {
   expect desk.press("{down}d").contains("No teams yet.")
   expect desk.press("d").contains("No events yet.")
 }
+
+test "the fastest substitutes are shown under each place" {
+  expect medley_desk().words("").contains("3 Fly Dev 45 33.00│ │ ││ │ │ ││4 Free Cat 40 30.00│")
+  var desk = Desk.new(club_meet())
+  screen = desk.words("\taEvent 1\rt{down}\r")
+  expect screen.contains("4 Free Ann 30 28.00│ │ ││ or Cat 40 30.00│ │ ││ or Fay 55 35.00│")
+}

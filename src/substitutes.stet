@@ -1,0 +1,62 @@
+// Who could step into a place, with the rest of the team left as it is.
+import ./plan { Plan }
+import ./relay { Band, Event, Leg, Places }
+import ./rules
+import ./search { Team }
+import ./selection
+import ./squad { Squad }
+
+// Everyone who keeps the team in its band and isn't swimming in the event, fastest first. This also
+// works for an entry with no team if its other three places are fixed, as when someone pulls out.
+pub fn find(plan: Plan, at: Size, entry: Size, leg: Leg) -> List<Size> {
+  claim every swimmer in result { is_substitute(plan, at, entry, leg, swimmer) }
+  claim every swimmer in 0..plan.meet.squad.swimmers.size {
+    if is_substitute(plan, at, entry, leg, swimmer) { result.has(swimmer) }
+  }
+
+  (squad, event) = (plan.meet.squad, plan.meet.events[at])
+  var found = List<Size>()
+  for swimmer in 0..squad.swimmers.size {
+    if is_substitute(plan, at, entry, leg, swimmer) { found.push(swimmer) }
+  }
+
+  found.sorted_by(
+    swimmer => selection.leg_time(squad, event, swimmer, leg) else panic("a substitute has a time")
+  )
+}
+
+fn is_substitute(plan: Plan, at: Size, entry: Size, leg: Leg, swimmer: Size) -> Bool {
+  claim result == rules.is_substitute(
+    plan.meet.squad,
+    plan.meet.events[at],
+    plan.teams[at],
+    entry,
+    leg,
+    swimmer,
+  )
+
+  event = plan.meet.events[at]
+  team = swapped(plan.places(at, entry), leg, swimmer) else return false
+  is_legal(plan.meet.squad, event, event.entries[entry].band, team)
+    and selection.is_free(event, entry, plan.teams[at], swimmer)
+}
+
+// The team with this swimmer in the leg, unless another of its places is empty.
+fn swapped(places: Places, leg: Leg, swimmer: Size) -> Team? {
+  var changed = places
+  changed[leg] = swimmer
+  [try changed[0], try changed[1], try changed[2], try changed[3]]
+}
+
+fn is_legal(squad: Squad, event: Event, band: Band, team: Team) -> Bool {
+  claim result == rules.is_legal(squad, event, band, team)
+
+  var women = 0
+  for leg in 0..4 {
+    if team[..leg].has(team[leg]) { return false }
+    if selection.obstacle(squad, event, team[leg], leg) is not none { return false }
+    if squad.swimmers[team[leg]].sex is some(:female) { women += 1 }
+  }
+
+  band.has(selection.total_age(squad, team)) and (event.category is not :mixed or women == 2)
+}
