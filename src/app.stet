@@ -1,8 +1,9 @@
 // The state of the interface, and what the coach can do to it.
+import ./choices { Choice }
 import ./forms { EventForm, MeetForm, Mistake, SwimmerForm }
-import ./meet { Meet, NameTaken }
+import ./meet { AlreadyFixed, Meet, NameTaken }
 import ./plan { Plan }
-import ./relay { Band }
+import ./relay { Band, Leg, Places }
 import ./search { Team }
 import ./squad { Swimmer }
 
@@ -14,9 +15,21 @@ pub type Dialog =
   | swimmer(Size?, SwimmerForm)  // none for a new swimmer
   | event(Size?, EventForm)      // none for a new event
   | band(BandPicker)
+  | place(PlacePicker)
+
+// How the coach left a dialog. Only a place's has the last two.
+pub type Answer = undecided | canceled | submitted | substituted | unfixed
 
 // `teams` has what the entry would get in each band. `entry` is none for a new one.
 pub data BandPicker { event: Size, entry: Size?, teams: List<Team?>, selected: Size }
+
+pub data PlacePicker {
+  event: Size,
+  entry: Size,
+  leg: Leg,
+  choices: List<Choice>,
+  selected: Size = 0,
+}
 
 pub type Page = squad | relays
 
@@ -50,14 +63,15 @@ fn App.change<E>(edit self, apply: fn(edit Meet) fails E) {
   @plan = @plan.revised(changed)
 }
 
-pub fn App.close_dialog(edit self) {
+fn App.close_dialog(edit self) {
   @dialog = none
   @mistake = none
 }
 
-// Does what the dialog asks and closes it. If its form has a mistake, this fails and changes
-// nothing.
-pub fn App.submit_dialog(edit self) {
+// Does what the dialog asks and closes it. If it has a mistake, this fails and changes nothing.
+pub fn App.answer_dialog(edit self, answer: Answer) {
+  if answer is :undecided { return }
+  if answer is :canceled { return @close_dialog() }
   dialog = @dialog else return
   match dialog {
     :meet(form) => {
@@ -71,6 +85,9 @@ pub fn App.submit_dialog(edit self) {
       fail Mistake { field: "Name", message: "Another event has that name." }
     }
     :band(picker) => @submit_band(picker)
+    :place(picker) if answer is :substituted => @substitute(picker)
+    :place(picker) if answer is :unfixed => @unfix_place(picker)
+    :place(picker) => @submit_place(picker)
   }
 
   @close_dialog()
@@ -164,4 +181,52 @@ pub fn App.remove_row(edit self, row: Row) {
   })
 
   if @row > 0 and @selected_row()?.event != row.event { @row -= 1 }
+}
+
+pub fn App.open_choices(edit self, event: Size, entry: Size, leg: Leg) {
+  @dialog =
+    :place(PlacePicker { event, entry, leg, choices: choices.for_place(@plan, event, entry, leg) })
+}
+
+// Fixes the chosen swimmer. If they're fixed in another leg of the same team, the two legs swap.
+fn App.submit_place(edit self, picker: PlacePicker) {
+  choice = picker.choices[picker.selected]
+  name = copy @plan.meet.squad.swimmers[choice.swimmer].name
+  if choice.standing is :unable {
+    fail Mistake { field: "choices", message: "{name} {choice.note}." }
+  }
+
+  var fixed = copy @plan.meet.events[picker.event].entries[picker.entry].fixed
+  if fixed.find(choice.swimmer) is some(other_leg) { fixed[other_leg] = fixed[picker.leg] }
+  fixed[picker.leg] = choice.swimmer
+  @change((edit meet) => meet.set_fixed(picker.event, picker.entry, fixed)) catch AlreadyFixed(_) {
+    fail Mistake { field: "choices", message: "{name} is {choice.note}. Open that place first." }
+  }
+}
+
+// The whole team is fixed, or else its other three places could be picked afresh.
+fn App.substitute(edit self, picker: PlacePicker) {
+  var places = @plan.places(picker.event, picker.entry)
+  places[picker.leg] = picker.choices[picker.selected].swimmer
+  @fix_places(picker.event, picker.entry, places)
+}
+
+fn App.unfix_place(edit self, picker: PlacePicker) {
+  var fixed = copy @plan.meet.events[picker.event].entries[picker.entry].fixed
+  fixed[picker.leg] = none
+  @fix_places(picker.event, picker.entry, fixed)
+}
+
+pub fn App.fix_team(edit self, event: Size, entry: Size) {
+  @fix_places(event, entry, @plan.places(event, entry))
+}
+
+pub fn App.unfix_team(edit self, event: Size, entry: Size) {
+  @fix_places(event, entry, relay.all_open)
+}
+
+fn App.fix_places(edit self, event: Size, entry: Size, places: Places) {
+  @change((edit meet) => meet.set_fixed(event, entry, places)) catch _ {
+    panic("a team's swimmers and substitutes aren't fixed elsewhere in its event")
+  }
 }

@@ -1,11 +1,10 @@
 // The dialogs that are typed into.
 import extra/term_ui as ui
 import extra/tui { Style }
+import ./app { Answer }
 import ./forms { EventForm, MeetForm, Mistake, SwimmerForm }
 import ./relay { Category, Relay }
 import ./squad { Stroke }
-
-pub type Answer = undecided | submitted | canceled
 
 const width = 62
 const label_width = 12

@@ -1,10 +1,10 @@
 // The dialogs that are chosen from.
 import extra/term_ui as ui
 import extra/tui { Style }
-import ./app { BandPicker }
-import ./form_view { Answer }
+import ./app { Answer, BandPicker, PlacePicker }
+import ./forms { Mistake }
 import ./plan { Plan }
-import ./relay { Band }
+import ./relay { Band, stroke_of }
 import ./selection
 import ./wording
 
@@ -16,6 +16,15 @@ const band_columns = [
   ui.TableColumn { title: "Time", width: :fixed(8), align: :right },
   ui.TableColumn { title: " Fastest available team" },
 ]
+
+const place_columns = [
+  ui.TableColumn { title: "Name" },
+  ui.TableColumn { title: "Age", width: :fixed(4), align: :right },
+  ui.TableColumn { title: "Time", width: :fixed(8), align: :right },
+  ui.TableColumn { title: "", width: :fixed(32) },
+]
+
+const max_choice_rows = 12
 
 pub fn band_picker(plan: Plan, edit picker: BandPicker) -> Answer {
   (squad, event) = (plan.meet.squad, plan.meet.events[picker.event])
@@ -46,6 +55,54 @@ pub fn band_picker(plan: Plan, edit picker: BandPicker) -> Answer {
     if ui.is_pressed(:enter, help: "choose") { answer = :submitted }
     if ui.is_pressed(:escape, help: "cancel") { answer = :canceled }
     ui.label("")
+    ui.key_help()
+  })
+
+  answer
+}
+
+pub fn place_picker(plan: Plan, edit picker: PlacePicker, mistake: Mistake?) -> Answer {
+  (squad, event) = (plan.meet.squad, plan.meet.events[picker.event])
+  entry = event.entries[picker.entry]
+  stroke = stroke_of(event.relay, picker.leg)
+  title = "Team {picker.entry + 1}, {entry.band.title()}, leg {picker.leg + 1}: {stroke.title}"
+  var answer = Answer.undecided
+  ui.dialog("place", title, width: :fixed(width), () => {
+    count = picker.choices.size
+    picker.selected = ui.table_list(
+      "choices",
+      place_columns,
+      count,
+      picker.selected,
+      height: :fixed(min(count, max_choice_rows) + 1),
+      (row, column) => {
+        choice = picker.choices[row]
+        text: Text = match column {
+          0 => squad.swimmers[choice.swimmer].name
+          1 => "{squad.age(choice.swimmer)}"
+          2 => wording.leg_time(squad, event, choice.swimmer, picker.leg)
+          else => " {choice.note}"
+        }
+
+        style = Style {
+          dim: choice.standing is :unable,
+          color: if choice.standing is :substitute { :green } else { :usual },
+        }
+
+        ui.label(text, style: style, align: place_columns[column].align)
+      },
+    )
+
+    if count > 0 and ui.is_pressed(:enter, help: "fix here") { answer = :submitted }
+    is_substitute = picker.choices.get(picker.selected)?.standing is some(:substitute)
+    if is_substitute and ui.is_pressed(:char('s'), help: "swap in, fixing all four") {
+      answer = :substituted
+    }
+
+    is_fixed = entry.fixed[picker.leg] is not none
+    if is_fixed and ui.is_pressed(:char('o'), help: "open place") { answer = :unfixed }
+    if ui.is_pressed(:escape, help: "cancel") { answer = :canceled }
+    ui.text(mistake?.message else "", style: Style { color: :red, bold: true })
     ui.key_help()
   })
 

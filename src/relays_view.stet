@@ -11,7 +11,7 @@ import ./substitutes
 import ./wording
 
 const list_width = 31
-const title_width = 8
+const title_width = 10
 const shown_substitutes = 2
 const bold = Style { bold: true }
 const warning = Style { color: :red }
@@ -43,6 +43,19 @@ pub fn show(edit app: App) {
 }
 
 fn team_keys(edit app: App, event: Size, entry: Size) {
+  for leg, key in ['1', '2', '3', '4'] {
+    if ui.is_pressed(:char(key)) { app.open_choices(event, entry, leg) }
+  }
+
+  fixed = app.plan.meet.events[event].entries[entry].fixed
+  if app.plan.places(event, entry) != fixed and ui.is_pressed(:char('f'), help: "fix team") {
+    app.fix_team(event, entry)
+  }
+
+  if fixed != relay.all_open and ui.is_pressed(:char('o'), help: "open team") {
+    app.unfix_team(event, entry)
+  }
+
   if ui.is_pressed(:char('b'), help: "band") { app.open_bands(event, entry) }
   if entry > 0 and ui.is_pressed(:char('['), help: "move up") {
     app.move_entry(event, entry, entry - 1)
@@ -111,16 +124,20 @@ fn team_details(plan: Plan, at: Size, entry: Size) {
     ui.label("")
     place_rows(plan, at, entry, leg)
   }
+
+  ui.spacer()
+  ui.label("1 to 4 choose a swimmer   * fixed", style: Style { dim: true })
 }
 
 fn place_rows(plan: Plan, at: Size, entry: Size, leg: Leg) {
   (squad, event) = (plan.meet.squad, plan.meet.events[at])
-  title = "{leg + 1} {stroke_of(event.relay, leg).title}"
+  mark = if event.entries[entry].fixed[leg] is none { " " } else { "*" }
+  title = "{leg + 1} {stroke_of(event.relay, leg).title.pad_end(6)} {mark}"
   if plan.places(at, entry)[leg] is some(swimmer) {
     can_swim = selection.obstacle(squad, event, swimmer, leg) is none
     swimmer_row(title, squad, event, swimmer, leg, if can_swim { bold } else { warning })
   } else {
-    ui.label("{title.pad_end(title_width)} open")
+    ui.label("{title} open")
   }
 
   for swimmer in substitutes.find(plan, at, entry, leg).first_items(shown_substitutes) {

@@ -42,13 +42,13 @@ fn is_substitute(plan: Plan, at: Size, entry: Size, leg: Leg, swimmer: Size) -> 
 }
 
 // The team with this swimmer in the leg, unless another of its places is empty.
-fn swapped(places: Places, leg: Leg, swimmer: Size) -> Team? {
+pub fn swapped(places: Places, leg: Leg, swimmer: Size) -> Team? {
   var changed = places
   changed[leg] = swimmer
   [try changed[0], try changed[1], try changed[2], try changed[3]]
 }
 
-fn is_legal(squad: Squad, event: Event, band: Band, team: Team) -> Bool {
+pub fn is_legal(squad: Squad, event: Event, band: Band, team: Team) -> Bool {
   claim result == rules.is_legal(squad, event, band, team)
 
   var women = 0

@@ -75,10 +75,10 @@ fn show_dialog(edit app: App) {
     :swimmer(_, form) => form_view.swimmer_form(edit form, app.mistake)
     :event(_, form) => form_view.event_form(edit form, app.mistake)
     :band(picker) => picker_view.band_picker(app.plan, edit picker)
+    :place(picker) => picker_view.place_picker(app.plan, edit picker, app.mistake)
   }
 
-  if answer is :submitted { app.submit_dialog() }
-  if answer is :canceled { app.close_dialog() }
+  app.answer_dialog(answer)
 }
 
 fn point_out(found: Mistake, edit shown: Mistake?) {

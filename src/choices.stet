@@ -1,0 +1,74 @@
+// The list that a place's swimmer is chosen from.
+import ./plan { Plan }
+import ./relay { Leg }
+import ./selection
+import ./substitutes
+import ./wording
+
+// These are in the order that they're listed.
+pub type Standing = current | substitute | other | unable
+
+// `note` says what choosing this swimmer would mean.
+pub data Choice { swimmer: Size, standing: Standing, note: Text }
+
+// The whole squad, with the likeliest choices first.
+pub fn for_place(plan: Plan, at: Size, entry: Size, leg: Leg) -> List<Choice> {
+  (squad, event) = (plan.meet.squad, plan.meet.events[at])
+  found = Set.of(substitutes.find(plan, at, entry, leg))
+  choices = squad.by_name().map(swimmer => {
+    if selection.obstacle(squad, event, swimmer, leg) is some(obstacle) {
+      Choice {
+        swimmer,
+        standing: :unable,
+        note: wording.obstacle(obstacle, squad, event, swimmer, leg),
+      }
+    } else if plan.places(at, entry)[leg] == swimmer {
+      Choice { swimmer, standing: :current, note: "has this place" }
+    } else if found.has(swimmer) {
+      Choice {
+        swimmer,
+        standing: :substitute,
+        note: "substitute, {effect(plan, at, entry, leg, swimmer)}",
+      }
+    } else {
+      Choice {
+        swimmer,
+        standing: :other,
+        note: whereabouts(plan, at, swimmer) else effect(plan, at, entry, leg, swimmer),
+      }
+    }
+  })
+
+  choices.sorted_by(choice => {
+    time = selection.leg_time(squad, event, choice.swimmer, leg)
+    (Int(choice.standing), time is none, time else 1)
+  })
+}
+
+// Where the swimmer already is in this event.
+fn whereabouts(plan: Plan, at: Size, swimmer: Size) -> Text? {
+  if plan.meet.events[at].fixed_place(swimmer) is some((entry, leg)) {
+    return "fixed in team {entry + 1}, leg {leg + 1}"
+  }
+
+  for entry in 0..plan.teams[at].size {
+    if plan.places(at, entry).find(swimmer) is some(leg) {
+      return "in team {entry + 1}, leg {leg + 1}"
+    }
+  }
+
+  none
+}
+
+// The team's total age and time, if the swimmer took this place and the other three stayed.
+fn effect(plan: Plan, at: Size, entry: Size, leg: Leg, swimmer: Size) -> Text {
+  (squad, event) = (plan.meet.squad, plan.meet.events[at])
+  team = substitutes.swapped(plan.places(at, entry), leg, swimmer) else return ""
+  ages = selection.total_age(squad, team)
+  if not event.entries[entry].band.has(ages) { return "ages {ages}, outside the band" }
+  if not substitutes.is_legal(squad, event, event.entries[entry].band, team) {
+    return "needs other changes"
+  }
+
+  "ages {ages}, {wording.team_time(squad, event, team)}"
+}
