@@ -36,6 +36,8 @@ pub type Page = squad | relays
 // A line of the relays page, which is an event's heading or one of its entries.
 pub data Row { event: Size, entry: Size? }
 
+pub data Notice { text: Text, is_warning: Bool = false }
+
 pub data App {
   plan: Plan,
   page: Page = :squad,
@@ -48,6 +50,10 @@ pub data App {
   mistake: Mistake? = none,
   // Why the latest changes aren't in the meet's file.
   save_problem: Text? = none,
+  // The meet whose entries are in the entries file, if that's known.
+  written: Meet? = none,
+  // This is shown until the next key.
+  notice: Notice? = none,
 }
 
 pub fn Stage.new(saved: Meet?) -> Stage {
@@ -229,4 +235,13 @@ fn App.fix_places(edit self, event: Size, entry: Size, places: Places) {
   @change((edit meet) => meet.set_fixed(event, entry, places)) catch _ {
     panic("a team's swimmers and substitutes aren't fixed elsewhere in its event")
   }
+}
+
+pub fn App.note_written(edit self) {
+  @written = @plan.meet
+  entered = @plan.teams.sum(teams => teams.count(team => team is not none))
+  missing = @plan.teams.sum(teams => teams.count(team => team is none))
+  var text = "Wrote the entries for {entered.with_noun("team", "teams")}."
+  if missing > 0 { text.add(" {missing} more couldn't be filled.") }
+  @notice = Notice { text, is_warning: missing > 0 }
 }

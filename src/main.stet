@@ -1,21 +1,24 @@
-// relays MEET
+// relays MEET ENTRIES
 //
-// An entry form for the relays at a Masters swim meet. The form is saved in MEET as it changes.
+// An entry form for the relays at a Masters swim meet. The form is saved in MEET as it changes,
+// and the entries are written to ENTRIES when the coach asks.
 import cli
 import io
 import screen_io { ScreenIo }
 import terminal
 import extra/term_ui as ui
-import ./app { App, Stage }
+import ./app { App, Notice, Stage }
 import ./meet_file { MeetFile }
+import ./sheet
 import ./view
 
 // Picks relay teams for a Masters swim meet.
 data Options {
-  meet: cli.File,  // where the form is kept, which is created if it's new
+  meet: cli.File,     // where the form is kept, which is created if it's new
+  entries: cli.File,  // where to write the entries, as text
 }
 
-Options is cli.Cli { meet as "MEET" }
+Options is cli.Cli { meet as "MEET", entries as "ENTRIES" }
 
 // How long the program has to finish after a signal such as SIGTERM.
 const time_to_stop = 5s
@@ -31,12 +34,25 @@ fn autosave(options: Options, edit file: MeetFile, edit app: App) {
   }
 }
 
+fn write_entries(options: Options, edit app: App) {
+  app.written = none
+  sheet.write(options.entries.path(), app.plan) catch e {
+    app.notice = Notice { text: "Can't write the entries: {e}", is_warning: true }
+    return
+  }
+
+  app.note_written()
+}
+
 // Takes over the terminal, runs the view until it ends, and then puts the terminal back.
 fn run_on_screen(options: Options, edit state: State) -> ui.Ending {
   (ending, received) = terminal.full_screen(time_to_stop, screen => with ScreenIo = screen.io() {
     ui.run(edit state, (edit draft, edit provider) => with ui.View = edit provider {
       view.show(edit draft.stage)
-      if edit draft.stage is :running(app) { autosave(options, edit draft.file, edit app) }
+      if edit draft.stage is :running(app) {
+        autosave(options, edit draft.file, edit app)
+        if ui.is_pressed(:char('w')) { write_entries(options, edit app) }
+      }
     })
   })
 
@@ -52,6 +68,14 @@ fn main() -> u8 {
   }
 
   var state = State { stage: Stage.new(file.meet()), file }
+  written = sheet.read(options.entries.path()) catch e {
+    return io.report(1, "relays: can't use the file for the entries: {e}")
+  }
+
+  if edit state.stage is :running(app) and written == sheet.text(app.plan).into_bytes() {
+    app.written = app.plan.meet
+  }
+
   ending = run_on_screen(options, edit state) catch e {
     return io.report(1, "relays: can't use the terminal: {e}")
   }

@@ -5,9 +5,10 @@ import server/scenarios {
   HostProcess, becomes_true, read_file, run_command, set_disk_fault, start_command, wait,
   write_file,
 }
+import ./examples { club_meet }
 import ./meet
 
-const arguments = "meet.json"
+const arguments = "meet.json entries.txt"
 const leave_full_screen = "\x1b[?1049l"
 const erase_field = "\x15"
 
@@ -130,5 +131,53 @@ test "it says so if there's no terminal" with scenarios {
   on_machine(() => {
     result = run_command(arguments)
     expect result.exit_code == 1 and result.stderr.contains("can't use the terminal")
+  })
+}
+
+test "w writes the teams on the screen, and the screen says when they're out of date"
+    with scenarios {
+  on_machine(() => {
+    write_file("meet.json", club_meet().to_json())
+    first = start_form()
+    press(first, "\taEvent 1\rt\rt\rt\r", "no team")
+    expect read_file("entries.txt") is none
+    press(first, "w", "Wrote the entries for 2 teams. 1 more couldn't be filled.")
+    expect read_file("entries.txt") is some(text)
+      and text.contains("band 120-159, total age 150, entry time 1:54.00")
+    first.type_text("q")
+    expect first.wait_for_exit(5s) == 0
+
+    second = start_form()
+    press(second, "", "Entries written")
+    press(second, " ", "Entries not written")
+    press(second, "w", "Entries written")
+    expect read_file("entries.txt") is some(text) and not text.contains("Ann")
+  })
+}
+
+test "a w that's typed into a form writes nothing" with scenarios {
+  on_machine(() => {
+    press(start_new_meet(), "aEwan", "Ewan")
+    expect read_file("entries.txt") is none
+  })
+}
+
+test "entries that can't be written aren't shown as written" with scenarios {
+  on_machine(() => {
+    program = start_new_meet()
+    set_disk_fault(:full)
+    press(program, "w", "Can't write the entries")
+    expect screen(program).contains("Entries not written")
+  })
+}
+
+test "the entries never overwrite the meet" with scenarios {
+  on_machine(() => {
+    program = start_command("meet.json meet.json", has_terminal: true)
+    press(program, "State Relays\t31/12/2027\r", "Ages on 31/12/2027")
+    wait(1s)
+    press(program, "w", "something other than relay")
+    expect run_command("entries.txt meet.json", has_terminal: true).exit_code == 1
+    expect saved_name() == "State Relays"
   })
 }

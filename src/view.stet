@@ -35,6 +35,11 @@ fn ask_for_meet(edit form: MeetForm, edit mistake: Mistake?) -> Meet? {
 }
 
 fn show_app(edit app: App) {
+  ui.intercept_keys(_ => {
+    app.notice = none
+    false
+  })
+
   header(app)
   match app.page {
     :squad => squad_view.show(edit app)
@@ -47,10 +52,7 @@ fn show_app(edit app: App) {
 
   if ui.is_pressed(:char('m')) { app.dialog = :meet(MeetForm.of(app.plan.meet)) }
   if ui.is_pressed(:char('q')) { ui.quit() }
-  if app.save_problem is some(problem) {
-    ui.text("Not saved: {problem}", style: Style { color: :red, bold: true })
-  }
-
+  messages(app)
   ui.key_help()
   show_dialog(edit app) catch found { point_out(found, edit app.mistake) }
 }
@@ -58,14 +60,33 @@ fn show_app(edit app: App) {
 fn header(app: App) {
   ui.row(gap: 2, padding: (1, 0), () => {
     ui.label(app.plan.meet.name, style: Style { bold: true }, width: :fill)
+    if app.written == app.plan.meet {
+      ui.label("Entries written", style: Style { color: :green })
+    } else {
+      ui.label("Entries not written", style: Style { color: :yellow })
+    }
+
     ui.label("Ages on {dates.format(app.plan.meet.squad.age_date)}")
   })
 
   ui.row(gap: 1, padding: (1, 0), () => {
     ui.label(" Squad ", style: Style { reverse: app.page is :squad })
     ui.label(" Relays ", style: Style { reverse: app.page is :relays })
-    ui.label("Tab page  m meet  q quit", style: Style { dim: true }, align: :right, width: :fill)
+    ui.label(
+      "Tab page  m meet  w write  q quit",
+      style: Style { dim: true },
+      align: :right,
+      width: :fill,
+    )
   })
+}
+
+fn messages(app: App) {
+  warning = Style { color: :red, bold: true }
+  if app.save_problem is some(problem) { ui.text("Not saved: {problem}", style: warning) }
+  if app.notice is some(notice) {
+    ui.text(notice.text, style: if notice.is_warning { warning } else { Style { color: :green } })
+  }
 }
 
 fn show_dialog(edit app: App) {

@@ -1,0 +1,94 @@
+// The written entries: a plain text sheet to send to the meet, or to print for the day.
+import file_changes
+import unicode
+import ./dates
+import ./plan { Plan }
+import ./relay { stroke_of }
+import ./search { Team }
+import ./selection
+import ./substitutes
+import ./wording
+
+const heading = "RELAY ENTRIES"
+const listed_substitutes = 3
+
+pub data OtherFile {}
+
+OtherFile is Shown {
+  fn text(self) -> LogLine { "that file holds something other than relay entries" }
+}
+
+pub fn read(path: Path) -> List<u8>? { existing(path).bytes }
+
+pub fn write(path: Path, plan: Plan) { existing(path).replace_if_unchanged(path, text(plan)) }
+
+// This refuses any other file, so that a slip on the command line can't overwrite the meet.
+fn existing(path: Path) -> file_changes.Snapshot {
+  found = file_changes.snapshot(path)
+  if found.bytes is some(bytes) and not bytes.is_empty() and not bytes.starts_with(heading) {
+    fail OtherFile {}
+  }
+
+  found
+}
+
+pub fn text(plan: Plan) -> Text {
+  squad = plan.meet.squad
+  var entered = "", left_out = ""
+  for at, event in plan.meet.events {
+    if plan.teams[at].any(picked => picked is not none) {
+      entered.add("\n{event.name}: {event.kind()}\n")
+    }
+
+    for entry, picked in plan.teams[at] {
+      if picked is some(team) {
+        entered.add("\n{team_text(plan, at, entry, team)}")
+      } else {
+        left_out.add(
+          "  {event.name}, team {entry + 1}: {wording.why_no_team(squad, event, entry)}\n"
+        )
+      }
+    }
+  }
+
+  var sheet = "{heading}\n{plan.meet.name}\nAges on {dates.format(squad.age_date)}\n{entered}"
+  if not left_out.is_empty() { sheet.add("\nNOT ENTERED\n{left_out}") }
+  sheet
+}
+
+fn team_text(plan: Plan, at: Size, entry: Size, team: Team) -> Text {
+  (squad, event) = (plan.meet.squad, plan.meet.events[at])
+  rows = relay.legs.map(leg => {
+    swimmer = squad.swimmers[team[leg]]
+    cells: List<Text> = [
+      "    {leg + 1} {stroke_of(event.relay, leg).title}",
+      swimmer.name,
+      dates.format(swimmer.born),
+      "{squad.age(team[leg])}",
+      wording.leg_time(squad, event, team[leg], leg),
+    ]
+    cells
+  })
+
+  band = event.entries[entry].band
+  "  Team {entry + 1}, band {band.title()}, total age {selection.total_age(squad, team)}, "
+    + "entry time {wording.team_time(squad, event, team)}\n"
+    + unicode.format_table(rows, [:left, :left, :left, :right, :right])
+    + substitutes_text(plan, at, entry, team)
+}
+
+fn substitutes_text(plan: Plan, at: Size, entry: Size, team: Team) -> Text {
+  swimmers = plan.meet.squad.swimmers
+  var lines = ""
+  for leg in relay.legs {
+    found = substitutes.find(plan, at, entry, leg)
+      .first_items(listed_substitutes)
+      .map(swimmer => swimmers[swimmer].name)
+    if not found.is_empty() {
+      lines.add("      for {swimmers[team[leg]].name}: {found.join("; ")}\n")
+    }
+  }
+
+  if lines.is_empty() { return "    No substitute keeps the band.\n" }
+  "    Any one of these substitutes keeps the band:\n{lines}"
+}

@@ -1,0 +1,42 @@
+import ./examples { club_meet }
+
+test "the sheet has each team and its substitutes, and then those that couldn't be entered" {
+  var club = club_meet()
+  club.add_event("Event 1", :open, :medley)
+  club.add_entry(0, :from_120)
+  club.add_entry(0, :from_320)
+  club.add_event("Event 2", :mixed, :freestyle)
+  club.add_entry(1, :from_160)
+  club.add_event("Event 3", :men, :medley)
+  expect text(Plan.new(club)) == """
+    RELAY ENTRIES
+    State Relays
+    Ages on 31/12/2027
+
+    Event 1: Open medley relay
+
+      Team 1, band 120-159, total age 150, entry time 2:11.00
+        1 Back    Ann  15/06/1997  30  33.00
+        2 Breast  Bob  15/06/1992  35  35.00
+        3 Fly     Dev  15/06/1982  45  33.00
+        4 Free    Cat  15/06/1987  40  30.00
+        No substitute keeps the band.
+
+    Event 2: Mixed freestyle relay
+
+      Team 1, band 160-199, total age 160, entry time 1:57.00
+        1 Free  Eve  15/06/1977  50  33.00
+        2 Free  Dev  15/06/1982  45  29.00
+        3 Free  Bob  15/06/1992  35  27.00
+        4 Free  Ann  15/06/1997  30  28.00
+        Any one of these substitutes keeps the band:
+          for Eve: Fay
+          for Dev: Gus
+          for Bob: Gus
+          for Ann: Cat; Fay
+
+    NOT ENTERED
+      Event 1, team 2: No four available swimmers fit 320-359.
+
+    """
+}
