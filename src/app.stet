@@ -38,8 +38,12 @@ pub data Row { event: Size, entry: Size? }
 
 pub data Notice { text: Text, is_warning: Bool = false }
 
+// The meet before a change, and what was selected, so that undoing it shows what came back.
+pub data Past { meet: Frozen<Meet>, page: Page, row: Size, swimmer: Size }
+
 pub data App {
   plan: Plan,
+  history: List<Past> = [],
   page: Page = :squad,
   // A position in `rows()`, unless there are no events.
   row: Size = 0,
@@ -66,7 +70,19 @@ pub fn App.new(meet: Meet) -> App { App { plan: Plan.new(meet) } }
 fn App.change<E>(edit self, apply: fn(edit Meet) fails E) {
   var changed = copy @plan.meet
   apply(edit changed)
+  if changed == @plan.meet { return }
+  @history.push(Past { meet: Frozen.of(@plan.meet), page: @page, row: @row, swimmer: @swimmer })
   @plan = @plan.revised(changed)
+}
+
+pub fn App.undo(edit self) {
+  past = @history.pop() else {
+    @notice = Notice { text: "There's nothing to undo." }
+    return
+  }
+
+  @plan = @plan.revised(past.meet)
+  (@page, @row, @swimmer) = (past.page, past.row, past.swimmer)
 }
 
 fn App.close_dialog(edit self) {
@@ -121,6 +137,7 @@ pub fn App.toggle_coming(edit self) {
 pub fn App.remove_swimmer(edit self) {
   row = @plan.meet.squad.by_name().find(@swimmer) else panic("the selected swimmer is in the squad")
   swimmer = @swimmer
+  @notice = Notice { text: "Deleted {@plan.meet.squad.swimmers[swimmer].name}. Press u to undo." }
   @change((edit meet) => meet.remove_swimmer(swimmer))
   order = @plan.meet.squad.by_name()
   @swimmer = order.get(row) else order.last() else 0
@@ -178,6 +195,13 @@ pub fn App.move_entry(edit self, event: Size, from: Size, to: Size) {
 }
 
 pub fn App.remove_row(edit self, row: Row) {
+  what: Text = if row.entry is some(entry) {
+    "team {entry + 1}"
+  } else {
+    @plan.meet.events[row.event].name
+  }
+
+  @notice = Notice { text: "Deleted {what}. Press u to undo." }
   @change((edit meet) => {
     if row.entry is some(entry) {
       meet.remove_entry(row.event, entry)

@@ -51,6 +51,7 @@ fn show_app(edit app: App) {
   }
 
   if ui.is_pressed(:char('m')) { app.dialog = :meet(MeetForm.of(app.plan.meet)) }
+  if ui.is_pressed(:char('u')) { app.undo() }
   if ui.is_pressed(:char('q')) { ui.quit() }
   messages(app)
   ui.key_help()
@@ -73,7 +74,7 @@ fn header(app: App) {
     ui.label(" Squad ", style: Style { reverse: app.page is :squad })
     ui.label(" Relays ", style: Style { reverse: app.page is :relays })
     ui.label(
-      "Tab page  m meet  w write  q quit",
+      "Tab page  m meet  w write  u undo  q quit",
       style: Style { dim: true },
       align: :right,
       width: :fill,

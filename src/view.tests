@@ -1,5 +1,7 @@
 // These tests type into the view, which a Session runs with no terminal.
+import random
 import ./examples { club_meet }
+import ./plan { Plan }
 import ./relay
 
 const up = "\x1b[A"
@@ -75,8 +77,9 @@ test "a swimmer who isn't coming still isn't after an edit" {
 
 test "swimmers are deleted one after another" {
   var desk = Desk.new(club_meet())
-  screen = desk.press("{down}dd")
-  expect screen.contains("Ann") and not screen.contains("Bob") and not screen.contains("Cat")
+  screen = desk.words("{down}dd")
+  expect screen.contains("Ann F") and not screen.contains("Bob") and screen.count("Cat") == 1
+  expect screen.contains("Deleted Cat.")
   expect desk.press("ddddddd").contains("Nobody is in the squad yet.")
 }
 
@@ -200,4 +203,57 @@ test "a swimmer is taken from a suggested team, but not from a fixed place" {
 test "a swimmer who can't swim the leg can't be fixed in it" {
   var desk = medley_desk()
   expect desk.press("3{end}\r").contains("Hal has no fly time.")
+}
+
+test "undo brings back a deleted swimmer, in their fixed place" {
+  var desk = freestyle_desk()
+  expect desk.press("f\td").contains("Deleted Ann. Press u to undo.")
+  expect desk.teams("\t") == ["Eve* Dev* Bob* Cat"]
+  screen = desk.press("u")
+  expect screen.contains("8 of 8 coming") and not screen.contains("Deleted")
+  expect desk.teams("") == ["Eve* Dev* Bob* Ann*"]
+  expect desk.press("uuuu").contains("nothing to undo") and desk.app().plan.meet == club_meet()
+}
+
+// Single keys, and whole forms, which random letters would never fill in.
+const moves: List<Text> = [
+  "\t",
+  "\r",
+  " ",
+  "1",
+  "2",
+  "3",
+  "4",
+  "b",
+  "d",
+  "f",
+  "o",
+  "s",
+  "t",
+  "u",
+  "[",
+  "]",
+  up,
+  down,
+  down,
+  end,
+  escape,
+  "t\r",
+  "aEvent 2\t\t{right}\r",
+  "aIvy\t1/1/1950\tf\t50\t50\t50\t50\r",
+  "m\t{erase_field}1/1/2000\r",
+]
+
+test "whatever is pressed, the teams are up to date and it can all be undone" (seed: u32) {
+  var rng = random.new(seed), desk = freestyle_desk()
+  desk.session.resize((1 + rng.below(100), 1 + rng.below(30)))
+  for _ in 0..40 {
+    _ = desk.press(moves[rng.below(moves.size)])
+    plan = desk.app().plan
+    expect plan.teams == Plan.new(Meet.from_json(plan.meet.to_json())).teams
+  }
+
+  _ = desk.press(escape)
+  _ = desk.press("u".repeat(desk.app().history.size))
+  expect desk.app().plan.meet == club_meet()
 }
