@@ -64,7 +64,9 @@ pub fn Stage.new(saved: Meet?) -> Stage {
   if saved is some(meet) { :running(App.new(meet)) } else { :setup(MeetForm {}, none) }
 }
 
-pub fn App.new(meet: Meet) -> App { App { plan: Plan.new(meet) } }
+pub fn App.new(meet: Meet) -> App {
+  App { plan: Plan.new(meet), swimmer: meet.squad.by_name().first() else 0 }
+}
 
 // Every change to the meet goes through here. One that fails changes nothing.
 fn App.change<E>(edit self, apply: fn(edit Meet) fails E) {

@@ -12,13 +12,16 @@ import ./wording
 
 const list_width = 31
 const title_width = 10
-const shown_substitutes = 2
 const bold = Style { bold: true }
 const warning = Style { color: :red }
 
 pub fn show(edit app: App) {
   ui.row(height: :fill, () => {
-    ui.panel("Events", width: :fixed(list_width), () => event_list(edit app))
+    ui.panel(
+      "Events",
+      width: if app.plan.teams.is_empty() { :fill } else { :fixed(list_width) },
+      () => event_list(edit app),
+    )
     if app.selected_row() is some(row) {
       event = app.plan.meet.events[row.event]
       ui.panel("{event.name}: {event.kind()}", width: :fill, () => {
@@ -48,21 +51,19 @@ fn team_keys(edit app: App, event: Size, entry: Size) {
   }
 
   fixed = app.plan.meet.events[event].entries[entry].fixed
-  if app.plan.places(event, entry) != fixed and ui.is_pressed(:char('f'), help: "fix team") {
+  if app.plan.places(event, entry) != fixed and ui.is_pressed(:char('f'), help: "fix") {
     app.fix_team(event, entry)
   }
 
-  if fixed != relay.all_open and ui.is_pressed(:char('o'), help: "open team") {
+  if fixed != relay.all_open and ui.is_pressed(:char('o'), help: "open") {
     app.unfix_team(event, entry)
   }
 
   if ui.is_pressed(:char('b'), help: "band") { app.open_bands(event, entry) }
-  if entry > 0 and ui.is_pressed(:char('['), help: "move up") {
-    app.move_entry(event, entry, entry - 1)
-  }
+  if entry > 0 and ui.is_pressed(:char('['), help: "up") { app.move_entry(event, entry, entry - 1) }
 
   is_last = entry + 1 == app.plan.teams[event].size
-  if not is_last and ui.is_pressed(:char(']'), help: "move down") {
+  if not is_last and ui.is_pressed(:char(']'), help: "down") {
     app.move_entry(event, entry, entry + 1)
   }
 }
@@ -120,16 +121,19 @@ fn team_details(plan: Plan, at: Size, entry: Size) {
     ui.text(wording.why_no_team(squad, event, entry), style: warning)
   }
 
-  for leg in relay.legs {
-    ui.label("")
-    place_rows(plan, at, entry, leg)
-  }
+  // All four swimmers come first, then a substitute each, then gaps, and then more substitutes.
+  ui.with_size(
+    (_, rows) => for leg in relay.legs {
+      has_gap = rows / 4 >= 3
+      if has_gap { ui.label("") }
+      place_rows(plan, at, entry, leg, max(rows / 4 - if has_gap { 2 } else { 1 }, 0))
+    }
+  )
 
-  ui.spacer()
   ui.label("1 to 4 choose a swimmer   * fixed", style: Style { dim: true })
 }
 
-fn place_rows(plan: Plan, at: Size, entry: Size, leg: Leg) {
+fn place_rows(plan: Plan, at: Size, entry: Size, leg: Leg, shown_substitutes: Size) {
   (squad, event) = (plan.meet.squad, plan.meet.events[at])
   mark = if event.entries[entry].fixed[leg] is none { " " } else { "*" }
   title = "{leg + 1} {stroke_of(event.relay, leg).title.pad_end(6)} {mark}"

@@ -90,5 +90,5 @@ fn substitutes_text(plan: Plan, at: Size, entry: Size, team: Team) -> Text {
   }
 
   if lines.is_empty() { return "    No substitute keeps the band.\n" }
-  "    Any one of these substitutes keeps the band:\n{lines}"
+  "    Any one substitute keeps the band. Each may swim only once in the event.\n{lines}"
 }

@@ -29,7 +29,7 @@ test "the sheet has each team and its substitutes, and then those that couldn't 
         2 Free  Dev  15/06/1982  45  29.00
         3 Free  Bob  15/06/1992  35  27.00
         4 Free  Ann  15/06/1997  30  28.00
-        Any one of these substitutes keeps the band:
+        Any one substitute keeps the band. Each may swim only once in the event.
           for Eve: Fay
           for Dev: Gus
           for Bob: Gus

@@ -54,7 +54,7 @@ fn show_app(edit app: App) {
   if ui.is_pressed(:char('u')) { app.undo() }
   if ui.is_pressed(:char('q')) { ui.quit() }
   messages(app)
-  ui.key_help()
+  if app.dialog is none { ui.key_help() } else { ui.label("") }
   show_dialog(edit app) catch found { point_out(found, edit app.mistake) }
 }
 

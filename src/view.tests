@@ -257,3 +257,16 @@ test "whatever is pressed, the teams are up to date and it can all be undone" (s
   _ = desk.press("u".repeat(desk.app().history.size))
   expect desk.app().plan.meet == club_meet()
 }
+
+test "a short screen drops substitutes before it drops a swimmer" {
+  var desk = freestyle_desk()
+  desk.session.resize((80, each(11..30)))
+  expect desk.words("").contains("4 Free Ann 30 28.00")
+}
+
+test "the squad opens at its first name" {
+  var club = club_meet()
+  club.add_swimmer(examples.swimmer("Abe", none, 60, [0, 0, 0, 40]))
+  var desk = Desk.new(club)
+  expect desk.press("d").contains("Deleted Abe.")
+}
