@@ -20,6 +20,23 @@ pub type Meet {
     }
   }
 
+  // Nobody is fixed twice in one event.
+  claim every event in @events { is_fixed_once(event.entries) }
+
+spec fn is_fixed_once(entries: [Entry]) -> Bool {
+  every first in 0..entries.size {
+    every second in 0..entries.size {
+      every leg in 0..4 {
+        every other_leg in 0..4 {
+          entries[first].fixed[leg] is none
+            or entries[first].fixed[leg] != entries[second].fixed[other_leg]
+            or (first == second and leg == other_leg)
+        }
+      }
+    }
+  }
+}
+
 pub Meet is Json { is_saved = true }
 
 // If a swimmer or an event were listed twice, someone could be picked twice for one event.
@@ -119,15 +136,17 @@ pub fn Meet.set_fixed(edit self, event: Size, entry: Size, fixed: Places) {
     if fixed[leg] is some(swimmer) { swimmer < @squad.swimmers.size }
   }
 
-  var changed = copy @events[event]
-  changed.entries[entry].fixed = relay.all_open
+  claim if fails { self == old self }
+  claim if succeeds { @events[event].entries[entry].fixed == fixed }
+
   for leg in 0..4 {
     swimmer = fixed[leg] else continue
-    if changed.fixed_place(swimmer) is not none { fail AlreadyFixed { swimmer } }
-    changed.entries[entry].fixed[leg] = swimmer
+    if fixed[..leg].has(swimmer) or @events[event].is_fixed_outside(entry, swimmer) {
+      fail AlreadyFixed { swimmer }
+    }
   }
 
-  @events[event] = changed
+  @events[event].entries[entry].fixed = fixed
 }
 
 fn check_names(all_names: [Name]) {

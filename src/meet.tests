@@ -68,3 +68,8 @@ test "a file that fixes someone who isn't in the squad is refused" {
   saved = json.encode(with_fixed([7, none, none, none], relay.all_open))
   expect Meet.from_json(saved.replace("[7,", "[8,")) fails json.Error { .. }
 }
+
+test "a file that fixes someone twice in an event is refused" {
+  saved = json.encode(with_fixed([7, none, none, none], [6, none, none, none]))
+  expect Meet.from_json(saved.replace("[7,", "[6,")) fails json.Error { .. }
+}

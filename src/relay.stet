@@ -56,6 +56,10 @@ pub data Event { name: Name, category: Category, relay: Relay, entries: List<Ent
 
 pub fn Event.kind(self) -> Text { "{@category.title} {@relay.title.lower_ascii()} relay" }
 
+pub fn Event.is_fixed_outside(self, entry: Size, swimmer: Size) -> Bool {
+  any other in 0..@entries.size { other != entry and @entries[other].fixed.has(swimmer) }
+}
+
 // The entry and the leg in which this swimmer is fixed.
 pub fn Event.fixed_place(self, swimmer: Size) -> (Size, Leg)? {
   for at, entry in @entries {

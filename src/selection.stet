@@ -120,7 +120,5 @@ pub fn is_free(event: Event, entry: Size, teams: [Team?], swimmer: Size) -> Bool
   claim result == not rules.is_spoken_for(event, entry, teams, swimmer)
 
   if teams.any(picked => picked is some(team) and team.has(swimmer)) { return false }
-  every other in 0..event.entries.size {
-    other == entry or not event.entries[other].fixed.has(swimmer)
-  }
+  not event.is_fixed_outside(entry, swimmer)
 }
