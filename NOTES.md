@@ -20,3 +20,24 @@
 5. Nobody is entered who isn't coming, or who can't swim that leg.
 6. A substitute keeps the team in its band, and isn't already swimming in that event.
 7. What I've typed isn't lost, and the written entries are the teams that I saw.
+
+## Other rules
+- A swimmer has one time for each stroke, so all of a meet's relays are taken to be one distance. A
+  team's entry time is the sum of its four, with no allowance for changeovers.
+- A swimmer with no time for a stroke can't swim it, even in a fixed place. Enter an estimate.
+- A swimmer whose sex is blank can swim only in open events.
+- Someone born on 29 February is a year older on 1 March in other years.
+- Of teams with the same time, the one with the lowest total age is suggested. The order of a
+  freestyle team's open places has no meaning, so fix those that matter.
+- If a fixed swimmer pulls out or can no longer swim their leg, they stay fixed, and the entry has no
+  team until the coach deals with it. Deleting a swimmer opens their places.
+- A swimmer can be fixed out of a suggested team, but not out of another team's fixed place. Choosing
+  someone who is fixed in another leg of the same team swaps the two legs.
+- Each substitute keeps the band if they're the only change. One may be offered to several teams.
+  The sheet lists the three fastest for each place, and a place's own list has them all.
+- An entry with no team is listed at the end of the sheet as not entered, with the reason.
+- No two swimmers, and no two events, have the same name, whatever the case or spacing.
+- Undo goes back as far as the start of this run.
+- The meet's file is never overwritten if it can't be read, or if something else has changed it. The
+  screen then says that the form isn't saved, and it's printed on the way out.
+- The entries overwrite only an empty file or an earlier sheet.
