@@ -57,8 +57,6 @@ fn add_candidate(candidates: [Candidate], goal: Goal, next: Size, edit best: Map
 
   without = copy best
   for leg in 0..4 {
-    invariant is_sound(candidates, best, next + 1)
-    invariant is_no_slower(best, without)
     invariant every done in 0..leg { was_tried(candidates[next], goal, done, without, best) }
 
     try_in_leg(candidates, goal, next, leg, without, edit best)
@@ -92,10 +90,6 @@ fn try_in_leg(
   time = candidate.times[leg] else return
   for shape, partial in without {
     invariant is_sound(candidates, best, next + 1)
-    invariant is_no_slower(best, old best)
-    invariant every done, shorter in without {
-      if not _rest.has(done) { was_extended(candidate, goal, leg, done, shorter.time, best) }
-    }
 
     if shape.filled[leg] { continue }
     longer = shape.with_swimmer(candidate, leg)

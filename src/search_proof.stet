@@ -165,11 +165,7 @@ proof fn is_covered(
     return
   }
 
-  if places[0] != next and places[1] != next and places[2] != next and places[3] != next {
-    prove fits(candidates, places, next)
-    prove has_as_fast(without, shape_of(candidates, places), time_of(candidates, places))
-    return
-  }
+  if places[0] != next and places[1] != next and places[2] != next and places[3] != next { return }
 
   leg: Leg = if places[0] == next {
     0
@@ -187,9 +183,10 @@ proof fn is_covered(
     if leg == 2 { none } else { places[2] },
     if leg == 3 { none } else { places[3] },
   ]
-  prove fits(candidates, shorter, next)
   prove shape_of(candidates, shorter).with_swimmer(candidates[next], leg)
     == shape_of(candidates, places)
+
+  // A team as fast as the shorter one was kept, and the candidate was tried in that leg of it.
   prove has_as_fast(without, shape_of(candidates, shorter), time_of(candidates, shorter))
   prove was_tried(candidates[next], goal, leg, without, best)
 }

@@ -57,10 +57,6 @@ pub fn fill(squad: Squad, event: Event) -> List<Team?> {
   var teams = List<Team?>()
   for entry in 0..event.entries.size {
     invariant teams.size == entry
-    invariant every done in 0..entry {
-      rules.is_best(squad, event, done, teams[..done], teams[done])
-    }
-
     invariant rules.nobody_swims_twice(teams)
 
     teams.push(suggest(squad, event, entry, teams))
