@@ -68,3 +68,10 @@ test "losing someone who wasn't picked doesn't change the team" (seed: u32) {
 }
 
 expect fastest([], Goal { min_age: 0, max_age: 100, women: 0 }) is none
+
+test "of teams that tie, the youngest is picked" {
+  candidates =
+    [50, 20, 40, 60, 30].map(age => Candidate { age, counts_as_woman: false, times: [3000; 4] })
+  expect fastest(candidates, Goal { min_age: 120, max_age: 199, women: 0 }) is some(team)
+    and not team.has(3)
+}
