@@ -12,7 +12,7 @@ const label_width = 12
 pub fn meet_form(edit form: MeetForm, mistake: Mistake?) -> Answer {
   dialog("The meet", mistake, () => {
     field("Name", edit form.name, "NSW State Relay Meet")
-    field("Ages on", edit form.age_date, "the date that the meet states, as day/month/year")
+    field("Ages on", edit form.age_date, "the meet's stated date, as day/month/year")
   })
 }
 
