@@ -1,5 +1,4 @@
 // All that the coach has entered for one meet.
-import arrays
 import json { Json }
 import time { Date }
 import ./names { Name }
@@ -90,10 +89,14 @@ pub fn Meet.remove_swimmer(edit self, swimmer: Size) {
 }
 
 fn renumbered(fixed: Places, removed: Size) -> Places {
-  arrays.map(fixed, place => {
-    swimmer = try place
-    if swimmer == removed { none } else if swimmer > removed { swimmer - 1 } else { swimmer }
-  })
+  var places = relay.all_open
+  for leg in 0..4 {
+    swimmer = fixed[leg] else continue
+    if swimmer < removed { places[leg] = swimmer }
+    if swimmer > removed { places[leg] = swimmer - 1 }
+  }
+
+  places
 }
 
 pub fn Meet.add_event(edit self, name: Name, category: Category, relay: Relay) {

@@ -1,4 +1,3 @@
-import arrays
 import random
 
 // Ages and times come from narrow ranges, so that ties and teams at the edge of a band are common.
@@ -6,9 +5,11 @@ fn some_candidates(edit rng: random.Rng, count: Int) -> List<Candidate> {
   List.filled_by(count, _ => Candidate {
     age: 20 + rng.below(6),
     counts_as_woman: rng.below(2) == 0,
-    times: arrays.map([0; 4], _ => SwimTime.of(rng.below(5))),
+    times: [some_time(edit rng), some_time(edit rng), some_time(edit rng), some_time(edit rng)],
   })
 }
+
+fn some_time(edit rng: random.Rng) -> SwimTime? { SwimTime.of(rng.below(5)) }
 
 fn some_goal(edit rng: random.Rng) -> Goal {
   min_age = 80 + rng.below(20)

@@ -1,5 +1,4 @@
 // Who may swim where, and the team that's suggested for each entry.
-import arrays
 import ./relay { Category, Event, Leg, stroke_of }
 import ./rules
 import ./search { Candidate, Goal, Team }
@@ -42,11 +41,12 @@ pub fn total_age(squad: Squad, team: Team) -> Int {
 pub fn total_time(squad: Squad, event: Event, team: Team) -> Int {
   claim result == rules.time_of(squad, event, team)
 
-  times = arrays.map(
-    relay.legs,
-    leg => leg_time(squad, event, team[leg], leg) else panic("nobody is picked without a time"),
-  )
-  times[0] + times[1] + times[2] + times[3]
+  var total = 0
+  for leg in 0..4 {
+    total += leg_time(squad, event, team[leg], leg) else panic("nobody is picked without a time")
+  }
+
+  total
 }
 
 // A team for each of the event's entries, or none for one that can't be filled.
@@ -98,16 +98,21 @@ fn candidate(squad: Squad, event: Event, entry: Size, above: [Team?], swimmer: S
     return Candidate { age: 0, counts_as_woman: false, times: [none; 4] }
   }
 
-  is_available = is_free(event, entry, above, swimmer)
-  fixed = event.entries[entry].fixed
+  var times: [SwimTime?; 4] = [none; 4]
+  if is_free(event, entry, above, swimmer) {
+    fixed = event.entries[entry].fixed
+    for leg in 0..4 {
+      is_theirs = fixed[leg] is none or fixed[leg] == swimmer
+      if is_theirs and obstacle(squad, event, swimmer, leg) is none {
+        times[leg] = leg_time(squad, event, swimmer, leg)
+      }
+    }
+  }
+
   Candidate {
     age,
     counts_as_woman: event.category is :mixed and squad.swimmers[swimmer].sex is some(:female),
-    times: arrays.map(relay.legs, leg => {
-      is_theirs = fixed[leg] is none or fixed[leg] == swimmer
-      may_swim = is_available and is_theirs and obstacle(squad, event, swimmer, leg) is none
-      if may_swim { leg_time(squad, event, swimmer, leg) } else { none }
-    }),
+    times,
   }
 }
 
