@@ -1,5 +1,6 @@
 // Relay events, and the teams that the coach asks for in each.
 import ./names { Name }
+import ./rules
 import ./squad { Stroke }
 
 // A place in a team, in swimming order.
@@ -26,7 +27,11 @@ pub table Band | low: Int | high: Int {
 
 pub fn Band.title(self) -> Text { "{@low}-{@high}" }
 
-pub fn Band.has(self, total_age: Int) -> Bool { @low <= total_age <= @high }
+pub fn Band.has(self, total_age: Int) -> Bool {
+  claim result == rules.is_in_band(self, total_age)
+
+  @low <= total_age <= @high
+}
 
 pub table Relay | title: Str {
   freestyle     | "Freestyle"
@@ -74,4 +79,10 @@ pub fn Event.fixed_place(self, swimmer: Size) -> (Size, Leg)? {
 test "every total from 72 to 399 is in one band" {
   total = each(70..402)
   expect Band.all.count(band => band.has(total)) == if 72 <= total < 400 { 1 } else { 0 }
+}
+
+test "a band is shown and saved under its own limits" {
+  expect Band.all.map(band => band.title()).join(" ")
+    == "72-119 120-159 160-199 200-239 240-279 280-319 320-359 360-399"
+  expect Band.all.all(band => band.name == "from_{band.low}")
 }

@@ -85,8 +85,13 @@ pub spec fn is_legal(squad: Squad, event: Event, band: Band, team: Team) -> Bool
     and team[1] != team[2]
     and team[1] != team[3]
     and team[2] != team[3]
-    and band.low <= age_of(squad, team) <= band.high
+    and is_in_band(band, age_of(squad, team))
     and (event.category is not :mixed or women_in(squad, team) == 2)
+}
+
+// The first band is 72-119, and the rest go up in steps of 40 from 120, as far as 399.
+pub spec fn is_in_band(band: Band, total_age: Int) -> Bool {
+  72 <= total_age <= 399 and Int(band) == if total_age < 120 { 0 } else { total_age / 40 - 2 }
 }
 
 pub spec fn can_swim(squad: Squad, event: Event, at: Size, leg: Leg) -> Bool {
