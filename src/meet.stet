@@ -22,6 +22,50 @@ pub type Meet {
   // Nobody is fixed twice in one event.
   claim every event in @events { is_fixed_once(event.entries) }
 
+  // A change leaves every fixed place as it was. Each exception claims just what it does instead.
+  claim every method except [remove_swimmer, remove_event, remove_entry, swap_entries, set_fixed] {
+    keeps_fixed_places(old self, self)
+  }
+
+  // A place holds a position in the squad, so that has to go on meaning the same person.
+  claim every method except [remove_swimmer, replace_swimmer] {
+    every at, was in (old self).squad.swimmers {
+      @squad.swimmers.get(at) is some(now) and now == Swimmer { ..was, is_coming: now.is_coming }
+    }
+  }
+
+// Every entry is still there, with the same places fixed and the same ones open.
+pub spec fn keeps_fixed_places(before: Meet, after: Meet) -> Bool {
+  every event in 0..before.events.size {
+    every entry in 0..before.events[event].entries.size {
+      event < after.events.size
+        and entry < after.events[event].entries.size
+        and after.events[event].entries[entry].fixed == before.events[event].entries[entry].fixed
+    }
+  }
+}
+
+// Nothing differs but this event's entries.
+pub spec fn is_same_outside(before: Meet, after: Meet, event: Size) -> Bool {
+  after.name == before.name
+    and after.squad == before.squad
+    and event < before.events.size
+    and event < after.events.size
+    and after.events == before.events.with_item_at(event, Event {
+      ..before.events[event],
+      entries: after.events[event].entries,
+    })
+}
+
+// The person who is fixed in a place, whatever their position in the squad.
+pub spec fn fixed_swimmer(meet: Meet, event: Int, entry: Int, leg: Leg) -> Swimmer? {
+  if not (0 <= event < meet.events.size and 0 <= entry < meet.events[event].entries.size) {
+    return none
+  }
+
+  meet.squad.swimmers.get(try meet.events[event].entries[entry].fixed[leg])
+}
+
 spec fn is_fixed_once(entries: [Entry]) -> Bool {
   every first in 0..entries.size {
     every second in 0..entries.size {
@@ -57,16 +101,29 @@ pub fn Meet.from_json(saved: [u8]) -> Meet {
 pub fn Meet.to_json(self) -> Text { json.pretty(json.encode(self)) + "\n" }
 
 pub fn Meet.set_details(edit self, name: Name, age_date: Date) {
+  claim @name == name and @squad.age_date == age_date
+  claim @squad.swimmers == old @squad.swimmers and @events == old @events
+
   @name = name
   @squad.age_date = age_date
 }
 
 pub fn Meet.add_swimmer(edit self, swimmer: Swimmer) {
+  claim if fails { self == old self } else { @squad.swimmers == old @squad.swimmers + [swimmer] }
+  claim @squad.age_date == old @squad.age_date and @events == old @events
+
   check_names(@squad.swimmers.map(other => other.name) + [swimmer.name])
   @squad.swimmers.push(swimmer)
 }
 
 pub fn Meet.replace_swimmer(edit self, at: Size, swimmer: Swimmer) {
+  claim if fails { self == old self }
+  claim if succeeds {
+    @squad.swimmers == (old @squad.swimmers).with_item_at(at, swimmer)
+  }
+
+  claim @squad.age_date == old @squad.age_date and @events == old @events
+
   var all_names = @squad.swimmers.map(other => other.name)
   all_names[at] = swimmer.name
   check_names(all_names)
@@ -74,18 +131,54 @@ pub fn Meet.replace_swimmer(edit self, at: Size, swimmer: Swimmer) {
 }
 
 pub fn Meet.set_coming(edit self, swimmer: Size, is_coming: Bool) {
+  claim @squad.swimmers == (old @squad.swimmers).with_item_at(swimmer, Swimmer {
+    ..(old @squad.swimmers)[swimmer],
+    is_coming,
+  })
+
+  claim @squad.age_date == old @squad.age_date and @events == old @events
+
   @squad.swimmers[swimmer].is_coming = is_coming
 }
 
 // Opens the places that were fixed for the swimmer. Those after them in the squad move down by one.
 pub fn Meet.remove_swimmer(edit self, swimmer: Size) {
   require swimmer < @squad.swimmers.size
+  claim @squad.swimmers == (old @squad.swimmers).without(swimmer)
+  claim @squad.age_date == old @squad.age_date and has_same_entries(old self, self)
+  claim opens_only_places_of(old self, self, swimmer)
 
   @squad.swimmers.remove(swimmer)
   @events = @events.map(event => Event {
     ..event,
     entries: event.entries.map(entry => Entry { ..entry, fixed: renumbered(entry.fixed, swimmer) }),
   })
+}
+
+// The events and their entries are the same, apart from who is fixed in them.
+spec fn has_same_entries(before: Meet, after: Meet) -> Bool {
+  after.events.size == before.events.size and every at, event in after.events {
+    event == Event { ..before.events[at], entries: event.entries }
+      and event.entries.size == before.events[at].entries.size
+      and every entry in 0..event.entries.size {
+        event.entries[entry].band == before.events[at].entries[entry].band
+      }
+  }
+}
+
+pub spec fn opens_only_places_of(before: Meet, after: Meet, removed: Size) -> Bool {
+  every event in 0..before.events.size {
+    every entry in 0..before.events[event].entries.size {
+      every leg in 0..4 {
+        fixed_swimmer(after, event, entry, leg)
+          == if before.events[event].entries[entry].fixed[leg] == removed {
+            none
+          } else {
+            fixed_swimmer(before, event, entry, leg)
+          }
+      }
+    }
+  }
 }
 
 fn renumbered(fixed: Places, removed: Size) -> Places {
@@ -100,11 +193,22 @@ fn renumbered(fixed: Places, removed: Size) -> Places {
 }
 
 pub fn Meet.add_event(edit self, name: Name, category: Category, relay: Relay) {
+  claim if fails { self == old self }
+  claim if succeeds { @events == old @events + [Event { name, category, relay }] }
+  claim @squad == old @squad
+
   check_names(@events.map(event => event.name) + [name])
   @events.push(Event { name, category, relay })
 }
 
 pub fn Meet.change_event(edit self, at: Size, name: Name, category: Category, relay: Relay) {
+  claim if fails { self == old self }
+  claim if succeeds {
+    @events == (old @events).with_item_at(at, Event { ..(old @events)[at], name, category, relay })
+  }
+
+  claim @squad == old @squad
+
   var all_names = @events.map(event => event.name)
   all_names[at] = name
   check_names(all_names)
@@ -112,21 +216,41 @@ pub fn Meet.change_event(edit self, at: Size, name: Name, category: Category, re
   (event.name, event.category, event.relay) = (name, category, relay)
 }
 
-pub fn Meet.remove_event(edit self, event: Size) { @events.remove(event) }
+pub fn Meet.remove_event(edit self, event: Size) {
+  claim @events == (old @events).without(event) and @squad == old @squad
+
+  @events.remove(event)
+}
 
 pub fn Meet.add_entry(edit self, event: Size, band: Band) {
+  claim is_same_outside(old self, self, event)
+  claim @events[event].entries == (old @events)[event].entries + [Entry { band, fixed: [none; 4] }]
+
   @events[event].entries.push(Entry { band })
 }
 
 pub fn Meet.remove_entry(edit self, event: Size, entry: Size) {
+  claim is_same_outside(old self, self, event)
+  claim @events[event].entries == (old @events)[event].entries.without(entry)
+
   @events[event].entries.remove(entry)
 }
 
+// Each entry takes its band and its fixed places with it.
 pub fn Meet.swap_entries(edit self, event: Size, first: Size, second: Size) {
+  spec before = (old @events)[event].entries
+  claim is_same_outside(old self, self, event)
+  claim @events[event].entries
+    == before.with_item_at(first, before[second]).with_item_at(second, before[first])
+
   @events[event].entries.swap(first, second)
 }
 
 pub fn Meet.set_band(edit self, event: Size, entry: Size, band: Band) {
+  spec before = (old @events)[event].entries
+  claim is_same_outside(old self, self, event)
+  claim @events[event].entries == before.with_item_at(entry, Entry { ..before[entry], band })
+
   @events[event].entries[entry].band = band
 }
 
