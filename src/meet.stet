@@ -3,6 +3,7 @@ import json { Json }
 import time { Date }
 import ./names { Name }
 import ./relay { Band, Category, Entry, Event, Leg, Places, Relay }
+import ./rules
 import ./squad { Squad, Swimmer }
 
 pub type Meet {
@@ -259,12 +260,18 @@ pub data AlreadyFixed { swimmer: Size }
 // Sets all four of an entry's places. This refuses a swimmer who would then be fixed twice in the
 // event, since it's for the coach to say which place they give up.
 pub fn Meet.set_fixed(edit self, event: Size, entry: Size, fixed: Places) {
+  require event < @events.size and entry < @events[event].entries.size
   require every leg in 0..4 {
     if fixed[leg] is some(swimmer) { swimmer < @squad.swimmers.size }
   }
 
+  spec before = (old @events)[event].entries
+  claim fails == would_fix_twice((old @events)[event], entry, fixed)
   claim if fails { self == old self }
-  claim if succeeds { @events[event].entries[entry].fixed == fixed }
+  claim if succeeds {
+    is_same_outside(old self, self, event)
+      and @events[event].entries == before.with_item_at(entry, Entry { ..before[entry], fixed })
+  }
 
   for leg in 0..4 {
     swimmer = fixed[leg] else continue
@@ -274,6 +281,15 @@ pub fn Meet.set_fixed(edit self, event: Size, entry: Size, fixed: Places) {
   }
 
   @events[event].entries[entry].fixed = fixed
+}
+
+// Someone is in two of these places, or is already fixed in another of the event's entries.
+pub spec fn would_fix_twice(event: Event, entry: Size, fixed: Places) -> Bool {
+  any leg in 0..4 {
+    fixed[leg] is some(swimmer)
+      and ((any other_leg in 0..4 { other_leg != leg and fixed[other_leg] == swimmer })
+        or rules.is_spoken_for(event, entry, [], swimmer))
+  }
 }
 
 fn check_names(all_names: [Name]) {
