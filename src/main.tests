@@ -1,5 +1,4 @@
 // These tests run the real main on a simulated machine.
-import json
 import extra/tui
 import server/scenarios {
   HostProcess, becomes_true, read_file, run_command, set_disk_fault, start_command, wait,
@@ -37,7 +36,7 @@ fn start_new_meet() -> HostProcess {
 
 fn saved_name() -> Text {
   saved = read_file("meet.json") else return "no file"
-  json.decode<meet.Meet>(saved).name
+  meet.Meet.from_json(saved).name
 }
 
 test "a change is kept and the terminal is put back, however the program ends" with scenarios {

@@ -11,17 +11,11 @@ pub type Meet {
   pub readonly squad: Squad,
   pub readonly events: List<Event> = [],
 }
-  // Whoever is fixed in a place is in the squad.
-  claim every event in @events {
-    every entry in event.entries {
-      every leg in 0..4 {
-        if entry.fixed[leg] is some(swimmer) { swimmer < @squad.swimmers.size }
-      }
-    }
-  }
+  claim are_places_valid(@squad, @events)
 
-  // Nobody is fixed twice in one event.
-  claim every event in @events { is_fixed_once(event.entries) }
+  // Nobody is in the squad twice, and no event is listed twice.
+  claim names.all_differ(@squad.swimmers.map(swimmer => swimmer.name))
+  claim names.all_differ(@events.map(event => event.name))
 
   // A change leaves every fixed place as it was. Each exception claims just what it does instead.
   claim every method except [remove_swimmer, remove_event, remove_entry, swap_entries, set_fixed] {
@@ -67,6 +61,17 @@ pub spec fn fixed_swimmer(meet: Meet, event: Int, entry: Int, leg: Leg) -> Swimm
   meet.squad.swimmers.get(try meet.events[event].entries[entry].fixed[leg])
 }
 
+// Whoever is fixed in a place is in the squad, and nobody is fixed twice in one event.
+spec fn are_places_valid(squad: Squad, events: [Event]) -> Bool {
+  every event in events {
+    is_fixed_once(event.entries) and every entry in event.entries {
+      every leg in 0..4 {
+        if entry.fixed[leg] is some(swimmer) { swimmer < squad.swimmers.size }
+      }
+    }
+  }
+}
+
 spec fn is_fixed_once(entries: [Entry]) -> Bool {
   every first in 0..entries.size {
     every second in 0..entries.size {
@@ -81,7 +86,12 @@ spec fn is_fixed_once(entries: [Entry]) -> Bool {
   }
 }
 
-pub Meet is Json { is_saved = true }
+// A meet as its file holds it. Its names are left to `check_names`, which says which one is
+// repeated, and is much faster than testing `Meet`'s claims on every pair.
+type SavedMeet { name: Name, squad: Squad, events: List<Event> = [] }
+  claim are_places_valid(@squad, @events)
+
+SavedMeet is Json { is_saved = true }
 
 // If a swimmer or an event were listed twice, someone could be picked twice for one event.
 pub data NameTaken { name: Text }
@@ -92,14 +102,16 @@ NameTaken is Shown {
 
 pub fn Meet.new(name: Name, age_date: Date) -> Meet { Meet { name, squad: Squad { age_date } } }
 
-pub fn Meet.from_json(saved: [u8]) -> Meet {
-  meet = json.decode_saved<Meet>(saved)
-  check_names(meet.squad.swimmers.map(swimmer => swimmer.name))
-  check_names(meet.events.map(event => event.name))
-  meet
+pub fn Meet.from_json(contents: [u8]) -> Meet {
+  saved = json.decode_saved<SavedMeet>(contents)
+  check_names(saved.squad.swimmers.map(swimmer => swimmer.name))
+  check_names(saved.events.map(event => event.name))
+  Meet { name: saved.name, squad: saved.squad, events: saved.events }
 }
 
-pub fn Meet.to_json(self) -> Text { json.pretty(json.encode(self)) + "\n" }
+pub fn Meet.to_json(self) -> Text {
+  json.pretty(json.encode(SavedMeet { name: @name, squad: @squad, events: @events })) + "\n"
+}
 
 pub fn Meet.set_details(edit self, name: Name, age_date: Date) {
   claim @name == name and @squad.age_date == age_date
@@ -110,6 +122,8 @@ pub fn Meet.set_details(edit self, name: Name, age_date: Date) {
 }
 
 pub fn Meet.add_swimmer(edit self, swimmer: Swimmer) {
+  claim succeeds
+    == names.all_differ((old @squad.swimmers).map(other => other.name) + [swimmer.name])
   claim if fails { self == old self } else { @squad.swimmers == old @squad.swimmers + [swimmer] }
   claim @squad.age_date == old @squad.age_date and @events == old @events
 
@@ -118,6 +132,9 @@ pub fn Meet.add_swimmer(edit self, swimmer: Swimmer) {
 }
 
 pub fn Meet.replace_swimmer(edit self, at: Size, swimmer: Swimmer) {
+  claim succeeds == names.all_differ(
+    (old @squad.swimmers).map(other => other.name).with_item_at(at, swimmer.name)
+  )
   claim if fails { self == old self }
   claim if succeeds {
     @squad.swimmers == (old @squad.swimmers).with_item_at(at, swimmer)
@@ -194,6 +211,7 @@ fn renumbered(fixed: Places, removed: Size) -> Places {
 }
 
 pub fn Meet.add_event(edit self, name: Name, category: Category, relay: Relay) {
+  claim succeeds == names.all_differ((old @events).map(event => event.name) + [name])
   claim if fails { self == old self }
   claim if succeeds { @events == old @events + [Event { name, category, relay }] }
   claim @squad == old @squad
@@ -203,6 +221,7 @@ pub fn Meet.add_event(edit self, name: Name, category: Category, relay: Relay) {
 }
 
 pub fn Meet.change_event(edit self, at: Size, name: Name, category: Category, relay: Relay) {
+  claim succeeds == names.all_differ((old @events).map(event => event.name).with_item_at(at, name))
   claim if fails { self == old self }
   claim if succeeds {
     @events == (old @events).with_item_at(at, Event { ..(old @events)[at], name, category, relay })
@@ -293,6 +312,8 @@ pub spec fn would_fix_twice(event: Event, entry: Size, fixed: Places) -> Bool {
 }
 
 fn check_names(all_names: [Name]) {
+  claim succeeds == names.all_differ(all_names)
+
   var seen = Set<Text>()
   for name in all_names {
     if not seen.add(names.key(name)) { fail NameTaken { name } }

@@ -64,12 +64,14 @@ test "deleting a swimmer opens their place, and leaves everyone else in theirs" 
   expect fixed_names(club) == expected
 }
 
+fn compact_json(club: Meet) -> Text { club.to_json().lines().map(line => line.trim()).join("") }
+
 test "a file that fixes someone who isn't in the squad is refused" {
-  saved = json.encode(with_fixed([7, none, none, none], relay.all_open))
+  saved = compact_json(with_fixed([7, none, none, none], relay.all_open))
   expect Meet.from_json(saved.replace("[7,", "[8,")) fails json.Error { .. }
 }
 
 test "a file that fixes someone twice in an event is refused" {
-  saved = json.encode(with_fixed([7, none, none, none], [6, none, none, none]))
+  saved = compact_json(with_fixed([7, none, none, none], [6, none, none, none]))
   expect Meet.from_json(saved.replace("[7,", "[6,")) fails json.Error { .. }
 }

@@ -14,5 +14,12 @@ pub fn parse(text: Str) -> Name? { Name.of(unicode.trim(text).words().list().joi
 // Names that differ only in case or spacing have the same key.
 pub fn key(name: Str) -> Text { unicode.name_key(name).words().list().join(" ") }
 
+// No two of these are the same name.
+pub spec fn all_differ(all_names: [Name]) -> Bool {
+  every second in 0..all_names.size {
+    every first in 0..second { key(all_names[first]) != key(all_names[second]) }
+  }
+}
+
 expect parse("  Zoë   O'Neil ") == "Zoë O'Neil"
 expect parse(each("", "  ", "Ann\x1b[2J")) is none
