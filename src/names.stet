@@ -8,8 +8,15 @@ pub fn is_name(text: Str) -> Bool {
   not unicode.trim(text).is_empty() and not text.chars.any(char => char.is_unsafe_to_print())
 }
 
-// Reads a name as it was typed, without its stray spaces.
-pub fn parse(text: Str) -> Name? { Name.of(unicode.trim(text).words().list().join(" ")) }
+const zero_width_space = "\u{200b}"
+
+// Reads a name as it was typed, without its stray spaces. One that's pasted from a web page may
+// have no-break or invisible spaces, which would make it look the same as a name that it differs
+// from.
+pub fn parse(text: Str) -> Name? {
+  visible = text.replace(zero_width_space, "")
+  Name.of(unicode.words(visible).join(" "))
+}
 
 // Names that differ only in case or spacing have the same key.
 pub fn key(name: Str) -> Text { unicode.name_key(name).words().list().join(" ") }
@@ -22,4 +29,4 @@ pub spec fn all_differ(all_names: [Name]) -> Bool {
 }
 
 expect parse("  Zoë   O'Neil ") == "Zoë O'Neil"
-expect parse(each("", "  ", "Ann\x1b[2J")) is none
+expect parse(each("", "  ", "\u{200b}", "Ann\x1b[2J")) is none

@@ -68,6 +68,13 @@ test "a swimmer's form says what's wrong, and adds nobody" {
   expect desk.press(escape).contains("8 of 8 coming")
 }
 
+test "a pasted name with an unusual space isn't a second swimmer" {
+  var desk = Desk.new(club_meet())
+  expect desk.press("aBea Wu\t1/7/1960\r").contains("9 of 9 coming")
+  name = each("Bea\u{a0}Wu", "Bea \u{2009}Wu", "Bea\u{3000}Wu", "Bea Wu\u{200b}")
+  expect desk.press("a{name}\t1/7/1960\r").contains("Someone has that name already.")
+}
+
 test "a swimmer who isn't coming still isn't after an edit" {
   var desk = Desk.new(club_meet())
   expect desk.press("{down} ").contains("7 of 8 coming")
