@@ -35,11 +35,22 @@ pub fn fastest(candidates: [Candidate], goal: Goal) -> Team? {
     }
   }
 
+  claim every rival: Team {
+    if result is some(team)
+        and is_allowed(candidates, goal, rival)
+        and team_time(candidates, team) == team_time(candidates, rival) {
+      team_age(candidates, team) < team_age(candidates, rival)
+        or (team_age(candidates, team) == team_age(candidates, rival)
+          and is_listed_first(team, rival))
+    }
+  }
+
   var best = Map<Shape, Partial>()
   best[Shape { filled: [false; 4], age: 0, women: 0 }] = Partial { places: relay.all_open, time: 0 }
   for next in 0..candidates.size {
     invariant is_sound(candidates, best, next)
     invariant is_complete(candidates, goal, best, next)
+    invariant are_earliest(candidates, best)
 
     add_candidate(candidates, goal, next, edit best)
   }
@@ -52,23 +63,21 @@ pub fn fastest(candidates: [Candidate], goal: Goal) -> Team? {
 fn add_candidate(candidates: [Candidate], goal: Goal, next: Size, edit best: Map<Shape, Partial>) {
   proved require next < candidates.size
   proved require is_sound(candidates, best, next), is_complete(candidates, goal, best, next)
+  proved require are_earliest(candidates, best)
   claim is_sound(candidates, best, next + 1)
   claim is_complete(candidates, goal, best, next + 1)
+  claim are_earliest(candidates, best)
 
   without = copy best
   for leg in 0..4 {
     invariant every done in 0..leg { was_tried(candidates[next], goal, done, without, best) }
+    invariant are_earliest(candidates, best)
 
+    proof are_all_covered(candidates, goal, next, leg, without, best)
     try_in_leg(candidates, goal, next, leg, without, edit best)
   }
 
-  prove every places: Places {
-    if fits(candidates, places, next + 1) and is_within(goal, shape_of(candidates, places)) {
-      has_as_fast(best, shape_of(candidates, places), time_of(candidates, places))
-    }
-  } by {
-    is_covered(candidates, goal, next, without, best, places)
-  }
+  proof are_all_covered(candidates, goal, next, 4, without, best)
 }
 
 // Tries the next candidate in this leg of each partial team that was made without them.
@@ -82,7 +91,10 @@ fn try_in_leg(
 ) {
   proved require next < candidates.size
   proved require is_sound(candidates, without, next), is_sound(candidates, best, next + 1)
+  proved require are_earliest(candidates, without), are_earliest(candidates, best)
+  proved require is_complete_before(candidates, goal, best, next, leg)
   claim is_sound(candidates, best, next + 1)
+  claim are_earliest(candidates, best)
   claim is_no_slower(best, old best)
   claim was_tried(candidates[next], goal, leg, without, best)
 
@@ -90,6 +102,8 @@ fn try_in_leg(
   time = candidate.times[leg] else return
   for shape, partial in without {
     invariant is_sound(candidates, best, next + 1)
+    invariant are_earliest(candidates, best)
+    invariant is_no_slower(best, old best)
 
     if shape.filled[leg] { continue }
     longer = shape.with_swimmer(candidate, leg)
@@ -98,6 +112,9 @@ fn try_in_leg(
 
     var places = partial.places
     places[leg] = next
+    prove shape_of(candidates, places) == longer
+    prove time_of(candidates, places) == partial.time + time
+    proof stays_earliest(candidates, goal, next, leg, old best, partial.places, places)
     best[longer] = Partial { places, time: partial.time + time }
   }
 }
@@ -114,7 +131,11 @@ fn Shape.with_swimmer(self, candidate: Candidate, leg: Leg) -> Shape {
 
 fn fastest_finished(best: Map<Shape, Partial>, goal: Goal) -> Partial? {
   claim if result is some(winner) {
-    any age in goal.min_age..goal.max_age + 1 { best.get(finished(age, goal)) == winner }
+    any age in goal.min_age..goal.max_age + 1 {
+      best.get(finished(age, goal)) == winner and every younger in goal.min_age..age {
+        not has_as_fast(best, finished(younger, goal), winner.time)
+      }
+    }
   }
 
   claim every age in goal.min_age..goal.max_age + 1 {

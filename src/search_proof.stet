@@ -12,6 +12,33 @@ pub spec fn team_time(candidates: [Candidate], team: Team) -> Int {
   time_of(candidates, places_of(team))
 }
 
+pub spec fn team_age(candidates: [Candidate], team: Team) -> Int {
+  age_of(candidates, places_of(team))
+}
+
+// An order of all teams, which settles a tie in both time and age. It depends only on the two
+// teams.
+pub spec fn is_listed_first(team: Team, rival: Team) -> Bool {
+  comes_first(places_of(team), places_of(rival))
+}
+
+// Of the legs in which they differ, the rival has the one that the search would try last.
+spec fn comes_first(places: Places, rival: Places) -> Bool {
+  last_difference(places, rival) <= last_difference(rival, places)
+}
+
+spec fn last_difference(places: Places, rival: Places) -> Int {
+  max(
+    max(turn_if_different(places, rival, 0), turn_if_different(places, rival, 1)),
+    max(turn_if_different(places, rival, 2), turn_if_different(places, rival, 3)),
+  )
+}
+
+// The search takes the candidates in order, and tries each in the four legs in order.
+spec fn turn_if_different(places: Places, rival: Places, leg: Leg) -> Int {
+  if places[leg] is some(at) and rival[leg] != at { 4 * at + leg } else { -1 }
+}
+
 spec fn places_of(team: Team) -> Places { [team[0], team[1], team[2], team[3]] }
 
 // The places hold different swimmers from among the first `count`, each in a leg that they may
@@ -115,6 +142,57 @@ spec fn is_complete(
   }
 }
 
+// The same, partway through adding the next candidate, who has been tried in the first `legs` legs.
+spec fn is_complete_before(
+  candidates: [Candidate],
+  goal: Goal,
+  best: Map<Shape, Partial>,
+  next: Size,
+  legs: Int,
+) -> Bool {
+  every places: Places {
+    if is_reached(candidates, places, next, legs)
+        and is_within(goal, shape_of(candidates, places)) {
+      has_as_fast(best, shape_of(candidates, places), time_of(candidates, places))
+    }
+  }
+}
+
+spec fn is_reached(candidates: [Candidate], places: Places, next: Size, legs: Int) -> Bool {
+  fits(candidates, places, next + 1)
+    and (legs > 0 or places[0] != next)
+    and (legs > 1 or places[1] != next)
+    and (legs > 2 or places[2] != next)
+    and (legs > 3 or places[3] != next)
+}
+
+spec fn are_earliest(candidates: [Candidate], best: Map<Shape, Partial>) -> Bool {
+  every _, partial in best { is_earliest(candidates, partial.places) }
+}
+
+// It comes before any other partial team that has its shape and is as fast.
+spec fn is_earliest(candidates: [Candidate], places: Places) -> Bool {
+  opaque
+  every rival: Places {
+    if is_as_good(candidates, rival, places) { comes_first(places, rival) }
+  }
+}
+
+spec fn is_as_good(candidates: [Candidate], rival: Places, places: Places) -> Bool {
+  fits(candidates, rival, candidates.size)
+    and shape_of(candidates, rival) == shape_of(candidates, places)
+    and time_of(candidates, rival) <= time_of(candidates, places)
+}
+
+spec fn with_leg_open(places: Places, leg: Leg) -> Places {
+  [
+    if leg == 0 { none } else { places[0] },
+    if leg == 1 { none } else { places[1] },
+    if leg == 2 { none } else { places[2] },
+    if leg == 3 { none } else { places[3] },
+  ]
+}
+
 spec fn is_no_slower(after: Map<Shape, Partial>, before: Map<Shape, Partial>) -> Bool {
   every shape, partial in before { has_as_fast(after, shape, partial.time) }
 }
@@ -144,11 +222,36 @@ spec fn was_extended(
   shape.filled[leg] or not is_within(goal, longer) or has_as_fast(best, longer, time + leg_time)
 }
 
+proof fn are_all_covered(
+  candidates: [Candidate],
+  goal: Goal,
+  next: Size,
+  legs: Int,
+  without: Map<Shape, Partial>,
+  best: Map<Shape, Partial>,
+) {
+  require next < candidates.size,
+    is_complete(candidates, goal, without, next),
+    is_no_slower(best, without)
+  require legs <= 4, every leg in 0..legs { was_tried(candidates[next], goal, leg, without, best) }
+  claim is_complete_before(candidates, goal, best, next, legs)
+
+  prove every places: Places {
+    if is_reached(candidates, places, next, legs)
+        and is_within(goal, shape_of(candidates, places)) {
+      has_as_fast(best, shape_of(candidates, places), time_of(candidates, places))
+    }
+  } by {
+    is_covered(candidates, goal, next, legs, without, best, places)
+  }
+}
+
 // A partial team either leaves out the next candidate, or is a shorter one with them added.
 proof fn is_covered(
   candidates: [Candidate],
   goal: Goal,
   next: Size,
+  legs: Int,
   without: Map<Shape, Partial>,
   best: Map<Shape, Partial>,
   places: Places,
@@ -156,12 +259,14 @@ proof fn is_covered(
   require next < candidates.size,
     is_complete(candidates, goal, without, next),
     is_no_slower(best, without)
-  require every leg in 0..4 { was_tried(candidates[next], goal, leg, without, best) }
-  claim if fits(candidates, places, next + 1) and is_within(goal, shape_of(candidates, places)) {
+  require legs <= 4, every leg in 0..legs { was_tried(candidates[next], goal, leg, without, best) }
+  claim if is_reached(candidates, places, next, legs)
+      and is_within(goal, shape_of(candidates, places)) {
     has_as_fast(best, shape_of(candidates, places), time_of(candidates, places))
   }
 
-  if not (fits(candidates, places, next + 1) and is_within(goal, shape_of(candidates, places))) {
+  if not (is_reached(candidates, places, next, legs)
+      and is_within(goal, shape_of(candidates, places))) {
     return
   }
 
@@ -177,16 +282,60 @@ proof fn is_covered(
     3
   }
 
-  shorter: Places = [
-    if leg == 0 { none } else { places[0] },
-    if leg == 1 { none } else { places[1] },
-    if leg == 2 { none } else { places[2] },
-    if leg == 3 { none } else { places[3] },
-  ]
+  shorter = with_leg_open(places, leg)
   prove shape_of(candidates, shorter).with_swimmer(candidates[next], leg)
     == shape_of(candidates, places)
 
   // A team as fast as the shorter one was kept, and the candidate was tried in that leg of it.
   prove has_as_fast(without, shape_of(candidates, shorter), time_of(candidates, shorter))
   prove was_tried(candidates[next], goal, leg, without, best)
+}
+
+// A partial team is only kept if it beats all of its shape that the search has reached.
+proof fn stays_earliest(
+  candidates: [Candidate],
+  goal: Goal,
+  next: Size,
+  leg: Leg,
+  best: Map<Shape, Partial>,
+  shorter: Places,
+  places: Places,
+) {
+  require fits(candidates, shorter, next), is_earliest(candidates, shorter)
+  require fits(candidates, places, next + 1),
+    places[leg] == next,
+    with_leg_open(places, leg) == shorter
+  require is_complete_before(candidates, goal, best, next, leg)
+  require is_within(goal, shape_of(candidates, places))
+  require not has_as_fast(best, shape_of(candidates, places), time_of(candidates, places))
+  claim is_earliest(candidates, places)
+
+  prove every rival: Places {
+    if is_as_good(candidates, rival, places) { comes_first(places, rival) }
+  } by {
+    prove not is_reached(candidates, rival, next, leg)
+    precedes_unreached(candidates, next, leg, places, rival)
+  }
+}
+
+// A rival that hasn't been reached either ends with the same turn, or has a later one.
+proof fn precedes_unreached(
+  candidates: [Candidate],
+  next: Size,
+  leg: Leg,
+  places: Places,
+  rival: Places,
+) {
+  require fits(candidates, with_leg_open(places, leg), next), places[leg] == next
+  require is_earliest(candidates, with_leg_open(places, leg))
+  require is_as_good(candidates, rival, places), not is_reached(candidates, rival, next, leg)
+  claim comes_first(places, rival) by { cases leg }
+
+  if rival[leg] == next {
+    prove is_as_good(candidates, with_leg_open(rival, leg), with_leg_open(places, leg)) by {
+      cases leg
+    }
+
+    prove comes_first(with_leg_open(places, leg), with_leg_open(rival, leg))
+  }
 }
