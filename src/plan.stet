@@ -4,6 +4,7 @@ import ./relay { Band, Entry, Places }
 import ./rules
 import ./search { Team }
 import ./selection
+import ./stability
 
 // `teams` has a list for each event, with a team or none for each of its entries.
 pub type Plan { pub readonly meet: Meet, pub readonly teams: List<List<Team?>> }
@@ -33,6 +34,21 @@ pub fn Plan.revised(self, meet: Meet) -> Plan {
   })
 
   Plan { meet, teams }
+}
+
+// A meet has the same teams whether it was reached by changes, by undo or by opening its file.
+pub proof fn meet_decides_teams(plan: Plan, other: Plan) {
+  require plan.meet == other.meet
+  claim plan.teams == other.teams
+
+  prove every event in 0..plan.teams.size { plan.teams[event] == other.teams[event] } by {
+    stability.teams_are_unique(
+      plan.meet.squad,
+      plan.meet.events[event],
+      plan.teams[event],
+      other.teams[event],
+    )
+  }
 }
 
 // Who is in each of an entry's places. If it has no team, that's just its fixed swimmers.

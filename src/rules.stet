@@ -15,9 +15,20 @@ pub spec fn is_best(squad: Squad, event: Event, entry: Int, above: [Team?], pick
   (if picked is some(team) { is_possible(squad, event, entry, above, team) } else { true })
     and every rival: Team {
       if is_possible(squad, event, entry, above, rival) {
-        picked is some(team) and time_of(squad, event, team) <= time_of(squad, event, rival)
+        picked is some(team) and is_preferred(squad, event, team, rival)
       }
     }
+}
+
+// The team is at least as fast as its rival. If they tie, it's younger, or else it's listed first.
+pub spec fn is_preferred(squad: Squad, event: Event, team: Team, rival: Team) -> Bool {
+  if time_of(squad, event, team) != time_of(squad, event, rival) {
+    time_of(squad, event, team) < time_of(squad, event, rival)
+  } else if age_of(squad, team) != age_of(squad, rival) {
+    age_of(squad, team) < age_of(squad, rival)
+  } else {
+    search.is_listed_first(team, rival)
+  }
 }
 
 // The team is legal, keeps the entry's fixed places, and takes nobody who is spoken for.

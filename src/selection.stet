@@ -85,6 +85,7 @@ pub fn suggest(squad: Squad, event: Event, entry: Size, above: [Team?]) -> Team?
   prove every team: Team {
     if search.is_allowed(candidates, goal, team) {
       search.team_time(candidates, team) == rules.time_of(squad, event, team)
+        and search.team_age(candidates, team) == rules.age_of(squad, team)
     }
   }
 

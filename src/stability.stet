@@ -1,0 +1,85 @@
+// Why the teams stay as they are, through a change that doesn't rule out any of them.
+import ./relay { Event }
+import ./rules
+import ./search { Team }
+import ./squad { Squad }
+
+// For the first `count` entries, the change allows no new team, and still allows the one they have.
+spec fn only_narrows(
+  squad: Squad,
+  before: Event,
+  after: Event,
+  teams: [Team?],
+  count: Int,
+) -> Bool {
+  after.relay == before.relay
+    and 0 <= count <= teams.size
+    and count <= after.entries.size
+    and every entry in 0..count {
+      narrows_entry(squad, before, after, entry, teams[..entry], teams[entry])
+    }
+}
+
+spec fn narrows_entry(
+  squad: Squad,
+  before: Event,
+  after: Event,
+  entry: Int,
+  above: [Team?],
+  picked: Team?,
+) -> Bool {
+  (if picked is some(team) { rules.is_possible(squad, after, entry, above, team) } else { true })
+    and every team: Team {
+      if rules.is_possible(squad, after, entry, above, team) {
+        rules.is_possible(squad, before, entry, above, team)
+      }
+    }
+}
+
+// Each entry in turn has the same teams above it, and its old team is still preferred to any other.
+proof fn narrowing_keeps_teams(
+  squad: Squad,
+  before: Event,
+  after: Event,
+  teams: [Team?],
+  new_teams: [Team?],
+  count: Int,
+) {
+  require rules.is_filled(squad, before, teams), rules.is_filled(squad, after, new_teams)
+  require only_narrows(squad, before, after, teams, count)
+  decreases count
+  claim new_teams[..count] == teams[..count]
+
+  if count == 0 { return }
+  entry = count - 1
+  narrowing_keeps_teams(squad, before, after, teams, new_teams, entry)
+  narrowing_keeps_team(squad, before, after, entry, teams[..entry], teams[entry], new_teams[entry])
+}
+
+proof fn narrowing_keeps_team(
+  squad: Squad,
+  before: Event,
+  after: Event,
+  entry: Int,
+  above: [Team?],
+  picked: Team?,
+  new_pick: Team?,
+) {
+  require rules.is_best(squad, before, entry, above, picked),
+    rules.is_best(squad, after, entry, above, new_pick)
+  require after.relay == before.relay, narrows_entry(squad, before, after, entry, above, picked)
+  claim new_pick == picked
+
+  if picked is some(team) and new_pick is some(rival) {
+    prove rules.is_preferred(squad, before, team, rival)
+    prove rules.is_preferred(squad, after, rival, team)
+  }
+}
+
+// The rules leave no choice, so an event's teams don't depend on how it came to be as it is.
+pub proof fn teams_are_unique(squad: Squad, event: Event, teams: [Team?], others: [Team?]) {
+  require rules.is_filled(squad, event, teams), rules.is_filled(squad, event, others)
+  claim others == teams
+
+  narrowing_keeps_teams(squad, event, event, teams, others, teams.size)
+}
