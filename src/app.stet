@@ -1,4 +1,6 @@
 // The state of the interface, and what the coach can do to it.
+part app_proof
+
 import ./choices { Choice }
 import ./forms { EventForm, MeetForm, Mistake, SwimmerForm }
 import ./meet { AlreadyFixed, Meet, NameTaken }

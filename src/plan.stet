@@ -59,8 +59,42 @@ pub fn Plan.places(self, event: Size, entry: Size) -> Places {
 
 // The team that an entry would get in this band. With no entry, it's for a new one below the rest.
 pub fn Plan.team_in_band(self, event: Size, entry: Size?, band: Band) -> Team? {
+  claim every later: Plan {
+    if later.follows_band_change(self, event, entry, band) {
+      later.teams[event][entry else @teams[event].size] == result
+    }
+  }
+
   var trial = copy @meet.events[event]
   at = entry else trial.entries.size
   if entry is none { trial.entries.push(Entry { band }) } else { trial.entries[at].band = band }
-  selection.suggest(@meet.squad, trial, at, @teams[event][..at])
+  team = selection.suggest(@meet.squad, trial, at, @teams[event][..at])
+  prove every later: Plan {
+    if later.follows_band_change(self, event, entry, band) { later.teams[event][at] == team }
+  } by {
+    stability.band_can_be_tried(
+      @meet.squad,
+      @meet.events[event],
+      trial,
+      entry,
+      band,
+      @teams[event],
+      later.teams[event],
+      team,
+    )
+  }
+
+  team
+}
+
+pub spec fn Plan.follows_band_change(
+  self,
+  before: Plan,
+  event: Size,
+  entry: Size?,
+  band: Band,
+) -> Bool {
+  @meet.squad == before.meet.squad
+    and event < min(@meet.events.size, before.meet.events.size)
+    and stability.is_band_change(before.meet.events[event], @meet.events[event], entry, band)
 }

@@ -1,5 +1,5 @@
 // Why the teams stay as they are, through a change that doesn't rule out any of them.
-import ./relay { Event }
+import ./relay { Band, Entry, Event }
 import ./rules
 import ./search { Team }
 import ./squad { Squad }
@@ -82,4 +82,44 @@ pub proof fn teams_are_unique(squad: Squad, event: Event, teams: [Team?], others
   claim others == teams
 
   narrowing_keeps_teams(squad, event, event, teams, others, teams.size)
+}
+
+// The entry is in this band now, or if there's no entry, a new one in it has been added.
+pub spec fn is_band_change(before: Event, after: Event, entry: Size?, band: Band) -> Bool {
+  if after != Event { ..before, entries: after.entries } { return false }
+  at = entry else return after.entries == before.entries + [Entry { band, fixed: [none; 4] }]
+  at < before.entries.size
+    and after.entries == before.entries.with_item_at(at, Entry { ..before.entries[at], band })
+}
+
+// An entry's band makes no difference to the teams above it, so it can be tried with those.
+pub proof fn band_can_be_tried(
+  squad: Squad,
+  before: Event,
+  after: Event,
+  entry: Size?,
+  band: Band,
+  teams: [Team?],
+  new_teams: [Team?],
+  tried: Team?,
+) {
+  spec at = entry else teams.size
+
+  require rules.is_filled(squad, before, teams), rules.is_filled(squad, after, new_teams)
+  require is_band_change(before, after, entry, band)
+  require rules.is_best(squad, after, at, teams[..at], tried)
+
+  claim new_teams[at] == tried
+
+  prove every above in 0..at {
+    narrows_entry(squad, before, after, above, teams[..above], teams[above])
+  } by {
+    prove every swimmer: Size {
+      rules.is_spoken_for(after, above, teams[..above], swimmer)
+        == rules.is_spoken_for(before, above, teams[..above], swimmer)
+    }
+  }
+
+  narrowing_keeps_teams(squad, before, after, teams, new_teams, at)
+  narrowing_keeps_team(squad, after, after, at, teams[..at], tried, new_teams[at])
 }

@@ -165,6 +165,21 @@ fn Desk.teams(edit self, keys: Str) -> List<Text> {
   )
 }
 
+test "a team between two others gets what its band showed, around its fixed place" {
+  var club = club_meet()
+  for at, name in ["Ivy", "Jo", "Kim", "Lou", "Max", "Ned"] {
+    club.add_swimmer(examples.swimmer(name, none, 25 + 10 * at, [0, 0, 0, 40 + at]))
+  }
+
+  club.add_event("Event 1", :open, :freestyle)
+  for band in [relay.Band.from_120, :from_160, :from_200] { club.add_entry(0, band) }
+  club.set_fixed(0, 1, [none, 7, none, none])
+  club.set_fixed(0, 2, [4, none, none, none])
+  var desk = Desk.new(club)
+  expect desk.words("\t{down}{down}b").contains("240-279 245 2:44.00 Jo, Hal, Gus, Fay")
+  expect desk.teams("{down}{down}\r")[..2] == ["Dev Cat Bob Ann", "Jo Hal* Gus Fay"]
+}
+
 test "a place's list says what each choice would mean" {
   var desk = freestyle_desk()
   screen = desk.words("2")
