@@ -3,8 +3,8 @@ part app_proof
 
 import ./choices { Choice }
 import ./forms { EventForm, MeetForm, Mistake, SwimmerForm }
-import ./meet { AlreadyFixed, Meet, NameTaken }
-import ./plan { Plan }
+import ./meet { AlreadyFixed, Meet, NameTaken, only_fixes }
+import ./plan { Plan, fixing_changes_no_team }
 import ./relay { Band, Leg, Places }
 import ./search { Team }
 import ./squad { Swimmer }
@@ -252,7 +252,11 @@ fn App.unfix_place(edit self, picker: PlacePicker) {
 }
 
 pub fn App.fix_team(edit self, event: Size, entry: Size) {
+  claim only_fixes(old @plan.meet, @plan.meet, event, entry, (old @plan).places(event, entry))
+  claim @plan.teams == old @plan.teams
+
   @fix_places(event, entry, @plan.places(event, entry))
+  proof fixing_changes_no_team(old @plan, @plan, event, entry)
 }
 
 pub fn App.unfix_team(edit self, event: Size, entry: Size) {
@@ -260,6 +264,8 @@ pub fn App.unfix_team(edit self, event: Size, entry: Size) {
 }
 
 fn App.fix_places(edit self, event: Size, entry: Size, places: Places) {
+  claim only_fixes(old @plan.meet, @plan.meet, event, entry, places)
+
   @change((edit meet) => meet.set_fixed(event, entry, places)) catch _ {
     panic("a team's swimmers and substitutes aren't fixed elsewhere in its event")
   }

@@ -284,13 +284,9 @@ pub fn Meet.set_fixed(edit self, event: Size, entry: Size, fixed: Places) {
     if fixed[leg] is some(swimmer) { swimmer < @squad.swimmers.size }
   }
 
-  spec before = (old @events)[event].entries
   claim fails == would_fix_twice((old @events)[event], entry, fixed)
   claim if fails { self == old self }
-  claim if succeeds {
-    is_same_outside(old self, self, event)
-      and @events[event].entries == before.with_item_at(entry, Entry { ..before[entry], fixed })
-  }
+  claim if succeeds { only_fixes(old self, self, event, entry, fixed) }
 
   for leg in 0..4 {
     swimmer = fixed[leg] else continue
@@ -300,6 +296,15 @@ pub fn Meet.set_fixed(edit self, event: Size, entry: Size, fixed: Places) {
   }
 
   @events[event].entries[entry].fixed = fixed
+}
+
+// The entry has just these places fixed now, and nothing else differs.
+pub spec fn only_fixes(before: Meet, after: Meet, event: Size, entry: Size, fixed: Places) -> Bool {
+  if not is_same_outside(before, after, event) { return false }
+  entries = before.events[event].entries
+  entry < entries.size
+    and after.events[event].entries
+      == entries.with_item_at(entry, Entry { ..entries[entry], fixed })
 }
 
 // Someone is in two of these places, or is already fixed in another of the event's entries.

@@ -1,5 +1,5 @@
 // A meet, and the teams that follow from it. Teams are never saved, so they can't go out of date.
-import ./meet { Meet }
+import ./meet { Meet, only_fixes }
 import ./relay { Band, Entry, Places }
 import ./rules
 import ./search { Team }
@@ -53,8 +53,43 @@ pub proof fn meet_decides_teams(plan: Plan, other: Plan) {
 
 // Who is in each of an entry's places. If it has no team, that's just its fixed swimmers.
 pub fn Plan.places(self, event: Size, entry: Size) -> Places {
+  claim if @teams[event][entry] is some(team) {
+    every leg in 0..4 { result[leg] == team[leg] }
+  } else {
+    result == @meet.events[event].entries[entry].fixed
+  }
+
   team = @teams[event][entry] else return @meet.events[event].entries[entry].fixed
   [team[0], team[1], team[2], team[3]]
+}
+
+// Fixing an entry's places as they stand changes no team, in its own event or in another.
+pub proof fn fixing_changes_no_team(before: Plan, after: Plan, event: Size, entry: Size) {
+  require event < before.teams.size and entry < before.teams[event].size
+  require only_fixes(before.meet, after.meet, event, entry, before.places(event, entry))
+  claim after.teams == before.teams
+
+  prove every at in 0..before.teams.size { after.teams[at] == before.teams[at] } by {
+    if at == event and before.teams[event][entry] is not none {
+      stability.fixing_keeps_teams(
+        before.meet.squad,
+        before.meet.events[at],
+        after.meet.events[at],
+        entry,
+        before.places(event, entry),
+        before.teams[at],
+        after.teams[at],
+      )
+    } else {
+      prove after.meet.events[at] == before.meet.events[at]
+      stability.teams_are_unique(
+        before.meet.squad,
+        before.meet.events[at],
+        before.teams[at],
+        after.teams[at],
+      )
+    }
+  }
 }
 
 // The team that an entry would get in this band. With no entry, it's for a new one below the rest.

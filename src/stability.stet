@@ -1,5 +1,5 @@
 // Why the teams stay as they are, through a change that doesn't rule out any of them.
-import ./relay { Band, Entry, Event }
+import ./relay { Band, Entry, Event, Places }
 import ./rules
 import ./search { Team }
 import ./squad { Squad }
@@ -122,4 +122,38 @@ pub proof fn band_can_be_tried(
 
   narrowing_keeps_teams(squad, before, after, teams, new_teams, at)
   narrowing_keeps_team(squad, after, after, at, teams[..at], tried, new_teams[at])
+}
+
+// Fixing a team takes its swimmers away from the teams above it, but those didn't pick them.
+pub proof fn fixing_keeps_teams(
+  squad: Squad,
+  before: Event,
+  after: Event,
+  entry: Size,
+  fixed: Places,
+  teams: [Team?],
+  new_teams: [Team?],
+) {
+  require rules.is_filled(squad, before, teams), rules.is_filled(squad, after, new_teams)
+  require rules.nobody_swims_twice(teams)
+  require entry < teams.size,
+    teams[entry] is some(team) and every leg in 0..4 { fixed[leg] == team[leg] }
+  require after == Event { ..before, entries: after.entries }
+  require after.entries
+    == before.entries.with_item_at(entry, Entry { ..before.entries[entry], fixed })
+  claim new_teams == teams
+
+  prove every at in 0..teams.size {
+    narrows_entry(squad, before, after, at, teams[..at], teams[at])
+  } by {
+    prove rules.is_best(squad, before, entry, teams[..entry], teams[entry])
+    prove rules.is_best(squad, before, at, teams[..at], teams[at])
+    prove every swimmer: Size {
+      rules.is_spoken_for(after, at, teams[..at], swimmer)
+        == (rules.is_spoken_for(before, at, teams[..at], swimmer)
+          or (at != entry and fixed.has(swimmer)))
+    }
+  }
+
+  narrowing_keeps_teams(squad, before, after, teams, new_teams, teams.size)
 }
