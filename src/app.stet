@@ -3,11 +3,13 @@ part app_proof
 
 import ./choices { Choice }
 import ./forms { EventForm, MeetForm, Mistake, SwimmerForm }
-import ./meet { AlreadyFixed, Meet, NameTaken, only_fixes }
-import ./plan { Plan, fixing_changes_no_team }
+import ./meet { AlreadyFixed, Meet, NameTaken, only_fixes, would_fix_twice }
+import ./plan { Plan, fixed_team_is_entered, fixing_changes_no_team }
 import ./relay { Band, Leg, Places }
+import ./rules
 import ./search { Team }
 import ./squad { Swimmer }
+import ./substitutes
 
 // Nothing can be worked out until the meet's date is known, so a new meet begins by asking for it.
 pub type Stage = setup(MeetForm, Mistake?) | running(App)
@@ -111,7 +113,9 @@ pub fn App.answer_dialog(edit self, answer: Answer) {
       fail Mistake { field: "Name", message: "Another event has that name." }
     }
     :band(picker) => @submit_band(picker)
-    :place(picker) if answer is :substituted => @substitute(picker)
+    :place(picker) if answer is :substituted => {
+      @substitute(picker.event, picker.entry, picker.leg, picker.choices[picker.selected].swimmer)
+    }
     :place(picker) if answer is :unfixed => @unfix_place(picker)
     :place(picker) => @submit_place(picker)
   }
@@ -239,10 +243,40 @@ fn App.submit_place(edit self, picker: PlacePicker) {
 }
 
 // The whole team is fixed, or else its other three places could be picked afresh.
-fn App.substitute(edit self, picker: PlacePicker) {
-  var places = @plan.places(picker.event, picker.entry)
-  places[picker.leg] = picker.choices[picker.selected].swimmer
-  @fix_places(picker.event, picker.entry, places)
+fn App.substitute(edit self, event: Size, entry: Size, leg: Leg, swimmer: Size) {
+  spec before = old @plan
+  claim succeeds == rules.is_substitute(
+    before.meet.squad,
+    before.meet.events[event],
+    before.teams[event],
+    entry,
+    leg,
+    swimmer,
+  )
+  claim if fails { @plan.meet == before.meet }
+  claim if succeeds {
+    @plan.teams[event][entry] is some(team)
+      and only_fixes(before.meet, @plan.meet, event, entry, [team[0], team[1], team[2], team[3]])
+      and every place in 0..4 {
+        if place == leg {
+          team[place] == swimmer
+        } else {
+          team[place] == before.places(event, entry)[place]
+        }
+      }
+  }
+
+  if not substitutes.is_substitute(@plan, event, entry, leg, swimmer) {
+    name = @plan.meet.squad.swimmers[swimmer].name
+    fail Mistake { field: "choices", message: "{name} isn't a substitute for this place." }
+  }
+
+  var places = @plan.places(event, entry)
+  places[leg] = swimmer
+  @fix_places(event, entry, places)
+  proof if substitutes.swapped(places, leg, swimmer) is some(team) {
+    fixed_team_is_entered(@plan, event, entry, team)
+  }
 }
 
 fn App.unfix_place(edit self, picker: PlacePicker) {
@@ -264,6 +298,16 @@ pub fn App.unfix_team(edit self, event: Size, entry: Size) {
 }
 
 fn App.fix_places(edit self, event: Size, entry: Size, places: Places) {
+  // Each caller proves that `set_fixed` will accept its places, so the panic is never reached.
+  proved require if event < @plan.meet.events.size {
+    not would_fix_twice(@plan.meet.events[event], entry, places)
+  }
+
+  proved require every leg in 0..4 {
+    if places[leg] is some(swimmer) { swimmer < @plan.meet.squad.swimmers.size }
+  }
+
+  claim Meet.set_fixed never failed
   claim only_fixes(old @plan.meet, @plan.meet, event, entry, places)
 
   @change((edit meet) => meet.set_fixed(event, entry, places)) catch _ {

@@ -92,6 +92,31 @@ pub proof fn fixing_changes_no_team(before: Plan, after: Plan, event: Size, entr
   }
 }
 
+// A legal team that's fixed in full is entered, whatever else is in the meet.
+pub proof fn fixed_team_is_entered(plan: Plan, at: Size, entry: Size, team: Team) {
+  require at < plan.teams.size and entry < plan.meet.events[at].entries.size
+
+  spec event = plan.meet.events[at]
+
+  require every leg in 0..4 { event.entries[entry].fixed[leg] == team[leg] }
+  require rules.is_legal(plan.meet.squad, event, event.entries[entry].band, team)
+
+  claim plan.teams[at][entry] == team
+
+  teams = plan.teams[at]
+  prove every leg in 0..4 {
+    not rules.is_spoken_for(event, entry, teams[..entry], team[leg])
+  } by {
+    prove every above in 0..entry {
+      not (teams[above] is some(other) and other.has(team[leg]))
+    } by {
+      prove rules.is_best(plan.meet.squad, event, above, teams[..above], teams[above])
+    }
+  }
+
+  prove rules.is_possible(plan.meet.squad, event, entry, teams[..entry], team)
+}
+
 // The team that an entry would get in this band. With no entry, it's for a new one below the rest.
 pub fn Plan.team_in_band(self, event: Size, entry: Size?, band: Band) -> Team? {
   claim every later: Plan {

@@ -25,7 +25,7 @@ pub fn find(plan: Plan, at: Size, entry: Size, leg: Leg) -> List<Size> {
   )
 }
 
-fn is_substitute(plan: Plan, at: Size, entry: Size, leg: Leg, swimmer: Size) -> Bool {
+pub fn is_substitute(plan: Plan, at: Size, entry: Size, leg: Leg, swimmer: Size) -> Bool {
   claim result == rules.is_substitute(
     plan.meet.squad,
     plan.meet.events[at],
