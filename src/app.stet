@@ -3,7 +3,10 @@ part app_proof
 
 import ./choices { Choice }
 import ./forms { EventForm, MeetForm, Mistake, SwimmerForm }
-import ./meet { AlreadyFixed, Meet, NameTaken, only_fixes, would_fix_twice }
+import ./meet {
+  AlreadyFixed, Meet, NameTaken, is_same_outside, keeps_fixed_places, only_fixes,
+  opens_only_places_of, would_fix_twice,
+}
 import ./plan { Plan, fixed_team_is_entered, fixing_changes_no_team }
 import ./relay { Band, Leg, Places }
 import ./rules
@@ -45,24 +48,45 @@ pub data Notice { text: Text, is_warning: Bool = false }
 // The meet before a change, and what was selected, so that undoing it shows what came back.
 pub data Past { meet: Frozen<Meet>, page: Page, row: Size, swimmer: Size }
 
-pub data App {
-  plan: Plan,
-  history: List<Past> = [],
-  page: Page = :squad,
+pub type App {
+  pub readonly plan: Plan,
+  pub readonly history: List<Past> = [],
+  pub page: Page = :squad,
   // A position in `rows()`, unless there are no events.
-  row: Size = 0,
+  pub row: Size = 0,
   // The selected swimmer, unless the squad is empty.
-  swimmer: Size = 0,
-  dialog: Dialog? = none,
+  pub swimmer: Size = 0,
+  pub dialog: Dialog? = none,
   // What's wrong with the form in the dialog.
-  mistake: Mistake? = none,
+  pub mistake: Mistake? = none,
   // Why the latest changes aren't in the meet's file.
-  save_problem: Text? = none,
+  pub save_problem: Text? = none,
   // The meet whose entries are in the entries file, if that's known.
-  written: Meet? = none,
+  pub written: Meet? = none,
   // This is shown until the next key.
-  notice: Notice? = none,
+  pub notice: Notice? = none,
 }
+  // No action touches a fixed place, apart from these, which each claim just what they do.
+  claim every pub method except [
+    answer_dialog,
+    fix_team,
+    unfix_team,
+    move_entry,
+    remove_row,
+    remove_swimmer,
+    undo,
+  ] { keeps_fixed_places(old @plan.meet, @plan.meet) }
+
+  // An action that changes the meet leaves one step to undo, and keeps the earlier steps.
+  claim every pub method except [undo] {
+    if @plan.meet == old @plan.meet {
+      @history == old @history
+    } else {
+      @history.last() is some(past)
+        and past.meet == old @plan.meet
+        and @history == old @history + [past]
+    }
+  }
 
 pub fn Stage.new(saved: Meet?) -> Stage {
   if saved is some(meet) { :running(App.new(meet)) } else { :setup(MeetForm {}, none) }
@@ -82,6 +106,12 @@ fn App.change<E>(edit self, apply: fn(edit Meet) fails E) {
 }
 
 pub fn App.undo(edit self) {
+  claim if (old @history).last() is some(past) {
+    @plan.meet == past.meet and @history + [past] == old @history
+  } else {
+    @plan.meet == old @plan.meet
+  }
+
   past = @history.pop() else {
     @notice = Notice { text: "There's nothing to undo." }
     return
@@ -98,6 +128,19 @@ fn App.close_dialog(edit self) {
 
 // Does what the dialog asks and closes it. If it has a mistake, this fails and changes nothing.
 pub fn App.answer_dialog(edit self, answer: Answer) {
+  claim if fails or answer is :undecided | :canceled { @plan.meet == old @plan.meet }
+  claim if old @dialog is some(:place(picker)) and @plan.meet != old @plan.meet {
+    only_fixes(
+      old @plan.meet,
+      @plan.meet,
+      picker.event,
+      picker.entry,
+      @plan.meet.events[picker.event].entries[picker.entry].fixed,
+    )
+  } else {
+    keeps_fixed_places(old @plan.meet, @plan.meet)
+  }
+
   if answer is :undecided { return }
   if answer is :canceled { return @close_dialog() }
   dialog = @dialog else return
@@ -143,6 +186,8 @@ pub fn App.toggle_coming(edit self) {
 
 // The selection stays on the same row of the list, or moves up from the last one.
 pub fn App.remove_swimmer(edit self) {
+  claim opens_only_places_of(old @plan.meet, @plan.meet, old @swimmer)
+
   row = @plan.meet.squad.by_name().find(@swimmer) else panic("the selected swimmer is in the squad")
   swimmer = @swimmer
   @notice = Notice { text: "Deleted {@plan.meet.squad.swimmers[swimmer].name}. Press u to undo." }
@@ -198,11 +243,24 @@ fn App.submit_band(edit self, picker: BandPicker) {
 }
 
 pub fn App.move_entry(edit self, event: Size, from: Size, to: Size) {
+  spec before = (old @plan).meet.events[event].entries
+  claim is_same_outside(old @plan.meet, @plan.meet, event)
+  claim @plan.meet.events[event].entries
+    == before.with_item_at(from, before[to]).with_item_at(to, before[from])
+
   @change((edit meet) => meet.swap_entries(event, from, to))
   @select_row(Row { event, entry: to })
 }
 
 pub fn App.remove_row(edit self, row: Row) {
+  spec before = (old @plan).meet
+  claim if row.entry is some(entry) {
+    is_same_outside(before, @plan.meet, row.event)
+      and @plan.meet.events[row.event].entries == before.events[row.event].entries.without(entry)
+  } else {
+    @plan.meet.events == before.events.without(row.event) and @plan.meet.squad == before.squad
+  }
+
   what: Text = if row.entry is some(entry) {
     "team {entry + 1}"
   } else {
@@ -228,6 +286,21 @@ pub fn App.open_choices(edit self, event: Size, entry: Size, leg: Leg) {
 
 // Fixes the chosen swimmer. If they're fixed in another leg of the same team, the two legs swap.
 fn App.submit_place(edit self, picker: PlacePicker) {
+  spec chosen = picker.choices[picker.selected].swimmer
+  spec before = (old @plan).meet.events[picker.event].entries[picker.entry].fixed
+  claim if succeeds {
+    every leg in 0..4 {
+      @plan.meet.events[picker.event].entries[picker.entry].fixed[leg]
+        == if leg == picker.leg {
+          some(chosen)
+        } else if before[leg] == chosen {
+          before[picker.leg]
+        } else {
+          before[leg]
+        }
+    }
+  }
+
   choice = picker.choices[picker.selected]
   name = copy @plan.meet.squad.swimmers[choice.swimmer].name
   if choice.standing is :unable {
@@ -280,6 +353,12 @@ fn App.substitute(edit self, event: Size, entry: Size, leg: Leg, swimmer: Size) 
 }
 
 fn App.unfix_place(edit self, picker: PlacePicker) {
+  spec before = (old @plan).meet.events[picker.event].entries[picker.entry].fixed
+  claim every leg in 0..4 {
+    @plan.meet.events[picker.event].entries[picker.entry].fixed[leg]
+      == if leg == picker.leg { none } else { before[leg] }
+  }
+
   var fixed = copy @plan.meet.events[picker.event].entries[picker.entry].fixed
   fixed[picker.leg] = none
   @fix_places(picker.event, picker.entry, fixed)
@@ -294,6 +373,8 @@ pub fn App.fix_team(edit self, event: Size, entry: Size) {
 }
 
 pub fn App.unfix_team(edit self, event: Size, entry: Size) {
+  claim only_fixes(old @plan.meet, @plan.meet, event, entry, [none; 4])
+
   @fix_places(event, entry, relay.all_open)
 }
 
