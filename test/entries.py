@@ -1,8 +1,9 @@
 #!/usr/bin/env python3
 """Has the built program, $PROGRAM, write the entries for made-up meets, and checks each sheet.
 
-The rules are worked out afresh here, from the meet's file and the sheet's text. For the small meets
-that includes trying every team. To time a larger meet, pass its number of swimmers.
+The rules are worked out afresh here. Only who swims each leg is read from a sheet. Those teams are
+checked, in the small meets by trying every team, and then every word of the sheet is compared with
+what it should say about them. To time a larger meet, pass its number of swimmers.
 """
 import fcntl
 import itertools
@@ -19,13 +20,20 @@ import time
 
 STROKES = ["back", "breast", "fly", "free"]
 SEXES = {"open": ["female", "male", None], "women": ["female"], "men": ["male"], "mixed": ["female", "male"]}
+TITLES = {"open": "Open", "women": "Women's", "men": "Men's", "mixed": "Mixed"}
+LIMITS = [(72, 119), (120, 159), (160, 199), (200, 239), (240, 279), (280, 319), (320, 359), (360, 399)]
+BANDS = {f"from_{low}": (low, high) for low, high in LIMITS}
 
 
-def make_meet(rng, swimmer_count, team_count):
+def meet_of(swimmers, events):
+    return {"name": "Meet", "squad": {"age_date": "2027-06-15", "swimmers": swimmers}, "events": events}
+
+
+def make_meet(rng, swimmer_count, team_count, years=(1935, 2010), lows=(72, 120, 160, 160, 200, 200, 240, 280, 320)):
     swimmers = [
         {
             "name": f"S{number}",
-            "born": f"{rng.randint(1935, 2010)}-{rng.randint(1, 12):02}-{rng.randint(14, 16)}",
+            "born": f"{rng.randint(*years)}-{rng.randint(1, 12):02}-{rng.randint(14, 16)}",
             "sex": rng.choice(["female", "male"] * 5 + [None]),
             "is_coming": rng.random() < 0.9,
             "times": {stroke: rng.randint(2500, 9000) for stroke in STROKES if rng.random() < 0.85},
@@ -37,13 +45,27 @@ def make_meet(rng, swimmer_count, team_count):
         unfixed = rng.sample(range(swimmer_count), swimmer_count)
         entries = [
             {
-                "band": f"from_{rng.choice([72, 120, 160, 160, 200, 200, 240, 280, 320])}",
+                "band": f"from_{rng.choice(lows)}",
                 "fixed": [unfixed.pop() if rng.random() < 0.1 else None for _ in range(4)],
             }
             for _ in range(team_count)
         ]
         events.append({"name": f"E{len(events)}", "category": category, "relay": relay, "entries": entries})
-    return {"name": "Meet", "squad": {"age_date": "2027-06-15", "swimmers": swimmers}, "events": events}
+    return meet_of(swimmers, events)
+
+
+def make_edge_meet():
+    """Has a fixed team at each end of each band, and one that's a year beyond it."""
+    swimmers, events = [], []
+    for band, (low, high) in BANDS.items():
+        for total in [low - 1, low, high, high + 1]:
+            fixed = list(range(len(swimmers), len(swimmers) + 4))
+            for leg, number in enumerate(fixed):
+                born = f"{2027 - (total + leg) // 4}-06-15"
+                swimmers.append({"name": f"S{number}", "born": born, "sex": None, "is_coming": True, "times": {"free": 3000}})
+            entries = [{"band": band, "fixed": fixed}]
+            events.append({"name": f"E{len(events)}", "category": "open", "relay": "freestyle", "entries": entries})
+    return meet_of(swimmers, events)
 
 
 def write_entries(meet):
@@ -72,19 +94,15 @@ def write_entries(meet):
 
 
 def read_teams(sheet):
-    """Maps (event, entry) to its swimmers, total age, time and (swimmer, substitute) pairs."""
+    """Maps (event, entry) to its swimmers, in the order of their legs."""
     teams = {}
-    for line in sheet.split("NOT ENTERED")[0].splitlines():
+    for line in sheet.splitlines():
         if found := re.match(r"E(\d+):", line):
             event = int(found[1])
-        elif found := re.match(r"  Team (\d+), .* total age (\d+), entry time (\d+):(\d+)\.(\d+)", line):
-            entry, age, minutes, seconds, hundredths = map(int, found.groups())
-            team = teams[event, entry - 1] = ([], age, minutes * 6000 + seconds * 100 + hundredths, [])
+        elif found := re.match(r"  Team (\d+),", line):
+            team = teams[event, int(found[1]) - 1] = []
         elif found := re.match(r"    \d \w+ +S(\d+)", line):
-            team[0].append(int(found[1]))
-        elif line.startswith("      for "):
-            replaced, *substitutes = map(int, re.findall(r"S(\d+)", line))
-            team[3].extend((replaced, substitute) for substitute in substitutes)
+            team.append(int(found[1]))
     return teams
 
 
@@ -92,53 +110,146 @@ def age(swimmer):
     return (20270615 - int(swimmer["born"].replace("-", ""))) // 10000
 
 
+def strokes_of(event):
+    return STROKES if event["relay"] == "medley" else ["free"] * 4
+
+
+def band_title(entry):
+    return "{}-{}".format(*BANDS[entry["band"]])
+
+
+def clock(hundredths):
+    minutes, rest = divmod(hundredths, 6000)
+    return f"{minutes}:{rest / 100:05.2f}" if minutes else f"{rest / 100:.2f}"
+
+
+def obstacle(swimmer, event, stroke):
+    """Why the swimmer can't swim this stroke in the event, or None if they can."""
+    if not swimmer["is_coming"]:
+        return "isn't coming"
+    if age(swimmer) < 18:
+        return "is under 18"
+    if swimmer["sex"] not in SEXES[event["category"]]:
+        return f"can't swim a {event['category']}'s relay" if swimmer["sex"] else "isn't marked F or M"
+    if stroke not in swimmer["times"]:
+        return f"has no {stroke} time"
+    return None
+
+
 def legal_time(swimmers, event, entry, team):
     """The team's time, or None if the meet wouldn't accept it."""
     members = [swimmers[at] for at in team]
-    strokes = STROKES if event["relay"] == "medley" else ["free"] * 4
-    low = int(entry["band"].removeprefix("from_"))
-    if len(set(team)) != 4 or not low <= sum(map(age, members)) < low // 40 * 40 + (80 if low == 72 else 40):
+    legs = list(zip(members, strokes_of(event)))
+    low, high = BANDS[entry["band"]]
+    if len(team) != 4 or len(set(team)) != 4 or not low <= sum(map(age, members)) <= high:
         return None
     if event["category"] == "mixed" and sum(member["sex"] == "female" for member in members) != 2:
         return None
-    for member, stroke in zip(members, strokes):
-        is_eligible = member["is_coming"] and age(member) >= 18 and member["sex"] in SEXES[event["category"]]
-        if not is_eligible or stroke not in member["times"]:
-            return None
-    return sum(member["times"][stroke] for member, stroke in zip(members, strokes))
+    if any(obstacle(member, event, stroke) for member, stroke in legs):
+        return None
+    return sum(member["times"][stroke] for member, stroke in legs)
 
 
-def check(meet, tries_every_team):
+def check_teams(swimmers, event, teams, tries_every_team):
+    """Checks each entry's team, which is None if it has none. Returns the swimmers who are left."""
+    taken = {swimmer for entry in event["entries"] for swimmer in entry["fixed"]}
+    free = [swimmer for swimmer in range(len(swimmers)) if swimmer not in taken]
+    for entry, team in zip(event["entries"], teams):
+        choices = [free if fixed is None else [fixed] for fixed in entry["fixed"]]
+        total_time = None
+        if team:
+            total_time = legal_time(swimmers, event, entry, team)
+            assert total_time, (event, team)
+            assert all(swimmer in allowed for swimmer, allowed in zip(team, choices)), (event, team)
+            free = [swimmer for swimmer in free if swimmer not in team]
+        if tries_every_team:
+            times = [legal_time(swimmers, event, entry, rival) for rival in itertools.product(*choices)]
+            assert total_time == min(filter(None, times), default=None), (event, team)
+    return free
+
+
+def substitute_lines(swimmers, event, entry, team, spare):
+    lines = []
+    for leg, replaced in enumerate(team):
+        times = {other: legal_time(swimmers, event, entry, team[:leg] + [other] + team[leg + 1 :]) for other in spare}
+        if fastest := sorted(filter(times.get, spare), key=times.get)[:3]:
+            lines.append(f"for S{replaced}: " + "; ".join(f"S{other}" for other in fastest))
+    if not lines:
+        return ["No substitute keeps the band."]
+    return ["Any one substitute keeps the band. Each may swim only once in the event."] + lines
+
+
+def team_lines(swimmers, event, number, entry, team):
+    total_age = sum(age(swimmers[at]) for at in team)
+    total_time = clock(legal_time(swimmers, event, entry, team))
+    yield f"Team {number}, band {band_title(entry)}, total age {total_age}, entry time {total_time}"
+    for leg, (at, stroke) in enumerate(zip(team, strokes_of(event)), 1):
+        swimmer = swimmers[at]
+        born = "/".join(reversed(swimmer["born"].split("-")))
+        yield f"{leg} {stroke.title()} S{at} {born} {age(swimmer)} {clock(swimmer['times'][stroke])}"
+
+
+def why_no_team(swimmers, event, entry):
+    for at, stroke in zip(entry["fixed"], strokes_of(event)):
+        if at is not None and (found := obstacle(swimmers[at], event, stroke)):
+            return f"S{at} {found}."
+    fixed = [swimmers[at] for at in entry["fixed"] if at is not None]
+    sexes = [swimmer["sex"] for swimmer in fixed]
+    if event["category"] == "mixed" and max(sexes.count("female"), sexes.count("male")) > 2:
+        return "A mixed team is two women and two men."
+    if len(fixed) == 4:
+        return f"Their ages total {sum(map(age, fixed))}, which is outside {band_title(entry)}."
+    if fixed:
+        return f"No available swimmers complete the fixed places within {band_title(entry)}."
+    return f"No four available swimmers fit {band_title(entry)}."
+
+
+def check(meet, sheet, tries_every_team):
+    """Returns the band of each team that was entered."""
     swimmers = meet["squad"]["swimmers"]
-    teams = read_teams(write_entries(meet))
+    printed_teams = read_teams(sheet)
+    expected, left_out, bands = ["RELAY ENTRIES", "Meet", "Ages on 15/06/2027"], [], []
     for at, event in enumerate(meet["events"]):
-        taken = {swimmer for entry in event["entries"] for swimmer in entry["fixed"]}
-        offered = set()
-        for number, entry in enumerate(event["entries"]):
-            free = [swimmer for swimmer in range(len(swimmers)) if swimmer not in taken]
-            choices = [free if fixed is None else [fixed] for fixed in entry["fixed"]]
-            team, total_age, total_time, substitutes = teams.get((at, number), ([], None, None, []))
-            if tries_every_team:
-                times = [legal_time(swimmers, event, entry, rival) for rival in itertools.product(*choices)]
-                assert total_time == min(filter(None, times), default=None), (event, number)
+        teams = [printed_teams.get((at, entry)) for entry in range(len(event["entries"]))]
+        spare = check_teams(swimmers, event, teams, tries_every_team)
+        if any(teams):
+            expected.append(f"E{at}: {TITLES[event['category']]} {event['relay']} relay")
+        for number, (entry, team) in enumerate(zip(event["entries"], teams), 1):
             if team:
-                assert all(swimmer in allowed for swimmer, allowed in zip(team, choices)), (event, number)
-                assert total_time == legal_time(swimmers, event, entry, team), (event, number)
-                assert total_age == sum(age(swimmers[swimmer]) for swimmer in team), (event, number)
-            for replaced, substitute in substitutes:
-                changed = [substitute if swimmer == replaced else swimmer for swimmer in team]
-                assert legal_time(swimmers, event, entry, changed), (event, number)
-                offered.add(substitute)
-            taken.update(team)
-        assert not offered & taken, event
-    return len(teams)
+                expected += team_lines(swimmers, event, number, entry, team)
+                expected += substitute_lines(swimmers, event, entry, team, spare)
+                bands.append(entry["band"])
+            else:
+                left_out.append(f"E{at}, team {number}: {why_no_team(swimmers, event, entry)}")
+    if left_out:
+        expected += ["NOT ENTERED"] + left_out
+
+    printed = [" ".join(line.split()) for line in sheet.splitlines() if line]
+    for line, expected_line in itertools.zip_longest(printed, expected):
+        assert line == expected_line, (line, expected_line)
+    return bands
+
+
+def check_small(meets):
+    return [band for meet in meets for band in check(meet, write_entries(meet), tries_every_team=True)]
 
 
 rng = random.Random(1)
-assert sum(check(make_meet(rng, 13, 3), tries_every_team=True) for _ in range(6)) >= 30
+bands = check_small(make_meet(rng, 13, 3) for _ in range(6))
+assert len(bands) >= 30
+
+# A squad of all ages can seldom fill the first band or the last two.
+bands += check_small([make_meet(rng, 13, 3, years=(1990, 2010), lows=(72, 120))])
+bands += check_small([make_meet(rng, 13, 3, years=(1922, 1955), lows=(280, 320, 360))])
+assert set(bands) == set(BANDS)
+
+assert check_small([make_edge_meet()]) == [band for band in BANDS for _ in range(2)]
 
 swimmer_count = int(sys.argv[1]) if len(sys.argv) > 1 else 200
+meet = make_meet(rng, swimmer_count, 8)
 start = time.monotonic()
-entered = check(make_meet(rng, swimmer_count, 8), tries_every_team=False)
-print(f"{entered} teams from {swimmer_count} swimmers in {time.monotonic() - start:.1f} s")
+sheet = write_entries(meet)
+seconds = time.monotonic() - start
+entered = len(check(meet, sheet, tries_every_team=False))
+print(f"{entered} teams from {swimmer_count} swimmers in {seconds:.2f} s")
 assert entered >= 30
