@@ -143,7 +143,7 @@ pub spec fn time_of(squad: Squad, event: Event, team: Team) -> Int {
     + time(squad, event, team[3], 3)
 }
 
-spec fn time(squad: Squad, event: Event, at: Size, leg: Leg) -> Int {
+pub spec fn time(squad: Squad, event: Event, at: Size, leg: Leg) -> Int {
   if at < squad.swimmers.size { time_for(event, squad.swimmers[at], leg) else 0 } else { 0 }
 }
 

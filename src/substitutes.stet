@@ -14,9 +14,23 @@ pub fn find(plan: Plan, at: Size, entry: Size, leg: Leg) -> List<Size> {
     if is_substitute(plan, at, entry, leg, swimmer) { result.has(swimmer) }
   }
 
+  // Nobody is listed twice, or above someone faster.
+  claim every lower in 0..result.size {
+    every higher in 0..lower {
+      result[higher] != result[lower]
+        and rules.time(plan.meet.squad, plan.meet.events[at], result[higher], leg)
+          <= rules.time(plan.meet.squad, plan.meet.events[at], result[lower], leg)
+    }
+  }
+
   (squad, event) = (plan.meet.squad, plan.meet.events[at])
   var found = List<Size>()
   for swimmer in 0..squad.swimmers.size {
+    invariant every earlier in found { earlier < swimmer }
+    invariant every lower in 0..found.size {
+      every higher in 0..lower { found[higher] != found[lower] }
+    }
+
     if is_substitute(plan, at, entry, leg, swimmer) { found.push(swimmer) }
   }
 
