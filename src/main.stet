@@ -24,6 +24,9 @@ Options is cli.Cli { meet as "MEET", entries as "ENTRIES" }
 const time_to_stop = 5s
 const save_interval = 200ms
 
+// Nothing else changes a file.
+claim never uses files except [files.read, MeetFile.save, sheet.write]
+
 type State { stage: Stage, file: MeetFile }
 
 // After a failure the coach can go on working, and the save is tried again.
@@ -35,6 +38,12 @@ fn autosave(options: Options, edit file: MeetFile, edit app: App) {
 }
 
 fn write_entries(options: Options, edit app: App) {
+  // The screen says that the entries are written only if this plan's sheet was.
+  claim app.plan == old app.plan
+  claim if app.written is some(meet) {
+    meet == app.plan.meet and any sheet.write(_, plan) returned _ { plan == app.plan }
+  }
+
   app.written = none
   sheet.write(options.entries.path(), app.plan) catch e {
     app.notice = Notice { text: "Can't write the entries: {e}", is_warning: true }

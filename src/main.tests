@@ -43,7 +43,7 @@ test "a change is kept and the terminal is put back, however the program ends" w
   on_machine(() => {
     program = start_new_meet()
     press(program, "m{erase_field}Nationals\r", "Nationals")
-    ending = each("q", "Ctrl-C", "SIGTERM", "SIGKILL")
+    ending = each("q", "Ctrl-C", "SIGTERM", "SIGHUP", "SIGKILL")
     match ending {
       "q" => {
         program.type_text("q")
@@ -54,6 +54,7 @@ test "a change is kept and the terminal is put back, however the program ends" w
         expect program.wait_for_exit(5s) == 130
       }
       "SIGTERM" => program.signal(:term)
+      "SIGHUP" => program.signal(:hup)
       else => {
         wait(300ms)
         program.signal(:kill)

@@ -20,7 +20,19 @@ OtherFile is Shown {
 
 pub fn read(path: Path) -> List<u8>? { existing(path).bytes }
 
-pub fn write(path: Path, plan: Plan) { existing(path).replace_if_unchanged(path, text(plan)) }
+pub fn write(path: Path, plan: Plan) {
+  claim if succeeds { file_changes.Snapshot.replace_if_unchanged returned _ }
+  claim before file_changes.Snapshot.replace_if_unchanged(found, _, contents) {
+    contents == text(plan).bytes
+      and if found.bytes is some(bytes) {
+        bytes.is_empty() or bytes.starts_with("RELAY ENTRIES")
+      } else {
+        true
+      }
+  }
+
+  existing(path).replace_if_unchanged(path, text(plan))
+}
 
 // This refuses any other file, so that a slip on the command line can't overwrite the meet.
 fn existing(path: Path) -> file_changes.Snapshot {

@@ -3,6 +3,7 @@ import random
 import ./examples { club_meet }
 import ./plan { Plan }
 import ./relay
+import ./sheet
 
 const up = "\x1b[A"
 const right = "\x1b[C"
@@ -278,6 +279,69 @@ test "whatever is pressed, the teams are up to date and it can all be undone" (s
   _ = desk.press(escape)
   _ = desk.press("u".repeat(desk.app().history.size))
   expect desk.app().plan.meet == club_meet()
+}
+
+// What the screen has to show for each team on the sheet: its heading, and then its four legs.
+fn teams_on_sheet(plan: Plan) -> List<List<Text>> {
+  var teams = List<List<Text>>()
+  for line in sheet.text(plan).replace(",", "").lines() {
+    match line.words().list() {
+      ["Team", number, "band", band, _, _, ages, _, _, time] => {
+        teams.push(["Team {number}, {band} Ages {ages} {time}"])
+      }
+      [leg, stroke, name, _born, age, time] if leg is "1" | "2" | "3" | "4" => {
+        teams[teams.size - 1].push("{leg} {stroke} {name} {age} {time}")
+      }
+      else => {}
+    }
+  }
+
+  teams
+}
+
+// Keys that change who is in the teams.
+const team_moves: List<Text> = [
+  "f",
+  "o",
+  "[",
+  "]",
+  "u",
+  up,
+  down,
+  "b{up}\r",
+  "b{down}\r",
+  "1{down}\r{escape}",
+  "4{down}s{escape}",
+  "\t{down} \t",
+]
+
+test "the sheet has the teams that are on the screen" (seed: u32) {
+  var club = club_meet()
+  for event, kind in relay.Relay.all {
+    club.add_event("Event {event + 1}", :open, kind)
+    for band in [relay.Band.from_160, :from_240] { club.add_entry(event, band) }
+  }
+
+  var rng = random.new(seed), desk = Desk.new(club)
+  _ = desk.press("\t{down}")
+  for _ in 0..8 { _ = desk.press(team_moves[rng.below(team_moves.size)]) }
+
+  rows = desk.app().rows()
+  var written = teams_on_sheet(desk.app().plan)
+  _ = desk.press(escape)
+  _ = desk.press(if desk.app().page is :squad { "\t" } else { "" })
+  _ = desk.press(up.repeat(rows.size))
+  for row in rows {
+    screen = desk.words("").replace(" * ", " ")
+    if row.entry is some(entry) and desk.app().plan.teams[row.event][entry] is not none {
+      lines = written.remove(0)
+      expect lines.size == 5 and lines.all(line => screen.contains(line))
+    }
+
+    _ = desk.press(down)
+  }
+
+  expect written.is_empty()
 }
 
 test "a short screen drops substitutes before it drops a swimmer" {
