@@ -5,7 +5,7 @@ import ./choices { Choice }
 import ./forms { EventForm, MeetForm, Mistake, SwimmerForm }
 import ./meet {
   AlreadyFixed, Meet, NameTaken, is_same_outside, keeps_fixed_places, only_fixes,
-  opens_only_places_of, would_fix_twice,
+  only_places_differ, opens_only_places_of, would_fix_twice,
 }
 import ./plan { Plan, fixed_team_is_entered, fixing_changes_no_team }
 import ./relay { Band, Leg, Places }
@@ -129,16 +129,21 @@ fn App.close_dialog(edit self) {
 // Does what the dialog asks and closes it. If it has a mistake, this fails and changes nothing.
 pub fn App.answer_dialog(edit self, answer: Answer) {
   claim if fails or answer is :undecided | :canceled { @plan.meet == old @plan.meet }
-  claim if old @dialog is some(:place(picker)) and @plan.meet != old @plan.meet {
-    only_fixes(
-      old @plan.meet,
-      @plan.meet,
-      picker.event,
-      picker.entry,
-      @plan.meet.events[picker.event].entries[picker.entry].fixed,
-    )
+  claim if old @dialog is some(:place(picker)) {
+    @plan.meet == old @plan.meet
+      or only_places_differ(old @plan.meet, @plan.meet, picker.event, picker.entry)
   } else {
     keeps_fixed_places(old @plan.meet, @plan.meet)
+  }
+
+  claim if old @dialog is some(:band(picker)) and answer is :submitted {
+    succeeds
+      and @plan.follows_band_change(
+        old @plan,
+        picker.event,
+        picker.entry,
+        Band.all[picker.selected],
+      )
   }
 
   if answer is :undecided { return }
@@ -167,6 +172,9 @@ pub fn App.answer_dialog(edit self, answer: Answer) {
 }
 
 fn App.submit_swimmer(edit self, at: Size?, swimmer: Swimmer) {
+  claim if fails { @plan.meet == old @plan.meet }
+  claim keeps_fixed_places(old @plan.meet, @plan.meet)
+
   if at is some(existing) {
     return @change((edit meet) => meet.replace_swimmer(existing, swimmer))
   }
@@ -211,6 +219,9 @@ pub fn App.selected_row(self) -> Row? { @rows().get(@row) }
 fn App.select_row(edit self, row: Row) { @row = @rows().find(row) else panic("that row exists") }
 
 fn App.submit_event(edit self, at: Size?, form: EventForm) {
+  claim if fails { @plan.meet == old @plan.meet }
+  claim keeps_fixed_places(old @plan.meet, @plan.meet)
+
   (name, category, kind) = form.read()
   if at is some(existing) {
     return @change((edit meet) => meet.change_event(existing, name, category, kind))
@@ -233,6 +244,9 @@ pub fn App.open_bands(edit self, event: Size, entry: Size?) {
 }
 
 fn App.submit_band(edit self, picker: BandPicker) {
+  claim @plan.follows_band_change(old @plan, picker.event, picker.entry, Band.all[picker.selected])
+  claim keeps_fixed_places(old @plan.meet, @plan.meet)
+
   band = Band.all[picker.selected]
   if picker.entry is some(entry) {
     return @change((edit meet) => meet.set_band(picker.event, entry, band))
@@ -288,6 +302,11 @@ pub fn App.open_choices(edit self, event: Size, entry: Size, leg: Leg) {
 fn App.submit_place(edit self, picker: PlacePicker) {
   spec chosen = picker.choices[picker.selected].swimmer
   spec before = (old @plan).meet.events[picker.event].entries[picker.entry].fixed
+  claim if fails { @plan.meet == old @plan.meet }
+  claim if succeeds {
+    only_places_differ(old @plan.meet, @plan.meet, picker.event, picker.entry)
+  }
+
   claim if succeeds {
     every leg in 0..4 {
       @plan.meet.events[picker.event].entries[picker.entry].fixed[leg]
@@ -327,6 +346,7 @@ fn App.substitute(edit self, event: Size, entry: Size, leg: Leg, swimmer: Size) 
     swimmer,
   )
   claim if fails { @plan.meet == before.meet }
+  claim if succeeds { only_places_differ(before.meet, @plan.meet, event, entry) }
   claim if succeeds {
     @plan.teams[event][entry] is some(team)
       and only_fixes(before.meet, @plan.meet, event, entry, [team[0], team[1], team[2], team[3]])
@@ -354,6 +374,7 @@ fn App.substitute(edit self, event: Size, entry: Size, leg: Leg, swimmer: Size) 
 
 fn App.unfix_place(edit self, picker: PlacePicker) {
   spec before = (old @plan).meet.events[picker.event].entries[picker.entry].fixed
+  claim only_places_differ(old @plan.meet, @plan.meet, picker.event, picker.entry)
   claim every leg in 0..4 {
     @plan.meet.events[picker.event].entries[picker.entry].fixed[leg]
       == if leg == picker.leg { none } else { before[leg] }

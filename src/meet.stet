@@ -288,14 +288,20 @@ pub fn Meet.set_fixed(edit self, event: Size, entry: Size, fixed: Places) {
   claim if fails { self == old self }
   claim if succeeds { only_fixes(old self, self, event, entry, fixed) }
 
+  if fixed_twice(@events[event], entry, fixed) is some(swimmer) { fail AlreadyFixed { swimmer } }
+  @events[event].entries[entry].fixed = fixed
+  proof stays_fixed_once((old @events)[event], entry, @events[event].entries)
+}
+
+fn fixed_twice(event: Event, entry: Size, fixed: Places) -> Size? {
+  claim (result is not none) == would_fix_twice(event, entry, fixed)
+
   for leg in 0..4 {
     swimmer = fixed[leg] else continue
-    if fixed[..leg].has(swimmer) or @events[event].is_fixed_outside(entry, swimmer) {
-      fail AlreadyFixed { swimmer }
-    }
+    if fixed[..leg].has(swimmer) or event.is_fixed_outside(entry, swimmer) { return swimmer }
   }
 
-  @events[event].entries[entry].fixed = fixed
+  none
 }
 
 // The entry has just these places fixed now, and nothing else differs.
@@ -307,6 +313,14 @@ pub spec fn only_fixes(before: Meet, after: Meet, event: Size, entry: Size, fixe
       == entries.with_item_at(entry, Entry { ..entries[entry], fixed })
 }
 
+// Nothing differs but who is fixed in this entry.
+pub spec fn only_places_differ(before: Meet, after: Meet, event: Size, entry: Size) -> Bool {
+  opaque
+  event < after.events.size
+    and entry < after.events[event].entries.size
+    and only_fixes(before, after, event, entry, after.events[event].entries[entry].fixed)
+}
+
 // Someone is in two of these places, or is already fixed in another of the event's entries.
 pub spec fn would_fix_twice(event: Event, entry: Size, fixed: Places) -> Bool {
   any leg in 0..4 {
@@ -314,6 +328,13 @@ pub spec fn would_fix_twice(event: Event, entry: Size, fixed: Places) -> Bool {
       and ((any other_leg in 0..4 { other_leg != leg and fixed[other_leg] == swimmer })
         or rules.is_spoken_for(event, entry, [], swimmer))
   }
+}
+
+proof fn stays_fixed_once(before: Event, entry: Size, after: [Entry]) {
+  require is_fixed_once(before.entries), entry < before.entries.size, entry < after.size
+  require after == before.entries.with_item_at(entry, after[entry])
+  require not would_fix_twice(before, entry, after[entry].fixed)
+  claim is_fixed_once(after)
 }
 
 fn check_names(all_names: [Name]) {
