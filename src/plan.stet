@@ -81,7 +81,6 @@ pub proof fn fixing_changes_no_team(before: Plan, after: Plan, event: Size, entr
         after.teams[at],
       )
     } else {
-      prove after.meet.events[at] == before.meet.events[at]
       stability.teams_are_unique(
         before.meet.squad,
         before.meet.events[at],

@@ -50,6 +50,8 @@ pub fn fastest(candidates: [Candidate], goal: Goal) -> Team? {
   for next in 0..candidates.size {
     invariant is_sound(candidates, best, next)
     invariant is_complete(candidates, goal, best, next)
+
+    // Of the partial teams that tie, the one that's kept is the first to be tried.
     invariant are_earliest(candidates, best)
 
     add_candidate(candidates, goal, next, edit best)
@@ -70,8 +72,8 @@ fn add_candidate(candidates: [Candidate], goal: Goal, next: Size, edit best: Map
 
   without = copy best
   for leg in 0..4 {
+    // The candidate has been tried in each earlier leg, which is what the lemma needs.
     invariant every done in 0..leg { was_tried(candidates[next], goal, done, without, best) }
-    invariant are_earliest(candidates, best)
 
     proof are_all_covered(candidates, goal, next, leg, without, best)
     try_in_leg(candidates, goal, next, leg, without, edit best)
@@ -101,8 +103,6 @@ fn try_in_leg(
   candidate = candidates[next]
   time = candidate.times[leg] else return
   for shape, partial in without {
-    invariant is_sound(candidates, best, next + 1)
-    invariant are_earliest(candidates, best)
     invariant is_no_slower(best, old best)
 
     if shape.filled[leg] { continue }

@@ -286,8 +286,10 @@ proof fn is_covered(
   prove shape_of(candidates, shorter).with_swimmer(candidates[next], leg)
     == shape_of(candidates, places)
 
-  // A team as fast as the shorter one was kept, and the candidate was tried in that leg of it.
+  // A team as fast as the shorter one was kept.
   prove has_as_fast(without, shape_of(candidates, shorter), time_of(candidates, shorter))
+
+  // The candidate was tried in that leg of it.
   prove was_tried(candidates[next], goal, leg, without, best)
 }
 
@@ -313,7 +315,6 @@ proof fn stays_earliest(
   prove every rival: Places {
     if is_as_good(candidates, rival, places) { comes_first(places, rival) }
   } by {
-    prove not is_reached(candidates, rival, next, leg)
     precedes_unreached(candidates, next, leg, places, rival)
   }
 }
@@ -329,13 +330,9 @@ proof fn precedes_unreached(
   require fits(candidates, with_leg_open(places, leg), next), places[leg] == next
   require is_earliest(candidates, with_leg_open(places, leg))
   require is_as_good(candidates, rival, places), not is_reached(candidates, rival, next, leg)
-  claim comes_first(places, rival) by { cases leg }
+  claim comes_first(places, rival)
 
   if rival[leg] == next {
-    prove is_as_good(candidates, with_leg_open(rival, leg), with_leg_open(places, leg)) by {
-      cases leg
-    }
-
-    prove comes_first(with_leg_open(places, leg), with_leg_open(rival, leg))
+    prove is_as_good(candidates, with_leg_open(rival, leg), with_leg_open(places, leg))
   }
 }

@@ -113,11 +113,6 @@ pub proof fn band_can_be_tried(
 
   prove every above in 0..at {
     narrows_entry(squad, before, after, above, teams[..above], teams[above])
-  } by {
-    prove every swimmer: Size {
-      rules.is_spoken_for(after, above, teams[..above], swimmer)
-        == rules.is_spoken_for(before, above, teams[..above], swimmer)
-    }
   }
 
   narrowing_keeps_teams(squad, before, after, teams, new_teams, at)
@@ -146,7 +141,6 @@ pub proof fn fixing_keeps_teams(
   prove every at in 0..teams.size {
     narrows_entry(squad, before, after, at, teams[..at], teams[at])
   } by {
-    prove rules.is_best(squad, before, entry, teams[..entry], teams[entry])
     prove rules.is_best(squad, before, at, teams[..at], teams[at])
     prove every swimmer: Size {
       rules.is_spoken_for(after, at, teams[..at], swimmer)
