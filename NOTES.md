@@ -27,16 +27,22 @@
 - A swimmer with no time for a stroke can't swim it, even in a fixed place. Enter an estimate.
 - A swimmer whose sex is blank can swim only in open events.
 - Someone born on 29 February is a year older on 1 March in other years.
-- Of teams with the same time, the one with the lowest total age is suggested. The order of a
-  freestyle team's open places has no meaning, so fix those that matter.
+- Of teams with the same time, the one with the lowest total age is suggested. A tie in that too is
+  settled by the order in which the swimmers were added. The order of a freestyle team's open places
+  has no meaning, so fix those that matter.
 - If a fixed swimmer pulls out or can no longer swim their leg, they stay fixed, and the entry has no
   team until the coach deals with it. Deleting a swimmer opens their places.
 - A swimmer can be fixed out of a suggested team, but not out of another team's fixed place. Choosing
   someone who is fixed in another leg of the same team swaps the two legs.
 - Each substitute keeps the band if they're the only change. One may be offered to several teams.
-  The sheet lists the three fastest for each place, and a place's own list has them all.
+  The sheet lists the three fastest for each place, with a tie going to whoever was added first. A
+  place's own list has them all.
+- Swapping in a substitute frees the swimmer who had the place, so another of the event's teams may
+  change, unless it's fixed.
 - An entry with no team is listed at the end of the sheet as not entered, with the reason.
-- No two swimmers, and no two events, have the same name, whatever the case or spacing.
+- No two swimmers, and no two events, have the same name, whatever the case or spacing. When a name
+  is typed or pasted, any kind of space becomes a plain one, and a zero-width space is dropped. A name
+  that's already in the meet's file keeps such spaces, and they count, until it's next edited.
 - Undo goes back as far as the start of this run.
 - The meet's file is never overwritten if it can't be read, or if something else has changed it. The
   screen then says that the form isn't saved, and it's printed on the way out.
