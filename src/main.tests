@@ -181,3 +181,16 @@ test "the entries never overwrite the meet" with scenarios {
     expect saved_name() == "State Relays"
   })
 }
+
+test "the entries never overwrite notes that have the same title as a sheet" with scenarios {
+  on_machine(() => {
+    notes = "RELAY ENTRIES due Friday\nAnn owes $20\n"
+    program = start_new_meet()
+    write_file("entries.txt", notes)
+    program.type_text("w")
+    wait(1s)
+    expect read_file("entries.txt") == notes
+    expect screen(program).contains("Can't write the entries")
+    expect run_command(arguments, has_terminal: true).exit_code == 1
+  })
+}
