@@ -1,4 +1,10 @@
+import system { FakeDisk }
+import time { Date }
 import ./examples { club_meet }
+import ./meet { Meet }
+import ./names { Name }
+
+with Fs, Disk, FileInfo, FileControl = FakeDisk.new()
 
 test "the sheet has each team and its substitutes, and then those that couldn't be entered" {
   var club = club_meet()
@@ -40,3 +46,29 @@ test "the sheet has each team and its substitutes, and then those that couldn't 
 
     """
 }
+
+// Whether writing the entries replaces a file with these contents. If not, it has to be untouched.
+fn is_overwritten(contents: Str) -> Bool {
+  Fs.files["entries.txt"] = copy contents.bytes
+  write("entries.txt", Plan.new(club_meet())) catch _ {
+    expect Fs.files["entries.txt"] == contents.bytes
+    return false
+  }
+
+  true
+}
+
+test "a file that follows only part of a sheet's opening lines is left alone" (notes: List<Name>) {
+  opening = text(Plan.new(club_meet())).trim_end()
+  shared = opening.first_bytes(each(0..=opening.size))
+  expect not is_overwritten("{shared} (notes)\n{notes.map(note => "- {note}\n").join("")}")
+}
+
+test "any meet's sheet is overwritten, with either line ending" (name: Name, age_date: Date) {
+  var earlier = Meet.new(name, age_date)
+  earlier.add_event("Event 1", :open, :medley)
+  earlier.add_entry(0, :from_120)
+  expect is_overwritten(text(Plan.new(earlier)).replace("\n", each("\n", "\r\n")))
+}
+
+test "an empty file is overwritten" { expect is_overwritten("") }
