@@ -46,4 +46,5 @@
 - Undo goes back as far as the start of this run.
 - The meet's file is never overwritten if it can't be read, or if something else has changed it. The
   screen then says that the form isn't saved, and it's printed on the way out.
-- The entries overwrite only an empty file or an earlier sheet.
+- The entries overwrite only an empty file or an earlier sheet, of any meet. A sheet is known by its
+  first three lines, so notes that are added below them are overwritten too.

@@ -10,6 +10,7 @@ import ./substitutes
 import ./wording
 
 const heading = "RELAY ENTRIES"
+const date_label = "Ages on "
 const listed_substitutes = 3
 
 pub data OtherFile {}
@@ -25,7 +26,7 @@ pub fn write(path: Path, plan: Plan) {
   claim before file_changes.Snapshot.replace_if_unchanged(found, _, contents) {
     contents == text(plan).bytes
       and if found.bytes is some(bytes) {
-        bytes.is_empty() or bytes.starts_with("RELAY ENTRIES")
+        bytes.is_empty() or (bytes.starts_with("RELAY ENTRIES") and is_sheet(bytes))
       } else {
         true
       }
@@ -34,14 +35,24 @@ pub fn write(path: Path, plan: Plan) {
   existing(path).replace_if_unchanged(path, text(plan))
 }
 
-// This refuses any other file, so that a slip on the command line can't overwrite the meet.
+// This refuses any other file, so that a slip on the command line can't overwrite the meet or the
+// coach's notes.
 fn existing(path: Path) -> file_changes.Snapshot {
   found = file_changes.snapshot(path)
-  if found.bytes is some(bytes) and not bytes.is_empty() and not bytes.starts_with(heading) {
+  if found.bytes is some(bytes) and not bytes.is_empty() and not is_sheet(bytes) {
     fail OtherFile {}
   }
 
   found
+}
+
+// A sheet opens with three lines: the heading alone, the meet's name and its date.
+fn is_sheet(contents: [u8]) -> Bool {
+  claim if result { contents.starts_with("RELAY ENTRIES") }
+
+  rest = contents.strip_prefix(heading) else return false
+  ["", _name, date_line, ..] = rest.utf8_lossy().lines() else return false
+  date_line.strip_prefix(date_label) is some(date) and dates.parse(date) is not none
 }
 
 pub fn text(plan: Plan) -> Text {
@@ -63,7 +74,7 @@ pub fn text(plan: Plan) -> Text {
     }
   }
 
-  var sheet = "{heading}\n{plan.meet.name}\nAges on {dates.format(squad.age_date)}\n{entered}"
+  var sheet = "{heading}\n{plan.meet.name}\n{date_label}{dates.format(squad.age_date)}\n{entered}"
   if not left_out.is_empty() { sheet.add("\nNOT ENTERED\n{left_out}") }
   sheet
 }
