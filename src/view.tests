@@ -76,6 +76,22 @@ test "a pasted name with an unusual space isn't a second swimmer" {
   expect desk.press("a{name}\t1/7/1960\r").contains("Someone has that name already.")
 }
 
+test "a pasted name with an invisible character isn't a second swimmer" {
+  var desk = Desk.new(club_meet())
+  name = each("\u{feff}Bob", "Bob\u{2060}", "Bob\u{200d}", "Bo\u{ad}b")
+  expect desk.press("a{name}\t15/6/1992\r").contains("Someone has that name already.")
+}
+
+test "a name that was saved with a no-break space can't be typed again plainly" {
+  var desk = Desk.new(Meet.from_json(club_meet().to_json().replace("Bob", "Bob\u{a0}Wu")))
+  expect desk.press("aBob Wu\t15/6/1992\r").contains("Someone has that name already.")
+}
+
+test "an invisible name is a blank one" {
+  var desk = Desk.new(club_meet())
+  expect desk.press("a\u{2060}\t15/6/1992\r").contains("Type a name.")
+}
+
 test "a swimmer who isn't coming still isn't after an edit" {
   var desk = Desk.new(club_meet())
   expect desk.press("{down} ").contains("7 of 8 coming")
