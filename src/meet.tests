@@ -1,3 +1,4 @@
+import unicode
 import ./examples { club_meet, swimmer }
 
 test "nobody can be listed twice" {
@@ -10,6 +11,35 @@ test "nobody can be listed twice" {
 
   club.replace_swimmer(0, twin)
   expect club.squad.swimmers[0] == twin
+}
+
+// Spellings that look like "Bea Wu": with each of Unicode's spaces, and with each of its invisible
+// characters that a name may hold.
+fn lookalikes() -> List<Name> {
+  var spellings = List<Text>()
+  for code in 0..0xe1000 {
+    char = Char.of(u32(code)) else continue
+    if char.is_space() and char != ' ' { spellings.push("Bea{char}Wu") }
+    if unicode.is_default_ignorable(char) and unicode.category(char) is not :unassigned {
+      spellings.append(["{char}Bea Wu", "Be{char}a Wu", "Bea {char} Wu"])
+    }
+  }
+
+  spellings.filter_map(spelling => Name.of(spelling))
+}
+
+test "names that look the same are the same, whichever came first" {
+  plain: Name = "Bea Wu"
+  for lookalike in lookalikes() {
+    for (first, second) in [(plain, lookalike), (lookalike, plain)] {
+      var club = Meet.new("State Relays", examples.date("31/12/2027"))
+      club.add_swimmer(swimmer(first, none, 30, [0, 0, 0, 30]))
+      club.add_event(first, :open, :medley)
+      club = Meet.from_json(club.to_json())
+      expect club.add_swimmer(swimmer(second, none, 30, [0, 0, 0, 30])) fails NameTaken { .. }
+      expect club.add_event(second, :open, :medley) fails NameTaken { .. }
+    }
+  }
 }
 
 test "a meet reads back as it was saved" {
