@@ -40,9 +40,11 @@
 - Swapping in a substitute frees the swimmer who had the place, so another of the event's teams may
   change, unless it's fixed.
 - An entry with no team is listed at the end of the sheet as not entered, with the reason.
-- No two swimmers, and no two events, have the same name, whatever the case or spacing. When a name
-  is typed or pasted, any kind of space becomes a plain one, and a zero-width space is dropped. A name
-  that's already in the meet's file keeps such spaces, and they count, until it's next edited.
+- No two swimmers, and no two events, have the same name, whatever the case, the spacing or any
+  invisible characters. When a name is typed or pasted, any kind of space becomes a plain one, and a
+  zero-width space is dropped.
+- If a meet's file has two names that differ only in an unusual space or an invisible character, it
+  opens with the odd one numbered, as in "Bea Wu (2)". They count as two until one is deleted.
 - Undo goes back as far as the start of this run.
 - The meet's file is never overwritten if it can't be read, or if something else has changed it. The
   screen then says that the form isn't saved, and it's printed on the way out.

@@ -104,9 +104,19 @@ pub fn Meet.new(name: Name, age_date: Date) -> Meet { Meet { name, squad: Squad 
 
 pub fn Meet.from_json(contents: [u8]) -> Meet {
   saved = json.decode_saved<SavedMeet>(contents)
-  check_names(saved.squad.swimmers.map(swimmer => swimmer.name))
-  check_names(saved.events.map(event => event.name))
-  Meet { name: saved.name, squad: saved.squad, events: saved.events }
+  swimmer_names = names.number_lookalikes(saved.squad.swimmers.map(swimmer => swimmer.name))
+  event_names = names.number_lookalikes(saved.events.map(event => event.name))
+  check_names(swimmer_names)
+  check_names(event_names)
+
+  swimmers = List.filled_by(swimmer_names.size, at => Swimmer {
+    ..saved.squad.swimmers[at],
+    name: swimmer_names[at],
+  })
+
+  events =
+    List.filled_by(event_names.size, at => Event { ..saved.events[at], name: event_names[at] })
+  Meet { name: saved.name, squad: Squad { ..saved.squad, swimmers }, events }
 }
 
 pub fn Meet.to_json(self) -> Text {

@@ -58,6 +58,23 @@ fn with_fixed(first: Places, second: Places) -> Meet {
   club
 }
 
+test "a file that already has lookalikes opens, with the odd ones numbered" {
+  var club = with_fixed([0, 1, none, none], [none, 3, 2, none])
+  club.add_event("Event 2", :open, :medley)
+  saved = club.to_json()
+    .replace("Ann", "Bob\u{a0}")
+    .replace("Cat", "\u{feff}Bob")
+    .replace("Dev", "Bob (2)")
+    .replace("Eve\"", "Eve\u{2060}\"")
+    .replace("Event 2", "Event\u{a0}1")
+  expected = saved
+    .replace("Bob\u{a0}", "Bob\u{a0} (3)")
+    .replace("\u{feff}Bob", "\u{feff}Bob (4)")
+    .replace("Event\u{a0}1", "Event\u{a0}1 (2)")
+  expect Meet.from_json(saved).to_json() == expected
+  expect Meet.from_json(expected).to_json() == expected
+}
+
 test "an event can't be listed twice" {
   var club = with_fixed(relay.all_open, relay.all_open)
   club.add_event("Event 2", :open, :medley)

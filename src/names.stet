@@ -10,16 +10,40 @@ pub fn is_name(text: Str) -> Bool {
 
 const zero_width_space = "\u{200b}"
 
-// Reads a name as it was typed, without its stray spaces. One that's pasted from a web page may
-// have no-break or invisible spaces, which would make it look the same as a name that it differs
-// from.
+// Reads a name as it was typed or pasted, without its stray spaces. It has to show something.
 pub fn parse(text: Str) -> Name? {
-  visible = text.replace(zero_width_space, "")
-  Name.of(unicode.words(visible).join(" "))
+  tidy = unicode.words(text.replace(zero_width_space, "")).join(" ")
+  if key(tidy).is_empty() { none } else { Name.of(tidy) }
 }
 
-// Names that differ only in case or spacing have the same key.
-pub fn key(name: Str) -> Text { unicode.name_key(name).words().list().join(" ") }
+// Names that differ only in case, spacing or invisible characters have the same key.
+pub fn key(name: Str) -> Text {
+  visible = unicode.split_where(name, unicode.is_default_ignorable).join("")
+  unicode.name_key(unicode.words(visible).join(" "))
+}
+
+// Earlier versions counted hidden characters, so a meet's file may have two names that differ only
+// in those. This numbers the odd one, as in "Bea Wu (2)", so that the file opens and the coach can
+// tell them apart. Other repeats are left as they are.
+pub fn number_lookalikes(saved: [Name]) -> List<Name> {
+  claim result.size == saved.size
+
+  var taken = Set.of(saved.filter(name => not has_hidden_char(name)).map(name => key(name)))
+  var numbered = copy saved
+  for at, name in saved {
+    var number = 1
+    while has_hidden_char(name) and not taken.add(key(numbered[at])) {
+      number += 1
+      numbered[at] = "{name} ({number})"
+    }
+  }
+
+  numbered
+}
+
+fn has_hidden_char(name: Str) -> Bool {
+  name.chars.any(char => unicode.is_default_ignorable(char) or (char.is_space() and char != ' '))
+}
 
 // No two of these are the same name.
 pub spec fn all_differ(all_names: [Name]) -> Bool {
