@@ -87,6 +87,12 @@ test "a name that was saved with a no-break space can't be typed again plainly" 
   expect desk.press("aBob Wu\t15/6/1992\r").contains("Someone has that name already.")
 }
 
+test "a name that's pasted with direction marks around it is added" {
+  var desk = Desk.new(club_meet())
+  screen = desk.words("a\x1b[200~\u{202a}Zoe Wu\u{202c}\x1b[201~\t1/1/1970\r")
+  expect screen.contains("Zoe Wu 01/01/1970")
+}
+
 test "an invisible name is a blank one" {
   var desk = Desk.new(club_meet())
   expect desk.press("a\u{2060}\t15/6/1992\r").contains("Type a name.")
