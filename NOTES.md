@@ -41,8 +41,8 @@
   change, unless it's fixed.
 - An entry with no team is listed at the end of the sheet as not entered, with the reason.
 - No two swimmers, and no two events, have the same name, whatever the case, the spacing or any
-  invisible characters. When a name is typed or pasted, any kind of space becomes a plain one, and a
-  zero-width space is dropped.
+  invisible characters. When a name is typed or pasted, any kind of space becomes a plain one, and
+  zero-width spaces and direction marks are dropped.
 - If a meet's file has two names that differ only in an unusual space or an invisible character, it
   opens with the odd one numbered, as in "Bea Wu (2)". They count as two until one is deleted.
 - Undo goes back as far as the start of this run.

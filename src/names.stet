@@ -8,19 +8,25 @@ pub fn is_name(text: Str) -> Bool {
   not unicode.trim(text).is_empty() and not text.chars.any(char => char.is_unsafe_to_print())
 }
 
-const zero_width_space = "\u{200b}"
-
 // Reads a name as it was typed or pasted, without its stray spaces. It has to show something.
 pub fn parse(text: Str) -> Name? {
-  tidy = unicode.words(text.replace(zero_width_space, "")).join(" ")
+  tidy = tidied(text, is_stray_mark)
   if key(tidy).is_empty() { none } else { Name.of(tidy) }
 }
 
-// Names that differ only in case, spacing or invisible characters have the same key.
-pub fn key(name: Str) -> Text {
-  visible = unicode.split_where(name, unicode.is_default_ignorable).join("")
-  unicode.name_key(unicode.words(visible).join(" "))
+// Pasted text may have zero-width spaces and direction marks. The other invisible characters are
+// kept, since some scripts are spelled with joiners.
+fn is_stray_mark(char: Char) -> Bool {
+  char == '\u{200b}' or (unicode.is_default_ignorable(char) and char.is_unsafe_to_print())
 }
+
+// The text without these characters, and with one plain space between its words.
+fn tidied(text: Str, is_dropped: fn(Char) -> Bool) -> Text {
+  unicode.words(unicode.split_where(text, is_dropped).join("")).join(" ")
+}
+
+// Names that differ only in case, spacing or invisible characters have the same key.
+pub fn key(name: Str) -> Text { unicode.name_key(tidied(name, unicode.is_default_ignorable)) }
 
 // Earlier versions counted hidden characters, so a meet's file may have two names that differ only
 // in those. This numbers the odd one, as in "Bea Wu (2)", so that the file opens and the coach can
@@ -53,6 +59,7 @@ pub spec fn all_differ(all_names: [Name]) -> Bool {
 }
 
 expect parse("  Zoë   O'Neil ") == "Zoë O'Neil"
+expect parse("Ali\u{200c}reza\u{200e}") == "Ali\u{200c}reza"
 expect parse(each("", "  ", "\u{200b}", "Ann\x1b[2J")) is none
 
 test "no invisible character stops a name from being read, or changes who it is" {
