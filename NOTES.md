@@ -10,6 +10,8 @@
   meets divide relays by it. So it's optional, and an event is open to all unless the coach says
   otherwise.
 - **What does the meet want the entries in?** No format is given, so they're a plain text sheet.
+- **Should an impossible time or age be refused?** The spec gives no limits, so 1.04 is taken as 1.04
+  seconds, and someone born in 1875 can be picked. REVIEWS.md has this and some smaller choices.
 
 ## Rules that must always hold
 1. A team's ages, in whole years on the meet's stated date, add up to a total in its entered band.
@@ -33,7 +35,8 @@
 - If a fixed swimmer pulls out or can no longer swim their leg, they stay fixed, and the entry has no
   team until the coach deals with it. Deleting a swimmer opens their places.
 - A swimmer can be fixed out of a suggested team, but not out of another team's fixed place. Choosing
-  someone who is fixed in another leg of the same team swaps the two legs.
+  someone who is fixed in another leg of the same team swaps the two legs, even if the other swimmer
+  can't swim their new one. The entry then has no team.
 - Each substitute keeps the band if they're the only change. One may be offered to several teams.
   The sheet lists the three fastest for each place, with a tie going to whoever was added first. A
   place's own list has them all.
@@ -47,6 +50,7 @@
   opens with the odd one numbered, as in "Bea Wu (2)". They count as two until one is deleted.
 - Undo goes back as far as the start of this run.
 - The meet's file is never overwritten if it can't be read, or if something else has changed it. The
-  screen then says that the form isn't saved, and it's printed on the way out.
+  screen then says that the form isn't saved, and it's printed on the way out. If the window is
+  closed instead, the unsaved changes are lost.
 - The entries overwrite only an empty file or an earlier sheet, of any meet. A sheet is known by its
   first three lines, so notes that are added below them are overwritten too.

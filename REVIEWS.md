@@ -4,6 +4,8 @@
 I read the code, its claims and its guards, and drove the built program on a terminal. I tried pasted names, files that were cut short, linked, changed or removed while in use, each signal and a closed window just after a key, small screens, 30 runs of 400 random keys, clicks and resizes, and squads of up to 600. `stet test --for 3m` passed. I saw no panic and no wrong choice of team.
 
 ### Bugs
+All three have since been fixed.
+
 1. **The coach's own file is overwritten if it begins with the words RELAY ENTRIES.** Put `RELAY ENTRIES due Friday` and some notes in notes.txt, run `relays meet.json notes.txt` and press `w`. It should be refused, since NOTES.md says that the entries overwrite only an empty file or an earlier sheet. The notes were replaced, with no warning.
 2. **One person can be listed twice, and then swims twice in an event.** With Bob Papadopoulos in the squad, add him again by pasting his name with an invisible character in it, such as U+FEFF, U+2060, U+200D or a soft hyphen. It should be refused, as the typed name is. It was accepted, and the sheet had him in legs 1 and 3 of one team. The same happens if the meet's file has his name with a no-break space and it's then typed plainly, which the last author named as a gap. An event can be doubled in the same way, and a name that's wholly invisible is accepted.
 3. **A pasted name with a direction mark is refused as if it were blank.** Paste `Zoe Wu` between U+202A and U+202C, as some address books copy it. The field shows Zoe Wu, so she should be added. The form said "Type a name."
