@@ -1,18 +1,5 @@
 # Notes
 
-## Open questions about the spec
-- **Which age bands?** The spec names none. These are the usual ones in Australian Masters
-  swimming: 72-119, then 120-159 and so on in steps of 40, up to 360-399. A swimmer has to be 18.
-- **Who chooses first, when an event has several teams?** Every fixed place is set aside, and then
-  the teams are filled from the top of the list. So each is the fastest that the teams above it
-  leave, even if a slower choice would have let a later team be filled. The coach can reorder them.
-- **Are there women's, men's and mixed relays?** The spec doesn't mention a swimmer's sex, but most
-  meets divide relays by it. So it's optional, and an event is open to all unless the coach says
-  otherwise.
-- **What does the meet want the entries in?** No format is given, so they're a plain text sheet.
-- **Should an impossible time or age be refused?** The spec gives no limits, so 1.04 is taken as 1.04
-  seconds, and someone born in 1875 can be picked. REVIEWS.md has this and some smaller choices.
-
 ## Rules that must always hold
 1. A team's ages, in whole years on the meet's stated date, add up to a total in its entered band.
 2. Nobody swims twice in one event.
@@ -24,6 +11,16 @@
 7. What I've typed isn't lost, and the written entries are the teams that I saw.
 
 ## Other rules
+- The age bands are 72-119, then 120-159 and so on in steps of 40, up to 360-399. A swimmer has to
+  be 18.
+- When an event has several teams, every fixed place is set aside, and then the teams are filled from
+  the top of the list. So each is the fastest that the teams above it leave, even if a slower choice
+  would have let a later team be filled. The coach can reorder them.
+- A swimmer's sex is optional, and an event is open to all unless the coach makes it women's, men's
+  or mixed.
+- The entries are a plain text sheet.
+- A change to the squad picks every team again. That may take about 0.2 s for 60 swimmers and 60
+  entries, and 1.2 s for 200 and 96.
 - A swimmer has one time for each stroke, so all of a meet's relays are taken to be one distance. A
   team's entry time is the sum of its four, with no allowance for changeovers.
 - A swimmer with no time for a stroke can't swim it, even in a fixed place. Enter an estimate.
