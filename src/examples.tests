@@ -36,3 +36,17 @@ pub fn club_meet() -> Meet {
 
   club
 }
+
+// Nine swimmers aged 45, with free times from 30.00 to 38.00, and two freestyle teams in 160-199.
+// Those swim 2:06.00 and 2:22.00, and Ivy is left over.
+pub fn two_team_meet() -> Meet {
+  var club = Meet.new("State Relays", date("31/12/2027"))
+  for at, name in ["Ann", "Bea", "Cat", "Dee", "Eve", "Fay", "Gay", "Hil", "Ivy O'Neil"] {
+    member = Swimmer { name, born: date("1/1/1982"), times: Times { free: 3000 + 100 * at } }
+    club.add_swimmer(member) catch _ { panic("these names differ") }
+  }
+
+  club.add_event("Event 1", :open, :freestyle) catch _ { panic("it's the only event") }
+  for _ in 0..2 { club.add_entry(0, :from_160) }
+  club
+}

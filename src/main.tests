@@ -4,7 +4,7 @@ import server/scenarios {
   HostProcess, becomes_true, read_file, run_command, set_disk_fault, start_command, wait,
   write_file,
 }
-import ./examples { club_meet }
+import ./examples { club_meet, two_team_meet }
 import ./meet
 
 const arguments = "meet.json entries.txt"
@@ -192,5 +192,21 @@ test "the entries never overwrite notes that have the same title as a sheet" wit
     expect read_file("entries.txt") == notes
     expect screen(program).contains("Can't write the entries")
     expect run_command(arguments, has_terminal: true).exit_code == 1
+  })
+}
+
+test "an impossible time that's saved counts, but is marked and warned of until it's mended"
+    with scenarios {
+  on_machine(() => {
+    write_file("meet.json", two_team_meet().to_json().replace("3800", "104"))
+    program = start_form()
+    press(program, "", "!1.04")
+    press(program, "\t", "1:34.04")
+    press(program, "w", "Check the age or time of Ivy O'Neil.")
+    expect read_file("entries.txt") is some(text) and text.contains("entry time 1:34.04")
+
+    press(program, "\t\x1b[F\r\t\t\t\t\t\t{erase_field}38.00\r", "-   38.00")
+    press(program, "w", "Wrote the entries for 2 teams.")
+    expect not screen(program).contains("!") and not screen(program).contains("Check")
   })
 }

@@ -1,6 +1,6 @@
 // These tests type into the view, which a Session runs with no terminal.
 import random
-import ./examples { club_meet }
+import ./examples { club_meet, two_team_meet }
 import ./plan { Plan }
 import ./relay
 import ./sheet
@@ -377,4 +377,35 @@ test "the squad opens at its first name" {
   club.add_swimmer(examples.swimmer("Abe", none, 60, [0, 0, 0, 40]))
   var desk = Desk.new(club)
   expect desk.press("d").contains("Deleted Abe.")
+}
+
+test "an impossible time or birth is refused at its field, with the limit" {
+  (keys, message, correction) = each(
+    ("1/1/1982\t\t\t\t\t1.04", "Free can't be under 10.00.", "40"),
+    ("1/1/1982\t\t\t\t\t9.99", "Free can't be under 10.00.", "40"),
+    ("1/1/1982\t\t9.99", "Back can't be under 10.00.", "40"),
+    ("31/12/1916", "Nobody can be over 110 on 31/12/2027.", "1/1/1982"),
+    ("1/1/2028", "Nobody can be born after the meet's date, 31/12/2027.", "1/1/1982"),
+  )
+  var desk = Desk.new(two_team_meet())
+  expect desk.press("aZoe\t{keys}\t\r").contains(message)
+  expect desk.app().plan.meet == two_team_meet()
+  expect desk.press("{erase_field}{correction}\r").contains("10 of 10 coming")
+}
+
+// Whether the relays page lists the two teams of `two_team_meet` with these times.
+fn has_times(screen: Str, first: Str, second: Str) -> Bool {
+  screen.contains("Team 1 160-199 {first}") and screen.contains("Team 2 160-199 {second}")
+}
+
+test "a time or a birth at its limit is accepted, and isn't marked" {
+  (born, free, first, second) = each(
+    ("1/1/1982", "10.00", "1:43.00", "2:18.00"),
+    ("1/1/1917", "59.00", "2:06.00", "2:22.00"),
+    ("31/12/2027", "10.00", "2:06.00", "2:22.00"),
+  )
+  var desk = Desk.new(two_team_meet())
+  screen = desk.press("aZoe\t{born}\t\t\t\t\t{free}\r")
+  expect screen.contains("10 of 10 coming") and not screen.contains("!")
+  expect has_times(desk.words("\t"), first, second)
 }
