@@ -172,6 +172,7 @@ pub fn App.answer_dialog(edit self, answer: Answer) {
 }
 
 fn App.submit_swimmer(edit self, at: Size?, swimmer: Swimmer) {
+  proved require rules.is_plausible(swimmer, @plan.meet.squad.age_date)
   claim if fails { @plan.meet == old @plan.meet }
   claim keeps_fixed_places(old @plan.meet, @plan.meet)
 

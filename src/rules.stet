@@ -1,8 +1,9 @@
 // The rules of NOTES.md, as terms for claims. They're written apart from the code that picks teams,
 // and have to stay so, or one slip would change both.
+import time { Date }
 import ./relay { Band, Entry, Event, Leg }
 import ./search { Team }
-import ./squad { Squad, Swimmer, age_on }
+import ./squad { Squad, Stroke, Swimmer, age_on }
 import ./swim_time { SwimTime }
 
 // Every entry has the fastest team that's possible for it, or has none because none is.
@@ -169,5 +170,12 @@ pub spec fn nobody_swims_twice(teams: [Team?]) -> Bool {
         }
       }
     }
+  }
+}
+
+// The swimmer has been born by the date, isn't over 110 on it, and has no time under 10.00.
+pub spec fn is_plausible(swimmer: Swimmer, age_date: Date) -> Bool {
+  0 <= age_on(swimmer.born, age_date) <= 110 and every stroke: Stroke {
+    if swimmer.times.get(stroke) is some(hundredths) { hundredths >= 1000 }
   }
 }
