@@ -24,6 +24,11 @@
 - A swimmer has one time for each stroke, so all of a meet's relays are taken to be one distance. A
   team's entry time is the sum of its four, with no allowance for changeovers.
 - A swimmer with no time for a stroke can't swim it, even in a fixed place. Enter an estimate.
+- The swimmer's form refuses a time under 10.00, a birth after the meet's date, and an age over 110
+  on that date. Such a figure that's already saved, or that a new date produces, stays and counts,
+  though it has to be mended before that swimmer's form is accepted again.
+- The Squad page puts ! before such a time or age. `w` still writes, and names each swimmer in a team
+  whose age, or time for their leg, is one. It doesn't name substitutes.
 - A swimmer whose sex is blank can swim only in open events.
 - Someone born on 29 February is a year older on 1 March in other years.
 - Of teams with the same time, the one with the lowest total age is suggested. A tie in that too is

@@ -11,6 +11,7 @@ import ./plan { Plan, fixed_team_is_entered, fixing_changes_no_team }
 import ./relay { Band, Leg, Places }
 import ./rules
 import ./search { Team }
+import ./slips
 import ./squad { Swimmer }
 import ./substitutes
 
@@ -154,8 +155,11 @@ pub fn App.answer_dialog(edit self, answer: Answer) {
       (name, age_date) = form.read()
       @change((edit meet) => meet.set_details(name, age_date))
     }
-    :swimmer(at, form) => @submit_swimmer(at, form.read()) catch NameTaken(_) {
-      fail Mistake { field: "Name", message: "Someone has that name already. Add an initial." }
+    :swimmer(at, form) => {
+      swimmer = form.read(@plan.meet.squad.age_date)
+      @submit_swimmer(at, swimmer) catch NameTaken(_) {
+        fail Mistake { field: "Name", message: "Someone has that name already. Add an initial." }
+      }
     }
     :event(at, form) => @submit_event(at, form) catch NameTaken(_) {
       fail Mistake { field: "Name", message: "Another event has that name." }
@@ -424,5 +428,10 @@ pub fn App.note_written(edit self) {
   missing = @plan.teams.sum(teams => teams.count(team => team is none))
   var text = "Wrote the entries for {entered.with_noun("team", "teams")}."
   if missing > 0 { text.add(" {missing} more couldn't be filled.") }
-  @notice = Notice { text, is_warning: missing > 0 }
+  to_check = slips.entered_swimmers(@plan).map(swimmer => @plan.meet.squad.swimmers[swimmer].name)
+  if not to_check.is_empty() {
+    text.add("\nCheck the age or time of {to_check.join("; ")}.")
+  }
+
+  @notice = Notice { text, is_warning: missing > 0 or not to_check.is_empty() }
 }

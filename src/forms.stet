@@ -4,6 +4,8 @@ import ./dates
 import ./meet { Meet }
 import ./names { Name }
 import ./relay { Category, Event, Relay }
+import ./rules
+import ./slips
 import ./squad { Sex, Stroke, Swimmer, Times }
 import ./swim_time { SwimTime }
 
@@ -39,10 +41,12 @@ pub fn SwimmerForm.of(swimmer: Swimmer) -> SwimmerForm {
   }
 }
 
-pub fn SwimmerForm.read(self) -> Swimmer {
+pub fn SwimmerForm.read(self, age_date: Date) -> Swimmer {
+  claim if succeeds { rules.is_plausible(result, age_date) }
+
   Swimmer {
     name: read_name(@name),
-    born: read_date("Born", @born),
+    born: read_birth(@born, age_date),
     sex: read_sex(@sex),
     is_coming: @is_coming,
     times: Times {
@@ -62,7 +66,25 @@ fn SwimmerForm.read_time(self, stroke: Stroke) -> SwimTime? {
     message: "Type a time like 34.56 or 1:04.56, or leave it blank.",
   }
 
+  if slips.is_too_fast(time) {
+    fail Mistake {
+      field: stroke.title,
+      message: "{stroke.title} can't be under {swim_time.format(slips.min_time)}. For minutes, type 1:04.56.",
+    }
+  }
+
   time
+}
+
+fn read_birth(text: Str, age_date: Date) -> Date {
+  born = read_date("Born", text)
+  slip = slips.in_birth(born, age_date) else return born
+  message = match slip {
+    :after_meet => "Nobody can be born after the meet's date, {dates.format(age_date)}."
+    :too_old => "Nobody can be over {slips.max_age} on {dates.format(age_date)}."
+  }
+
+  fail Mistake { field: "Born", message }
 }
 
 fn read_sex(text: Str) -> Sex? {

@@ -4,6 +4,7 @@ import extra/tui { Style }
 import ./app { App }
 import ./dates
 import ./forms { SwimmerForm }
+import ./slips
 import ./squad { Squad, Stroke }
 import ./swim_time
 
@@ -12,7 +13,7 @@ const columns = [
   ui.TableColumn { title: "Name" },
   ui.TableColumn { title: "Sex", width: :fixed(3) },
   ui.TableColumn { title: "Born", width: :fixed(10) },
-  ui.TableColumn { title: "Age", width: :fixed(3), align: :right },
+  ui.TableColumn { title: "Age", width: :fixed(4), align: :right },
   time_column(:back),
   time_column(:breast),
   time_column(:fly),
@@ -33,6 +34,7 @@ pub fn show(edit app: App) {
     }
 
     swimmer_table(edit app)
+    if slips.are_in(app.plan.meet.squad) { explain_marks() }
     if ui.is_pressed(:enter, help: "edit") { app.open_swimmer() }
     if ui.is_pressed(:char(' '), help: "coming") { app.toggle_coming() }
     if ui.is_pressed(:char('d'), help: "delete") { app.remove_swimmer() }
@@ -61,7 +63,23 @@ fn cell(squad: Squad, at: Size, column: Size) -> Text {
     1 => swimmer.name
     2 => swimmer.sex?.letter else ""
     3 => dates.format(swimmer.born)
-    4 => "{squad.age(at)}"
-    else => swimmer.times.get(Stroke.all[column - 5]).map(time => swim_time.format(time)) else "-"
+    4 => marked("{squad.age(at)}", slips.in_birth(swimmer.born, squad.age_date) is not none)
+    else => {
+      time = swimmer.times.get(Stroke.all[column - 5]) else return "-"
+      marked(swim_time.format(time), slips.is_too_fast(time))
+    }
   }
+}
+
+// The mark comes first, so that it shows even if the figure is too long for its column.
+fn marked(figure: Str, is_slip: Bool) -> Text {
+  if is_slip { "!{figure}" } else { figure }
+}
+
+fn explain_marks() {
+  ui.text(
+    "! Check: a time under {swim_time.format(slips.min_time)}, born after the meet's date, "
+      + "or aged over {slips.max_age}",
+    style: Style { color: :yellow },
+  )
 }
