@@ -1,8 +1,8 @@
 // These tests run the real main on a simulated machine.
 import extra/tui
 import server/scenarios {
-  HostProcess, becomes_true, read_file, run_command, set_disk_fault, start_command, wait,
-  write_file,
+  HostProcess, becomes_true, read_file, remove_file, run_command, set_disk_fault, start_command,
+  wait, write_file,
 }
 import ./examples { club_meet, two_team_meet }
 import ./meet
@@ -208,5 +208,41 @@ test "an impossible time that's saved counts, but is marked and warned of until 
     press(program, "\t\x1b[F\r\t\t\t\t\t\t{erase_field}38.00\r", "-   38.00")
     press(program, "w", "Wrote the entries for 2 teams.")
     expect not screen(program).contains("!") and not screen(program).contains("Check")
+  })
+}
+
+// A run on the usual nine swimmers, which has added a tenth after its file was taken away.
+fn start_with_unsaved(name: Str) -> HostProcess {
+  write_file("meet.json", two_team_meet().to_json())
+  program = start_form()
+  press(program, "", "9 of 9 coming")
+  remove_file("meet.json")
+  press(program, "a{name}\t15/6/1982\r", "Not saved")
+  program
+}
+
+fn json_with(name: Str) -> Text {
+  var club = two_team_meet()
+  club.add_swimmer(examples.swimmer(name, none, 45, [0; 4]))
+  club.to_json()
+}
+
+test "closing the window keeps unsaved work in a copy, which the next run names" with scenarios {
+  on_machine(() => {
+    first = start_with_unsaved("Zoe")
+    first.signal(:hup)
+    expect first.wait_for_exit(5s) is not none
+    expect read_file("meet.json.unsaved") == json_with("Zoe") and read_file("meet.json") is none
+    press(start_command("meet.json.unsaved entries.txt", has_terminal: true), "", "10 of 10 coming")
+
+    new_meet = start_form()
+    press(new_meet, "", "The meet")
+    expect screen(new_meet).contains("meet.json.unsaved")
+
+    second = start_with_unsaved("Yve")
+    second.signal(:hup)
+    expect second.wait_for_exit(5s) is not none
+    expect read_file("meet.json.unsaved-2") == json_with("Yve")
+    expect read_file("meet.json.unsaved") == json_with("Zoe")
   })
 }
