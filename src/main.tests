@@ -1,4 +1,5 @@
 // These tests run the real main on a simulated machine.
+import unix { SignalKind }
 import extra/tui
 import server/scenarios {
   HostProcess, becomes_true, read_file, remove_file, run_command, set_disk_fault, start_command,
@@ -244,5 +245,122 @@ test "closing the window keeps unsaved work in a copy, which the next run names"
     expect second.wait_for_exit(5s) is not none
     expect read_file("meet.json.unsaved-2") == json_with("Yve")
     expect read_file("meet.json.unsaved") == json_with("Zoe")
+  })
+}
+
+type WayOut = keys(Text) | signal(SignalKind) | end_of_input
+
+// This has every signal that ends a program and can be caught.
+fn ways_out() -> List<WayOut> {
+  var ways: List<WayOut> = [:keys("q"), :keys("\x03"), :end_of_input]
+  for kind in SignalKind.all {
+    if kind.can_be_received and kind is not :winch | :chld | :cont | :tstp {
+      ways.push(:signal(kind))
+    }
+  }
+
+  ways
+}
+
+fn end_run(program: HostProcess, way: WayOut) {
+  match way {
+    :keys(keys) => program.type_text(keys)
+    :signal(kind) => program.signal(kind)
+    :end_of_input => program.close_input()
+  }
+
+  expect program.wait_for_exit(10s) is not none
+  if way is :signal(kind) { expect program.exit_code() == 128 + kind.number }
+}
+
+// What was printed once the screen had been put back.
+fn last_words(program: HostProcess) -> Text {
+  program.terminal_output().cut_text(leave_full_screen).1 else panic("the screen wasn't put back")
+}
+
+test "however a run ends, its work is in the meet's file or else in a copy" with scenarios {
+  on_machine(() => {
+    program = start_with_unsaved("Zoe")
+    is_file_back = each(false, true)
+    if is_file_back { write_file("meet.json", two_team_meet().to_json()) }
+    end_run(program, each(ways_out()))
+    if is_file_back {
+      expect read_file("meet.json") == json_with("Zoe") and read_file("meet.json.unsaved") is none
+    } else {
+      expect read_file("meet.json.unsaved") == json_with("Zoe") and read_file("meet.json") is none
+      expect last_words(program).contains(`"name": "Zoe"`)
+    }
+
+    expect last_words(program).contains("meet.json.unsaved") != is_file_back
+  })
+}
+
+test "a copy takes the first free name, and replaces nothing" with scenarios {
+  on_machine(() => {
+    names = ["", "-2", "-3", "-4"].map(ending => "meet.json.unsaved{ending}")
+    var expected = List<Text?>()
+    for name in names[..3] {
+      is_taken = each(false, true)
+      if is_taken { write_file(name, "notes") }
+      expected.push(read_file(name))
+    }
+
+    expected.push(none)
+    first_free = expected.find(none) else panic("the last is free")
+    expected[first_free] = json_with("Zoe")
+
+    program = start_with_unsaved("Zoe")
+    end_run(program, :keys("q"))
+    expect names.map(name => read_file(name)) == expected
+    expect last_words(program).trim_end().ends_with("{names[first_free]}\"")
+  })
+}
+
+test "two runs that end at once each get a copy of their own" with scenarios {
+  on_machine(() => {
+    programs = [start_with_unsaved("Yve"), start_with_unsaved("Zoe")]
+    for program in programs { program.signal(:hup) }
+    wait(5s)
+    copies = [read_file("meet.json.unsaved"), read_file("meet.json.unsaved-2")]
+    expect copies.has(json_with("Yve")) and copies.has(json_with("Zoe"))
+  })
+}
+
+test "if the copy can't be made either, the meet is printed and it says so" with scenarios {
+  on_machine(() => {
+    program = start_with_unsaved("Zoe")
+    set_disk_fault(:full)
+    end_run(program, :keys("q"))
+    expect program.exit_code() == 1 and read_file("meet.json.unsaved") is none
+    expect last_words(program).contains(`"name": "Zoe"`)
+    expect last_words(program).contains("a copy couldn't be made")
+  })
+}
+
+test "the first screen names a copy just if there is one, for a new meet or an old one"
+    with scenarios {
+  on_machine(() => {
+    has_copy = each(false, true)
+    if has_copy { write_file("meet.json.unsaved", json_with("Zoe")) }
+    if each(false, true) { write_file("meet.json", club_meet().to_json()) }
+    program = start_form()
+    press(program, "", "Ages on")
+    expect screen(program).contains("meet.json.unsaved") == has_copy
+  })
+}
+
+test "closing the window just after q doesn't cut short a slow save or copy" with scenarios {
+  on_machine(() => {
+    program = start_with_unsaved("Zoe")
+    set_disk_fault(:slow(3s))
+    is_file_back = each(false, true)
+    if is_file_back { write_file("meet.json", two_team_meet().to_json()) }
+    program.type_text("q")
+    wait(100ms)
+    program.signal(:hup)
+    expect program.wait_for_exit(30s) is not none
+    expect (read_file("meet.json") == json_with("Zoe")) == is_file_back
+    expect read_file("meet.json.unsaved")
+      == if is_file_back { none } else { some(json_with("Zoe")) }
   })
 }
