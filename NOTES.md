@@ -9,6 +9,7 @@
 5. Nobody is entered who isn't coming, or who can't swim that leg.
 6. A substitute keeps the team in its band, and isn't already swimming in that event.
 7. What I've typed isn't lost, and the written entries are the teams that I saw.
+8. A rescue copy holds the meet as I last saw it, and never replaces any file.
 
 ## Other rules
 - The age bands are 72-119, then 120-159 and so on in steps of 40, up to 360-399. A swimmer has to
@@ -52,7 +53,12 @@
   opens with the odd one numbered, as in "Bea Wu (2)". They count as two until one is deleted.
 - Undo goes back as far as the start of this run.
 - The meet's file is never overwritten if it can't be read, or if something else has changed it. The
-  screen then says that the form isn't saved, and it's printed on the way out. If the window is
-  closed instead, the unsaved changes are lost.
+  screen then says that the form isn't saved, and it's printed on the way out.
+- If a run ends with work that can't be saved, by `q`, Ctrl-C, a closed window or any signal that can
+  be caught, it's copied to the first free name of meet.json.unsaved, meet.json.unsaved-2 and so on.
+  The last line that's printed names the copy, or says why it couldn't be made. A run whose work was
+  saved leaves no copy, even if the file has been moved since.
+- While meet.json.unsaved exists, a run on meet.json says so on its first screen, even for a new
+  meet. The later copies aren't looked for, and the program never removes one.
 - The entries overwrite only an empty file or an earlier sheet, of any meet. A sheet is known by its
   first three lines, so notes that are added below them are overwritten too.

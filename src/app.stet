@@ -15,8 +15,11 @@ import ./slips
 import ./squad { Swimmer }
 import ./substitutes
 
+// What the run found at its start, apart from the meet. A warning goes on the first screen.
+pub data Findings { warning: Text? = none }
+
 // Nothing can be worked out until the meet's date is known, so a new meet begins by asking for it.
-pub type Stage = setup(MeetForm, Mistake?) | running(App)
+pub type Stage = setup(MeetForm, Mistake?, Findings) | running(App)
 
 pub type Dialog =
   | meet(MeetForm)
@@ -89,12 +92,17 @@ pub type App {
     }
   }
 
-pub fn Stage.new(saved: Meet?) -> Stage {
-  if saved is some(meet) { :running(App.new(meet)) } else { :setup(MeetForm {}, none) }
+pub fn Stage.new(saved: Meet?, found: Findings = Findings {}) -> Stage {
+  meet = saved else return :setup(MeetForm {}, none, found)
+  :running(App.new(meet, found))
 }
 
-pub fn App.new(meet: Meet) -> App {
-  App { plan: Plan.new(meet), swimmer: meet.squad.by_name().first() else 0 }
+pub fn App.new(meet: Meet, found: Findings = Findings {}) -> App {
+  App {
+    plan: Plan.new(meet),
+    swimmer: meet.squad.by_name().first() else 0,
+    notice: found.warning.map(text => Notice { text, is_warning: true }),
+  }
 }
 
 // Every change to the meet goes through here. One that fails changes nothing.

@@ -5,10 +5,15 @@
 import cli
 import io
 import screen_io { ScreenIo }
+import sockets
+import tasks
 import terminal
+import unix { SignalKind }
 import extra/term_ui as ui
-import ./app { App, Notice, Stage }
+import ./app { App, Findings, Notice, Stage }
+import ./meet { Meet }
 import ./meet_file { MeetFile }
+import ./rescue
 import ./sheet
 import ./view
 
@@ -24,8 +29,12 @@ Options is cli.Cli { meet as "MEET", entries as "ENTRIES" }
 const time_to_stop = 5s
 const save_interval = 200ms
 
+// Every signal that would end the program, and can be caught.
+const ending_signals: List<SignalKind> =
+  SignalKind.all.filter(kind => kind.can_be_received and kind is not :winch | :chld | :cont | :tstp)
+
 // Nothing else changes a file.
-claim never uses files except [files.read, MeetFile.save, sheet.write]
+claim never uses files except [files.read, MeetFile.save, rescue.save, sheet.write]
 
 type State { stage: Stage, file: MeetFile }
 
@@ -53,21 +62,64 @@ fn write_entries(options: Options, edit app: App) {
   app.note_written()
 }
 
-// Takes over the terminal, runs the view until it ends, and then puts the terminal back.
-fn run_on_screen(options: Options, edit state: State) -> ui.Ending {
-  (ending, received) = terminal.full_screen(time_to_stop, screen => with ScreenIo = screen.io() {
-    ui.run(edit state, (edit draft, edit provider) => with ui.View = edit provider {
-      view.show(edit draft.stage)
-      if edit draft.stage is :running(app) {
-        autosave(options, edit draft.file, edit app)
-        if ui.is_pressed(:char('w')) { write_entries(options, edit app) }
-      }
-    })
+fn run_view(options: Options, edit state: State) -> ui.Ending {
+  ui.run(edit state, (edit draft, edit provider) => with ui.View = edit provider {
+    view.show(edit draft.stage)
+    if edit draft.stage is :running(app) {
+      autosave(options, edit draft.file, edit app)
+      if ui.is_pressed(:char('w')) { write_entries(options, edit app) }
+    }
   })
+}
 
-  // If a signal stopped the program, it exits by that signal once main has returned.
+// Takes over the terminal, runs the view until it ends or a signal comes, and then puts the
+// terminal back. Returns the exit code.
+fn run_on_screen(options: Options, edit state: State, signals: sockets.SignalQueue) -> u8 {
+  // `full_screen` takes the usual signals, such as SIGTERM, and the rest come through the queue.
+  (ending, received) = terminal.full_screen(time_to_stop, screen => with ScreenIo = screen.io() {
+    tasks.cancel_when(() => run_view(options, edit state), () => exit_by(signals.next()))
+  }) catch e {
+    return io.report(1, "relays: can't use the terminal: {e}")
+  }
+
+  exit_by(received)
+  match ending {
+    :quit => 0
+    :interrupted => 130  // as a shell reports Ctrl-C
+  }
+}
+
+// If a signal stopped the program, it exits by that signal once main has returned.
+fn exit_by(received: SignalKind?) {
   if received is some(signal) { Signals.exit_with_signal(signal) }
-  ending
+}
+
+// Returns whether the meet is in its file. If it can't be, it's copied and printed.
+fn save_at_end(path: Path, edit state: State) -> Bool {
+  // A copy is tried exactly when the save fails, and it's of the meet that was on the screen.
+  claim after MeetFile.save failed _ { rescue.save called }
+  claim before rescue.save(_, copied) {
+    MeetFile.save failed _ and old state.stage is :running(shown) and copied == shown.plan.meet
+  }
+
+  :running(app) = state.stage else return true
+  meet = app.plan.meet
+  if state.file.holds(meet) { return true }
+  state.file.save(path, meet) catch e {
+    // The copy comes first, since there may be no window left to print in.
+    about_copy = make_copy(path, meet)
+    Console.print(meet.to_json())
+    Log.line("relays: can't save the meet, so it's printed above: {e}")
+    Log.line(about_copy)
+    return false
+  }
+
+  true
+}
+
+fn make_copy(meet_path: Path, meet: Meet) -> LogLine {
+  path = rescue.save(meet_path, meet) catch e { return "relays: a copy couldn't be made: {e}" }
+  "relays: a copy is saved in {path}"
 }
 
 fn main() -> u8 {
@@ -76,7 +128,8 @@ fn main() -> u8 {
     return io.report(1, "relays: can't read the meet: {e}")
   }
 
-  var state = State { stage: Stage.new(file.meet()), file }
+  found = Findings { warning: rescue.reminder(options.meet.path()) }
+  var state = State { stage: Stage.new(file.meet(), found), file }
   written = sheet.read(options.entries.path()) catch e {
     return io.report(1, "relays: can't use the file for the entries: {e}")
   }
@@ -85,19 +138,8 @@ fn main() -> u8 {
     app.written = app.plan.meet
   }
 
-  ending = run_on_screen(options, edit state) catch e {
-    return io.report(1, "relays: can't use the terminal: {e}")
-  }
-
-  if state.stage is :running(app) and not state.file.holds(app.plan.meet) {
-    state.file.save(options.meet.path(), app.plan.meet) catch e {
-      Console.print(app.plan.meet.to_json())
-      return io.report(1, "relays: can't save the meet, so it's printed above: {e}")
-    }
-  }
-
-  match ending {
-    :quit => 0
-    :interrupted => 130  // as a shell reports Ctrl-C
-  }
+  sockets.receive_signals(ending_signals, signals => {
+    exit_code = run_on_screen(options, edit state, signals)
+    if save_at_end(options.meet.path(), edit state) { exit_code } else { 1 }
+  })
 }

@@ -312,13 +312,18 @@ test "a copy takes the first free name, and replaces nothing" with scenarios {
     program = start_with_unsaved("Zoe")
     end_run(program, :keys("q"))
     expect names.map(name => read_file(name)) == expected
-    expect last_words(program).trim_end().ends_with("{names[first_free]}\"")
+    expect last_words(program).trim_end().ends_with(names[first_free])
   })
 }
 
 test "two runs that end at once each get a copy of their own" with scenarios {
   on_machine(() => {
-    programs = [start_with_unsaved("Yve"), start_with_unsaved("Zoe")]
+    write_file("meet.json", two_team_meet().to_json())
+    programs = [start_form(), start_form()]
+    for program in programs { press(program, "", "9 of 9 coming") }
+    remove_file("meet.json")
+    press(programs[0], "aYve\t15/6/1982\r", "Not saved")
+    press(programs[1], "aZoe\t15/6/1982\r", "Not saved")
     for program in programs { program.signal(:hup) }
     wait(5s)
     copies = [read_file("meet.json.unsaved"), read_file("meet.json.unsaved-2")]

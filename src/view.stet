@@ -10,18 +10,22 @@ import ./picker_view
 import ./relays_view
 import ./squad_view
 
+const warning = Style { color: :red, bold: true }
+
 // This runs again after every key or timer, so it changes the state only inside a handler.
 pub fn show(edit stage: Stage) {
   match edit stage {
     :running(app) => show_app(edit app)
-    :setup(form, mistake) => if ask_for_meet(edit form, edit mistake) is some(meet) {
-      stage = Stage.new(meet)
+    :setup(form, mistake, found) => {
+      meet = ask_for_meet(edit form, edit mistake, found.warning) else return
+      stage = Stage.new(meet, found)
     }
   }
 }
 
-fn ask_for_meet(edit form: MeetForm, edit mistake: Mistake?) -> Meet? {
+fn ask_for_meet(edit form: MeetForm, edit mistake: Mistake?, notice: Text?) -> Meet? {
   ui.label(" Masters relay entry form", style: Style { bold: true })
+  if notice is some(text) { ui.text(text, style: warning) }
   answer = form_view.meet_form(edit form, mistake)
   if answer is :canceled { ui.quit() }
   if answer is not :submitted { return none }
@@ -83,7 +87,6 @@ fn header(app: App) {
 }
 
 fn messages(app: App) {
-  warning = Style { color: :red, bold: true }
   if app.save_problem is some(problem) { ui.text("Not saved: {problem}", style: warning) }
   if app.notice is some(notice) {
     ui.text(notice.text, style: if notice.is_warning { warning } else { Style { color: :green } })
