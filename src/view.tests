@@ -94,6 +94,21 @@ test "a name that's pasted with direction marks around it is added" {
   expect screen.contains("Zoe Wu 01/01/1970")
 }
 
+test "a name with another kind of apostrophe or hyphen isn't a second swimmer" {
+  var desk = Desk.new(two_team_meet())
+  expect desk.press("aJo Lee-Wu\t1/1/1982\raIvy ONeil\t1/1/1982\r").contains("11 of 11 coming")
+  name = each("Ivy O\u{2019}Neil", "Jo Lee\u{2013}Wu")
+  expect desk.press("a{name}\t1/1/1982\r").contains("Someone has that name already.")
+}
+
+test "a file with both kinds of apostrophe opens with the curly one numbered" {
+  var club = two_team_meet()
+  club.add_swimmer(examples.swimmer("Zoe", none, 60, [0, 0, 0, 40]))
+  screen = Desk.new(Meet.from_json(club.to_json().replace("Zoe", "Ivy O\u{2019}Neil"))).words("")
+  expect screen.contains("Ivy O'Neil 01/01/1982")
+  expect screen.contains("Ivy O\u{2019}Neil (2) 15/06/1967")
+}
+
 test "an invisible name is a blank one" {
   var desk = Desk.new(club_meet())
   expect desk.press("a\u{2060}\t15/6/1992\r").contains("Type a name.")
