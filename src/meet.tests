@@ -1,3 +1,4 @@
+import random
 import unicode
 import ./examples { club_meet, swimmer }
 
@@ -28,18 +29,70 @@ fn lookalikes() -> List<Name> {
   spellings.filter_map(spelling => Name.of(spelling))
 }
 
-test "names that look the same are the same, whichever came first" {
-  plain: Name = "Bea Wu"
-  for lookalike in lookalikes() {
-    for (first, second) in [(plain, lookalike), (lookalike, plain)] {
-      var club = Meet.new("State Relays", examples.date("31/12/2027"))
-      club.add_swimmer(swimmer(first, none, 30, [0, 0, 0, 30]))
-      club.add_event(first, :open, :medley)
-      club = Meet.from_json(club.to_json())
-      expect club.add_swimmer(swimmer(second, none, 30, [0, 0, 0, 30])) fails NameTaken { .. }
-      expect club.add_event(second, :open, :medley) fails NameTaken { .. }
-    }
+fn expect_same_name(plain: Name, lookalike: Name) {
+  for (first, second) in [(plain, lookalike), (lookalike, plain)] {
+    var club = Meet.new("State Relays", examples.date("31/12/2027"))
+    club.add_swimmer(swimmer(first, none, 30, [0, 0, 0, 30]))
+    club.add_event(first, :open, :medley)
+    club = Meet.from_json(club.to_json())
+    expect club.squad.swimmers[0].name == first and club.events[0].name == first
+    expect club.add_swimmer(swimmer(second, none, 30, [0, 0, 0, 30])) fails NameTaken { .. }
+    expect club.add_event(second, :open, :medley) fails NameTaken { .. }
   }
+}
+
+test "names that look the same are the same, whichever came first" {
+  for lookalike in lookalikes() { expect_same_name("Bea Wu", lookalike) }
+}
+
+test "any two apostrophes are the same in a name, and so are any two hyphens" {
+  marks = each("'\u{2018}\u{2019}\u{2bc}", "-\u{2010}\u{2011}\u{2012}\u{2013}\u{2014}")
+  for mark in marks.chars {
+    expect names.parse("A{mark}B{mark}C") == "A{mark}B{mark}C"
+    for other in marks.chars { expect_same_name("A{mark}B{mark}C", "a{other}b{other}c") }
+  }
+}
+
+// No earlier version counted two of these as the same. U+0149 is an apostrophe and an n in one.
+const once_distinct: List<Name> = [
+  "O'Neil",
+  "O\u{2019}Neil",
+  "o\u{2bc}neil",
+  "O'Neil (2)",
+  "O\u{2018}Neil (2)",
+  "O\u{2019}Neil (3)",
+  "O-Neil",
+  "O\u{2014}Neil",
+  "'n",
+  "\u{149}",
+]
+
+test "a file opens whatever lookalikes it has, and only the repeats are numbered" (seed: u32) {
+  var rng = random.new(seed), spellings = copy once_distinct
+  rng.shuffle(edit spellings)
+  spellings.truncate(rng.below(spellings.size + 1))
+  swimmers = spellings.map(name => swimmer(name, none, 30, [0, 0, 0, 30]))
+  club = Meet.from_json(json.encode(SavedMeet {
+    name: "State Relays",
+    squad: Squad { age_date: examples.date("31/12/2027"), swimmers },
+    events: spellings.map(name => Event { name, category: :open, relay: :medley }),
+  }))
+
+  opened = club.squad.swimmers.map(member => member.name)
+  expect opened.size == spellings.size and club.events.map(event => event.name) == opened
+  var unchanged = 0
+  for at, name in opened {
+    expect name.starts_with(spellings[at])
+    if name == spellings[at] { unchanged += 1 }
+  }
+
+  expect unchanged == Set.of(spellings.map(name => names.key(name))).size
+}
+
+test "of two names with a curly apostrophe, the one with a hidden character is still the odd one" {
+  saved =
+    club_meet().to_json().replace("Ann", "O\u{2019}Neil\u{2060}").replace("Bob", "O\u{2019}Neil")
+  expect Meet.from_json(saved).to_json() == saved.replace("\u{2060}", "\u{2060} (2)")
 }
 
 test "a meet reads back as it was saved" {
