@@ -10,6 +10,7 @@
 6. A substitute keeps the team in its band, and isn't already swimming in that event.
 7. What I've typed isn't lost, and the written entries are the teams that I saw.
 8. A rescue copy holds the meet as I last saw it, and never replaces any file.
+9. Every meet file that opened before still opens, with the same swimmers in the same teams.
 
 ## Other rules
 - The age bands are 72-119, then 120-159 and so on in steps of 40, up to 360-399. A swimmer has to
@@ -47,10 +48,12 @@
   change, unless it's fixed.
 - An entry with no team is listed at the end of the sheet as not entered, with the reason.
 - No two swimmers, and no two events, have the same name, whatever the case, the spacing or any
-  invisible characters. When a name is typed or pasted, any kind of space becomes a plain one, and
-  zero-width spaces and direction marks are dropped.
-- If a meet's file has two names that differ only in an unusual space or an invisible character, it
-  opens with the odd one numbered, as in "Bea Wu (2)". They count as two until one is deleted.
+  invisible characters. U+2018, U+2019 and U+02BC count as the plain apostrophe, and U+2010 to U+2014
+  as the plain hyphen, though they show as typed. When a name is typed or pasted, any kind of space
+  becomes a plain one, and zero-width spaces and direction marks are dropped.
+- If a meet's file has two names that differ only in an unusual space, apostrophe or hyphen, or an
+  invisible character, it opens with the odd one numbered, as in "Bea Wu (2)", or the later one if
+  they're as odd as each other. They count as two until one is deleted.
 - Undo goes back as far as the start of this run.
 - The meet's file is never overwritten if it can't be read, or if something else has changed it. The
   screen then says that the form isn't saved, and it's printed on the way out.

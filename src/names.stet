@@ -25,26 +25,57 @@ fn tidied(text: Str, is_dropped: fn(Char) -> Bool) -> Text {
   unicode.words(unicode.split_where(text, is_dropped).join("")).join(" ")
 }
 
-// Names that differ only in case, spacing or invisible characters have the same key.
-pub fn key(name: Str) -> Text { unicode.name_key(tidied(name, unicode.is_default_ignorable)) }
+// Names that differ only in case, spacing, invisible characters or their kind of apostrophe or
+// hyphen have the same key.
+pub fn key(name: Str) -> Text {
+  var plain = ""
+  for char in unicode.name_key(tidied(name, unicode.is_default_ignorable)).chars {
+    plain.push_char(plain_mark(char))
+  }
 
-// Earlier versions counted hidden characters, so a meet's file may have two names that differ only
-// in those. This numbers the odd one, as in "Bea Wu (2)", so that the file opens and the coach can
-// tell them apart. Other repeats are left as they are.
+  plain
+}
+
+table plain_mark(char: Char) -> Char {
+  '\u{2018}' or '\u{2019}' or '\u{2bc}' => '\''
+  '\u{2010}'..='\u{2014}'               => '-'
+  else                                  => char
+}
+
+// Earlier versions told more spellings apart, so a meet's file may have two names that are now the
+// same. This numbers the odder one, as in "Bea Wu (2)", so that the file opens and the coach can
+// tell them apart. A plain name that's repeated is left as it is.
 pub fn number_lookalikes(saved: [Name]) -> List<Name> {
   claim result.size == saved.size
 
-  var taken = Set.of(saved.filter(name => not has_hidden_char(name)).map(name => key(name)))
+  var taken = Set.of(saved.map(name => key(name))), seen = Set<Text>()
   var numbered = copy saved
-  for at, name in saved {
-    var number = 1
-    while has_hidden_char(name) and not taken.add(key(numbered[at])) {
-      number += 1
-      numbered[at] = "{name} ({number})"
+  for spelling in Spelling.all {
+    for at, name in saved {
+      if spelling_of(name) != spelling { continue }
+      is_first = seen.add(key(name))
+      if is_first or spelling is :plain { continue }
+
+      var number = 1
+      while not taken.add(key(numbered[at])) {
+        number += 1
+        numbered[at] = "{name} ({number})"
+      }
     }
   }
 
   numbered
+}
+
+// These go from the least odd to the most.
+type Spelling = plain | unusual_mark | hidden_char
+
+fn spelling_of(name: Str) -> Spelling {
+  if has_hidden_char(name) { return :hidden_char }
+
+  // Folding the case can bring out an apostrophe, as it does from U+0149.
+  if unicode.name_key(name).chars.any(char => plain_mark(char) != char) { return :unusual_mark }
+  :plain
 }
 
 fn has_hidden_char(name: Str) -> Bool {
