@@ -493,3 +493,23 @@ test "a new date for the meet is accepted, and the ages that it makes impossible
   )
   expect desk.words("m\t{erase_field}14/6/1997\r").contains("Ann F 15/06/1997 !-1")
 }
+
+test "a swap that changes another team says so, unless that one is fixed" {
+  var desk = Desk.new(two_team_meet())
+  expect desk.teams("\t{down}")[0] == "Dee Cat Bea Ann"
+  screen = desk.words("1{down}s")
+  expect has_times(screen, "2:11.00", "2:18.00") and screen.contains("Team 2 changed.")
+
+  with_fixed = desk.words("u{down}f{up}1{down}s")
+  expect has_times(with_fixed, "2:11.00", "2:22.00") and desk.app().notice is none
+}
+
+test "a new band that fills or empties another team says so" {
+  var desk = Desk.new(two_team_meet())
+  filled = desk.words("{end} {up} \t{down}b{up}\r")
+  expect filled.contains("Team 1 120-159 no team") and filled.contains("Team 2 160-199 2:06.00")
+  expect filled.contains("Team 2 changed.")
+
+  emptied = desk.words("b{down}\r")
+  expect has_times(emptied, "2:06.00", "no team") and emptied.contains("Team 2 now has no team.")
+}
