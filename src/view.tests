@@ -1,4 +1,5 @@
 // These tests type into the view, which a Session runs with no terminal.
+import arrays
 import random
 import ./examples { club_meet, two_team_meet }
 import ./plan { Plan }
@@ -8,6 +9,7 @@ import ./squad { Swimmer, Times }
 
 const up = "\x1b[A"
 const right = "\x1b[C"
+const home = "\x1b[H"
 const end = "\x1b[F"
 const down = "\x1b[B"
 const escape = "\x1b"
@@ -512,4 +514,34 @@ test "a new band that fills or empties another team says so" {
 
   emptied = desk.words("b{down}\r")
   expect has_times(emptied, "2:06.00", "no team") and emptied.contains("Team 2 now has no team.")
+}
+
+test "after any change to a team's places or band, just the other teams that changed are named" (
+  seed: u32,
+) {
+  var rng = random.new(seed), club = club_meet()
+  for at in 0..6 {
+    seconds = arrays.map([0; 4], _ => 30 + rng.below(20))
+    club.add_swimmer(examples.swimmer("S{at}", none, 25 + rng.below(50), seconds))
+  }
+
+  club.add_event("Event 1", :open, relay.Relay.all[rng.below(2)])
+  for _ in 0..4 { club.add_entry(0, relay.Band.all[2 + rng.below(2)]) }
+
+  var desk = Desk.new(club)
+  _ = desk.press("\t")
+  for _ in 0..6 {
+    (entry, leg) = (rng.below(4), 1 + rng.below(4))
+    choice = "{leg}{down.repeat(rng.below(6))}"
+    actions: List<Text> = ["f", "o", "b{up}\r", "b{down}\r", "{choice}\r", "{leg}{down}s", "{leg}o"]
+    before = desk.app().plan.teams[0]
+    screen = desk.words("{home}{down.repeat(entry + 1)}{actions[rng.below(actions.size)]}")
+    for other, team in desk.app().plan.teams[0] {
+      is_named = other != entry and team != before[other]
+      expect screen.contains("Team {other + 1} changed.") == (is_named and team is not none)
+      expect screen.contains("Team {other + 1} now has no team.") == (is_named and team is none)
+    }
+
+    _ = desk.press(escape)
+  }
 }
