@@ -46,6 +46,8 @@
   place's own list has them all.
 - Swapping in a substitute frees the swimmer who had the place, so another of the event's teams may
   change, unless it's fixed.
+- When swapping in a substitute, fixing or opening places, or changing a band alters who swims any leg
+  of another team, a message names each such team, and says which now have no team.
 - An entry with no team is listed at the end of the sheet as not entered, with the reason.
 - No two swimmers, and no two events, have the same name, whatever the case, the spacing or any
   invisible characters. U+2018, U+2019 and U+02BC count as the plain apostrophe, and U+2010 to U+2014

@@ -14,6 +14,7 @@ import ./search { Team }
 import ./slips
 import ./squad { Swimmer }
 import ./substitutes
+import ./wording
 
 // What the run found at its start, apart from the meet. A warning goes on the first screen.
 pub data Findings { warning: Text? = none }
@@ -112,6 +113,15 @@ fn App.change<E>(edit self, apply: fn(edit Meet) fails E) {
   if changed == @plan.meet { return }
   @history.push(Past { meet: Frozen.of(@plan.meet), page: @page, row: @row, swimmer: @swimmer })
   @plan = @plan.revised(changed)
+}
+
+// A change to one entry's places or band. It says what that does to the event's other teams.
+fn App.change_entry<E>(edit self, event: Size, entry: Size, apply: fn(edit Meet) fails E) {
+  before = copy @plan.teams[event]
+  @change(apply)
+  if wording.other_changes(before, @plan.teams[event], entry) is some(text) {
+    @notice = Notice { text, is_warning: true }
+  }
 }
 
 pub fn App.undo(edit self) {
@@ -262,7 +272,11 @@ fn App.submit_band(edit self, picker: BandPicker) {
 
   band = Band.all[picker.selected]
   if picker.entry is some(entry) {
-    return @change((edit meet) => meet.set_band(picker.event, entry, band))
+    return @change_entry(
+      picker.event,
+      entry,
+      (edit meet) => meet.set_band(picker.event, entry, band),
+    )
   }
 
   @change((edit meet) => meet.add_entry(picker.event, band))
@@ -342,7 +356,11 @@ fn App.submit_place(edit self, picker: PlacePicker) {
   var fixed = copy @plan.meet.events[picker.event].entries[picker.entry].fixed
   if fixed.find(choice.swimmer) is some(other_leg) { fixed[other_leg] = fixed[picker.leg] }
   fixed[picker.leg] = choice.swimmer
-  @change((edit meet) => meet.set_fixed(picker.event, picker.entry, fixed)) catch AlreadyFixed(_) {
+  @change_entry(
+    picker.event,
+    picker.entry,
+    (edit meet) => meet.set_fixed(picker.event, picker.entry, fixed),
+  ) catch AlreadyFixed(_) {
     fail Mistake { field: "choices", message: "{name} is {choice.note}. Open that place first." }
   }
 }
@@ -425,7 +443,7 @@ fn App.fix_places(edit self, event: Size, entry: Size, places: Places) {
   claim Meet.set_fixed never failed
   claim only_fixes(old @plan.meet, @plan.meet, event, entry, places)
 
-  @change((edit meet) => meet.set_fixed(event, entry, places)) catch _ {
+  @change_entry(event, entry, (edit meet) => meet.set_fixed(event, entry, places)) catch _ {
     panic("a team's swimmers and substitutes aren't fixed elsewhere in its event")
   }
 }

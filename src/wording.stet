@@ -49,3 +49,14 @@ pub fn why_no_team(squad: Squad, event: Event, at: Size) -> Text {
     else => "No available swimmers complete the fixed places within {entry.band.title()}."
   }
 }
+
+// Names each of an event's teams, apart from this entry's, that has someone else in any leg.
+pub fn other_changes(before: [Team?], after: [Team?], entry: Size) -> Text? {
+  var sentences = List<Text>()
+  for at, team in after {
+    if at == entry or team == before[at] { continue }
+    sentences.push("Team {at + 1} {if team is none { "now has no team" } else { "changed" }}.")
+  }
+
+  if sentences.is_empty() { none } else { sentences.join(" ") }
+}
