@@ -369,3 +369,17 @@ test "closing the window just after q doesn't cut short a slow save or copy" wit
       == if is_file_back { none } else { some(json_with("Zoe")) }
   })
 }
+
+test "the entries count as written whenever the sheet would be the same" with scenarios {
+  on_machine(() => {
+    write_file("meet.json", two_team_meet().to_json())
+    program = start_form()
+    press(program, "w", "Entries written")
+    press(program, "\t\x1b[Bf", "* Dee")
+    expect screen(program).contains("Entries written")
+
+    // The sheet lists Ivy as a substitute.
+    press(program, "\t\x1b[F ", "Entries not written")
+    press(program, " ", "Entries written")
+  })
+}
