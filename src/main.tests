@@ -1,4 +1,5 @@
 // These tests run the real main on a simulated machine.
+import random
 import unix { SignalKind }
 import extra/tui
 import server/scenarios {
@@ -7,6 +8,7 @@ import server/scenarios {
 }
 import ./examples { club_meet, two_team_meet }
 import ./meet
+import ./plan { Plan }
 
 const arguments = "meet.json entries.txt"
 const leave_full_screen = "\x1b[?1049l"
@@ -381,5 +383,56 @@ test "the entries count as written whenever the sheet would be the same" with sc
     // The sheet lists Ivy as a substitute.
     press(program, "\t\x1b[F ", "Entries not written")
     press(program, " ", "Entries written")
+  })
+}
+
+// Keys for the relays page. Some change the sheet, some only the meet, and some change it back.
+const heading_moves: List<Text> = ["w", "u", "q", "\x1b[Ff", "\x1b[Fo", "\x1b[F[", "\t\x1b[F \t"]
+
+test "the heading says written exactly when w would leave the file as it is" (seed: u32)
+    with scenarios {
+  on_machine(() => {
+    write_file("meet.json", two_team_meet().to_json())
+    write_file("entries.txt", sheet.text(Plan.new(two_team_meet())))
+    var rng = random.new(seed), program = start_form()
+    for _ in 0..8 {
+      press(program, if screen(program).contains("Events") { "" } else { "\t" }, "Events")
+      program.type_text(heading_moves[rng.below(heading_moves.size)])
+      if program.wait_for_exit(300ms) is not none { program = start_form() }
+      press(program, "", "Ages on")
+
+      saved = Meet.from_json(read_file("meet.json") else panic("the meet is saved"))
+      is_same = read_file("entries.txt") == sheet.text(Plan.new(saved))
+      expect screen(program).contains("Entries written") == is_same
+    }
+  })
+}
+
+test "a sheet that's found at the start counts once the meet matches it" with scenarios {
+  on_machine(() => {
+    earlier = Meet.new("State Relays", examples.date("31/12/2027"))
+    write_file("entries.txt", sheet.text(Plan.new(earlier)))
+    is_new = each(false, true)
+    if not is_new {
+      write_file("meet.json", earlier.to_json().replace("State", "Club"))
+    }
+
+    program = start_form()
+    press(program, if is_new { "Club Relays\t31/12/2027\r" } else { "" }, "Entries not written")
+    press(program, "m{erase_field}State Relays\r", "Entries written")
+  })
+}
+
+test "after a w that fails, the entries aren't written until one succeeds" with scenarios {
+  on_machine(() => {
+    program = start_new_meet()
+    press(program, "w", "Entries written")
+    set_disk_fault(:full)
+    press(program, "w", "Entries not written")
+    set_disk_fault(:ok)
+    press(program, "m{erase_field}Nationals\r", "Nationals")
+    press(program, "u", "State Relays")
+    expect screen(program).contains("Entries not written")
+    press(program, "w", "Entries written")
   })
 }
