@@ -11,6 +11,8 @@
 7. What I've typed isn't lost, and the written entries are the teams that I saw.
 8. A rescue copy holds the meet as I last saw it, and never replaces any file.
 9. Every meet file that opened before still opens, with the same swimmers in the same teams.
+10. The screen never says "Entries written" when the sheet would now differ from the last one written
+    or found.
 
 ## Other rules
 - The age bands are 72-119, then 120-159 and so on in steps of 40, up to 360-399. A swimmer has to
@@ -67,3 +69,6 @@
   meet. The later copies aren't looked for, and the program never removes one.
 - The entries overwrite only an empty file or an earlier sheet, of any meet. A sheet is known by its
   first three lines, so notes that are added below them are overwritten too.
+- The heading says "Entries written" exactly when `w` would write the same text as the sheet that was
+  last written, or found at the start. A failed `w` clears it until one succeeds. The file isn't
+  watched during the run.

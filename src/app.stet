@@ -11,13 +11,14 @@ import ./plan { Plan, fixed_team_is_entered, fixing_changes_no_team }
 import ./relay { Band, Leg, Places }
 import ./rules
 import ./search { Team }
+import ./sheet
 import ./slips
 import ./squad { Swimmer }
 import ./substitutes
 import ./wording
 
 // What the run found at its start, apart from the meet. A warning goes on the first screen.
-pub data Findings { warning: Text? = none }
+pub data Findings { sheet: List<u8>? = none, warning: Text? = none }
 
 // Nothing can be worked out until the meet's date is known, so a new meet begins by asking for it.
 pub type Stage = setup(MeetForm, Mistake?, Findings) | running(App)
@@ -66,11 +67,18 @@ pub type App {
   pub mistake: Mistake? = none,
   // Why the latest changes aren't in the meet's file.
   pub save_problem: Text? = none,
-  // The meet whose entries are in the entries file, if that's known.
-  pub written: Meet? = none,
+  // The sheet that was last written, or found at the start. It's unknown after a write has failed.
+  pub readonly last_sheet: List<u8>?,
+  pub readonly is_written: Bool,
   // This is shown until the next key.
   pub notice: Notice? = none,
 }
+  // This is stored so that the sheet needn't be made again each time the screen is drawn.
+  claim @is_written == sheet.is_current(@last_sheet, @plan)
+
+  // Only `w` changes which sheet that is.
+  claim every pub method except [note_written, note_failed_write] { @last_sheet == old @last_sheet }
+
   // No action touches a fixed place, apart from these, which each claim just what they do.
   claim every pub method except [
     answer_dialog,
@@ -93,14 +101,17 @@ pub type App {
     }
   }
 
-pub fn Stage.new(saved: Meet?, found: Findings = Findings {}) -> Stage {
+pub fn Stage.new(saved: Meet?, take found: Findings = Findings {}) -> Stage {
   meet = saved else return :setup(MeetForm {}, none, found)
   :running(App.new(meet, found))
 }
 
-pub fn App.new(meet: Meet, found: Findings = Findings {}) -> App {
+pub fn App.new(meet: Meet, take found: Findings = Findings {}) -> App {
+  plan = Plan.new(meet)
   App {
-    plan: Plan.new(meet),
+    plan,
+    last_sheet: found.sheet,
+    is_written: sheet.is_current(found.sheet, plan),
     swimmer: meet.squad.by_name().first() else 0,
     notice: found.warning.map(text => Notice { text, is_warning: true }),
   }
@@ -112,7 +123,14 @@ fn App.change<E>(edit self, apply: fn(edit Meet) fails E) {
   apply(edit changed)
   if changed == @plan.meet { return }
   @history.push(Past { meet: Frozen.of(@plan.meet), page: @page, row: @row, swimmer: @swimmer })
-  @plan = @plan.revised(changed)
+  @set_meet(changed)
+}
+
+fn App.set_meet(edit self, meet: Meet) {
+  claim @plan.meet == meet
+
+  @plan = @plan.revised(meet)
+  @is_written = sheet.is_current(@last_sheet, @plan)
 }
 
 // A change to one entry's places or band. It says what that does to the event's other teams.
@@ -136,7 +154,7 @@ pub fn App.undo(edit self) {
     return
   }
 
-  @plan = @plan.revised(past.meet)
+  @set_meet(past.meet)
   (@page, @row, @swimmer) = (past.page, past.row, past.swimmer)
 }
 
@@ -448,8 +466,13 @@ fn App.fix_places(edit self, event: Size, entry: Size, places: Places) {
   }
 }
 
+pub fn App.note_failed_write(edit self, reason: Str) {
+  (@last_sheet, @is_written) = (none, false)
+  @notice = Notice { text: "Can't write the entries: {reason}", is_warning: true }
+}
+
 pub fn App.note_written(edit self) {
-  @written = @plan.meet
+  (@last_sheet, @is_written) = (sheet.text(@plan).into_bytes(), true)
   entered = @plan.teams.sum(teams => teams.count(team => team is not none))
   missing = @plan.teams.sum(teams => teams.count(team => team is none))
   var text = "Wrote the entries for {entered.with_noun("team", "teams")}."

@@ -47,18 +47,11 @@ fn autosave(options: Options, edit file: MeetFile, edit app: App) {
 }
 
 fn write_entries(options: Options, edit app: App) {
-  // The screen says that the entries are written only if this plan's sheet was.
+  // The screen says that the entries are written exactly if this plan's sheet was.
   claim app.plan == old app.plan
-  claim if app.written is some(meet) {
-    meet == app.plan.meet and any sheet.write(_, plan) returned _ { plan == app.plan }
-  }
+  claim app.is_written == any sheet.write(_, plan) returned _ { plan == app.plan }
 
-  app.written = none
-  sheet.write(options.entries.path(), app.plan) catch e {
-    app.notice = Notice { text: "Can't write the entries: {e}", is_warning: true }
-    return
-  }
-
+  sheet.write(options.entries.path(), app.plan) catch e { return app.note_failed_write("{e}") }
   app.note_written()
 }
 
@@ -128,16 +121,12 @@ fn main() -> u8 {
     return io.report(1, "relays: can't read the meet: {e}")
   }
 
-  found = Findings { warning: rescue.reminder(options.meet.path()) }
-  var state = State { stage: Stage.new(file.meet(), found), file }
-  written = sheet.read(options.entries.path()) catch e {
+  last_sheet = sheet.read(options.entries.path()) catch e {
     return io.report(1, "relays: can't use the file for the entries: {e}")
   }
 
-  if edit state.stage is :running(app) and written == sheet.text(app.plan).into_bytes() {
-    app.written = app.plan.meet
-  }
-
+  found = Findings { sheet: last_sheet, warning: rescue.reminder(options.meet.path()) }
+  var state = State { stage: Stage.new(file.meet(), found), file }
   sockets.receive_signals(ending_signals, signals => {
     exit_code = run_on_screen(options, edit state, signals)
     if save_at_end(options.meet.path(), edit state) { exit_code } else { 1 }

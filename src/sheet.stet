@@ -55,6 +55,11 @@ fn is_sheet(contents: [u8]) -> Bool {
   date_line.strip_prefix(date_label) is some(date) and dates.parse(date) is not none
 }
 
+// Whether writing this plan's sheet would give the same contents.
+pub fn is_current(contents: List<u8>?, plan: Plan) -> Bool {
+  contents is some(bytes) and bytes == text(plan).bytes
+}
+
 pub fn text(plan: Plan) -> Text {
   squad = plan.meet.squad
   var entered = "", left_out = ""

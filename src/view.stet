@@ -65,7 +65,7 @@ fn show_app(edit app: App) {
 fn header(app: App) {
   ui.row(gap: 2, padding: (1, 0), () => {
     ui.label(app.plan.meet.name, style: Style { bold: true }, width: :fill)
-    if app.written == app.plan.meet {
+    if app.is_written {
       ui.label("Entries written", style: Style { color: :green })
     } else {
       ui.label("Entries not written", style: Style { color: :yellow })
