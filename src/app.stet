@@ -74,7 +74,7 @@ pub type App {
   pub notice: Notice? = none,
 }
   // This is stored so that the sheet needn't be made again each time the screen is drawn.
-  claim @is_written == sheet.is_current(@last_sheet, @plan)
+  claim @is_written == (@last_sheet is some(last) and last == sheet.text(@plan).bytes)
 
   // Only `w` changes which sheet that is.
   claim every pub method except [note_written, note_failed_write] { @last_sheet == old @last_sheet }
