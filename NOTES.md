@@ -64,7 +64,8 @@
 - If a run ends with work that can't be saved, by `q`, Ctrl-C, a closed window or any signal that can
   be caught, it's copied to the first free name of meet.json.unsaved, meet.json.unsaved-2 and so on.
   The last line that's printed names the copy, or says why it couldn't be made. A run whose work was
-  saved leaves no copy, even if the file has been moved since.
+  saved leaves no copy, even if the file has been moved since. Stet can't catch SIGKILL, or a crash's
+  signal such as SIGABRT.
 - While meet.json.unsaved exists, a run on meet.json says so on its first screen, even for a new
   meet. The later copies aren't looked for, and the program never removes one.
 - The entries overwrite only an empty file or an earlier sheet, of any meet. A sheet is known by its

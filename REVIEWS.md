@@ -11,7 +11,7 @@ All three have since been fixed.
 3. **A pasted name with a direction mark is refused as if it were blank.** Paste `Zoe Wu` between U+202A and U+202C, as some address books copy it. The field shows Zoe Wu, so she should be added. The form said "Type a name."
 
 ### For the owner to decide
-I saw each of these, and left it as it is, since the spec allows it.
+I saw each of these, and left it as it is, since the spec allows it. The owner has since decided them all, and NOTES.md has the rules.
 - **Work that can't be saved is lost if the window is closed.** Once the meet's file is changed or removed by something else, the screen says "Not saved" for the rest of the run. `q` prints the meet, but a closed window has nowhere to print it. The program could save a second file instead, if it may write beside the first.
 - **Notes that are added to a sheet are overwritten by the next `w`,** and so is another meet's sheet. The program could ask first.
 - **An impossible time or age is accepted.** `1.04`, meant as 1:04, is 1.04 seconds, and someone born in 1875 is 152. That swimmer was picked, and both figures went on the sheet. Refusing them needs limits from you.
