@@ -1,5 +1,4 @@
 // These tests type into the view, which a Session runs with no terminal.
-import arrays
 import random
 import ./examples { club_meet, two_team_meet }
 import ./plan { Plan }
@@ -521,7 +520,8 @@ test "after any change to a team's places or band, just the other teams that cha
 ) {
   var rng = random.new(seed), club = club_meet()
   for at in 0..6 {
-    seconds = arrays.map([0; 4], _ => 30 + rng.below(20))
+    var seconds = [30; 4]
+    for edit time in seconds { time += rng.below(20) }
     club.add_swimmer(examples.swimmer("S{at}", none, 25 + rng.below(50), seconds))
   }
 
