@@ -3,8 +3,8 @@
 ## Rules that must always hold
 1. A team's ages, in whole years on the meet's stated date, add up to a total in its entered band.
 2. Nobody swims twice in one event.
-3. No team that could have been picked is faster than the suggested one, given the fixed places and
-   the teams above it. If any team could be picked, one is.
+3. No team that could have been picked is faster than the suggested one, given the fixed places, the
+   limits, and the teams and events above it. If any team could be picked, one is.
 4. The form never overrules a place that I fixed.
 5. Nobody is entered who isn't coming, or who can't swim that leg.
 6. A substitute keeps the team in its band, and isn't already swimming in that event.
@@ -13,6 +13,13 @@
 9. Every meet file that opened before still opens, with the same swimmers in the same teams.
 10. The screen never says "Entries written" when the sheet would now differ from the last one written
     or found.
+11. Nobody is entered in more relays than their limit, or in an event that they sit out, even after
+    any one listed substitute is swapped in.
+12. Nobody is fixed in more events than their limit.
+13. `f` changes no team in any event.
+14. A meet with no limits and nobody sitting out has the teams and substitutes that each of its
+    events would have alone.
+15. The program writes only the meet, the sheet and new rescue copies.
 
 ## Other rules
 - The age bands are 72-119, then 120-159 and so on in steps of 40, up to 360-399. A swimmer has to
@@ -20,11 +27,33 @@
 - When an event has several teams, every fixed place is set aside, and then the teams are filled from
   the top of the list. So each is the fastest that the teams above it leave, even if a slower choice
   would have let a later team be filled. The coach can reorder them.
+- The meet and each swimmer may have a "Max relays" from 1 to 99, and a swimmer's limit is the lower
+  of the two. An event counts toward it if they're in one of its teams or are fixed in it, even in an
+  entry with no team.
+- Every fixed place in the meet is counted first, and then the events are filled from the top, even
+  if that leaves a later entry empty. An event moves with all that it has, and the sheet follows.
+- An entry's reason mentions the limit exactly if it could be filled by also using swimmers who are
+  at theirs, with the teams above it left as they are.
+- Someone who's at their limit through suggested teams can be fixed in another event. The teams are
+  then picked again from the top, so it's the lowest of those that loses them.
+- A fix, a lower limit or a saved file that has someone fixed in more events than their limit is
+  refused, and names them. If there are several, it names the one who was added first.
+- Someone who sits an event out isn't picked for it or offered as a substitute, and can't be newly
+  fixed in it. If they're already fixed, they stay so, the entry has no team, and the event still
+  counts toward their limit. The marks follow their people and event through edits, moves and
+  deletions.
+- A substitute has a relay to spare, counting every other event, above or below. One person may be
+  offered in several events. A place's list marks everyone who's at their limit, including those who
+  are in this event.
+- The Squad page's Swims is the number of teams that a swimmer is in, and any limit, as 2 or 2/3. A
+  fixed place in an entry with no team isn't a swim. The page also counts those who are coming and
+  have no swim, and fits 80 columns.
+- The sheet ends with SWIMS, which has a line for everyone who's coming, in the Squad page's order.
 - A swimmer's sex is optional, and an event is open to all unless the coach makes it women's, men's
   or mixed.
 - The entries are a plain text sheet.
 - A change to the squad picks every team again. That may take about 0.2 s for 60 swimmers and 60
-  entries, and 1.2 s for 200 and 96.
+  entries, and 1.2 s for 200 and 96. With limits, so may a change to an event.
 - A swimmer has one time for each stroke, so all of a meet's relays are taken to be one distance. A
   team's entry time is the sum of its four, with no allowance for changeovers.
 - A swimmer with no time for a stroke can't swim it, even in a fixed place. Enter an estimate.
@@ -50,7 +79,9 @@
   change, unless it's fixed.
 - When swapping in a substitute, fixing or opening places, or changing a band alters who swims any leg
   of another team, a message names each such team, and says which now have no team.
-- An entry with no team is listed at the end of the sheet as not entered, with the reason.
+- When any change to an event or its teams, including moving or deleting it, alters who swims in
+  other events, a message names those events. Undo, the Squad page and the meet's form give none.
+- An entry with no team is listed after the sheet's teams as not entered, with the reason.
 - No two swimmers, and no two events, have the same name, whatever the case, the spacing or any
   invisible characters. U+2018, U+2019 and U+02BC count as the plain apostrophe, and U+2010 to U+2014
   as the plain hyphen, though they show as typed. When a name is typed or pasted, any kind of space
