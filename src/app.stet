@@ -29,6 +29,7 @@ pub type Dialog =
   | event(Size?, EventForm)      // none for a new event
   | band(BandPicker)
   | place(PlacePicker)
+  | sitting_out(SittingOutPicker)
 
 // How the coach left a dialog. Only a place's has the last two.
 pub type Answer = undecided | canceled | submitted | substituted | unfixed
@@ -43,6 +44,10 @@ pub data PlacePicker {
   choices: List<Choice>,
   selected: Size = 0,
 }
+
+// `is_out` has a mark for each swimmer. `selected` is a row of the squad, in the order of their
+// names.
+pub data SittingOutPicker { event: Size, is_out: List<Bool>, selected: Size = 0 }
 
 pub type Page = squad | relays
 
@@ -206,6 +211,7 @@ pub fn App.answer_dialog(edit self, answer: Answer) {
     }
     :place(picker) if answer is :unfixed => @unfix_place(picker)
     :place(picker) => @submit_place(picker)
+    :sitting_out(picker) => @submit_sitting_out(picker)
   }
 
   @close_dialog()
@@ -270,6 +276,19 @@ fn App.submit_event(edit self, at: Size?, form: EventForm) {
 
   @change((edit meet) => meet.add_event(name, category, kind))
   @select_row(Row { event: @plan.teams.size - 1, entry: none })
+}
+
+pub fn App.open_sitting_out(edit self, event: Size) {
+  sitting_out = @plan.meet.events[event].sitting_out
+  is_out = List.filled_by(@plan.meet.squad.swimmers.size, swimmer => sitting_out.has(swimmer))
+  @dialog = :sitting_out(SittingOutPicker { event, is_out })
+}
+
+fn App.submit_sitting_out(edit self, picker: SittingOutPicker) {
+  claim keeps_fixed_places(old @plan.meet, @plan.meet)
+
+  marked = @plan.meet.squad.positions().filter(swimmer => picker.is_out[swimmer])
+  @change((edit meet) => meet.set_sitting_out(picker.event, marked))
 }
 
 // A new entry starts at the youngest band that can be filled.

@@ -50,3 +50,24 @@ pub fn two_team_meet() -> Meet {
   for _ in 0..2 { club.add_entry(0, :from_160) }
   club
 }
+
+// Ten swimmers aged 45, with free times from 30.00 to 39.00, and three freestyle events that each
+// have a team in 160-199. It's read from a file as that was before limits and sitting out.
+pub fn three_event_meet() -> Meet {
+  names = ["Ann", "Bea", "Cat", "Dee", "Eve", "Fay", "Gay", "Hil", "Ivy", "Jan"]
+  swimmer_json = `{"name": "NAME", "born": "1982-01-01", "sex": null, "is_coming": true, `
+    + `"times": {"back": null, "breast": null, "fly": null, "free": TIME}}`
+  event_json = `{"name": "NAME", "category": "open", "relay": "freestyle", `
+    + `"entries": [{"band": "from_160", "fixed": [null, null, null, null]}]}`
+  swimmers = List.filled_by(
+    names.size,
+    at => swimmer_json.replace("NAME", names[at]).replace("TIME", "{3000 + 100 * at}"),
+  )
+  events = [1, 2, 3].map(number => event_json.replace("NAME", "Event {number}"))
+  saved = `{"name": "State Relays", "squad": {"age_date": "2027-12-31", "swimmers": [`
+    + swimmers.join(", ")
+    + `]}, "events": [`
+    + events.join(", ")
+    + `]}`
+  Meet.from_json(saved) catch _ { panic("an older file still opens") }
+}

@@ -12,6 +12,7 @@ pub type Meet {
   pub readonly events: List<Event> = [],
 }
   claim are_places_valid(@squad, @events)
+  claim are_marks_valid(@squad, @events)
 
   // Nobody is in the squad twice, and no event is listed twice.
   claim names.all_differ(@squad.swimmers.map(swimmer => swimmer.name))
@@ -72,6 +73,13 @@ spec fn are_places_valid(squad: Squad, events: [Event]) -> Bool {
   }
 }
 
+// Whoever is marked as sitting out is in the squad.
+spec fn are_marks_valid(squad: Squad, events: [Event]) -> Bool {
+  every event in events {
+    every swimmer in event.sitting_out { swimmer < squad.swimmers.size }
+  }
+}
+
 spec fn is_fixed_once(entries: [Entry]) -> Bool {
   every first in 0..entries.size {
     every second in 0..entries.size {
@@ -90,6 +98,7 @@ spec fn is_fixed_once(entries: [Entry]) -> Bool {
 // repeated, and is much faster than testing `Meet`'s claims on every pair.
 type SavedMeet { name: Name, squad: Squad, events: List<Event> = [] }
   claim are_places_valid(@squad, @events)
+  claim are_marks_valid(@squad, @events)
 
 SavedMeet is Json { is_saved = true }
 
@@ -175,18 +184,20 @@ pub fn Meet.remove_swimmer(edit self, swimmer: Size) {
   claim @squad.swimmers == (old @squad.swimmers).without(swimmer)
   claim @squad.age_date == old @squad.age_date and has_same_entries(old self, self)
   claim opens_only_places_of(old self, self, swimmer)
+  claim keeps_others_sitting_out(old self, self, swimmer)
 
   @squad.swimmers.remove(swimmer)
   @events = @events.map(event => Event {
     ..event,
     entries: event.entries.map(entry => Entry { ..entry, fixed: renumbered(entry.fixed, swimmer) }),
+    sitting_out: event.sitting_out.filter_map(other => new_position(other, swimmer)),
   })
 }
 
-// The events and their entries are the same, apart from who is fixed in them.
+// The events and their entries are the same, apart from who is fixed in them or sits them out.
 spec fn has_same_entries(before: Meet, after: Meet) -> Bool {
   after.events.size == before.events.size and every at, event in after.events {
-    event == Event { ..before.events[at], entries: event.entries }
+    event == Event { ..before.events[at], entries: event.entries, sitting_out: event.sitting_out }
       and event.entries.size == before.events[at].entries.size
       and every entry in 0..event.entries.size {
         event.entries[entry].band == before.events[at].entries[entry].band
@@ -209,15 +220,28 @@ pub spec fn opens_only_places_of(before: Meet, after: Meet, removed: Size) -> Bo
   }
 }
 
+// Everyone who's left sits out the same events as before.
+spec fn keeps_others_sitting_out(before: Meet, after: Meet, removed: Size) -> Bool {
+  after.events.size == before.events.size and every at, event in after.events {
+    every swimmer in 0..after.squad.swimmers.size {
+      event.sitting_out.has(swimmer)
+        == before.events[at].sitting_out.has(if swimmer < removed { swimmer } else { swimmer + 1 })
+    }
+  }
+}
+
 fn renumbered(fixed: Places, removed: Size) -> Places {
   var places = relay.all_open
   for leg in 0..4 {
     swimmer = fixed[leg] else continue
-    if swimmer < removed { places[leg] = swimmer }
-    if swimmer > removed { places[leg] = swimmer - 1 }
+    places[leg] = new_position(swimmer, removed)
   }
 
   places
+}
+
+fn new_position(swimmer: Size, removed: Size) -> Size? {
+  if swimmer < removed { swimmer } else if swimmer > removed { swimmer - 1 } else { none }
 }
 
 pub fn Meet.add_event(edit self, name: Name, category: Category, relay: Relay) {
@@ -250,6 +274,14 @@ pub fn Meet.remove_event(edit self, event: Size) {
   claim @events == (old @events).without(event) and @squad == old @squad
 
   @events.remove(event)
+}
+
+pub fn Meet.set_sitting_out(edit self, event: Size, sitting_out: List<Size>) {
+  require every swimmer in sitting_out { swimmer < @squad.swimmers.size }
+  claim @events == (old @events).with_item_at(event, Event { ..(old @events)[event], sitting_out })
+  claim @squad == old @squad
+
+  @events[event].sitting_out = sitting_out
 }
 
 pub fn Meet.add_entry(edit self, event: Size, band: Band) {

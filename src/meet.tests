@@ -175,3 +175,20 @@ test "a file that fixes someone twice in an event is refused" {
   saved = compact_json(with_fixed([7, none, none, none], [6, none, none, none]))
   expect Meet.from_json(saved.replace("[7,", "[6,")) fails json.Error { .. }
 }
+
+test "deleting a swimmer leaves the same people sitting out" {
+  var club = with_fixed(relay.all_open, relay.all_open)
+  club.set_sitting_out(0, [0, 3, 7])
+  removed = each(0..8)
+  expected = ["Ann", "Dev", "Hal"].filter(name => name != club.squad.swimmers[removed].name)
+  club.remove_swimmer(removed)
+  expect club.events[0].sitting_out.map(at => club.squad.swimmers[at].name).join(" ")
+    == expected.join(" ")
+}
+
+test "sitting out is saved, and a file that marks someone who isn't in the squad is refused" {
+  var club = with_fixed(relay.all_open, relay.all_open)
+  club.set_sitting_out(0, [7])
+  expect Meet.from_json(club.to_json()) == club
+  expect Meet.from_json(compact_json(club).replace("[7]", "[8]")) fails json.Error { .. }
+}

@@ -1,7 +1,7 @@
 // The dialogs that are chosen from.
 import extra/term_ui as ui
 import extra/tui { Style }
-import ./app { Answer, BandPicker, PlacePicker }
+import ./app { Answer, BandPicker, PlacePicker, SittingOutPicker }
 import ./forms { Mistake }
 import ./plan { Plan }
 import ./relay { Band, stroke_of }
@@ -22,6 +22,11 @@ const place_columns = [
   ui.TableColumn { title: "Age", width: :fixed(4), align: :right },
   ui.TableColumn { title: "Time", width: :fixed(8), align: :right },
   ui.TableColumn { title: "", width: :fixed(32) },
+]
+
+const sitting_out_columns = [
+  ui.TableColumn { title: "Out", width: :fixed(3) },
+  ui.TableColumn { title: "Name" },
 ]
 
 const max_choice_rows = 12
@@ -103,6 +108,42 @@ pub fn place_picker(plan: Plan, edit picker: PlacePicker, mistake: Mistake?) -> 
     if is_fixed and ui.is_pressed(:char('o'), help: "open place") { answer = :unfixed }
     if ui.is_pressed(:escape, help: "cancel") { answer = :canceled }
     ui.text(mistake?.message else "", style: Style { color: :red, bold: true })
+    ui.key_help()
+  })
+
+  answer
+}
+
+pub fn sitting_out_picker(plan: Plan, edit picker: SittingOutPicker) -> Answer {
+  squad = plan.meet.squad
+  order = squad.by_name()
+  title = "Who sits out {plan.meet.events[picker.event].name}"
+  var answer = Answer.undecided
+  ui.dialog("sitting out", title, width: :fixed(width), () => {
+    picker.selected = ui.table_list(
+      "marks",
+      sitting_out_columns,
+      order.size,
+      picker.selected,
+      height: :fixed(min(order.size, max_choice_rows) + 1),
+      (row, column) => {
+        swimmer = squad.swimmers[order[row]]
+        text: Text = match column {
+          0 => if picker.is_out[order[row]] { "✗" } else { "" }
+          else => swimmer.name
+        }
+
+        ui.label(text, style: Style { dim: not swimmer.is_coming })
+      },
+    )
+
+    if order.get(picker.selected) is some(swimmer) and ui.is_pressed(:char(' '), help: "mark") {
+      picker.is_out[swimmer] = not picker.is_out[swimmer]
+    }
+
+    if ui.is_pressed(:enter, help: "accept") { answer = :submitted }
+    if ui.is_pressed(:escape, help: "cancel") { answer = :canceled }
+    ui.label("")
     ui.key_help()
   })
 

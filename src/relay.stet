@@ -57,7 +57,13 @@ pub table Category | title: Str {
 // One team that the coach wants to enter, and the places in it that they've fixed.
 pub data Entry { band: Band, fixed: Places = all_open }
 
-pub data Event { name: Name, category: Category, relay: Relay, entries: List<Entry> = [] }
+pub data Event {
+  name: Name,
+  category: Category,
+  relay: Relay,
+  entries: List<Entry> = [],
+  sitting_out: List<Size> = [],
+}
 
 pub fn Event.kind(self) -> Text { "{@category.title} {@relay.title.lower_ascii()} relay" }
 

@@ -40,9 +40,17 @@ pub fn show(edit app: App) {
   if ui.is_pressed(:char('d'), help: "delete") { return app.remove_row(row) }
   if row.entry is some(entry) {
     team_keys(edit app, row.event, entry)
-  } else if ui.is_pressed(:enter, help: "edit") {
-    app.dialog = :event(row.event, EventForm.of(app.plan.meet.events[row.event]))
+  } else {
+    event_keys(edit app, row.event)
   }
+}
+
+fn event_keys(edit app: App, event: Size) {
+  if ui.is_pressed(:enter, help: "edit") {
+    app.dialog = :event(event, EventForm.of(app.plan.meet.events[event]))
+  }
+
+  if ui.is_pressed(:char('x'), help: "sit out") { app.open_sitting_out(event) }
 }
 
 fn team_keys(edit app: App, event: Size, entry: Size) {
@@ -90,8 +98,9 @@ fn list_row(plan: Plan, row: Row) {
 }
 
 fn event_details(plan: Plan, event: Size) {
-  if plan.teams[event].is_empty() { return ui.text("No teams yet. Press t to add one.") }
   squad = plan.meet.squad
+  who_sits_out(squad, plan.meet.events[event])
+  if plan.teams[event].is_empty() { return ui.text("No teams yet. Press t to add one.") }
   for entry, picked in plan.teams[event] {
     band = plan.meet.events[event].entries[entry].band
     ui.label("Team {entry + 1}, {band.title()}", style: bold)
@@ -103,6 +112,13 @@ fn event_details(plan: Plan, event: Size) {
 
     ui.label("")
   }
+}
+
+fn who_sits_out(squad: Squad, event: Event) {
+  if event.sitting_out.is_empty() { return }
+  marked = squad.by_name().filter(swimmer => event.sitting_out.has(swimmer))
+  ui.text("Sitting out: {marked.map(swimmer => squad.swimmers[swimmer].name).join("; ")}")
+  ui.label("")
 }
 
 fn team_details(plan: Plan, at: Size, entry: Size) {

@@ -116,6 +116,7 @@ pub spec fn can_swim(squad: Squad, event: Event, at: Size, leg: Leg) -> Bool {
   }
 
   swimmer.is_coming
+    and not event.sitting_out.has(at)
     and age(squad, at) >= 18
     and suits_category
     and time_for(event, swimmer, leg) is not none

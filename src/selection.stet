@@ -8,13 +8,14 @@ import ./swim_time { SwimTime }
 const masters_age = 18
 
 // Why a swimmer can't take a leg, whoever else is in the team.
-pub type Obstacle = not_coming | too_young | wrong_category | no_time
+pub type Obstacle = not_coming | sitting_out | too_young | wrong_category | no_time
 
 pub fn obstacle(squad: Squad, event: Event, swimmer: Size, leg: Leg) -> Obstacle? {
   claim (result is none) == rules.can_swim(squad, event, swimmer, leg)
 
   member = squad.swimmers[swimmer]
   if not member.is_coming { return :not_coming }
+  if event.sitting_out.has(swimmer) { return :sitting_out }
   if squad.age(swimmer) < masters_age { return :too_young }
   if not admits(event.category, member.sex) { return :wrong_category }
   if leg_time(squad, event, swimmer, leg) is none { return :no_time }

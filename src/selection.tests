@@ -52,16 +52,17 @@ test "a later team gets who is left, but keeps its fixed swimmers" {
 }
 
 test "a fixed swimmer who can't swim isn't replaced behind the coach's back" {
-  var squad = club_meet().squad
+  entry = Entry { band: :from_160, fixed: [1, none, none, none] }
+  var squad = club_meet().squad, event = event_of(:mixed, :freestyle, [entry])
   match each(Obstacle.all) {
     :not_coming => squad.swimmers[1].is_coming = false
+    :sitting_out => event.sitting_out = [1]
     :too_young => squad.swimmers[1].born = date("1/1/2010")
     :wrong_category => squad.swimmers[1].sex = none
     :no_time => squad.swimmers[1].times.free = none
   }
 
-  entry = Entry { band: :from_160, fixed: [1, none, none, none] }
-  expect picks(squad, event_of(:mixed, :freestyle, [entry])) == ["no team"]
+  expect picks(squad, event) == ["no team"]
 }
 
 test "a team suits its event's category" {

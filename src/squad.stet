@@ -39,10 +39,12 @@ pub data Squad { age_date: Date, swimmers: List<Swimmer> = [] }
 
 pub fn Squad.age(self, swimmer: Size) -> Int { age_on(@swimmers[swimmer].born, @age_date) }
 
+pub fn Squad.positions(self) -> List<Size> { List.filled_by(@swimmers.size, at => Size(at)) }
+
 // The swimmers' positions, in the order of their names.
 pub fn Squad.by_name(self) -> List<Size> {
   keys = @swimmers.map(swimmer => names.key(swimmer.name))
-  List.filled_by(keys.size, swimmer => Size(swimmer)).sorted_by(swimmer => keys[swimmer][..])
+  @positions().sorted_by(swimmer => keys[swimmer][..])
 }
 
 // Someone who was born on 29 February is a year older on 1 March, in a year that has no such day.

@@ -101,6 +101,7 @@ fn show_dialog(edit app: App) {
     :event(_, form) => form_view.event_form(edit form, app.mistake)
     :band(picker) => picker_view.band_picker(app.plan, edit picker)
     :place(picker) => picker_view.place_picker(app.plan, edit picker, app.mistake)
+    :sitting_out(picker) => picker_view.sitting_out_picker(app.plan, edit picker)
   }
 
   app.answer_dialog(answer)

@@ -1,6 +1,6 @@
 // These tests type into the view, which a Session runs with no terminal.
 import random
-import ./examples { club_meet, two_team_meet }
+import ./examples { club_meet, three_event_meet, two_team_meet }
 import ./plan { Plan }
 import ./relay
 import ./sheet
@@ -293,6 +293,7 @@ const moves: List<Text> = [
   "s",
   "t",
   "u",
+  "x",
   "[",
   "]",
   up,
@@ -301,6 +302,7 @@ const moves: List<Text> = [
   end,
   escape,
   "t\r",
+  "x \r",
   "aEvent 2\t\t{right}\r",
   "aIvy\t1/1/1950\tf\t50\t50\t50\t50\r",
   "m\t{erase_field}1/1/2000\r",
@@ -544,4 +546,89 @@ test "after any change to a team's places or band, just the other teams that cha
 
     _ = desk.press(escape)
   }
+}
+
+// The keys that select an event of `three_event_meet`, counting from 1 at the top.
+fn to_event(number: Int) -> Text { "{home}{down.repeat(2 * number - 2)}" }
+
+fn to_team(event_number: Int) -> Text { "{to_event(event_number)}{down}" }
+
+// Each team's time as the relays page lists it, from the top.
+fn Desk.times(edit self, keys: Str) -> Text {
+  @press(keys)
+    .lines()
+    .filter(line => line.starts_with("│  Team"))
+    .map(line => (line.cut_text("160-199").1 else line).cut_text("│").0.trim())
+    .join(", ")
+}
+
+// Opens the list for the selected team's leg, counting from 1, and moves to the swimmer.
+fn Desk.point_at(edit self, leg: Int, name: Str) {
+  _ = @press("{leg}")
+  app = @app()
+  some(:place(picker)) = app.dialog else panic("a team is selected")
+  row = picker.choices.find_where(
+    choice => app.plan.meet.squad.swimmers[choice.swimmer].name == name
+  )
+  _ = @press(down.repeat(row else panic("the whole squad is listed")))
+}
+
+// The substitutes that the selected team's places list, which have to be the same for all four.
+fn Desk.substitutes(edit self) -> Text {
+  var lists = List<Text>()
+  for leg in 1..=4 {
+    rows = @press("{leg}")
+      .lines()
+      .filter(line => line.contains("substitute,"))
+      .map(line => line.replace("│", ""))
+    lists.push_unique(rows.filter_map(row => row.words().first()).join(" "))
+    _ = @press(escape)
+  }
+
+  expect lists.size == 1
+  lists[0]
+}
+
+test "someone who sits an event out isn't picked, offered or fixed there" {
+  var desk = Desk.new(three_event_meet())
+  expect desk.times("\t{to_event(2)}x \r") == "2:06.00, 2:10.00, 2:06.00"
+  expect desk.words("").contains("Sitting out: Ann │")
+
+  _ = desk.press(down)
+  expect desk.substitutes() == "Fay Gay Hil Ivy Jan"
+  desk.point_at(1, "Ann")
+  expect desk.press("s\r").contains("Ann is sitting out.") and desk.app().history.size == 1
+}
+
+test "someone who's fixed and then sits out stays fixed, and the entry says why it has no team" {
+  var desk = Desk.new(three_event_meet())
+  _ = desk.press("\t{to_team(2)}")
+  desk.point_at(1, "Ann")
+  expect desk.times("\r{up}x \r") == "2:06.00, no team, 2:06.00"
+  screen = desk.words(down)
+  expect screen.contains("Ann is sitting out.") and screen.contains("1 Free * Ann")
+}
+
+test "the list of who sits out is one change, or none if it's canceled or left as it was" {
+  var desk = Desk.new(three_event_meet())
+  expect desk.words("\tx {end} ").count("✗") == 2
+  expect not desk.press(escape).contains("Sitting out")
+  expect desk.words("x{end} {home} \r").contains("Sitting out: Ann; Jan │")
+  _ = desk.press("x  \r")
+  expect desk.app().history.size == 1
+  _ = desk.press("u")
+  expect desk.app().plan.meet == three_event_meet()
+}
+
+test "a mark stays with its swimmer and event when they're edited, even with no teams" {
+  var desk = Desk.new(three_event_meet())
+  _ = desk.press("\t{to_event(2)}x \r\t\r{erase_field}Zoe\r\t")
+  expect desk.words("\r{erase_field}Final\r{down}d{home}d").contains("Sitting out: Zoe │")
+  expect desk.words("x \r").contains("Sitting out: Bea; Zoe │")
+}
+
+test "the list of who sits out opens with nobody in the squad" {
+  var desk = Desk.new(none)
+  expect desk.press("Relays\t31/12/2027\r\taEvent 1\rx {down} ").contains("Who sits out Event 1")
+  expect not desk.press("\r").contains("Who sits out")
 }

@@ -21,6 +21,7 @@ pub fn leg_time(squad: Squad, event: Event, swimmer: Size, leg: Leg) -> Text {
 pub fn obstacle(found: Obstacle, squad: Squad, event: Event, swimmer: Size, leg: Leg) -> Text {
   match found {
     :not_coming => "isn't coming"
+    :sitting_out => "is sitting out"
     :too_young => "is under 18"
     :wrong_category if squad.swimmers[swimmer].sex is none => "isn't marked F or M"
     :wrong_category => "can't swim a {event.category.title.lower_ascii()} relay"
