@@ -4,8 +4,8 @@ part app_proof
 import ./choices { Choice }
 import ./forms { EventForm, MeetForm, Mistake, SwimmerForm }
 import ./meet {
-  AlreadyFixed, Meet, NameTaken, is_same_outside, keeps_fixed_places, only_fixes,
-  only_places_differ, opens_only_places_of, would_fix_twice,
+  AlreadyFixed, Meet, NameTaken, OverLimit, is_same_outside, keeps_fixed_places, only_fixes,
+  only_places_differ, opens_only_places_of, would_fix_twice, would_pass_limit,
 }
 import ./plan { Plan, fixed_team_is_entered, fixing_changes_no_team }
 import ./relay { Band, Leg, Places }
@@ -192,14 +192,17 @@ pub fn App.answer_dialog(edit self, answer: Answer) {
   if answer is :canceled { return @close_dialog() }
   dialog = @dialog else return
   match dialog {
-    :meet(form) => {
-      (name, age_date) = form.read()
-      @change((edit meet) => meet.set_details(name, age_date))
-    }
+    :meet(form) => @submit_meet(form)
     :swimmer(at, form) => {
       swimmer = form.read(@plan.meet.squad.age_date)
-      @submit_swimmer(at, swimmer) catch NameTaken(_) {
-        fail Mistake { field: "Name", message: "Someone has that name already. Add an initial." }
+      @submit_swimmer(at, swimmer) catch refusal {
+        fail match refusal {
+          NameTaken(_) => Mistake {
+            field: "Name",
+            message: "Someone has that name already. Add an initial.",
+          }
+          OverLimit(over) => Mistake { field: "Max relays", message: wording.over_limit(over) }
+        }
       }
     }
     :event(at, form) => @submit_event(at, form) catch NameTaken(_) {
@@ -215,6 +218,16 @@ pub fn App.answer_dialog(edit self, answer: Answer) {
   }
 
   @close_dialog()
+}
+
+fn App.submit_meet(edit self, form: MeetForm) {
+  claim if fails { @plan.meet == old @plan.meet }
+  claim keeps_fixed_places(old @plan.meet, @plan.meet)
+
+  (name, age_date, max_relays) = form.read()
+  @change((edit meet) => meet.set_details(name, age_date, max_relays)) catch over {
+    fail Mistake { field: "Max relays", message: wording.over_limit(over) }
+  }
 }
 
 fn App.submit_swimmer(edit self, at: Size?, swimmer: Swimmer) {
@@ -397,8 +410,13 @@ fn App.submit_place(edit self, picker: PlacePicker) {
     picker.event,
     picker.entry,
     (edit meet) => meet.set_fixed(picker.event, picker.entry, fixed),
-  ) catch AlreadyFixed(_) {
-    fail Mistake { field: "choices", message: "{name} is {choice.note}. Open that place first." }
+  ) catch refusal {
+    message = match refusal {
+      AlreadyFixed(_) => "{name} is {choice.note}. Open that place first."
+      OverLimit(over) => wording.over_limit(over)
+    }
+
+    fail Mistake { field: "choices", message }
   }
 }
 
@@ -473,6 +491,7 @@ fn App.fix_places(edit self, event: Size, entry: Size, places: Places) {
     not would_fix_twice(@plan.meet.events[event], entry, places)
   }
 
+  proved require not would_pass_limit(@plan.meet, event, places)
   proved require every leg in 0..4 {
     if places[leg] is some(swimmer) { swimmer < @plan.meet.squad.swimmers.size }
   }
@@ -481,7 +500,7 @@ fn App.fix_places(edit self, event: Size, entry: Size, places: Places) {
   claim only_fixes(old @plan.meet, @plan.meet, event, entry, places)
 
   @change_entry(event, entry, (edit meet) => meet.set_fixed(event, entry, places)) catch _ {
-    panic("a team's swimmers and substitutes aren't fixed elsewhere in its event")
+    panic("a team's swimmers and substitutes can always be fixed in it")
   }
 }
 

@@ -2,7 +2,7 @@
 import time { Date }
 import ./dates
 import ./meet { Meet }
-import ./squad { Sex, Swimmer, Times }
+import ./squad { MaxRelays, Sex, Swimmer, Times }
 import ./swim_time
 
 pub fn date(text: Str) -> Date { dates.parse(text) else panic("{text} isn't a date") }
@@ -55,8 +55,8 @@ pub fn two_team_meet() -> Meet {
 // have a team in 160-199. It's read from a file as that was before limits and sitting out.
 pub fn three_event_meet() -> Meet {
   names = ["Ann", "Bea", "Cat", "Dee", "Eve", "Fay", "Gay", "Hil", "Ivy", "Jan"]
-  swimmer_json = `{"name": "NAME", "born": "1982-01-01", "sex": null, "is_coming": true, `
-    + `"times": {"back": null, "breast": null, "fly": null, "free": TIME}}`
+  swimmer_json =
+    `{"name": "NAME", "born": "1982-01-01", "is_coming": true, "times": {"free": TIME}}`
   event_json = `{"name": "NAME", "category": "open", "relay": "freestyle", `
     + `"entries": [{"band": "from_160", "fixed": [null, null, null, null]}]}`
   swimmers = List.filled_by(
@@ -70,4 +70,10 @@ pub fn three_event_meet() -> Meet {
     + events.join(", ")
     + `]}`
   Meet.from_json(saved) catch _ { panic("an older file still opens") }
+}
+
+pub fn limited_meet(max_relays: MaxRelays) -> Meet {
+  var club = three_event_meet()
+  club.set_details(club.name, club.squad.age_date, max_relays) catch _ { panic("nobody is fixed") }
+  club
 }

@@ -13,6 +13,7 @@ pub fn meet_form(edit form: MeetForm, mistake: Mistake?) -> Answer {
   dialog("The meet", mistake, () => {
     field("Name", edit form.name, "NSW State Relay Meet")
     field("Ages on", edit form.age_date, "the meet's stated date, as day/month/year")
+    field("Max relays", edit form.max_relays, "for each swimmer, or blank for no limit")
   })
 }
 
@@ -28,6 +29,8 @@ pub fn swimmer_form(edit form: SwimmerForm, mistake: Mistake?) -> Answer {
         "like 34.56, or blank if they don't swim it",
       )
     }
+
+    field("Max relays", edit form.max_relays, "or blank for no limit of their own")
   })
 }
 

@@ -6,19 +6,25 @@ import ./names { Name }
 import ./relay { Category, Event, Relay }
 import ./rules
 import ./slips
-import ./squad { Sex, Stroke, Swimmer, Times }
+import ./squad { MaxRelays, Sex, Stroke, Swimmer, Times }
 import ./swim_time { SwimTime }
 
 // Why a form can't be accepted, and the label of the field to correct.
 pub data Mistake { field: Text, message: Text }
 
-pub data MeetForm { name: Text = "", age_date: Text = "" }
+pub data MeetForm { name: Text = "", age_date: Text = "", max_relays: Text = "" }
 
 pub fn MeetForm.of(meet: Meet) -> MeetForm {
-  MeetForm { name: meet.name, age_date: dates.format(meet.squad.age_date) }
+  MeetForm {
+    name: meet.name,
+    age_date: dates.format(meet.squad.age_date),
+    max_relays: format_max_relays(meet.squad.max_relays),
+  }
 }
 
-pub fn MeetForm.read(self) -> (Name, Date) { (read_name(@name), read_date("Ages on", @age_date)) }
+pub fn MeetForm.read(self) -> (Name, Date, MaxRelays?) {
+  (read_name(@name), read_date("Ages on", @age_date), read_max_relays(@max_relays))
+}
 
 pub data SwimmerForm {
   name: Text = "",
@@ -26,6 +32,7 @@ pub data SwimmerForm {
   sex: Text = "",
   // In the order of `Stroke.all`.
   times: List<Text> = ["", "", "", ""],
+  max_relays: Text = "",
   is_coming: Bool = true,
 }
 
@@ -37,6 +44,7 @@ pub fn SwimmerForm.of(swimmer: Swimmer) -> SwimmerForm {
     times: Stroke.all.map(
       stroke => swimmer.times.get(stroke).map(time => swim_time.format(time)) else ""
     ),
+    max_relays: format_max_relays(swimmer.max_relays),
     is_coming: swimmer.is_coming,
   }
 }
@@ -55,6 +63,7 @@ pub fn SwimmerForm.read(self, age_date: Date) -> Swimmer {
       fly: @read_time(:fly),
       free: @read_time(:free),
     },
+    max_relays: read_max_relays(@max_relays),
   }
 }
 
@@ -92,6 +101,20 @@ fn read_sex(text: Str) -> Sex? {
   sex = Sex.all.first_where(each => each.letter.equals_no_case_ascii(text.trim()))
     else fail Mistake { field: "Sex", message: "Type F or M, or leave it blank." }
   sex
+}
+
+fn format_max_relays(limit: MaxRelays?) -> Text { limit.map(most => "{most}") else "" }
+
+fn read_max_relays(text: Str) -> MaxRelays? {
+  if text.is_blank() { return none }
+  if text.trim().parse_digits(10) is some(number) and MaxRelays.of(number) is some(limit) {
+    return limit
+  }
+
+  fail Mistake {
+    field: "Max relays",
+    message: "Type a whole number from 1 to 99, or leave it blank.",
+  }
 }
 
 // The choices are positions in `Category.all` and `Relay.all`.

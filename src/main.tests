@@ -130,6 +130,21 @@ test "a file that isn't a meet is left alone" with scenarios {
   })
 }
 
+test "a file that has someone fixed over their limit is refused, and names them" with scenarios {
+  on_machine(() => {
+    var club = examples.limited_meet(2)
+    for event in 0..2 { club.set_fixed(event, 0, [1, none, none, none]) }
+    saved = each(
+      club.to_json().replace(`"max_relays": 2`, `"max_relays": 1`),
+      club.to_json().replace(`"Bea",`, `"Bea", "max_relays": 1,`),
+    )
+    write_file("meet.json", saved)
+    program = start_form()
+    expect program.wait_for_exit(5s) == 1 and read_file("meet.json") == saved
+    expect program.terminal_output().contains(`"Bea" is fixed in more events than their limit of 1`)
+  })
+}
+
 test "it says so if there's no terminal" with scenarios {
   on_machine(() => {
     result = run_command(arguments)

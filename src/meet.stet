@@ -4,7 +4,7 @@ import time { Date }
 import ./names { Name }
 import ./relay { Band, Category, Entry, Event, Leg, Places, Relay }
 import ./rules
-import ./squad { Squad, Swimmer }
+import ./squad { MaxRelays, Squad, Swimmer }
 
 pub type Meet {
   pub readonly name: Name,
@@ -13,6 +13,7 @@ pub type Meet {
 }
   claim are_places_valid(@squad, @events)
   claim are_marks_valid(@squad, @events)
+  claim rules.are_fixed_within_limits(@squad, @events)
 
   // Nobody is in the squad twice, and no event is listed twice.
   claim names.all_differ(@squad.swimmers.map(swimmer => swimmer.name))
@@ -51,6 +52,11 @@ pub spec fn is_same_outside(before: Meet, after: Meet, event: Size) -> Bool {
       ..before.events[event],
       entries: after.events[event].entries,
     })
+}
+
+// The meet's date and its limit are the same.
+spec fn has_same_terms(before: Squad, after: Squad) -> Bool {
+  after.age_date == before.age_date and after.max_relays == before.max_relays
 }
 
 // The person who is fixed in a place, whatever their position in the squad.
@@ -109,7 +115,18 @@ NameTaken is Shown {
   fn text(self) -> LogLine { "the name {@name} is used twice" }
 }
 
-pub fn Meet.new(name: Name, age_date: Date) -> Meet { Meet { name, squad: Squad { age_date } } }
+// It's for the coach to say which of their fixed places this swimmer gives up.
+pub data OverLimit { name: Text, limit: MaxRelays }
+
+OverLimit is Shown {
+  fn text(self) -> LogLine {
+    "{@name} is fixed in more events than their limit of {@limit}"
+  }
+}
+
+pub fn Meet.new(name: Name, age_date: Date, max_relays: MaxRelays? = none) -> Meet {
+  Meet { name, squad: Squad { age_date, max_relays } }
+}
 
 pub fn Meet.from_json(contents: [u8]) -> Meet {
   saved = json.decode_saved<SavedMeet>(contents)
@@ -125,46 +142,60 @@ pub fn Meet.from_json(contents: [u8]) -> Meet {
 
   events =
     List.filled_by(event_names.size, at => Event { ..saved.events[at], name: event_names[at] })
-  Meet { name: saved.name, squad: Squad { ..saved.squad, swimmers }, events }
+  squad = Squad { ..saved.squad, swimmers }
+  check_limits(squad, events)
+  Meet { name: saved.name, squad, events }
 }
 
 pub fn Meet.to_json(self) -> Text {
   json.pretty(json.encode(SavedMeet { name: @name, squad: @squad, events: @events })) + "\n"
 }
 
-pub fn Meet.set_details(edit self, name: Name, age_date: Date) {
-  claim @name == name and @squad.age_date == age_date
+pub fn Meet.set_details(edit self, name: Name, age_date: Date, max_relays: MaxRelays?) {
+  claim succeeds == rules.are_fixed_within_limits(Squad { ..old @squad, max_relays }, old @events)
+  claim if fails { self == old self }
+  claim if succeeds {
+    @name == name and @squad.age_date == age_date and @squad.max_relays == max_relays
+  }
+
   claim @squad.swimmers == old @squad.swimmers and @events == old @events
 
-  @name = name
-  @squad.age_date = age_date
+  squad = Squad { ..@squad, age_date, max_relays }
+  check_limits(squad, @events)
+  (@name, @squad) = (name, squad)
 }
 
 pub fn Meet.add_swimmer(edit self, swimmer: Swimmer) {
   claim succeeds
     == names.all_differ((old @squad.swimmers).map(other => other.name) + [swimmer.name])
   claim if fails { self == old self } else { @squad.swimmers == old @squad.swimmers + [swimmer] }
-  claim @squad.age_date == old @squad.age_date and @events == old @events
+  claim has_same_terms(old @squad, @squad) and @events == old @events
 
   check_names(@squad.swimmers.map(other => other.name) + [swimmer.name])
   @squad.swimmers.push(swimmer)
 }
 
 pub fn Meet.replace_swimmer(edit self, at: Size, swimmer: Swimmer) {
-  claim succeeds == names.all_differ(
-    (old @squad.swimmers).map(other => other.name).with_item_at(at, swimmer.name)
-  )
+  spec is_name_free =
+    names.all_differ((old @squad.swimmers).map(other => other.name).with_item_at(at, swimmer.name))
+  spec is_limit_too_low =
+    swimmer.max_relays is some(own) and rules.times_fixed(old @events, at) > own
+  claim succeeds == (is_name_free and not is_limit_too_low)
   claim if fails { self == old self }
   claim if succeeds {
     @squad.swimmers == (old @squad.swimmers).with_item_at(at, swimmer)
   }
 
-  claim @squad.age_date == old @squad.age_date and @events == old @events
+  claim has_same_terms(old @squad, @squad) and @events == old @events
 
   var all_names = @squad.swimmers.map(other => other.name)
   all_names[at] = swimmer.name
   check_names(all_names)
-  @squad.swimmers[at] = swimmer
+
+  var squad = copy @squad
+  squad.swimmers[at] = swimmer
+  check_limits(squad, @events)
+  @squad = squad
 }
 
 pub fn Meet.set_coming(edit self, swimmer: Size, is_coming: Bool) {
@@ -173,7 +204,7 @@ pub fn Meet.set_coming(edit self, swimmer: Size, is_coming: Bool) {
     is_coming,
   })
 
-  claim @squad.age_date == old @squad.age_date and @events == old @events
+  claim has_same_terms(old @squad, @squad) and @events == old @events
 
   @squad.swimmers[swimmer].is_coming = is_coming
 }
@@ -182,7 +213,7 @@ pub fn Meet.set_coming(edit self, swimmer: Size, is_coming: Bool) {
 pub fn Meet.remove_swimmer(edit self, swimmer: Size) {
   require swimmer < @squad.swimmers.size
   claim @squad.swimmers == (old @squad.swimmers).without(swimmer)
-  claim @squad.age_date == old @squad.age_date and has_same_entries(old self, self)
+  claim has_same_terms(old @squad, @squad) and has_same_entries(old self, self)
   claim opens_only_places_of(old self, self, swimmer)
   claim keeps_others_sitting_out(old self, self, swimmer)
 
@@ -319,18 +350,27 @@ pub fn Meet.set_band(edit self, event: Size, entry: Size, band: Band) {
 pub data AlreadyFixed { swimmer: Size }
 
 // Sets all four of an entry's places. This refuses a swimmer who would then be fixed twice in the
-// event, since it's for the coach to say which place they give up.
+// event, or in more events than their limit, since it's for the coach to say which place they give
+// up.
 pub fn Meet.set_fixed(edit self, event: Size, entry: Size, fixed: Places) {
   require event < @events.size and entry < @events[event].entries.size
   require every leg in 0..4 {
     if fixed[leg] is some(swimmer) { swimmer < @squad.swimmers.size }
   }
 
-  claim fails == would_fix_twice((old @events)[event], entry, fixed)
+  claim fails
+    == (would_fix_twice((old @events)[event], entry, fixed)
+      or would_pass_limit(old self, event, fixed))
   claim if fails { self == old self }
   claim if succeeds { only_fixes(old self, self, event, entry, fixed) }
 
   if fixed_twice(@events[event], entry, fixed) is some(swimmer) { fail AlreadyFixed { swimmer } }
+  for place in fixed {
+    if place is some(swimmer) and not @events[event].fixes(swimmer) {
+      check_limit(@squad, swimmer, times_fixed(@events, swimmer) + 1)
+    }
+  }
+
   @events[event].entries[entry].fixed = fixed
   proof stays_fixed_once((old @events)[event], entry, @events[event].entries)
 }
@@ -372,6 +412,19 @@ pub spec fn would_fix_twice(event: Event, entry: Size, fixed: Places) -> Bool {
   }
 }
 
+// One of these swimmers is new to the event's fixed places, and can't be fixed in one event more.
+pub spec fn would_pass_limit(meet: Meet, event: Size, fixed: Places) -> Bool {
+  event < meet.events.size and any leg in 0..4 {
+    fixed[leg] is some(swimmer)
+      and not rules.is_fixed_in(meet.events[event], swimmer)
+      and not rules.is_within_limit(
+        meet.squad,
+        swimmer,
+        rules.times_fixed(meet.events, swimmer) + 1,
+      )
+  }
+}
+
 proof fn stays_fixed_once(before: Event, entry: Size, after: [Entry]) {
   require is_fixed_once(before.entries), entry < before.entries.size, entry < after.size
   require after == before.entries.with_item_at(entry, after[entry])
@@ -386,4 +439,26 @@ fn check_names(all_names: [Name]) {
   for name in all_names {
     if not seen.add(names.key(name)) { fail NameTaken { name } }
   }
+}
+
+fn check_limits(squad: Squad, events: [Event]) {
+  claim succeeds == rules.are_fixed_within_limits(squad, events)
+
+  for swimmer in 0..squad.swimmers.size {
+    check_limit(squad, swimmer, times_fixed(events, swimmer))
+  }
+}
+
+fn check_limit(squad: Squad, swimmer: Size, relays: Int) {
+  claim succeeds == rules.is_within_limit(squad, swimmer, relays)
+
+  if squad.limit(swimmer) is some(limit) and relays > limit {
+    fail OverLimit { name: squad.swimmers[swimmer].name, limit }
+  }
+}
+
+fn times_fixed(events: [Event], swimmer: Size) -> Int {
+  claim result == rules.times_fixed(events, swimmer)
+
+  events.count(event => event.fixes(swimmer))
 }

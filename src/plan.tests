@@ -11,7 +11,7 @@ test "a revised plan is the one that a fresh start would give" {
   before = Plan.new(club)
   match each(0..5) {
     0 => club.set_coming(1, false)
-    1 => club.set_details(club.name, date("1/1/2027"))
+    1 => club.set_details(club.name, date("1/1/2027"), none)
     2 => club.set_band(1, 0, :from_200)
     3 => club.remove_event(0)
     else => club.remove_swimmer(0)

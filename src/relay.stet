@@ -67,6 +67,12 @@ pub data Event {
 
 pub fn Event.kind(self) -> Text { "{@category.title} {@relay.title.lower_ascii()} relay" }
 
+pub fn Event.fixes(self, swimmer: Size) -> Bool {
+  claim result == rules.is_fixed_in(self, swimmer)
+
+  @entries.any(entry => entry.fixed.has(swimmer))
+}
+
 pub fn Event.is_fixed_outside(self, entry: Size, swimmer: Size) -> Bool {
   any other in 0..@entries.size { other != entry and @entries[other].fixed.has(swimmer) }
 }

@@ -159,6 +159,27 @@ spec fn time_for(event: Event, swimmer: Swimmer, leg: Leg) -> SwimTime? {
   }
 }
 
+// This many relays are over neither the meet's limit nor the swimmer's own.
+pub spec fn is_within_limit(squad: Squad, at: Size, relays: Int) -> Bool {
+  (if squad.max_relays is some(most) { relays <= most } else { true })
+    and if squad.swimmers.get(at)?.max_relays is some(own) { relays <= own } else { true }
+}
+
+pub spec fn is_fixed_in(event: Event, swimmer: Size) -> Bool {
+  any entry in event.entries { entry.fixed.has(swimmer) }
+}
+
+pub spec fn times_fixed(events: [Event], swimmer: Size) -> Int {
+  events.count(event => is_fixed_in(event, swimmer))
+}
+
+// Nobody is fixed in more events than their limit.
+pub spec fn are_fixed_within_limits(squad: Squad, events: [Event]) -> Bool {
+  every swimmer in 0..squad.swimmers.size {
+    is_within_limit(squad, swimmer, times_fixed(events, swimmer))
+  }
+}
+
 // No two legs of the event, in one team or in two, have the same swimmer.
 pub spec fn nobody_swims_twice(teams: [Team?]) -> Bool {
   every first in 0..teams.size {

@@ -32,12 +32,28 @@ pub fn Times.get(self, stroke: Stroke) -> SwimTime? {
   }
 }
 
-pub data Swimmer { name: Name, born: Date, sex: Sex? = none, is_coming: Bool = true, times: Times }
+pub type MaxRelays = Int where 1 <= it <= 99
 
-// Elsewhere, a swimmer is known by their position in `swimmers`.
-pub data Squad { age_date: Date, swimmers: List<Swimmer> = [] }
+pub data Swimmer {
+  name: Name,
+  born: Date,
+  sex: Sex? = none,
+  is_coming: Bool = true,
+  times: Times,
+  max_relays: MaxRelays? = none,
+}
+
+// Elsewhere, a swimmer is known by their position in `swimmers`. The date and `max_relays` are the
+// meet's, and apply to everyone.
+pub data Squad { age_date: Date, max_relays: MaxRelays? = none, swimmers: List<Swimmer> = [] }
 
 pub fn Squad.age(self, swimmer: Size) -> Int { age_on(@swimmers[swimmer].born, @age_date) }
+
+// The lower of the meet's limit and the swimmer's own.
+pub fn Squad.limit(self, swimmer: Size) -> MaxRelays? {
+  own = @swimmers[swimmer].max_relays else return @max_relays
+  min(own, @max_relays else own)
+}
 
 pub fn Squad.positions(self) -> List<Size> { List.filled_by(@swimmers.size, at => Size(at)) }
 

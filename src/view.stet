@@ -30,12 +30,12 @@ fn ask_for_meet(edit form: MeetForm, edit mistake: Mistake?, notice: Text?) -> M
   if answer is :canceled { ui.quit() }
   if answer is not :submitted { return none }
 
-  (name, age_date) = form.read() catch found {
+  (name, age_date, max_relays) = form.read() catch found {
     point_out(found, edit mistake)
     return none
   }
 
-  Meet.new(name, age_date)
+  Meet.new(name, age_date, max_relays)
 }
 
 fn show_app(edit app: App) {

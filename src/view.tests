@@ -1,6 +1,6 @@
 // These tests type into the view, which a Session runs with no terminal.
 import random
-import ./examples { club_meet, three_event_meet, two_team_meet }
+import ./examples { club_meet, limited_meet, three_event_meet, two_team_meet }
 import ./plan { Plan }
 import ./relay
 import ./sheet
@@ -631,4 +631,72 @@ test "the list of who sits out opens with nobody in the squad" {
   var desk = Desk.new(none)
   expect desk.press("Relays\t31/12/2027\r\taEvent 1\rx {down} ").contains("Who sits out Event 1")
   expect not desk.press("\r").contains("Who sits out")
+}
+
+fn set_meet_limit(limit: Str) -> Text { "m\t\t{erase_field}{limit}\r" }
+
+// This is for the swimmer who's selected on the Squad page.
+fn set_own_limit(limit: Str) -> Text { "\r{"\t".repeat(7)}{erase_field}{limit}\r" }
+
+test "either form refuses a limit that isn't a whole number from 1 to 99, at its field" {
+  var desk = Desk.new(three_event_meet())
+  is_own = each(false, true)
+  typed = "{each("0", "100", "1.5", "two", "-1", "1 2", "99999999999999999999")}\t"
+  expect desk.press(if is_own { set_own_limit(typed) } else { set_meet_limit(typed) })
+    .contains("Type a whole number from 1 to 99")
+  expect desk.app().plan.meet == three_event_meet()
+
+  _ = desk.press("{erase_field}3\r")
+  expect desk.app().plan.meet.squad.limit(0) == 3
+}
+
+test "a swimmer's limit is the lower of the two, and each form keeps its own" {
+  (of_meet, own, expected) = each(
+    ("1", "99", some(1)),
+    ("99", " 2 ", some(2)),
+    ("", "4", some(4)),
+    ("5", "", some(5)),
+    ("", "", none),
+  )
+  var desk = Desk.new(limited_meet(7))
+  _ = desk.press("{set_own_limit("7")}{set_meet_limit(of_meet)}{set_own_limit(own)}m\r\r\r")
+  meet = desk.app().plan.meet
+  expect meet.squad.limit(0) == expected and Meet.from_json(meet.to_json()) == meet
+}
+
+test "a new meet can have a limit" {
+  var desk = Desk.new(none)
+  _ = desk.press("State Relays\t31/12/2027\t3\r")
+  expect desk.app().plan.meet.squad.max_relays == 3
+}
+
+test "a fix or a lower limit that has someone fixed too often is refused, and names them" {
+  var club = limited_meet(2)
+  club.set_fixed(0, 0, [3, 2, 1, 0])
+  club.set_fixed(2, 0, [0, none, none, none])
+
+  // She counts as fixed even where there's no team.
+  club.set_band(2, 0, each(:from_160, :from_360))
+  var desk = Desk.new(club)
+  screen = match each("fix", "own limit", "meet's limit") {
+    "fix" => {
+      _ = desk.press("\t{to_team(2)}")
+      desk.point_at(1, "Ann")
+      desk.press("\r")
+    }
+    "own limit" => desk.press(set_own_limit("1"))
+    else => desk.press(set_meet_limit("1"))
+  }
+
+  expect screen.contains("Ann would be fixed in more events than their limit of")
+  expect desk.app().plan.meet == club and desk.app().history.is_empty()
+}
+
+test "someone who's fixed up to their limit can still change legs" {
+  var club = limited_meet(1)
+  club.set_fixed(0, 0, [3, 2, 1, 0])
+  var desk = Desk.new(club)
+  _ = desk.press("\t{to_team(1)}")
+  desk.point_at(1, "Ann")
+  expect desk.teams("\r") == ["Ann* Cat* Bea* Dee*"]
 }

@@ -1,4 +1,5 @@
 // How teams are described, both on the screen and in the written entries.
+import ./meet { OverLimit }
 import ./relay { Event, Leg, stroke_of }
 import ./search { Team }
 import ./selection { Obstacle }
@@ -49,6 +50,10 @@ pub fn why_no_team(squad: Squad, event: Event, at: Size) -> Text {
     4 => "Their ages total {fixed.sum(swimmer => squad.age(swimmer))}, which is outside {entry.band.title()}."
     else => "No available swimmers complete the fixed places within {entry.band.title()}."
   }
+}
+
+pub fn over_limit(refusal: OverLimit) -> Text {
+  "{refusal.name} would be fixed in more events than their limit of {refusal.limit}."
 }
 
 // Names each of an event's teams, apart from this entry's, that has someone else in any leg.
