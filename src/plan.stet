@@ -1,39 +1,54 @@
 // A meet, and the teams that follow from it. Teams are never saved, so they can't go out of date.
+import ./limits
 import ./meet { Meet, only_fixes }
-import ./relay { Band, Entry, Places }
+import ./relay { Band, Entry, Event, Places }
 import ./rules
 import ./search { Team }
 import ./selection
+import ./squad { Squad }
 import ./stability
 
 // `teams` has a list for each event, with a team or none for each of its entries.
 pub type Plan { pub readonly meet: Meet, pub readonly teams: List<List<Team?>> }
   claim @teams.size == @meet.events.size
-  claim every event in 0..@teams.size {
-    rules.is_filled(@meet.squad, @meet.events[event], @teams[event])
-      and rules.nobody_swims_twice(@teams[event])
-  }
+  claim rules.is_planned(@meet, @teams)
+  claim every of_event in @teams { rules.nobody_swims_twice(of_event) }
 
 pub fn Plan.new(meet: Meet) -> Plan {
   claim result.meet == meet
 
-  Plan { meet, teams: meet.events.map(event => selection.fill(meet.squad, event)) }
+  empty = Plan { meet: Meet.new(meet.name, meet.squad.age_date), teams: [] }
+  empty.revised(meet)
 }
 
-// The plan for a changed meet. Most keys change one event, so the others' teams are reused.
+// The plan for a changed meet. Most keys change one event, so the others' teams are reused, unless
+// different swimmers are now at their limit there.
 pub fn Plan.revised(self, meet: Meet) -> Plan {
   claim result.meet == meet
 
-  if meet.squad != @meet.squad { return Plan.new(meet) }
-  teams = meet.events.map(event => {
-    if @meet.events.find(event) is some(same) {
-      @teams[same]
+  var teams = List<List<Team?>>()
+  for at, event in meet.events {
+    invariant teams.size == at and rules.is_planned(meet, teams)
+
+    at_limit = limits.reached(meet, teams)
+    if @find_alike(meet.squad, event, at_limit) is some(same) {
+      teams.push(@teams[same])
     } else {
-      selection.fill(meet.squad, event)
+      teams.push(selection.fill(meet.squad, event, at_limit))
     }
-  })
+  }
 
   Plan { meet, teams }
+}
+
+// Where this plan has filled the same event from the same swimmers.
+fn Plan.find_alike(self, squad: Squad, event: Event, at_limit: [Size]) -> Size? {
+  same = try @meet.events.find(event)
+  if squad == @meet.squad and at_limit == limits.reached(@meet, @teams[..same]) {
+    same
+  } else {
+    none
+  }
 }
 
 // A meet has the same teams whether it was reached by changes, by undo or by opening its file.
@@ -45,6 +60,7 @@ pub proof fn meet_decides_teams(plan: Plan, other: Plan) {
     stability.teams_are_unique(
       plan.meet.squad,
       plan.meet.events[event],
+      rules.who_is_at_limit(plan.meet, plan.teams[..event]),
       plan.teams[event],
       other.teams[event],
     )
@@ -75,6 +91,7 @@ pub proof fn fixing_changes_no_team(before: Plan, after: Plan, event: Size, entr
         before.meet.squad,
         before.meet.events[at],
         after.meet.events[at],
+        rules.who_is_at_limit(before.meet, before.teams[..at]),
         entry,
         before.places(event, entry),
         before.teams[at],
@@ -84,6 +101,7 @@ pub proof fn fixing_changes_no_team(before: Plan, after: Plan, event: Size, entr
       stability.teams_are_unique(
         before.meet.squad,
         before.meet.events[at],
+        rules.who_is_at_limit(before.meet, before.teams[..at]),
         before.teams[at],
         after.teams[at],
       )
@@ -103,17 +121,18 @@ pub proof fn fixed_team_is_entered(plan: Plan, at: Size, entry: Size, team: Team
   claim plan.teams[at][entry] == team
 
   teams = plan.teams[at]
+  at_limit = rules.who_is_at_limit(plan.meet, plan.teams[..at])
   prove every leg in 0..4 {
     not rules.is_spoken_for(event, entry, teams[..entry], team[leg])
   } by {
     prove every above in 0..entry {
       not (teams[above] is some(other) and other.has(team[leg]))
     } by {
-      prove rules.is_best(plan.meet.squad, event, above, teams[..above], teams[above])
+      prove rules.is_best(plan.meet.squad, event, at_limit, above, teams[..above], teams[above])
     }
   }
 
-  prove rules.is_possible(plan.meet.squad, event, entry, teams[..entry], team)
+  prove rules.is_possible(plan.meet.squad, event, at_limit, entry, teams[..entry], team)
 }
 
 // The team that an entry would get in this band. With no entry, it's for a new one below the rest.
@@ -127,7 +146,8 @@ pub fn Plan.team_in_band(self, event: Size, entry: Size?, band: Band) -> Team? {
   var trial = copy @meet.events[event]
   at = entry else trial.entries.size
   if entry is none { trial.entries.push(Entry { band }) } else { trial.entries[at].band = band }
-  team = selection.suggest(@meet.squad, trial, at, @teams[event][..at])
+  at_limit = limits.reached(@meet, @teams[..event])
+  team = selection.suggest(@meet.squad, trial, at_limit, at, @teams[event][..at])
   prove every later: Plan {
     if later.follows_band_change(self, event, entry, band) { later.teams[event][at] == team }
   } by {
@@ -135,6 +155,7 @@ pub fn Plan.team_in_band(self, event: Size, entry: Size?, band: Band) -> Team? {
       @meet.squad,
       @meet.events[event],
       trial,
+      at_limit,
       entry,
       band,
       @teams[event],

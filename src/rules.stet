@@ -1,21 +1,41 @@
 // The rules of NOTES.md, as terms for claims. They're written apart from the code that picks teams,
 // and have to stay so, or one slip would change both.
 import time { Date }
+import ./meet { Meet }
 import ./relay { Band, Entry, Event, Leg }
 import ./search { Team }
 import ./squad { Squad, Stroke, Swimmer, age_on }
 import ./swim_time { SwimTime }
 
-// Every entry has the fastest team that's possible for it, or has none because none is.
-pub spec fn is_filled(squad: Squad, event: Event, teams: [Team?]) -> Bool {
-  teams.size == event.entries.size
-    and every entry in 0..teams.size { is_best(squad, event, entry, teams[..entry], teams[entry]) }
+// From the top, each of these events is filled without those who have reached their limit.
+pub spec fn is_planned(meet: Meet, teams: [List<Team?>]) -> Bool {
+  teams.size <= meet.events.size and every at in 0..teams.size {
+    is_filled(meet.squad, meet.events[at], who_is_at_limit(meet, teams[..at]), teams[at])
+  }
 }
 
-pub spec fn is_best(squad: Squad, event: Event, entry: Int, above: [Team?], picked: Team?) -> Bool {
-  (if picked is some(team) { is_possible(squad, event, entry, above, team) } else { true })
+// Every entry has the fastest team that's possible for it, or has none because none is.
+pub spec fn is_filled(squad: Squad, event: Event, at_limit: [Size], teams: [Team?]) -> Bool {
+  teams.size == event.entries.size and every entry in 0..teams.size {
+    is_best(squad, event, at_limit, entry, teams[..entry], teams[entry])
+  }
+}
+
+pub spec fn is_best(
+  squad: Squad,
+  event: Event,
+  at_limit: [Size],
+  entry: Int,
+  above: [Team?],
+  picked: Team?,
+) -> Bool {
+  (if picked is some(team) {
+    is_possible(squad, event, at_limit, entry, above, team)
+  } else {
+    true
+  })
     and every rival: Team {
-      if is_possible(squad, event, entry, above, rival) {
+      if is_possible(squad, event, at_limit, entry, above, rival) {
         picked is some(team) and is_preferred(squad, event, team, rival)
       }
     }
@@ -32,10 +52,12 @@ pub spec fn is_preferred(squad: Squad, event: Event, team: Team, rival: Team) ->
   }
 }
 
-// The team is legal, keeps the entry's fixed places, and takes nobody who is spoken for.
+// The team is legal, keeps the entry's fixed places, and takes nobody who is spoken for or is at
+// their limit.
 pub spec fn is_possible(
   squad: Squad,
   event: Event,
+  at_limit: [Size],
   entry: Int,
   above: [Team?],
   team: Team,
@@ -45,6 +67,7 @@ pub spec fn is_possible(
     and every leg in 0..4 {
       (event.entries[entry].fixed[leg] is none or event.entries[entry].fixed[leg] == team[leg])
         and not is_spoken_for(event, entry, above, team[leg])
+        and not at_limit.has(team[leg])
     }
 }
 
@@ -178,6 +201,41 @@ pub spec fn are_fixed_within_limits(squad: Squad, events: [Event]) -> Bool {
   every swimmer in 0..squad.swimmers.size {
     is_within_limit(squad, swimmer, times_fixed(events, swimmer))
   }
+}
+
+pub spec fn swims_in(teams: [Team?], swimmer: Size) -> Bool {
+  any picked in teams { picked is some(team) and team.has(swimmer) }
+}
+
+// The event counts toward the swimmer's limit. `teams` has the events that have been filled so far.
+pub spec fn is_counted(meet: Meet, teams: [List<Team?>], event: Int, swimmer: Size) -> Bool {
+  0 <= event < meet.events.size
+    and (is_fixed_in(meet.events[event], swimmer)
+      or (event < teams.size and swims_in(teams[event], swimmer)))
+}
+
+pub spec fn relays_outside(
+  meet: Meet,
+  teams: [List<Team?>],
+  left_out: Size?,
+  swimmer: Size,
+) -> Int {
+  range_list(0, meet.events.size)
+    .count(event => event != left_out and is_counted(meet, teams, event, swimmer))
+}
+
+pub spec fn has_relay_to_spare(
+  meet: Meet,
+  teams: [List<Team?>],
+  event: Size,
+  swimmer: Size,
+) -> Bool {
+  is_within_limit(meet.squad, swimmer, relays_outside(meet, teams, event, swimmer) + 1)
+}
+
+// Those who have no relay to spare for the next event below these.
+pub spec fn who_is_at_limit(meet: Meet, above: [List<Team?>]) -> [Size] {
+  meet.squad.positions().filter(swimmer => not has_relay_to_spare(meet, above, above.size, swimmer))
 }
 
 // No two legs of the event, in one team or in two, have the same swimmer.

@@ -50,9 +50,10 @@ pub fn total_time(squad: Squad, event: Event, team: Team) -> Int {
   total
 }
 
-// A team for each of the event's entries, or none for one that can't be filled.
-pub fn fill(squad: Squad, event: Event) -> List<Team?> {
-  claim rules.is_filled(squad, event, result)
+// A team for each of the event's entries, or none for one that can't be filled. Those in `at_limit`
+// are at their limit, and aren't picked.
+pub fn fill(squad: Squad, event: Event, at_limit: [Size]) -> List<Team?> {
+  claim rules.is_filled(squad, event, at_limit, result)
   claim rules.nobody_swims_twice(result)
 
   var teams = List<Team?>()
@@ -60,15 +61,15 @@ pub fn fill(squad: Squad, event: Event) -> List<Team?> {
     invariant teams.size == entry
     invariant rules.nobody_swims_twice(teams)
 
-    teams.push(suggest(squad, event, entry, teams))
+    teams.push(suggest(squad, event, at_limit, entry, teams))
   }
 
   teams
 }
 
 // The fastest team for an entry, given the teams of the entries above it.
-pub fn suggest(squad: Squad, event: Event, entry: Size, above: [Team?]) -> Team? {
-  claim rules.is_best(squad, event, entry, above, result)
+pub fn suggest(squad: Squad, event: Event, at_limit: [Size], entry: Size, above: [Team?]) -> Team? {
+  claim rules.is_best(squad, event, at_limit, entry, above, result)
 
   band = event.entries[entry].band
   goal = Goal {
@@ -77,10 +78,13 @@ pub fn suggest(squad: Squad, event: Event, entry: Size, above: [Team?]) -> Team?
     women: if event.category is :mixed { 2 } else { 0 },
   }
 
-  candidates =
-    List.filled_by(squad.swimmers.size, swimmer => candidate(squad, event, entry, above, swimmer))
+  candidates = List.filled_by(
+    squad.swimmers.size,
+    swimmer => candidate(squad, event, at_limit, entry, above, swimmer),
+  )
   prove every team: Team {
-    search.is_allowed(candidates, goal, team) == rules.is_possible(squad, event, entry, above, team)
+    search.is_allowed(candidates, goal, team)
+      == rules.is_possible(squad, event, at_limit, entry, above, team)
   }
 
   prove every team: Team {
@@ -94,14 +98,21 @@ pub fn suggest(squad: Squad, event: Event, entry: Size, above: [Team?]) -> Team?
 }
 
 // A fixed place needs no case of its own in the search, since only its swimmer has a time for it.
-fn candidate(squad: Squad, event: Event, entry: Size, above: [Team?], swimmer: Size) -> Candidate {
+fn candidate(
+  squad: Squad,
+  event: Event,
+  at_limit: [Size],
+  entry: Size,
+  above: [Team?],
+  swimmer: Size,
+) -> Candidate {
   age = Size.of(squad.age(swimmer)) else {
     // They were born after the meet's date, so they're too young for any leg.
     return Candidate { age: 0, counts_as_woman: false, times: [none; 4] }
   }
 
   var times: [SwimTime?; 4] = [none; 4]
-  if is_free(event, entry, above, swimmer) {
+  if is_free(event, entry, above, swimmer) and not at_limit.has(swimmer) {
     fixed = event.entries[entry].fixed
     for leg in 0..4 {
       is_theirs = fixed[leg] is none or fixed[leg] == swimmer

@@ -7,7 +7,7 @@ fn event_of(category: Category, kind: Relay, entries: List<Entry>) -> Event {
 
 // Each team's names, total age and time.
 fn picks(squad: Squad, event: Event) -> List<Text> {
-  fill(squad, event).map(picked => {
+  fill(squad, event, []).map(picked => {
     team = picked else return "no team"
     names = team.map(at => squad.swimmers[at].name).join(" ")
     "{names} {total_age(squad, team)} {swim_time.format(total_time(squad, event, team))}"

@@ -9,6 +9,7 @@ spec fn only_narrows(
   squad: Squad,
   before: Event,
   after: Event,
+  at_limit: [Size],
   teams: [Team?],
   count: Int,
 ) -> Bool {
@@ -16,7 +17,7 @@ spec fn only_narrows(
     and 0 <= count <= teams.size
     and count <= after.entries.size
     and every entry in 0..count {
-      narrows_entry(squad, before, after, entry, teams[..entry], teams[entry])
+      narrows_entry(squad, before, after, at_limit, entry, teams[..entry], teams[entry])
     }
 }
 
@@ -24,14 +25,19 @@ spec fn narrows_entry(
   squad: Squad,
   before: Event,
   after: Event,
+  at_limit: [Size],
   entry: Int,
   above: [Team?],
   picked: Team?,
 ) -> Bool {
-  (if picked is some(team) { rules.is_possible(squad, after, entry, above, team) } else { true })
+  (if picked is some(team) {
+    rules.is_possible(squad, after, at_limit, entry, above, team)
+  } else {
+    true
+  })
     and every team: Team {
-      if rules.is_possible(squad, after, entry, above, team) {
-        rules.is_possible(squad, before, entry, above, team)
+      if rules.is_possible(squad, after, at_limit, entry, above, team) {
+        rules.is_possible(squad, before, at_limit, entry, above, team)
       }
     }
 }
@@ -41,33 +47,46 @@ proof fn narrowing_keeps_teams(
   squad: Squad,
   before: Event,
   after: Event,
+  at_limit: [Size],
   teams: [Team?],
   new_teams: [Team?],
   count: Int,
 ) {
-  require rules.is_filled(squad, before, teams), rules.is_filled(squad, after, new_teams)
-  require only_narrows(squad, before, after, teams, count)
+  require rules.is_filled(squad, before, at_limit, teams),
+    rules.is_filled(squad, after, at_limit, new_teams)
+  require only_narrows(squad, before, after, at_limit, teams, count)
   decreases count
   claim new_teams[..count] == teams[..count]
 
   if count == 0 { return }
   entry = count - 1
-  narrowing_keeps_teams(squad, before, after, teams, new_teams, entry)
-  narrowing_keeps_team(squad, before, after, entry, teams[..entry], teams[entry], new_teams[entry])
+  narrowing_keeps_teams(squad, before, after, at_limit, teams, new_teams, entry)
+  narrowing_keeps_team(
+    squad,
+    before,
+    after,
+    at_limit,
+    entry,
+    teams[..entry],
+    teams[entry],
+    new_teams[entry],
+  )
 }
 
 proof fn narrowing_keeps_team(
   squad: Squad,
   before: Event,
   after: Event,
+  at_limit: [Size],
   entry: Int,
   above: [Team?],
   picked: Team?,
   new_pick: Team?,
 ) {
-  require rules.is_best(squad, before, entry, above, picked),
-    rules.is_best(squad, after, entry, above, new_pick)
-  require after.relay == before.relay, narrows_entry(squad, before, after, entry, above, picked)
+  require rules.is_best(squad, before, at_limit, entry, above, picked),
+    rules.is_best(squad, after, at_limit, entry, above, new_pick)
+  require after.relay == before.relay,
+    narrows_entry(squad, before, after, at_limit, entry, above, picked)
   claim new_pick == picked
 
   if picked is some(team) and new_pick is some(rival) {
@@ -77,11 +96,18 @@ proof fn narrowing_keeps_team(
 }
 
 // The rules leave no choice, so an event's teams don't depend on how it came to be as it is.
-pub proof fn teams_are_unique(squad: Squad, event: Event, teams: [Team?], others: [Team?]) {
-  require rules.is_filled(squad, event, teams), rules.is_filled(squad, event, others)
+pub proof fn teams_are_unique(
+  squad: Squad,
+  event: Event,
+  at_limit: [Size],
+  teams: [Team?],
+  others: [Team?],
+) {
+  require rules.is_filled(squad, event, at_limit, teams),
+    rules.is_filled(squad, event, at_limit, others)
   claim others == teams
 
-  narrowing_keeps_teams(squad, event, event, teams, others, teams.size)
+  narrowing_keeps_teams(squad, event, event, at_limit, teams, others, teams.size)
 }
 
 // The entry is in this band now, or if there's no entry, a new one in it has been added.
@@ -97,6 +123,7 @@ pub proof fn band_can_be_tried(
   squad: Squad,
   before: Event,
   after: Event,
+  at_limit: [Size],
   entry: Size?,
   band: Band,
   teams: [Team?],
@@ -105,18 +132,19 @@ pub proof fn band_can_be_tried(
 ) {
   spec at = entry else teams.size
 
-  require rules.is_filled(squad, before, teams), rules.is_filled(squad, after, new_teams)
+  require rules.is_filled(squad, before, at_limit, teams),
+    rules.is_filled(squad, after, at_limit, new_teams)
   require is_band_change(before, after, entry, band)
-  require rules.is_best(squad, after, at, teams[..at], tried)
+  require rules.is_best(squad, after, at_limit, at, teams[..at], tried)
 
   claim new_teams[at] == tried
 
   prove every above in 0..at {
-    narrows_entry(squad, before, after, above, teams[..above], teams[above])
+    narrows_entry(squad, before, after, at_limit, above, teams[..above], teams[above])
   }
 
-  narrowing_keeps_teams(squad, before, after, teams, new_teams, at)
-  narrowing_keeps_team(squad, after, after, at, teams[..at], tried, new_teams[at])
+  narrowing_keeps_teams(squad, before, after, at_limit, teams, new_teams, at)
+  narrowing_keeps_team(squad, after, after, at_limit, at, teams[..at], tried, new_teams[at])
 }
 
 // Fixing a team takes its swimmers away from the teams above it, but those didn't pick them.
@@ -124,12 +152,14 @@ pub proof fn fixing_keeps_teams(
   squad: Squad,
   before: Event,
   after: Event,
+  at_limit: [Size],
   entry: Size,
   fixed: Places,
   teams: [Team?],
   new_teams: [Team?],
 ) {
-  require rules.is_filled(squad, before, teams), rules.is_filled(squad, after, new_teams)
+  require rules.is_filled(squad, before, at_limit, teams),
+    rules.is_filled(squad, after, at_limit, new_teams)
   require rules.nobody_swims_twice(teams)
   require entry < teams.size,
     teams[entry] is some(team) and every leg in 0..4 { fixed[leg] == team[leg] }
@@ -139,9 +169,9 @@ pub proof fn fixing_keeps_teams(
   claim new_teams == teams
 
   prove every at in 0..teams.size {
-    narrows_entry(squad, before, after, at, teams[..at], teams[at])
+    narrows_entry(squad, before, after, at_limit, at, teams[..at], teams[at])
   } by {
-    prove rules.is_best(squad, before, at, teams[..at], teams[at])
+    prove rules.is_best(squad, before, at_limit, at, teams[..at], teams[at])
     prove every swimmer: Size {
       rules.is_spoken_for(after, at, teams[..at], swimmer)
         == (rules.is_spoken_for(before, at, teams[..at], swimmer)
@@ -149,5 +179,5 @@ pub proof fn fixing_keeps_teams(
     }
   }
 
-  narrowing_keeps_teams(squad, before, after, teams, new_teams, teams.size)
+  narrowing_keeps_teams(squad, before, after, at_limit, teams, new_teams, teams.size)
 }

@@ -700,3 +700,43 @@ test "someone who's fixed up to their limit can still change legs" {
   desk.point_at(1, "Ann")
   expect desk.teams("\r") == ["Ann* Cat* Bea* Dee*"]
 }
+
+test "the meet's limit shares out the swims from the top, and is undone" {
+  var desk = Desk.new(three_event_meet())
+  expect desk.times("\t") == "2:06.00, 2:06.00, 2:06.00"
+  expect desk.times(set_meet_limit("2")) == "2:06.00, 2:06.00, 2:22.00"
+  expect desk.words("{to_team(3)}b").contains("160-199 180 2:22.00 Hil, Gay, Fay, Eve")
+  _ = desk.press(escape)
+  expect desk.times(set_meet_limit("1")) == "2:06.00, 2:22.00, no team"
+  expect desk.times("u") == "2:06.00, 2:06.00, 2:22.00" and desk.app().plan.meet == limited_meet(2)
+}
+
+// The Squad page, where the meet's limit is 2, Ann's is 1 and Bea's is 3.
+fn own_limits_desk() -> Desk {
+  var desk = Desk.new(limited_meet(2))
+  _ = desk.press("{set_own_limit("1")}{down}{set_own_limit("3")}")
+  desk
+}
+
+test "a swimmer's own limit can lower the meet's, but can't raise it" {
+  expect own_limits_desk().times("\t") == "2:06.00, 2:10.00, 2:22.00"
+  expect own_limits_desk().words("\t{to_event(2)}").contains("Eve, Dee, Cat, Bea")
+}
+
+test "someone who's fixed at their limit drops out of their lowest suggested team" {
+  var desk = Desk.new(limited_meet(2))
+  _ = desk.press("\t{to_team(3)}")
+  desk.point_at(1, "Ann")
+  expect desk.times("\r") == "2:06.00, 2:10.00, 2:15.00"
+
+  before = desk.app().plan.teams
+  expect desk.teams("{to_team(1)}f") == ["Dee* Cat* Bea* Ann*"] and desk.app().plan.teams == before
+}
+
+test "a fixed place in an entry with no team counts toward the limit" {
+  var club = three_event_meet()
+  club.set_fixed(1, 0, [0, none, none, none])
+  club.set_sitting_out(1, [0])
+  var desk = Desk.new(club)
+  expect desk.times("{set_own_limit("1")}\t") == "2:10.00, no team, 2:10.00"
+}

@@ -11,7 +11,7 @@ fn reason(category: Category, fixed: Places) -> Text {
     entries: [Entry { band: :from_280, fixed }],
   }
 
-  expect selection.fill(squad, event) == [none]
+  expect selection.fill(squad, event, []) == [none]
   why_no_team(squad, event, 0)
 }
 
