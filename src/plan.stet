@@ -9,15 +9,23 @@ import ./squad { Squad }
 import ./stability
 
 // `teams` has a list for each event, with a team or none for each of its entries.
-pub type Plan { pub readonly meet: Meet, pub readonly teams: List<List<Team?>> }
-  claim @teams.size == @meet.events.size
+pub type Plan {
+  pub readonly meet: Meet,
+  pub readonly teams: List<List<Team?>>,
+  // For each entry, whether only the limits leave it empty. It's kept since it takes a search.
+  pub readonly held_back: List<List<Bool>>,
+}
+  claim @teams.size == @meet.events.size and @held_back.size == @teams.size
   claim rules.is_planned(@meet, @teams)
   claim every of_event in @teams { rules.nobody_swims_twice(of_event) }
+  claim every at, event in @meet.events {
+    rules.are_held_back(@meet.squad, event, @teams[at], @held_back[at])
+  }
 
 pub fn Plan.new(meet: Meet) -> Plan {
   claim result.meet == meet
 
-  empty = Plan { meet: Meet.new(meet.name, meet.squad.age_date), teams: [] }
+  empty = Plan { meet: Meet.new(meet.name, meet.squad.age_date), teams: [], held_back: [] }
   empty.revised(meet)
 }
 
@@ -26,19 +34,21 @@ pub fn Plan.new(meet: Meet) -> Plan {
 pub fn Plan.revised(self, meet: Meet) -> Plan {
   claim result.meet == meet
 
-  var teams = List<List<Team?>>()
+  var teams = List<List<Team?>>(), held_back = List<List<Bool>>()
   for at, event in meet.events {
     invariant teams.size == at and rules.is_planned(meet, teams)
 
     at_limit = limits.reached(meet, teams)
     if @find_alike(meet.squad, event, at_limit) is some(same) {
       teams.push(@teams[same])
+      held_back.push(@held_back[same])
     } else {
       teams.push(selection.fill(meet.squad, event, at_limit))
+      held_back.push(selection.held_back(meet.squad, event, at_limit, teams[at]))
     }
   }
 
-  Plan { meet, teams }
+  Plan { meet, teams, held_back }
 }
 
 // Where this plan has filled the same event from the same swimmers.

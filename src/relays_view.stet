@@ -107,7 +107,7 @@ fn event_details(plan: Plan, event: Size) {
     if picked is some(team) {
       ui.text(wording.team_names(squad, team))
     } else {
-      ui.text(wording.why_no_team(squad, plan.meet.events[event], entry), style: warning)
+      ui.text(wording.why_no_team(plan, event, entry), style: warning)
     }
 
     ui.label("")
@@ -134,7 +134,7 @@ fn team_details(plan: Plan, at: Size, entry: Size) {
     })
   } else {
     ui.label(heading, style: bold)
-    ui.text(wording.why_no_team(squad, event, entry), style: warning)
+    ui.text(wording.why_no_team(plan, at, entry), style: warning)
   }
 
   // All four swimmers come first, then a substitute each, then gaps, and then more substitutes.

@@ -71,6 +71,14 @@ pub spec fn is_possible(
     }
 }
 
+// These are just the entries that have no team, but would have one if nobody were at their limit.
+pub spec fn are_held_back(squad: Squad, event: Event, teams: [Team?], held_back: [Bool]) -> Bool {
+  held_back.size == teams.size and every entry in 0..teams.size {
+    held_back[entry]
+      == (teams[entry] is none and not is_best(squad, event, [], entry, teams[..entry], none))
+  }
+}
+
 // The swimmer is in one of these teams, or is fixed in another of the event's entries.
 pub spec fn is_spoken_for(event: Event, entry: Int, teams: [Team?], swimmer: Size) -> Bool {
   (any picked in teams { picked is some(team) and team.has(swimmer) })

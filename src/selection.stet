@@ -67,6 +67,18 @@ pub fn fill(squad: Squad, event: Event, at_limit: [Size]) -> List<Team?> {
   teams
 }
 
+// For each entry, whether it has no team, but could be filled by also using those at their limit.
+pub fn held_back(squad: Squad, event: Event, at_limit: [Size], teams: [Team?]) -> List<Bool> {
+  proved require rules.is_filled(squad, event, at_limit, teams)
+  claim rules.are_held_back(squad, event, teams, result)
+
+  List.filled_by(teams.size, entry => {
+    teams[entry] is none
+      and not at_limit.is_empty()
+      and suggest(squad, event, [], entry, teams[..entry]) is not none
+  })
+}
+
 // The fastest team for an entry, given the teams of the entries above it.
 pub fn suggest(squad: Squad, event: Event, at_limit: [Size], entry: Size, above: [Team?]) -> Team? {
   claim rules.is_best(squad, event, at_limit, entry, above, result)

@@ -72,9 +72,7 @@ pub fn text(plan: Plan) -> Text {
       if picked is some(team) {
         entered.add("\n{team_text(plan, at, entry, team)}")
       } else {
-        left_out.add(
-          "  {event.name}, team {entry + 1}: {wording.why_no_team(squad, event, entry)}\n"
-        )
+        left_out.add("  {event.name}, team {entry + 1}: {wording.why_no_team(plan, at, entry)}\n")
       }
     }
   }

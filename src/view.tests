@@ -708,6 +708,7 @@ test "the meet's limit shares out the swims from the top, and is undone" {
   expect desk.words("{to_team(3)}b").contains("160-199 180 2:22.00 Hil, Gay, Fay, Eve")
   _ = desk.press(escape)
   expect desk.times(set_meet_limit("1")) == "2:06.00, 2:22.00, no team"
+  expect desk.press("").contains("It needs swimmers who are at their limit.")
   expect desk.times("u") == "2:06.00, 2:06.00, 2:22.00" and desk.app().plan.meet == limited_meet(2)
 }
 

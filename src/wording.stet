@@ -1,5 +1,6 @@
 // How teams are described, both on the screen and in the written entries.
 import ./meet { OverLimit }
+import ./plan { Plan }
 import ./relay { Event, Leg, stroke_of }
 import ./search { Team }
 import ./selection { Obstacle }
@@ -30,7 +31,10 @@ pub fn obstacle(found: Obstacle, squad: Squad, event: Event, swimmer: Size, leg:
   }
 }
 
-pub fn why_no_team(squad: Squad, event: Event, at: Size) -> Text {
+pub fn why_no_team(plan: Plan, event_at: Size, at: Size) -> Text {
+  if plan.held_back[event_at][at] { return "It needs swimmers who are at their limit." }
+
+  (squad, event) = (plan.meet.squad, plan.meet.events[event_at])
   entry = event.entries[at]
   for leg in relay.legs {
     swimmer = entry.fixed[leg] else continue
