@@ -423,14 +423,7 @@ fn App.submit_place(edit self, picker: PlacePicker) {
 // The whole team is fixed, or else its other three places could be picked afresh.
 fn App.substitute(edit self, event: Size, entry: Size, leg: Leg, swimmer: Size) {
   spec before = old @plan
-  claim succeeds == rules.is_substitute(
-    before.meet.squad,
-    before.meet.events[event],
-    before.teams[event],
-    entry,
-    leg,
-    swimmer,
-  )
+  claim succeeds == rules.is_substitute(before, event, entry, leg, swimmer)
   claim if fails { @plan.meet == before.meet }
   claim if succeeds { only_places_differ(before.meet, @plan.meet, event, entry) }
   claim if succeeds {

@@ -1,4 +1,5 @@
 // The list that a place's swimmer is chosen from.
+import ./limits
 import ./plan { Plan }
 import ./relay { Leg }
 import ./selection
@@ -9,32 +10,36 @@ import ./wording
 pub type Standing = current | substitute | other | unable
 
 // `note` says what choosing this swimmer would mean.
-pub data Choice { swimmer: Size, standing: Standing, note: Text }
+pub data Choice { swimmer: Size, standing: Standing, note: Text, is_at_limit: Bool }
 
 // The whole squad, with the likeliest choices first.
 pub fn for_place(plan: Plan, at: Size, entry: Size, leg: Leg) -> List<Choice> {
   (squad, event) = (plan.meet.squad, plan.meet.events[at])
   found = Set.of(substitutes.find(plan, at, entry, leg))
   choices = squad.by_name().map(swimmer => {
+    is_at_limit = limits.is_reached(plan.meet, plan.teams, swimmer)
     if selection.obstacle(squad, event, swimmer, leg) is some(obstacle) {
       Choice {
         swimmer,
         standing: :unable,
         note: wording.obstacle(obstacle, squad, event, swimmer, leg),
+        is_at_limit,
       }
     } else if plan.places(at, entry)[leg] == swimmer {
-      Choice { swimmer, standing: :current, note: "has this place" }
+      Choice { swimmer, standing: :current, note: "has this place", is_at_limit }
     } else if found.has(swimmer) {
       Choice {
         swimmer,
         standing: :substitute,
         note: "substitute, {effect(plan, at, entry, leg, swimmer)}",
+        is_at_limit,
       }
     } else {
       Choice {
         swimmer,
         standing: :other,
         note: whereabouts(plan, at, swimmer) else effect(plan, at, entry, leg, swimmer),
+        is_at_limit,
       }
     }
   })

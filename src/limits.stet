@@ -19,6 +19,10 @@ pub fn has_relay_to_spare(meet: Meet, teams: [List<Team?>], event: Size, swimmer
   relays_outside(meet, teams, event, swimmer) < limit
 }
 
+pub fn is_reached(meet: Meet, teams: [List<Team?>], swimmer: Size) -> Bool {
+  meet.squad.limit(swimmer) is some(limit) and relays_outside(meet, teams, none, swimmer) >= limit
+}
+
 fn relays_outside(meet: Meet, teams: [List<Team?>], left_out: Size?, swimmer: Size) -> Int {
   claim result == rules.relays_outside(meet, teams, left_out, swimmer)
 

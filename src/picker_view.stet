@@ -22,6 +22,7 @@ const place_columns = [
   ui.TableColumn { title: "Age", width: :fixed(4), align: :right },
   ui.TableColumn { title: "Time", width: :fixed(8), align: :right },
   ui.TableColumn { title: "", width: :fixed(32) },
+  ui.TableColumn { title: "", width: :fixed(8) },
 ]
 
 const sitting_out_columns = [
@@ -74,9 +75,12 @@ pub fn place_picker(plan: Plan, edit picker: PlacePicker, mistake: Mistake?) -> 
   var answer = Answer.undecided
   ui.dialog("place", title, width: :fixed(width), () => {
     count = picker.choices.size
+
+    // The last column takes room from the names, so it's left out if it would be blank.
+    is_any_at_limit = picker.choices.any(choice => choice.is_at_limit)
     picker.selected = ui.table_list(
       "choices",
-      place_columns,
+      place_columns[..if is_any_at_limit { 5 } else { 4 }],
       count,
       picker.selected,
       height: :fixed(min(count, max_choice_rows) + 1),
@@ -86,7 +90,8 @@ pub fn place_picker(plan: Plan, edit picker: PlacePicker, mistake: Mistake?) -> 
           0 => squad.swimmers[choice.swimmer].name
           1 => "{squad.age(choice.swimmer)}"
           2 => wording.leg_time(squad, event, choice.swimmer, picker.leg)
-          else => " {choice.note}"
+          3 => " {choice.note}"
+          else => if choice.is_at_limit { "at limit" } else { "" }
         }
 
         style = Style {

@@ -2,6 +2,7 @@
 // and have to stay so, or one slip would change both.
 import time { Date }
 import ./meet { Meet }
+import ./plan { Plan }
 import ./relay { Band, Entry, Event, Leg }
 import ./search { Team }
 import ./squad { Squad, Stroke, Swimmer, age_on }
@@ -87,15 +88,11 @@ pub spec fn is_spoken_for(event: Event, entry: Int, teams: [Team?], swimmer: Siz
     }
 }
 
-// The swimmer isn't in the event yet, and makes a legal team with the entry's other three.
-pub spec fn is_substitute(
-  squad: Squad,
-  event: Event,
-  teams: [Team?],
-  entry: Size,
-  leg: Leg,
-  swimmer: Size,
-) -> Bool {
+// The swimmer isn't in the event yet, has a relay to spare, and makes a legal team with the entry's
+// other three.
+pub spec fn is_substitute(plan: Plan, at: Size, entry: Size, leg: Leg, swimmer: Size) -> Bool {
+  if at >= plan.teams.size { return false }
+  (squad, event, teams) = (plan.meet.squad, plan.meet.events[at], plan.teams[at])
   if entry >= teams.size or entry >= event.entries.size { return false }
   first = member(event.entries[entry], teams[entry], 0, leg, swimmer) else return false
   second = member(event.entries[entry], teams[entry], 1, leg, swimmer) else return false
@@ -103,6 +100,7 @@ pub spec fn is_substitute(
   fourth = member(event.entries[entry], teams[entry], 3, leg, swimmer) else return false
   is_legal(squad, event, event.entries[entry].band, [first, second, third, fourth])
     and not is_spoken_for(event, entry, teams, swimmer)
+    and has_relay_to_spare(plan.meet, plan.teams, at, swimmer)
 }
 
 // Who swims a leg once the substitute has stepped in.

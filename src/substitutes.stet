@@ -1,4 +1,5 @@
 // Who could step into a place, with the rest of the team left as it is.
+import ./limits
 import ./plan { Plan }
 import ./relay { Band, Event, Leg, Places }
 import ./rules
@@ -6,8 +7,9 @@ import ./search { Team }
 import ./selection
 import ./squad { Squad }
 
-// Everyone who keeps the team in its band and isn't swimming in the event, fastest first. This also
-// works for an entry with no team if its other three places are fixed, as when someone pulls out.
+// Everyone who keeps the team in its band, isn't swimming in the event and has a relay to spare,
+// fastest first. This also works for an entry with no team if its other three places are fixed, as
+// when someone pulls out.
 pub fn find(plan: Plan, at: Size, entry: Size, leg: Leg) -> List<Size> {
   claim every swimmer in result { is_substitute(plan, at, entry, leg, swimmer) }
   claim every swimmer in 0..plan.meet.squad.swimmers.size {
@@ -40,19 +42,13 @@ pub fn find(plan: Plan, at: Size, entry: Size, leg: Leg) -> List<Size> {
 }
 
 pub fn is_substitute(plan: Plan, at: Size, entry: Size, leg: Leg, swimmer: Size) -> Bool {
-  claim result == rules.is_substitute(
-    plan.meet.squad,
-    plan.meet.events[at],
-    plan.teams[at],
-    entry,
-    leg,
-    swimmer,
-  )
+  claim result == rules.is_substitute(plan, at, entry, leg, swimmer)
 
   event = plan.meet.events[at]
   team = swapped(plan.places(at, entry), leg, swimmer) else return false
   is_legal(plan.meet.squad, event, event.entries[entry].band, team)
     and selection.is_free(event, entry, plan.teams[at], swimmer)
+    and limits.has_relay_to_spare(plan.meet, plan.teams, at, swimmer)
 }
 
 // The team with this swimmer in the leg, unless another of its places is empty.

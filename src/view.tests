@@ -741,3 +741,32 @@ test "a fixed place in an entry with no team counts toward the limit" {
   var desk = Desk.new(club)
   expect desk.times("{set_own_limit("1")}\t") == "2:10.00, no team, 2:10.00"
 }
+
+test "a substitute has a relay to spare, counting the events above and below" {
+  (limit, event) = each((1, 1), (1, 2), (2, 3))
+  var desk = Desk.new(limited_meet(limit))
+  _ = desk.press("\t{to_team(event)}")
+  expect desk.substitutes() == "Ivy Jan"
+}
+
+test "a place's list says who's at their limit, and s doesn't accept them" {
+  var desk = own_limits_desk()
+  before = desk.app().plan.meet
+  _ = desk.press("\t{to_team(1)}")
+  desk.point_at(1, "Eve")
+  rows = desk.press("s").replace("│", "").lines().map(line => copy line)
+  marked = rows.filter(row => row.contains("at limit"))
+  expect marked.filter_map(row => row.words().first()).join(" ") == "Dee Ann Bea Cat Eve"
+  expect desk.app().plan.meet == before
+
+  _ = desk.press(escape)
+  expect desk.substitutes() == "Fay Gay Hil Ivy Jan"
+}
+
+test "swapping in a substitute gives the swimmer a relay to spare for a later event" {
+  var desk = Desk.new(limited_meet(2))
+  _ = desk.press("\t{to_team(1)}")
+  desk.point_at(4, "Jan")
+  expect desk.times("s") == "2:15.00, 2:06.00, 2:15.00"
+  expect desk.words(to_event(3)).contains("Gay, Fay, Eve, Ann")
+}
