@@ -89,6 +89,7 @@ pub type App {
     answer_dialog,
     fix_team,
     unfix_team,
+    move_event,
     move_entry,
     remove_row,
     remove_swimmer,
@@ -331,6 +332,15 @@ fn App.submit_band(edit self, picker: BandPicker) {
 
   @change((edit meet) => meet.add_entry(picker.event, band))
   @select_row(Row { event: picker.event, entry: @plan.teams[picker.event].size - 1 })
+}
+
+pub fn App.move_event(edit self, from: Size, to: Size) {
+  spec before = (old @plan).meet.events
+  claim @plan.meet.events == before.with_item_at(from, before[to]).with_item_at(to, before[from])
+  claim @plan.meet.squad == old @plan.meet.squad
+
+  @change((edit meet) => meet.swap_events(from, to))
+  @select_row(Row { event: to, entry: none })
 }
 
 pub fn App.move_entry(edit self, event: Size, from: Size, to: Size) {

@@ -451,3 +451,21 @@ test "after a w that fails, the entries aren't written until one succeeds" with 
     press(program, "w", "Entries written")
   })
 }
+
+test "limits, sitting out and the events' order are the same after a restart" with scenarios {
+  on_machine(() => {
+    write_file("meet.json", examples.three_event_meet().to_json())
+    first = start_form()
+    press(first, "m\t\t2\r\t\x1b[F\x1b[Ax{"\x1b[B".repeat(4)} \r", "2:26.00")
+    press(first, "[", "2:22.00")
+    expect screen(first).count("2:06.00") == 2
+    press(first, "\td\t", "2:11.00")
+    shown = screen(first)
+    expect shown.contains("Event 3: Open") and shown.contains("Sitting out: Eve  ")
+    expect shown.words().filter(word => word.starts_with("2:")).join(" ")
+      == "2:10.00 2:11.00 2:22.00"
+
+    end_run(first, :keys("q"))
+    press(start_form(), "\t\x1b[B\x1b[B", shown)
+  })
+}

@@ -20,9 +20,14 @@ pub type Meet {
   claim names.all_differ(@events.map(event => event.name))
 
   // A change leaves every fixed place as it was. Each exception claims just what it does instead.
-  claim every method except [remove_swimmer, remove_event, remove_entry, swap_entries, set_fixed] {
-    keeps_fixed_places(old self, self)
-  }
+  claim every method except [
+    remove_swimmer,
+    remove_event,
+    remove_entry,
+    swap_events,
+    swap_entries,
+    set_fixed,
+  ] { keeps_fixed_places(old self, self) }
 
   // A place holds a position in the squad, so that has to go on meaning the same person.
   claim every method except [remove_swimmer, replace_swimmer] {
@@ -305,6 +310,15 @@ pub fn Meet.remove_event(edit self, event: Size) {
   claim @events == (old @events).without(event) and @squad == old @squad
 
   @events.remove(event)
+}
+
+// Each event takes all that it has with it.
+pub fn Meet.swap_events(edit self, first: Size, second: Size) {
+  spec before = old @events
+  claim @events == before.with_item_at(first, before[second]).with_item_at(second, before[first])
+  claim @squad == old @squad
+
+  @events.swap(first, second)
 }
 
 pub fn Meet.set_sitting_out(edit self, event: Size, sitting_out: List<Size>) {

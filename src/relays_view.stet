@@ -51,6 +51,10 @@ fn event_keys(edit app: App, event: Size) {
   }
 
   if ui.is_pressed(:char('x'), help: "sit out") { app.open_sitting_out(event) }
+  if event > 0 and ui.is_pressed(:char('['), help: "up") { app.move_event(event, event - 1) }
+
+  is_last = event + 1 == app.plan.teams.size
+  if not is_last and ui.is_pressed(:char(']'), help: "down") { app.move_event(event, event + 1) }
 }
 
 fn team_keys(edit app: App, event: Size, entry: Size) {

@@ -770,3 +770,17 @@ test "swapping in a substitute gives the swimmer a relay to spare for a later ev
   expect desk.times("s") == "2:15.00, 2:06.00, 2:15.00"
   expect desk.words(to_event(3)).contains("Gay, Fay, Eve, Ann")
 }
+
+test "an event moves with all that it has, and the sheet follows" {
+  var desk = Desk.new(limited_meet(2))
+  _ = desk.press("\t{to_team(1)}f{up}x{end} \r")
+  before = desk.app().plan.meet
+  expect desk.times("[]]]") == "2:06.00, 2:22.00, 2:06.00"
+  expect desk.app().plan.meet.events == [1, 2, 0].map(at => before.events[at])
+  headings = sheet.text(desk.app().plan)
+    .lines()
+    .filter_map(line => line.strip_suffix(": Open freestyle relay"))
+    .join(", ")
+  expect headings == "Event 2, Event 3, Event 1"
+  expect desk.press("uu").contains("Event 1: Open") and desk.app().plan.meet == before
+}
