@@ -139,13 +139,26 @@ fn App.set_meet(edit self, meet: Meet) {
   @is_written = sheet.is_current(@last_sheet, @plan)
 }
 
-// A change to one entry's places or band. It says what that does to the event's other teams.
-fn App.change_entry<E>(edit self, event: Size, entry: Size, apply: fn(edit Meet) fails E) {
-  before = copy @plan.teams[event]
+// A change to one event or its teams. It says what that does to the other events.
+fn App.change_event<E>(edit self, event: Size, apply: fn(edit Meet) fails E) {
+  before = copy @plan
   @change(apply)
-  if wording.other_changes(before, @plan.teams[event], entry) is some(text) {
-    @notice = Notice { text, is_warning: true }
-  }
+  @add_warning(wording.other_events(before, @plan, event))
+}
+
+// A change to one entry's places or band. It also says what that does to the event's other teams.
+fn App.change_entry<E>(edit self, event: Size, entry: Size, apply: fn(edit Meet) fails E) {
+  before = copy @plan
+  @change(apply)
+  @add_warning(wording.other_changes(before.teams[event], @plan.teams[event], entry))
+  @add_warning(wording.other_events(before, @plan, event))
+}
+
+// This keeps whatever the same key has already said.
+fn App.add_warning(edit self, warning: Text?) {
+  added = warning else return
+  text = if @notice is some(notice) { "{notice.text} {added}" } else { added }
+  @notice = Notice { text, is_warning: true }
 }
 
 pub fn App.undo(edit self) {
@@ -285,7 +298,7 @@ fn App.submit_event(edit self, at: Size?, form: EventForm) {
 
   (name, category, kind) = form.read()
   if at is some(existing) {
-    return @change((edit meet) => meet.change_event(existing, name, category, kind))
+    return @change_event(existing, (edit meet) => meet.change_event(existing, name, category, kind))
   }
 
   @change((edit meet) => meet.add_event(name, category, kind))
@@ -302,7 +315,7 @@ fn App.submit_sitting_out(edit self, picker: SittingOutPicker) {
   claim keeps_fixed_places(old @plan.meet, @plan.meet)
 
   marked = @plan.meet.squad.positions().filter(swimmer => picker.is_out[swimmer])
-  @change((edit meet) => meet.set_sitting_out(picker.event, marked))
+  @change_event(picker.event, (edit meet) => meet.set_sitting_out(picker.event, marked))
 }
 
 // A new entry starts at the youngest band that can be filled.
@@ -330,7 +343,7 @@ fn App.submit_band(edit self, picker: BandPicker) {
     )
   }
 
-  @change((edit meet) => meet.add_entry(picker.event, band))
+  @change_event(picker.event, (edit meet) => meet.add_entry(picker.event, band))
   @select_row(Row { event: picker.event, entry: @plan.teams[picker.event].size - 1 })
 }
 
@@ -339,7 +352,7 @@ pub fn App.move_event(edit self, from: Size, to: Size) {
   claim @plan.meet.events == before.with_item_at(from, before[to]).with_item_at(to, before[from])
   claim @plan.meet.squad == old @plan.meet.squad
 
-  @change((edit meet) => meet.swap_events(from, to))
+  @change_event(from, (edit meet) => meet.swap_events(from, to))
   @select_row(Row { event: to, entry: none })
 }
 
@@ -349,7 +362,7 @@ pub fn App.move_entry(edit self, event: Size, from: Size, to: Size) {
   claim @plan.meet.events[event].entries
     == before.with_item_at(from, before[to]).with_item_at(to, before[from])
 
-  @change((edit meet) => meet.swap_entries(event, from, to))
+  @change_event(event, (edit meet) => meet.swap_entries(event, from, to))
   @select_row(Row { event, entry: to })
 }
 
@@ -369,7 +382,7 @@ pub fn App.remove_row(edit self, row: Row) {
   }
 
   @notice = Notice { text: "Deleted {what}. Press u to undo." }
-  @change((edit meet) => {
+  @change_event(row.event, (edit meet) => {
     if row.entry is some(entry) {
       meet.remove_entry(row.event, entry)
     } else {

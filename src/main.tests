@@ -459,6 +459,7 @@ test "limits, sitting out and the events' order are the same after a restart" wi
     press(first, "m\t\t2\r\t\x1b[F\x1b[Ax{"\x1b[B".repeat(4)} \r", "2:26.00")
     press(first, "[", "2:22.00")
     expect screen(first).count("2:06.00") == 2
+    expect screen(first).contains("This changes who swims in Event 2.")
     press(first, "\td\t", "2:11.00")
     shown = screen(first)
     expect shown.contains("Event 3: Open") and shown.contains("Sitting out: Eve  ")

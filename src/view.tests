@@ -3,6 +3,7 @@ import random
 import ./examples { club_meet, limited_meet, three_event_meet, two_team_meet }
 import ./plan { Plan }
 import ./relay
+import ./search
 import ./sheet
 import ./squad { Swimmer, Times }
 
@@ -729,6 +730,7 @@ test "someone who's fixed at their limit drops out of their lowest suggested tea
   _ = desk.press("\t{to_team(3)}")
   desk.point_at(1, "Ann")
   expect desk.times("\r") == "2:06.00, 2:10.00, 2:15.00"
+  expect desk.press("").contains("This changes who swims in Event 2.")
 
   before = desk.app().plan.teams
   expect desk.teams("{to_team(1)}f") == ["Dee* Cat* Bea* Ann*"] and desk.app().plan.teams == before
@@ -768,6 +770,7 @@ test "swapping in a substitute gives the swimmer a relay to spare for a later ev
   _ = desk.press("\t{to_team(1)}")
   desk.point_at(4, "Jan")
   expect desk.times("s") == "2:15.00, 2:06.00, 2:15.00"
+  expect desk.press("").contains("This changes who swims in Event 3.")
   expect desk.words(to_event(3)).contains("Gay, Fay, Eve, Ann")
 }
 
@@ -783,4 +786,60 @@ test "an event moves with all that it has, and the sheet follows" {
     .join(", ")
   expect headings == "Event 2, Event 3, Event 1"
   expect desk.press("uu").contains("Event 1: Open") and desk.app().plan.meet == before
+}
+
+test "a message about other events keeps the one about a deletion or other teams" {
+  var desk = Desk.new(limited_meet(1))
+  expect desk.words("\td")
+    .contains("Deleted Event 1. Press u to undo. This changes who swims in Event 2; Event 3.")
+  expect not desk.press("u").contains("This changes")
+  expect desk.words("t\r{up}b{up}\r").contains("Team 2 changed. This changes who swims in Event 2.")
+}
+
+// Keys that act on the selected event or team, where there's such an action.
+const event_moves: List<Text> = [
+  "f",
+  "o",
+  "[",
+  "]",
+  "d",
+  "t\r",
+  "b{up}\r",
+  "b{down}\r",
+  "1{end}\r",
+  "2{end}{up}\r",
+  "4{down}s",
+  "1o",
+  "x \r",
+  "x{down} {down} \r",
+  "\r\t{right}\r",
+]
+
+fn teams_by_event(plan: Plan) -> Map<Text, List<search.Team?>> {
+  var teams = Map<Text, List<search.Team?>>()
+  for at, event in plan.meet.events { teams[event.name] = plan.teams[at] }
+  teams
+}
+
+test "after any change to an event or its teams, just the other events that changed are named" (
+  seed: u32,
+) {
+  var rng = random.new(seed), desk = Desk.new(limited_meet(1 + rng.below(2)))
+  _ = desk.press("\t")
+  for _ in 0..12 {
+    rows = desk.app().rows()
+    if rows.is_empty() { break }
+    row = rng.below(rows.size)
+    before = desk.app().plan
+    _ = desk.press("{home}{down.repeat(row)}{event_moves[rng.below(event_moves.size)]}")
+
+    message = desk.app().notice?.text else ""
+    named = message.cut_text("who swims in").1 else ""
+    for name, teams in teams_by_event(desk.app().plan) {
+      is_other = name != before.meet.events[rows[row].event].name
+      expect named.contains(name) == (is_other and teams != teams_by_event(before)[name])
+    }
+
+    _ = desk.press(escape)
+  }
 }
