@@ -89,6 +89,18 @@ pub fn Plan.places(self, event: Size, entry: Size) -> Places {
   [team[0], team[1], team[2], team[3]]
 }
 
+// The event and the entry of each team that the swimmer is in, from the top.
+pub fn Plan.swims(self, swimmer: Size) -> List<(Size, Size)> {
+  var found = List<(Size, Size)>()
+  for event, teams in @teams {
+    for entry, picked in teams {
+      if picked is some(team) and team.has(swimmer) { found.push((event, entry)) }
+    }
+  }
+
+  found
+}
+
 // Fixing an entry's places as they stand changes no team, in its own event or in another.
 pub proof fn fixing_changes_no_team(before: Plan, after: Plan, event: Size, entry: Size) {
   require event < before.teams.size and entry < before.teams[event].size

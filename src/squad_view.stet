@@ -4,9 +4,11 @@ import extra/tui { Style }
 import ./app { App }
 import ./dates
 import ./forms { SwimmerForm }
+import ./plan { Plan }
 import ./slips
-import ./squad { Squad, Stroke }
+import ./squad { Stroke }
 import ./swim_time
+import ./wording
 
 const columns = [
   ui.TableColumn { title: "In", width: :fixed(2) },
@@ -18,6 +20,7 @@ const columns = [
   time_column(:breast),
   time_column(:fly),
   time_column(:free),
+  ui.TableColumn { title: "Swims", width: :fixed(5), align: :right },
 ]
 
 fn time_column(stroke: Stroke) -> ui.TableColumn {
@@ -25,9 +28,7 @@ fn time_column(stroke: Stroke) -> ui.TableColumn {
 }
 
 pub fn show(edit app: App) {
-  swimmers = app.plan.meet.squad.swimmers
-  title = "{swimmers.count(swimmer => swimmer.is_coming)} of {swimmers.size} coming"
-  ui.panel(title, height: :fill, () => {
+  ui.panel(summary(app.plan), height: :fill, () => {
     if ui.is_pressed(:char('a'), help: "add") { app.dialog = :swimmer(none, SwimmerForm {}) }
     if app.plan.meet.squad.swimmers.is_empty() {
       return ui.text("Nobody is in the squad yet. Press a to add a swimmer.")
@@ -41,22 +42,26 @@ pub fn show(edit app: App) {
   })
 }
 
+fn summary(plan: Plan) -> Text {
+  squad = plan.meet.squad
+  coming = squad.positions().filter(at => squad.swimmers[at].is_coming)
+  left_out = coming.count(at => plan.swims(at).is_empty())
+  "{coming.size} of {squad.swimmers.size} coming, {left_out.with_noun("has", "have")} no swim"
+}
+
 fn swimmer_table(edit app: App) {
   order = app.plan.meet.squad.by_name()
   current = order.find(app.swimmer) else panic("the selected swimmer is in the squad")
   selected = ui.table_list("swimmers", columns, order.size, current, (row, column) => {
     style = Style { dim: not app.plan.meet.squad.swimmers[order[row]].is_coming }
-    ui.label(
-      cell(app.plan.meet.squad, order[row], column),
-      style: style,
-      align: columns[column].align,
-    )
+    ui.label(cell(app.plan, order[row], column), style: style, align: columns[column].align)
   })
 
   app.swimmer = order[selected]
 }
 
-fn cell(squad: Squad, at: Size, column: Size) -> Text {
+fn cell(plan: Plan, at: Size, column: Size) -> Text {
+  squad = plan.meet.squad
   swimmer = squad.swimmers[at]
   match column {
     0 => if swimmer.is_coming { "✓" } else { "" }
@@ -64,10 +69,11 @@ fn cell(squad: Squad, at: Size, column: Size) -> Text {
     2 => swimmer.sex?.letter else ""
     3 => dates.format(swimmer.born)
     4 => marked("{squad.age(at)}", slips.in_birth(swimmer.born, squad.age_date) is not none)
-    else => {
+    5..=8 => {
       time = swimmer.times.get(Stroke.all[column - 5]) else return "-"
       marked(swim_time.format(time), slips.is_too_fast(time))
     }
+    else => wording.swim_count(plan, at)
   }
 }
 

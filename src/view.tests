@@ -55,7 +55,7 @@ test "the meet's date can be changed, and Esc leaves it as it was" {
 test "a swimmer is added, and listed in order with their age on the meet's date" {
   var desk = Desk.new(club_meet())
   screen = desk.words("aBea Wu\t1/7/1960\tf\t45.5\t\t1:02.25\t39\r")
-  expect screen.contains("28.00 │ │✓ Bea Wu F 01/07/1960 67 45.50 - 1:02.25 39.00")
+  expect screen.contains("28.00 0 │ │✓ Bea Wu F 01/07/1960 67 45.50 - 1:02.25 39.00")
   expect screen.contains("9 of 9 coming")
   expect desk.words("m\t{erase_field}30/6/2027\r").contains("Bea Wu F 01/07/1960 66")
 }
@@ -742,6 +742,7 @@ test "a fixed place in an entry with no team counts toward the limit" {
   club.set_sitting_out(1, [0])
   var desk = Desk.new(club)
   expect desk.times("{set_own_limit("1")}\t") == "2:10.00, no team, 2:10.00"
+  expect desk.swims("\t") == "0/1 2 2 2 2 0 0 0 0 0"
 }
 
 test "a substitute has a relay to spare, counting the events above and below" {
@@ -842,4 +843,28 @@ test "after any change to an event or its teams, just the other events that chan
 
     _ = desk.press(escape)
   }
+}
+
+// The Squad page's last column, for those who are coming.
+fn Desk.swims(edit self, keys: Str) -> Text {
+  screen = @press(keys).replace("│", "")
+  screen.lines()
+    .filter(line => line.starts_with("✓"))
+    .filter_map(line => line.words().last())
+    .join(" ")
+}
+
+test "the Squad page shows each swimmer's swims and limit, and counts those who have none" {
+  var desk = Desk.new(three_event_meet())
+  expect desk.swims("") == "3 3 3 3 0 0 0 0 0 0"
+  expect desk.press("").contains("10 of 10 coming, 6 have no swim")
+  expect own_limits_desk().swims("") == "1/1 2/2 2/2 2/2 2/2 1/2 1/2 1/2 0/2 0/2"
+  expect Desk.new(limited_meet(2)).press("{end} ").contains("9 of 10 coming, 1 has no swim")
+}
+
+test "the Squad page fits 80 columns" {
+  var desk = Desk.new(limited_meet(99))
+  screen = desk.words("aBob Papadopoulos\t1/1/1920\tm\t1:01\t1:02\t1:03\t1:04\r")
+  expect screen.contains("In Name Sex Born Age Back Breast Fly Free Swims")
+  expect screen.contains("✓ Bob Papadopoulos M 01/01/1920 107 1:01.00 1:02.00 1:03.00 1:04.00 0/99")
 }

@@ -19,6 +19,12 @@ pub fn leg_time(squad: Squad, event: Event, swimmer: Size, leg: Leg) -> Text {
   selection.leg_time(squad, event, swimmer, leg).map(time => swim_time.format(time)) else "-"
 }
 
+// How many teams the swimmer is in, and any limit, as in 2 or 2/3.
+pub fn swim_count(plan: Plan, swimmer: Size) -> Text {
+  count = plan.swims(swimmer).size
+  if plan.meet.squad.limit(swimmer) is some(limit) { "{count}/{limit}" } else { "{count}" }
+}
+
 // This reads on from the swimmer's name.
 pub fn obstacle(found: Obstacle, squad: Squad, event: Event, swimmer: Size, leg: Leg) -> Text {
   match found {
