@@ -470,3 +470,30 @@ test "limits, sitting out and the events' order are the same after a restart" wi
     press(start_form(), "\t\x1b[B\x1b[B", shown)
   })
 }
+
+test "the sheet ends with everyone's swims, so a new limit puts it out of date" with scenarios {
+  on_machine(() => {
+    write_file("meet.json", examples.limited_meet(2).to_json())
+    program = start_form()
+    press(program, "\x1b[F w", "Entries written")
+    written = read_file("entries.txt") else panic("w wrote the sheet")
+    expect written.ends_with("""
+
+      SWIMS
+      Ann (2/2): Event 1 team 1; Event 2 team 1
+      Bea (2/2): Event 1 team 1; Event 2 team 1
+      Cat (2/2): Event 1 team 1; Event 2 team 1
+      Dee (2/2): Event 1 team 1; Event 2 team 1
+      Eve (1/2): Event 3 team 1
+      Fay (1/2): Event 3 team 1
+      Gay (1/2): Event 3 team 1
+      Hil (1/2): Event 3 team 1
+      Ivy (0/2): no swim
+
+      """)
+
+    press(program, "\x1b[A\r{"\t".repeat(7)}1\r", "Entries not written")
+    press(program, "w", "Entries written")
+    expect read_file("entries.txt") == written.replace("Ivy (0/2)", "Ivy (0/1)")
+  })
+}

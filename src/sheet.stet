@@ -79,7 +79,21 @@ pub fn text(plan: Plan) -> Text {
 
   var sheet = "{heading}\n{plan.meet.name}\n{date_label}{dates.format(squad.age_date)}\n{entered}"
   if not left_out.is_empty() { sheet.add("\nNOT ENTERED\n{left_out}") }
-  sheet
+  "{sheet}\nSWIMS\n{swims_text(plan)}"
+}
+
+fn swims_text(plan: Plan) -> Text {
+  var lines = ""
+  for at in plan.meet.squad.by_name() {
+    swimmer = plan.meet.squad.swimmers[at]
+    if not swimmer.is_coming { continue }
+    teams =
+      plan.swims(at).map(((event, entry)) => "{plan.meet.events[event].name} team {entry + 1}")
+    listed = if teams.is_empty() { "no swim" } else { teams.join("; ") }
+    lines.add("{swimmer.name} ({wording.swim_count(plan, at)}): {listed}\n")
+  }
+
+  lines
 }
 
 fn team_text(plan: Plan, at: Size, entry: Size, team: Team) -> Text {

@@ -44,6 +44,16 @@ test "the sheet has each team and its substitutes, and then those that couldn't 
     NOT ENTERED
       Event 1, team 2: No four available swimmers fit 320-359.
 
+    SWIMS
+    Ann (2): Event 1 team 1; Event 2 team 1
+    Bob (2): Event 1 team 1; Event 2 team 1
+    Cat (1): Event 1 team 1
+    Dev (2): Event 1 team 1; Event 2 team 1
+    Eve (1): Event 2 team 1
+    Fay (0): no swim
+    Gus (0): no swim
+    Hal (0): no swim
+
     """
 }
 
@@ -59,7 +69,7 @@ fn is_overwritten(contents: Str) -> Bool {
 }
 
 test "a file that follows only part of a sheet's opening lines is left alone" (notes: List<Name>) {
-  opening = text(Plan.new(club_meet())).trim_end()
+  opening = text(Plan.new(club_meet())).lines()[..3].join("\n")
   shared = opening.first_bytes(each(0..=opening.size))
   expect not is_overwritten("{shared} (notes)\n{notes.map(note => "- {note}\n").join("")}")
 }

@@ -204,6 +204,14 @@ def why_no_team(swimmers, event, entry):
     return f"No four available swimmers fit {band_title(entry)}."
 
 
+def swims_lines(meet, teams):
+    swimmers = meet["squad"]["swimmers"]
+    for at in sorted(range(len(swimmers)), key=str):
+        swims = [f"E{event} team {entry + 1}" for (event, entry), team in sorted(teams.items()) if at in team]
+        if swimmers[at]["is_coming"]:
+            yield f"S{at} ({len(swims)}): {'; '.join(swims) or 'no swim'}"
+
+
 def check(meet, sheet, tries_every_team):
     """Returns the band of each team that was entered."""
     swimmers = meet["squad"]["swimmers"]
@@ -223,6 +231,7 @@ def check(meet, sheet, tries_every_team):
                 left_out.append(f"E{at}, team {number}: {why_no_team(swimmers, event, entry)}")
     if left_out:
         expected += ["NOT ENTERED"] + left_out
+    expected += ["SWIMS", *swims_lines(meet, printed_teams)]
 
     printed = [" ".join(line.split()) for line in sheet.splitlines() if line]
     for line, expected_line in itertools.zip_longest(printed, expected):
