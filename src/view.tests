@@ -6,6 +6,7 @@ import ./relay
 import ./search
 import ./sheet
 import ./squad { Swimmer, Times }
+import ./substitutes
 
 const up = "\x1b[A"
 const right = "\x1b[C"
@@ -307,6 +308,7 @@ const moves: List<Text> = [
   "aEvent 2\t\t{right}\r",
   "aIvy\t1/1/1950\tf\t50\t50\t50\t50\r",
   "m\t{erase_field}1/1/2000\r",
+  "m\t\t{erase_field}1\r",
 ]
 
 test "whatever is pressed, the teams are up to date and it can all be undone" (seed: u32) {
@@ -867,4 +869,41 @@ test "the Squad page fits 80 columns" {
   screen = desk.words("aBob Papadopoulos\t1/1/1920\tm\t1:01\t1:02\t1:03\t1:04\r")
   expect screen.contains("In Name Sex Born Age Back Breast Fly Free Swims")
   expect screen.contains("✓ Bob Papadopoulos M 01/01/1920 107 1:01.00 1:02.00 1:03.00 1:04.00 0/99")
+}
+
+fn expect_nobody_overused(meet: Meet, teams: [List<search.Team?>]) {
+  for at, swimmer in meet.squad.swimmers {
+    var swims = 0
+    for event, of_event in teams {
+      count = of_event.count(picked => picked is some(team) and team.has(at))
+      expect count == 0 or not meet.events[event].sitting_out.has(at)
+      swims += count
+    }
+
+    expect [meet.squad.max_relays, swimmer.max_relays].all(limit => swims <= (limit else swims))
+  }
+}
+
+test "nobody is over their limit or swims an event they sit out, even with any one substitute" (
+  seed: u32,
+) {
+  var rng = random.new(seed), desk = own_limits_desk()
+  _ = desk.press("\t")
+  for _ in 0..12 {
+    _ = desk.press(
+      "{home}{down.repeat(rng.below(7))}{event_moves[rng.below(event_moves.size)]}{escape}"
+    )
+    plan = desk.app().plan
+    expect plan.teams == Plan.new(Meet.from_json(plan.meet.to_json())).teams
+    expect_nobody_overused(plan.meet, plan.teams)
+    for row in desk.app().rows() {
+      entry = row.entry else continue
+      leg = rng.below(4)
+      for swimmer in substitutes.find(plan, row.event, entry, leg) {
+        var teams = copy plan.teams
+        teams[row.event][entry] = substitutes.swapped(plan.places(row.event, entry), leg, swimmer)
+        expect_nobody_overused(plan.meet, teams)
+      }
+    }
+  }
 }

@@ -54,6 +54,18 @@ def make_meet(rng, swimmer_count, team_count, years=(1935, 2010), lows=(72, 120,
     return meet_of(swimmers, events)
 
 
+def share_out(rng, meet):
+    """Adds limits that the fixed places allow, and has some swimmers sit out."""
+    squad, events = meet["squad"], meet["events"]
+    times_fixed = [sum(at in fixed_in(event) for event in events) for at in range(len(squad["swimmers"]))]
+    squad["max_relays"] = rng.choice([None, max(2, *times_fixed)])
+    for swimmer, least in zip(squad["swimmers"], times_fixed):
+        swimmer["max_relays"] = rng.choice([None, max(1, least), max(2, least), 99])
+    for event in events:
+        event["sitting_out"] = [at for at in range(len(times_fixed)) if rng.random() < 0.1]
+    return meet
+
+
 def make_edge_meet():
     """Has a fixed team at each end of each band, and one that's a year beyond it."""
     swimmers, events = [], []
@@ -110,6 +122,25 @@ def age(swimmer):
     return (20270615 - int(swimmer["born"].replace("-", ""))) // 10000
 
 
+def fixed_in(event):
+    return {swimmer for entry in event["entries"] for swimmer in entry["fixed"]}
+
+
+def limit_of(meet, at):
+    limits = [meet["squad"].get("max_relays"), meet["squad"]["swimmers"][at].get("max_relays")]
+    return min(filter(None, limits), default=None)
+
+
+def at_limit(meet, teams, event):
+    """Those whose limit is used up outside this event, by fixed places and by these teams."""
+    counted = [fixed_in(other) for other in meet["events"]]
+    for (other, _), team in teams.items():
+        counted[other] |= set(team)
+    del counted[event]
+    everyone = range(len(meet["squad"]["swimmers"]))
+    return {at for at in everyone if limit_of(meet, at) and sum(at in used for used in counted) >= limit_of(meet, at)}
+
+
 def strokes_of(event):
     return STROKES if event["relay"] == "medley" else ["free"] * 4
 
@@ -123,10 +154,13 @@ def clock(hundredths):
     return f"{minutes}:{rest / 100:05.2f}" if minutes else f"{rest / 100:.2f}"
 
 
-def obstacle(swimmer, event, stroke):
+def obstacle(swimmers, at, event, stroke):
     """Why the swimmer can't swim this stroke in the event, or None if they can."""
+    swimmer = swimmers[at]
     if not swimmer["is_coming"]:
         return "isn't coming"
+    if at in event.get("sitting_out", []):
+        return "is sitting out"
     if age(swimmer) < 18:
         return "is under 18"
     if swimmer["sex"] not in SEXES[event["category"]]:
@@ -145,27 +179,51 @@ def legal_time(swimmers, event, entry, team):
         return None
     if event["category"] == "mixed" and sum(member["sex"] == "female" for member in members) != 2:
         return None
-    if any(obstacle(member, event, stroke) for member, stroke in legs):
+    if any(obstacle(swimmers, at, event, stroke) for at, stroke in zip(team, strokes_of(event))):
         return None
     return sum(member["times"][stroke] for member, stroke in legs)
 
 
-def check_teams(swimmers, event, teams, tries_every_team):
-    """Checks each entry's team, which is None if it has none. Returns the swimmers who are left."""
-    taken = {swimmer for entry in event["entries"] for swimmer in entry["fixed"]}
-    free = [swimmer for swimmer in range(len(swimmers)) if swimmer not in taken]
-    for entry, team in zip(event["entries"], teams):
-        choices = [free if fixed is None else [fixed] for fixed in entry["fixed"]]
+def left_by(swimmers, event, teams):
+    """Those who aren't fixed in the event, or in one of these teams."""
+    return set(range(len(swimmers))).difference(fixed_in(event), *filter(None, teams))
+
+
+def choices_for(entry, free):
+    return [free if fixed is None else [fixed] for fixed in entry["fixed"]]
+
+
+def can_be_filled(swimmers, event, entry, free):
+    """Tries every team, but gives up on a start that can't reach the band."""
+    choices = [
+        {at: age(swimmers[at]) for at in allowed if not obstacle(swimmers, at, event, stroke)}
+        for allowed, stroke in zip(choices_for(entry, free), strokes_of(event))
+    ]
+    low, high = BANDS[entry["band"]]
+
+    def can_finish(team, ages):
+        rest = [allowed.values() for allowed in choices[len(team) :]]
+        if not rest:
+            return legal_time(swimmers, event, entry, team)
+        if ages + sum(map(max, rest)) < low or ages + sum(map(min, rest)) > high:
+            return False
+        return any(can_finish(team + [at], ages + years) for at, years in choices[len(team)].items() if at not in team)
+
+    return all(choices) and can_finish([], 0)
+
+
+def check_teams(swimmers, event, teams, barred, tries_every_team):
+    """Checks each entry's team, which is None if it has none."""
+    for at, (entry, team) in enumerate(zip(event["entries"], teams)):
+        choices = choices_for(entry, left_by(swimmers, event, teams[:at]) - barred)
         total_time = None
         if team:
             total_time = legal_time(swimmers, event, entry, team)
             assert total_time, (event, team)
             assert all(swimmer in allowed for swimmer, allowed in zip(team, choices)), (event, team)
-            free = [swimmer for swimmer in free if swimmer not in team]
         if tries_every_team:
             times = [legal_time(swimmers, event, entry, rival) for rival in itertools.product(*choices)]
             assert total_time == min(filter(None, times), default=None), (event, team)
-    return free
 
 
 def substitute_lines(swimmers, event, entry, team, spare):
@@ -189,9 +247,11 @@ def team_lines(swimmers, event, number, entry, team):
         yield f"{leg} {stroke.title()} S{at} {born} {age(swimmer)} {clock(swimmer['times'][stroke])}"
 
 
-def why_no_team(swimmers, event, entry):
+def why_no_team(swimmers, event, entry, free):
+    if can_be_filled(swimmers, event, entry, free):
+        return "It needs swimmers who are at their limit."
     for at, stroke in zip(entry["fixed"], strokes_of(event)):
-        if at is not None and (found := obstacle(swimmers[at], event, stroke)):
+        if at is not None and (found := obstacle(swimmers, at, event, stroke)):
             return f"S{at} {found}."
     fixed = [swimmers[at] for at in entry["fixed"] if at is not None]
     sexes = [swimmer["sex"] for swimmer in fixed]
@@ -209,7 +269,8 @@ def swims_lines(meet, teams):
     for at in sorted(range(len(swimmers)), key=str):
         swims = [f"E{event} team {entry + 1}" for (event, entry), team in sorted(teams.items()) if at in team]
         if swimmers[at]["is_coming"]:
-            yield f"S{at} ({len(swims)}): {'; '.join(swims) or 'no swim'}"
+            count = f"{len(swims)}/{limit_of(meet, at)}" if limit_of(meet, at) else len(swims)
+            yield f"S{at} ({count}): {'; '.join(swims) or 'no swim'}"
 
 
 def check(meet, sheet, tries_every_team):
@@ -219,7 +280,9 @@ def check(meet, sheet, tries_every_team):
     expected, left_out, bands = ["RELAY ENTRIES", "Meet", "Ages on 15/06/2027"], [], []
     for at, event in enumerate(meet["events"]):
         teams = [printed_teams.get((at, entry)) for entry in range(len(event["entries"]))]
-        spare = check_teams(swimmers, event, teams, tries_every_team)
+        above = {place: team for place, team in printed_teams.items() if place[0] < at}
+        check_teams(swimmers, event, teams, at_limit(meet, above, at), tries_every_team)
+        spare = sorted(left_by(swimmers, event, teams) - at_limit(meet, printed_teams, at))
         if any(teams):
             expected.append(f"E{at}: {TITLES[event['category']]} {event['relay']} relay")
         for number, (entry, team) in enumerate(zip(event["entries"], teams), 1):
@@ -228,7 +291,8 @@ def check(meet, sheet, tries_every_team):
                 expected += substitute_lines(swimmers, event, entry, team, spare)
                 bands.append(entry["band"])
             else:
-                left_out.append(f"E{at}, team {number}: {why_no_team(swimmers, event, entry)}")
+                free = left_by(swimmers, event, teams[:number])
+                left_out.append(f"E{at}, team {number}: {why_no_team(swimmers, event, entry, free)}")
     if left_out:
         expected += ["NOT ENTERED"] + left_out
     expected += ["SWIMS", *swims_lines(meet, printed_teams)]
@@ -241,6 +305,15 @@ def check(meet, sheet, tries_every_team):
 
 def check_small(meets):
     return [band for meet in meets for band in check(meet, write_entries(meet), tries_every_team=True)]
+
+
+def check_large(meet):
+    start = time.monotonic()
+    sheet = write_entries(meet)
+    seconds = time.monotonic() - start
+    entered = len(check(meet, sheet, tries_every_team=False))
+    print(f"{entered} teams from {len(meet['squad']['swimmers'])} swimmers in {seconds:.2f} s")
+    assert entered >= 30
 
 
 rng = random.Random(1)
@@ -256,9 +329,8 @@ assert check_small([make_edge_meet()]) == [band for band in BANDS for _ in range
 
 swimmer_count = int(sys.argv[1]) if len(sys.argv) > 1 else 200
 meet = make_meet(rng, swimmer_count, 8)
-start = time.monotonic()
-sheet = write_entries(meet)
-seconds = time.monotonic() - start
-entered = len(check(meet, sheet, tries_every_team=False))
-print(f"{entered} teams from {swimmer_count} swimmers in {seconds:.2f} s")
-assert entered >= 30
+check_large(meet)
+check_large(share_out(rng, meet))
+assert len(check_small(share_out(rng, make_meet(rng, 16, 2)) for _ in range(16))) >= 40
+
+assert sorted(os.listdir()) == ["entries.txt", "meet.json"]
