@@ -7,7 +7,7 @@ import ./meet {
   AlreadyFixed, Meet, NameTaken, OverLimit, is_same_outside, keeps_fixed_places, only_fixes,
   only_places_differ, opens_only_places_of, would_fix_twice, would_pass_limit,
 }
-import ./plan { Plan, fixed_team_is_entered, fixing_changes_no_team }
+import ./plan { Plan, fixed_team_is_entered, fixing_changes_no_team, places_can_be_fixed }
 import ./relay { Band, Leg, Places }
 import ./rules
 import ./search { Team }
@@ -468,6 +468,7 @@ fn App.substitute(edit self, event: Size, entry: Size, leg: Leg, swimmer: Size) 
 
   var places = @plan.places(event, entry)
   places[leg] = swimmer
+  proof places_can_be_fixed(@plan, event, entry, places)
   @fix_places(event, entry, places)
   proof if substitutes.swapped(places, leg, swimmer) is some(team) {
     fixed_team_is_entered(@plan, event, entry, team)
@@ -491,7 +492,9 @@ pub fn App.fix_team(edit self, event: Size, entry: Size) {
   claim only_fixes(old @plan.meet, @plan.meet, event, entry, (old @plan).places(event, entry))
   claim @plan.teams == old @plan.teams
 
-  @fix_places(event, entry, @plan.places(event, entry))
+  places = @plan.places(event, entry)
+  proof places_can_be_fixed(@plan, event, entry, places)
+  @fix_places(event, entry, places)
   proof fixing_changes_no_team(old @plan, @plan, event, entry)
 }
 

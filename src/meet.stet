@@ -228,6 +228,26 @@ pub fn Meet.remove_swimmer(edit self, swimmer: Size) {
     entries: event.entries.map(entry => Entry { ..entry, fixed: renumbered(entry.fixed, swimmer) }),
     sitting_out: event.sitting_out.filter_map(other => new_position(other, swimmer)),
   })
+
+  prove every other in 0..@squad.swimmers.size {
+    rules.times_fixed(@events, other)
+      <= rules.times_fixed(old @events, old_position(other, swimmer))
+  } by {
+    is_fixed_no_more(old @events, old_position(other, swimmer), @events, other)
+  }
+}
+
+proof fn is_fixed_no_more(before: [Event], was: Size, after: [Event], now: Size) {
+  require after.size == before.size
+  require every at, event in after {
+    if rules.is_fixed_in(event, now) { rules.is_fixed_in(before[at], was) }
+  }
+
+  claim rules.times_fixed(after, now) <= rules.times_fixed(before, was)
+}
+
+spec fn old_position(swimmer: Size, removed: Size) -> Int {
+  if swimmer < removed { swimmer } else { swimmer + 1 }
 }
 
 // The events and their entries are the same, apart from who is fixed in them or sits them out.
@@ -261,7 +281,7 @@ spec fn keeps_others_sitting_out(before: Meet, after: Meet, removed: Size) -> Bo
   after.events.size == before.events.size and every at, event in after.events {
     every swimmer in 0..after.squad.swimmers.size {
       event.sitting_out.has(swimmer)
-        == before.events[at].sitting_out.has(if swimmer < removed { swimmer } else { swimmer + 1 })
+        == before.events[at].sitting_out.has(old_position(swimmer, removed))
     }
   }
 }

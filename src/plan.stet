@@ -1,6 +1,7 @@
 // A meet, and the teams that follow from it. Teams are never saved, so they can't go out of date.
+import ./counting
 import ./limits
-import ./meet { Meet, only_fixes }
+import ./meet { Meet, is_same_outside, only_fixes, would_pass_limit }
 import ./relay { Band, Entry, Event, Places }
 import ./rules
 import ./search { Team }
@@ -66,15 +67,7 @@ pub proof fn meet_decides_teams(plan: Plan, other: Plan) {
   require plan.meet == other.meet
   claim plan.teams == other.teams
 
-  prove every event in 0..plan.teams.size { plan.teams[event] == other.teams[event] } by {
-    stability.teams_are_unique(
-      plan.meet.squad,
-      plan.meet.events[event],
-      rules.who_is_at_limit(plan.meet, plan.teams[..event]),
-      plan.teams[event],
-      other.teams[event],
-    )
-  }
+  stability.plans_are_unique(plan.meet, plan.teams, other.teams, plan.teams.size)
 }
 
 // Who is in each of an entry's places. If it has no team, that's just its fixed swimmers.
@@ -101,34 +94,61 @@ pub fn Plan.swims(self, swimmer: Size) -> List<(Size, Size)> {
   found
 }
 
+// No limit stops an entry's places from being fixed, as they stand or with substitutes.
+pub proof fn places_can_be_fixed(plan: Plan, event: Size, entry: Size, places: Places) {
+  require event < plan.teams.size and entry < plan.teams[event].size
+  require every leg in 0..4 {
+    places[leg] == plan.places(event, entry)[leg]
+      or (places[leg] is some(swimmer)
+        and rules.has_relay_to_spare(plan.meet, plan.teams, event, swimmer))
+  }
+
+  claim not would_pass_limit(plan.meet, event, places)
+
+  prove every swimmer: Size {
+    if places.has(swimmer) and not rules.is_fixed_in(plan.meet.events[event], swimmer) {
+      rules.is_within_limit(
+        plan.meet.squad,
+        swimmer,
+        rules.times_fixed(plan.meet.events, swimmer) + 1,
+      )
+    }
+  } by {
+    if plan.places(event, entry).has(swimmer) {
+      counting.has_relay_for_own_event(plan.meet, plan.teams, event, swimmer)
+    }
+
+    counting.spare_relay_can_be_fixed(plan.meet, plan.teams, event, swimmer)
+  }
+}
+
 // Fixing an entry's places as they stand changes no team, in its own event or in another.
 pub proof fn fixing_changes_no_team(before: Plan, after: Plan, event: Size, entry: Size) {
   require event < before.teams.size and entry < before.teams[event].size
   require only_fixes(before.meet, after.meet, event, entry, before.places(event, entry))
   claim after.teams == before.teams
 
-  prove every at in 0..before.teams.size { after.teams[at] == before.teams[at] } by {
-    if at == event and before.teams[event][entry] is not none {
+  teams = before.teams
+  squad = before.meet.squad
+  prove stability.only_fixes_swimmers(before.meet, after.meet, teams)
+  prove every at, now in after.meet.events {
+    rules.is_filled(squad, now, rules.who_is_at_limit(after.meet, teams[..at]), teams[at])
+  } by {
+    stability.fixing_bars_nobody_picked(before.meet, after.meet, teams, at)
+    if at == event and teams[event][entry] is not none {
       stability.fixing_keeps_teams(
-        before.meet.squad,
+        squad,
         before.meet.events[at],
-        after.meet.events[at],
-        rules.who_is_at_limit(before.meet, before.teams[..at]),
+        now,
+        rules.who_is_at_limit(after.meet, teams[..at]),
         entry,
         before.places(event, entry),
-        before.teams[at],
-        after.teams[at],
-      )
-    } else {
-      stability.teams_are_unique(
-        before.meet.squad,
-        before.meet.events[at],
-        rules.who_is_at_limit(before.meet, before.teams[..at]),
-        before.teams[at],
-        after.teams[at],
+        teams[at],
       )
     }
   }
+
+  stability.plans_are_unique(after.meet, teams, after.teams, teams.size)
 }
 
 // A legal team that's fixed in full is entered, whatever else is in the meet.
@@ -154,6 +174,10 @@ pub proof fn fixed_team_is_entered(plan: Plan, at: Size, entry: Size, team: Team
     }
   }
 
+  prove every leg in 0..4 { not at_limit.has(team[leg]) } by {
+    counting.has_relay_for_own_event(plan.meet, plan.teams, at, team[leg])
+  }
+
   prove rules.is_possible(plan.meet.squad, event, at_limit, entry, teams[..entry], team)
 }
 
@@ -173,6 +197,7 @@ pub fn Plan.team_in_band(self, event: Size, entry: Size?, band: Band) -> Team? {
   prove every later: Plan {
     if later.follows_band_change(self, event, entry, band) { later.teams[event][at] == team }
   } by {
+    band_keeps_events_above(self, later, event, entry, band)
     stability.band_can_be_tried(
       @meet.squad,
       @meet.events[event],
@@ -196,7 +221,21 @@ pub spec fn Plan.follows_band_change(
   entry: Size?,
   band: Band,
 ) -> Bool {
-  @meet.squad == before.meet.squad
-    and event < min(@meet.events.size, before.meet.events.size)
+  is_same_outside(before.meet, @meet, event)
     and stability.is_band_change(before.meet.events[event], @meet.events[event], entry, band)
+}
+
+proof fn band_keeps_events_above(before: Plan, after: Plan, event: Size, entry: Size?, band: Band) {
+  require after.follows_band_change(before, event, entry, band)
+  claim rules.who_is_at_limit(after.meet, after.teams[..event])
+    == rules.who_is_at_limit(before.meet, before.teams[..event])
+
+  prove every at in 0..=event {
+    rules.who_is_at_limit(after.meet, before.teams[..at])
+      == rules.who_is_at_limit(before.meet, before.teams[..at])
+  } by {
+    stability.band_keeps_limits(before.meet, after.meet, event, entry, band, before.teams[..at])
+  }
+
+  stability.plans_are_unique(after.meet, before.teams[..event], after.teams, event)
 }

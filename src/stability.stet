@@ -1,4 +1,6 @@
 // Why the teams stay as they are, through a change that doesn't rule out any of them.
+import ./counting
+import ./meet { Meet, is_same_outside }
 import ./relay { Band, Entry, Event, Places }
 import ./rules
 import ./search { Team }
@@ -96,7 +98,7 @@ proof fn narrowing_keeps_team(
 }
 
 // The rules leave no choice, so an event's teams don't depend on how it came to be as it is.
-pub proof fn teams_are_unique(
+proof fn teams_are_unique(
   squad: Squad,
   event: Event,
   at_limit: [Size],
@@ -110,12 +112,53 @@ pub proof fn teams_are_unique(
   narrowing_keeps_teams(squad, event, event, at_limit, teams, others, teams.size)
 }
 
+pub proof fn plans_are_unique(meet: Meet, teams: [List<Team?>], others: [List<Team?>], count: Int) {
+  require rules.is_planned(meet, teams), rules.is_planned(meet, others)
+  require 0 <= count <= min(teams.size, others.size)
+  decreases count
+  claim others[..count] == teams[..count]
+
+  if count == 0 { return }
+  at = count - 1
+  plans_are_unique(meet, teams, others, at)
+  at_limit = rules.who_is_at_limit(meet, teams[..at])
+  teams_are_unique(meet.squad, meet.events[at], at_limit, teams[at], others[at])
+}
+
 // The entry is in this band now, or if there's no entry, a new one in it has been added.
 pub spec fn is_band_change(before: Event, after: Event, entry: Size?, band: Band) -> Bool {
   if after != Event { ..before, entries: after.entries } { return false }
   at = entry else return after.entries == before.entries + [Entry { band, fixed: [none; 4] }]
   at < before.entries.size
     and after.entries == before.entries.with_item_at(at, Entry { ..before.entries[at], band })
+}
+
+// A band doesn't affect who's fixed, so the same swimmers reach their limits below the same teams.
+pub proof fn band_keeps_limits(
+  before: Meet,
+  after: Meet,
+  event: Size,
+  entry: Size?,
+  band: Band,
+  above: [List<Team?>],
+) {
+  require is_same_outside(before, after, event)
+  require is_band_change(before.events[event], after.events[event], entry, band)
+  claim rules.who_is_at_limit(after, above) == rules.who_is_at_limit(before, above)
+
+  prove every swimmer: Size {
+    rules.relays_outside(after, above, above.size, swimmer)
+      == rules.relays_outside(before, above, above.size, swimmer)
+  } by {
+    prove rules.is_fixed_in(after.events[event], swimmer)
+      == rules.is_fixed_in(before.events[event], swimmer)
+    counting.counts_no_more(before, above, after, above, above.size, swimmer)
+    counting.counts_no_more(after, above, before, above, above.size, swimmer)
+  }
+
+  everyone = before.squad.positions()
+  prove everyone.filter(swimmer => not rules.has_relay_to_spare(after, above, above.size, swimmer))
+    == everyone.filter(swimmer => not rules.has_relay_to_spare(before, above, above.size, swimmer))
 }
 
 // An entry's band makes no difference to the teams above it, so it can be tried with those.
@@ -156,17 +199,15 @@ pub proof fn fixing_keeps_teams(
   entry: Size,
   fixed: Places,
   teams: [Team?],
-  new_teams: [Team?],
 ) {
-  require rules.is_filled(squad, before, at_limit, teams),
-    rules.is_filled(squad, after, at_limit, new_teams)
+  require rules.is_filled(squad, before, at_limit, teams)
   require rules.nobody_swims_twice(teams)
   require entry < teams.size,
     teams[entry] is some(team) and every leg in 0..4 { fixed[leg] == team[leg] }
   require after == Event { ..before, entries: after.entries }
   require after.entries
     == before.entries.with_item_at(entry, Entry { ..before.entries[entry], fixed })
-  claim new_teams == teams
+  claim rules.is_filled(squad, after, at_limit, teams)
 
   prove every at in 0..teams.size {
     narrows_entry(squad, before, after, at_limit, at, teams[..at], teams[at])
@@ -178,6 +219,55 @@ pub proof fn fixing_keeps_teams(
           or (at != entry and fixed.has(swimmer)))
     }
   }
+}
 
-  narrowing_keeps_teams(squad, before, after, at_limit, teams, new_teams, teams.size)
+// Everyone is still fixed in the same events, and is newly fixed only where they already swam.
+pub spec fn only_fixes_swimmers(before: Meet, after: Meet, teams: [List<Team?>]) -> Bool {
+  after.squad == before.squad
+    and after.events.size == before.events.size
+    and every at, event in after.events {
+      every swimmer: Size {
+        if rules.is_fixed_in(event, swimmer) {
+          rules.is_counted(before, teams, at, swimmer)
+        } else {
+          not rules.is_fixed_in(before.events[at], swimmer)
+        }
+      }
+    }
+}
+
+// Fixing a team may put its swimmers at their limit in a higher event, but only if that didn't pick
+// them.
+pub proof fn fixing_bars_nobody_picked(before: Meet, after: Meet, teams: [List<Team?>], at: Size) {
+  require rules.is_planned(before, teams),
+    at < teams.size,
+    only_fixes_swimmers(before, after, teams)
+  claim rules.is_filled(
+    before.squad,
+    before.events[at],
+    rules.who_is_at_limit(after, teams[..at]),
+    teams[at],
+  )
+
+  was = rules.who_is_at_limit(before, teams[..at])
+  now = rules.who_is_at_limit(after, teams[..at])
+  prove every swimmer in was { now.has(swimmer) } by {
+    counting.counts_no_more(before, teams[..at], after, teams[..at], at, swimmer)
+  }
+
+  prove every swimmer in now { not rules.swims_in(teams[at], swimmer) } by {
+    counting.counts_no_more(after, teams[..at], before, teams, at, swimmer)
+    if rules.swims_in(teams[at], swimmer) {
+      counting.has_relay_for_own_event(before, teams, at, swimmer)
+    }
+  }
+
+  barring_keeps_teams(before.squad, before.events[at], was, now, teams[at])
+}
+
+proof fn barring_keeps_teams(squad: Squad, event: Event, was: [Size], now: [Size], teams: [Team?]) {
+  require rules.is_filled(squad, event, was, teams)
+  require every swimmer in was { now.has(swimmer) }
+  require every swimmer in now { not rules.swims_in(teams, swimmer) }
+  claim rules.is_filled(squad, event, now, teams)
 }
