@@ -312,6 +312,10 @@ pub fn App.open_sitting_out(edit self, event: Size) {
 }
 
 fn App.submit_sitting_out(edit self, picker: SittingOutPicker) {
+  claim every swimmer in 0..@plan.meet.squad.swimmers.size {
+    @plan.meet.events[picker.event].sitting_out.has(swimmer) == picker.is_out[swimmer]
+  }
+
   claim keeps_fixed_places(old @plan.meet, @plan.meet)
 
   marked = @plan.meet.squad.positions().filter(swimmer => picker.is_out[swimmer])

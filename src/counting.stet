@@ -6,7 +6,7 @@ import ./rules {
 }
 import ./search { Team }
 
-proof fn event_counts_once(meet: Meet, teams: [List<Team?>], event: Size, swimmer: Size) {
+pub proof fn event_counts_once(meet: Meet, teams: [List<Team?>], event: Size, swimmer: Size) {
   claim relays_outside(meet, teams, none, swimmer)
     == relays_outside(meet, teams, event, swimmer)
       + if is_counted(meet, teams, event, swimmer) { 1 } else { 0 }
@@ -14,6 +14,11 @@ proof fn event_counts_once(meet: Meet, teams: [List<Team?>], event: Size, swimme
 
 proof fn fixed_places_count_first(meet: Meet, swimmer: Size) {
   claim relays_outside(meet, [], none, swimmer) == rules.times_fixed(meet.events, swimmer)
+}
+
+pub proof fn swims_are_counted(meet: Meet, teams: [List<Team?>], swimmer: Size) {
+  require teams.size == meet.events.size
+  claim rules.relays_swum(teams, swimmer) <= relays_outside(meet, teams, none, swimmer)
 }
 
 pub proof fn counts_no_more(

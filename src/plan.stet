@@ -1,8 +1,10 @@
 // A meet, and the teams that follow from it. Teams are never saved, so they can't go out of date.
+part plan_proof
+
 import ./counting
 import ./limits
 import ./meet { Meet, is_same_outside, only_fixes, would_pass_limit }
-import ./relay { Band, Entry, Event, Places }
+import ./relay { Band, Entry, Event, Leg, Places }
 import ./rules
 import ./search { Team }
 import ./selection

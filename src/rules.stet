@@ -244,6 +244,20 @@ pub spec fn who_is_at_limit(meet: Meet, above: [List<Team?>]) -> [Size] {
   meet.squad.positions().filter(swimmer => not has_relay_to_spare(meet, above, above.size, swimmer))
 }
 
+pub spec fn relays_swum(teams: [List<Team?>], swimmer: Size) -> Int {
+  teams.count(of_event => swims_in(of_event, swimmer))
+}
+
+// Nobody swims more relays than the meet or they themselves allow, or one that they sit out.
+pub spec fn overuses_nobody(meet: Meet, teams: [List<Team?>]) -> Bool {
+  teams.size == meet.events.size and every swimmer in 0..meet.squad.swimmers.size {
+    is_within_limit(meet.squad, swimmer, relays_swum(teams, swimmer))
+      and every at, event in meet.events {
+        not (event.sitting_out.has(swimmer) and swims_in(teams[at], swimmer))
+      }
+  }
+}
+
 // No two legs of the event, in one team or in two, have the same swimmer.
 pub spec fn nobody_swims_twice(teams: [Team?]) -> Bool {
   every first in 0..teams.size {
