@@ -12,10 +12,6 @@ pub proof fn event_counts_once(meet: Meet, teams: [List<Team?>], event: Size, sw
       + if is_counted(meet, teams, event, swimmer) { 1 } else { 0 }
 }
 
-proof fn fixed_places_count_first(meet: Meet, swimmer: Size) {
-  claim relays_outside(meet, [], none, swimmer) == rules.times_fixed(meet.events, swimmer)
-}
-
 pub proof fn swims_are_counted(meet: Meet, teams: [List<Team?>], swimmer: Size) {
   require teams.size == meet.events.size
   claim rules.relays_swum(teams, swimmer) <= relays_outside(meet, teams, none, swimmer)
@@ -55,16 +51,12 @@ pub proof fn stays_within_limit(meet: Meet, teams: [List<Team?>], swimmer: Size)
   decreases teams.size
   claim is_within_limit(meet.squad, swimmer, relays_outside(meet, teams, none, swimmer))
 
-  if teams.is_empty() {
-    fixed_places_count_first(meet, swimmer)
-    return
-  }
+  if teams.is_empty() { return }
 
   event = teams.size - 1
   above = teams[..event]
   stays_within_limit(meet, above, swimmer)
   counts_no_more(meet, teams, meet, above, event, swimmer)
-  event_counts_once(meet, above, event, swimmer)
   event_counts_once(meet, teams, event, swimmer)
   if swims_in(teams[event], swimmer) { was_free_to_pick(meet, teams, event, swimmer) }
 }
@@ -90,8 +82,4 @@ pub proof fn spare_relay_can_be_fixed(
   require event < meet.events.size, has_relay_to_spare(meet, teams, event, swimmer)
   claim rules.is_fixed_in(meet.events[event], swimmer)
     or is_within_limit(meet.squad, swimmer, rules.times_fixed(meet.events, swimmer) + 1)
-
-  fixed_places_count_first(meet, swimmer)
-  event_counts_once(meet, [], event, swimmer)
-  counts_no_more(meet, [], meet, teams, event, swimmer)
 }

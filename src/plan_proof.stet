@@ -8,7 +8,6 @@ pub proof fn nobody_is_overused(plan: Plan) {
     rules.is_within_limit(plan.meet.squad, swimmer, rules.relays_swum(plan.teams, swimmer))
   } by {
     counting.stays_within_limit(plan.meet, plan.teams, swimmer)
-    counting.swims_are_counted(plan.meet, plan.teams, swimmer)
   }
 }
 
@@ -38,9 +37,7 @@ pub proof fn no_substitute_is_overused(
     rules.is_within_limit(plan.meet.squad, swimmer, rules.relays_swum(teams, swimmer))
   } by {
     counting.stays_within_limit(plan.meet, plan.teams, swimmer)
-    counting.counts_no_more(plan.meet, teams, plan.meet, plan.teams, event, swimmer)
     counting.event_counts_once(plan.meet, plan.teams, event, swimmer)
-    counting.event_counts_once(plan.meet, teams, event, swimmer)
     counting.swims_are_counted(plan.meet, teams, swimmer)
     prove if swimmer != team[leg] and rules.swims_in(swapped, swimmer) {
       rules.is_counted(plan.meet, plan.teams, event, swimmer)

@@ -98,7 +98,7 @@ proof fn narrowing_keeps_team(
 }
 
 // The rules leave no choice, so an event's teams don't depend on how it came to be as it is.
-proof fn teams_are_unique(
+pub proof fn teams_are_unique(
   squad: Squad,
   event: Event,
   at_limit: [Size],
@@ -256,6 +256,7 @@ pub proof fn fixing_bars_nobody_picked(before: Meet, after: Meet, teams: [List<T
   }
 
   prove every swimmer in now { not rules.swims_in(teams[at], swimmer) } by {
+    // A newly fixed place was already counted in the finished plan, which kept every limit.
     counting.counts_no_more(after, teams[..at], before, teams, at, swimmer)
     if rules.swims_in(teams[at], swimmer) {
       counting.has_relay_for_own_event(before, teams, at, swimmer)
