@@ -6,25 +6,35 @@ import ./dates
 import ./forms { SwimmerForm }
 import ./plan { Plan }
 import ./slips
-import ./squad { Stroke }
+import ./squad { Squad, Stroke }
 import ./swim_time
 import ./wording
 
-const columns = [
-  ui.TableColumn { title: "In", width: :fixed(2) },
-  ui.TableColumn { title: "Name" },
-  ui.TableColumn { title: "Sex", width: :fixed(3) },
-  ui.TableColumn { title: "Born", width: :fixed(10) },
-  ui.TableColumn { title: "Age", width: :fixed(4), align: :right },
-  time_column(:back),
-  time_column(:breast),
-  time_column(:fly),
-  time_column(:free),
-  ui.TableColumn { title: "Swims", width: :fixed(5), align: :right },
-]
+// What 80 columns leave for a name, if every time has room for minutes.
+const name_width = 16
 
-fn time_column(stroke: Stroke) -> ui.TableColumn {
-  ui.TableColumn { title: stroke.title, width: :fixed(7), align: :right }
+fn columns_for(squad: Squad) -> List<ui.TableColumn> {
+  [
+    ui.TableColumn { title: "In", width: :fixed(2) },
+    ui.TableColumn { title: "Name" },
+    ui.TableColumn { title: "Sex", width: :fixed(3) },
+    ui.TableColumn { title: "Born", width: :fixed(10) },
+    ui.TableColumn { title: "Age", width: :fixed(4), align: :right },
+    time_column(squad, :back),
+    time_column(squad, :breast),
+    time_column(squad, :fly),
+    time_column(squad, :free),
+    ui.TableColumn { title: "Swims", width: :fixed(5), align: :right },
+  ]
+}
+
+// It gives up its room for minutes to a long name, unless a time needs that.
+fn time_column(squad: Squad, stroke: Stroke) -> ui.TableColumn {
+  has_minutes =
+    squad.swimmers.any(swimmer => swimmer.times.get(stroke) is some(time) and time >= 6000)
+  is_narrow = not has_minutes and squad.swimmers.any(swimmer => swimmer.name.size > name_width)
+  width = if is_narrow { max("34.56".size, stroke.title.size) } else { "1:04.56".size }
+  ui.TableColumn { title: stroke.title, width: :fixed(width), align: :right }
 }
 
 pub fn show(edit app: App) {
@@ -50,6 +60,7 @@ fn summary(plan: Plan) -> Text {
 }
 
 fn swimmer_table(edit app: App) {
+  columns = columns_for(app.plan.meet.squad)
   order = app.plan.meet.squad.by_name()
   current = order.find(app.swimmer) else panic("the selected swimmer is in the squad")
   selected = ui.table_list("swimmers", columns, order.size, current, (row, column) => {

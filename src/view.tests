@@ -871,6 +871,12 @@ test "the Squad page fits 80 columns" {
   expect screen.contains("✓ Bob Papadopoulos M 01/01/1920 107 1:01.00 1:02.00 1:03.00 1:04.00 0/99")
 }
 
+test "a long name isn't cut short by room for minutes that no time needs" {
+  var desk = Desk.new(limited_meet(2))
+  expect desk.words("aAlexandra Papadopoulos\t1/1/1982\tf\t59.99\t1:00\t10\t40\r")
+    .contains("Alexandra Papadopoulos F 01/01/1982 45 59.99 1:00.00 10.00 40.00 0/2")
+}
+
 fn expect_nobody_overused(meet: Meet, teams: [List<search.Team?>]) {
   for at, swimmer in meet.squad.swimmers {
     var swims = 0
