@@ -1,5 +1,10 @@
 # Notes
 
+## Open questions
+- Should someone who's fixed at their limit always leave the lowest of their suggested teams? The
+  fix frees another swimmer, and that can make a higher event faster without them. Rule 3 then wins:
+  they leave that event, and may keep the lower one.
+
 ## Rules that must always hold
 1. A team's ages, in whole years on the meet's stated date, add up to a total in its entered band.
 2. Nobody swims twice in one event.
@@ -35,7 +40,7 @@
 - An entry's reason mentions the limit exactly if it could be filled by also using swimmers who are
   at theirs, with the teams above it left as they are.
 - Someone who's at their limit through suggested teams can be fixed in another event. The teams are
-  then picked again from the top, so it's the lowest of those that loses them.
+  then picked again from the top, so the lowest of those loses them, unless a higher one does.
 - A fix, a lower limit or a saved file that has someone fixed in more events than their limit is
   refused, and names them. If there are several, it names the one who was added first.
 - Someone who sits an event out isn't picked for it or offered as a substitute, and can't be newly
@@ -47,7 +52,8 @@
   are in this event.
 - The Squad page's Swims is the number of teams that a swimmer is in, and any limit, as 2 or 2/3. A
   fixed place in an entry with no team isn't a swim. The page also counts those who are coming and
-  have no swim, and fits 80 columns.
+  have no swim. It fits 80 columns, with 16 to 23 for a name, depending on which strokes have a time
+  of a minute or more.
 - The sheet ends with SWIMS, which has a line for everyone who's coming, in the Squad page's order.
 - A swimmer's sex is optional, and an event is open to all unless the coach makes it women's, men's
   or mixed.
