@@ -834,12 +834,16 @@ test "after any change to an event or its teams, just the other events that chan
     if rows.is_empty() { break }
     row = rng.below(rows.size)
     before = desk.app().plan
+
+    // On a team, the Tab that's meant for an event's form leads to the Squad page, which names
+    // none.
+    is_on_relays = desk.app().page is :relays
     _ = desk.press("{home}{down.repeat(row)}{event_moves[rng.below(event_moves.size)]}")
 
     message = desk.app().notice?.text else ""
     named = message.cut_text("who swims in").1 else ""
     for name, teams in teams_by_event(desk.app().plan) {
-      is_other = name != before.meet.events[rows[row].event].name
+      is_other = is_on_relays and name != before.meet.events[rows[row].event].name
       expect named.contains(name) == (is_other and teams != teams_by_event(before)[name])
     }
 
