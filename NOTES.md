@@ -1,9 +1,9 @@
 # Notes
 
 ## Open questions
-- Should someone who's fixed at their limit always leave the lowest of their suggested teams? The
-  fix frees another swimmer, and that can make a higher event faster without them. Rule 3 then wins:
-  they leave that event, and may keep the lower one.
+- What should a copy do if someone who's fixed in the original is already fixed in as many events as
+  their limit? It can't keep their place without breaking rule 12, so it's refused, and names them.
+  It could instead be made with their place open.
 
 ## Rules that must always hold
 1. A team's ages, in whole years on the meet's stated date, add up to a total in its entered band.
@@ -25,6 +25,9 @@
 14. A meet with no limits and nobody sitting out has the teams and substitutes that each of its
     events would have alone.
 15. The program writes only the meet, the sheet and new rescue copies.
+16. Copying an event leaves every other event's bands, fixed places and sitting out as they were.
+17. A copy is an event of its own. Changing its bands, fixed places or sitting out never changes the
+    original's, nor the other way round.
 
 ## Other rules
 - The age bands are 72-119, then 120-159 and so on in steps of 40, up to 360-399. A swimmer has to
@@ -40,9 +43,14 @@
 - An entry's reason mentions the limit exactly if it could be filled by also using swimmers who are
   at theirs, with the teams above it left as they are.
 - Someone who's at their limit through suggested teams can be fixed in another event. The teams are
-  then picked again from the top, so the lowest of those loses them, unless a higher one does.
-- A fix, a lower limit or a saved file that has someone fixed in more events than their limit is
-  refused, and names them. If there are several, it names the one who was added first.
+  then picked again from the top, so the lowest of those loses them, unless the fix makes a
+  higher event faster without them. The fastest team wins.
+- A fix, a copy, a lower limit or a saved file that has someone fixed in more events than their limit
+  is refused, and names them. If there are several, it names the one who was added first.
+- A copy goes directly below its original. It has the same teams in the same order, with their bands
+  and fixed places, and the same people sitting out. Places that were only suggested stay open.
+- A fixed place is copied even if its swimmer is away, sits the event out, or doesn't suit the copy's
+  For or Relay. That entry then has no team, and says why.
 - Someone who sits an event out isn't picked for it or offered as a substitute, and can't be newly
   fixed in it. If they're already fixed, they stay so, the entry has no team, and the event still
   counts toward their limit. The marks follow their people and event through edits, moves and
@@ -85,8 +93,9 @@
   change, unless it's fixed.
 - When swapping in a substitute, fixing or opening places, or changing a band alters who swims any leg
   of another team, a message names each such team, and says which now have no team.
-- When any change to an event or its teams, including moving or deleting it, alters who swims in
-  other events, a message names those events. Undo, the Squad page and the meet's form give none.
+- When any change to an event or its teams, including moving, copying or deleting it, alters who
+  swims in other events, a message names those events. After a copy, that can include the original.
+  Undo, the Squad page and the meet's form give none.
 - An entry with no team is listed after the sheet's teams as not entered, with the reason.
 - No two swimmers, and no two events, have the same name, whatever the case, the spacing or any
   invisible characters. U+2018, U+2019 and U+02BC count as the plain apostrophe, and U+2010 to U+2014
