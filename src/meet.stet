@@ -22,6 +22,7 @@ pub type Meet {
   // A change leaves every fixed place as it was. Each exception claims just what it does instead.
   claim every method except [
     remove_swimmer,
+    copy_event,
     remove_event,
     remove_entry,
     swap_events,
@@ -308,6 +309,46 @@ pub fn Meet.add_event(edit self, name: Name, category: Category, relay: Relay) {
 
   check_names(@events.map(event => event.name) + [name])
   @events.push(Event { name, category, relay })
+}
+
+// Adds the copy directly below the original. Whoever is fixed there is then fixed in one event
+// more, so this refuses a copy that would take them over their limit.
+pub fn Meet.copy_event(edit self, original: Size, name: Name, category: Category, relay: Relay) {
+  spec is_name_free = names.all_differ((old @events).map(event => event.name) + [name])
+  claim succeeds == (is_name_free and not would_copy_pass_limit(old self, original))
+  claim if fails { self == old self }
+  claim if succeeds { only_adds_copy(old self, self, original) }
+  claim if succeeds {
+    @events[original + 1] == Event { ..@events[original + 1], name, category, relay }
+  }
+
+  check_names(@events.map(event => event.name) + [name])
+  var events = copy @events
+  events.insert(original + 1, Event { ..@events[original], name, category, relay })
+  check_limits(@squad, events)
+  @events = events
+}
+
+// Nothing differs but a new event below the original, with the same entries and people sitting out.
+pub spec fn only_adds_copy(before: Meet, after: Meet, original: Size) -> Bool {
+  after.name == before.name
+    and after.squad == before.squad
+    and original + 1 < after.events.size
+    and after.events.without(original + 1) == before.events
+    and after.events[original + 1].entries == after.events[original].entries
+    and after.events[original + 1].sitting_out == after.events[original].sitting_out
+}
+
+// Someone who's fixed in the original can't be fixed in one event more.
+spec fn would_copy_pass_limit(meet: Meet, original: Size) -> Bool {
+  original < meet.events.size and any swimmer in 0..meet.squad.swimmers.size {
+    rules.is_fixed_in(meet.events[original], swimmer)
+      and not rules.is_within_limit(
+        meet.squad,
+        swimmer,
+        rules.times_fixed(meet.events, swimmer) + 1,
+      )
+  }
 }
 
 pub fn Meet.change_event(edit self, at: Size, name: Name, category: Category, relay: Relay) {

@@ -192,3 +192,39 @@ test "sitting out is saved, and a file that marks someone who isn't in the squad
   expect Meet.from_json(club.to_json()) == club
   expect Meet.from_json(compact_json(club).replace("[7]", "[8]")) fails json.Error { .. }
 }
+
+test "a copy goes below its original, with its teams and the same people sitting out" {
+  var club = examples.three_event_meet()
+  original = each(0..3)
+  club.add_entry(original, :from_200)
+  club.set_fixed(original, 1, [none, 9, none, 1])
+  club.set_sitting_out(original, [1, 4])
+  var expected = copy club.events
+  expected.insert(original + 1, Event {
+    name: "Final",
+    category: :women,
+    relay: :medley,
+    entries: [Entry { band: :from_160 }, Entry { band: :from_200, fixed: [none, 9, none, 1] }],
+    sitting_out: [1, 4],
+  })
+
+  club.copy_event(original, "Final", :women, :medley)
+  expect club.events == expected and Meet.from_json(club.to_json()) == club
+}
+
+test "a copy is refused if its name is taken, or it would fix someone in too many events" {
+  var club = examples.limited_meet(2)
+  club.set_fixed(0, 0, [2, 1, 0, none])
+  club.copy_event(0, "Event 4", :open, :freestyle)
+  before = copy club
+  expect club.copy_event(2, "event 4", :open, :freestyle) fails NameTaken { .. }
+  expect club.copy_event(each(0, 1), "Event 5", :open, :medley) fails OverLimit {
+    name: "Ann",
+    limit: 2,
+  }
+
+  expect club == before
+
+  // They aren't fixed in this one, so their limit doesn't stop its copy.
+  club.copy_event(2, "Event 5", :open, :freestyle)
+}
