@@ -4,8 +4,8 @@ part app_proof
 import ./choices { Choice }
 import ./forms { EventForm, MeetForm, Mistake, SwimmerForm }
 import ./meet {
-  AlreadyFixed, Meet, NameTaken, OverLimit, is_same_outside, keeps_fixed_places, only_fixes,
-  only_places_differ, opens_only_places_of, would_fix_twice, would_pass_limit,
+  AlreadyFixed, Meet, NameTaken, OverLimit, is_same_outside, keeps_fixed_places, only_adds_copy,
+  only_fixes, only_places_differ, opens_only_places_of, would_fix_twice, would_pass_limit,
 }
 import ./plan { Plan, fixed_team_is_entered, fixing_changes_no_team, places_can_be_fixed }
 import ./relay { Band, Leg, Places }
@@ -27,6 +27,7 @@ pub type Dialog =
   | meet(MeetForm)
   | swimmer(Size?, SwimmerForm)  // none for a new swimmer
   | event(Size?, EventForm)      // none for a new event
+  | event_copy(Size, EventForm)  // the event that's being copied
   | band(BandPicker)
   | place(PlacePicker)
   | sitting_out(SittingOutPicker)
@@ -55,6 +56,8 @@ pub type Page = squad | relays
 pub data Row { event: Size, entry: Size? }
 
 pub data Notice { text: Text, is_warning: Bool = false }
+
+const event_name_taken = Mistake { field: "Name", message: "Another event has that name." }
 
 // The meet before a change, and what was selected, so that undoing it shows what came back.
 pub data Past { meet: Frozen<Meet>, page: Page, row: Size, swimmer: Size }
@@ -139,8 +142,9 @@ fn App.set_meet(edit self, meet: Meet) {
   @is_written = sheet.is_current(@last_sheet, @plan)
 }
 
-// A change to one event or its teams. It says what that does to the other events.
-fn App.change_event<E>(edit self, event: Size, apply: fn(edit Meet) fails E) {
+// A change to one event or its teams. It says what that does to the other events. `event` is none
+// for a new one.
+fn App.change_event<E>(edit self, event: Size?, apply: fn(edit Meet) fails E) {
   before = copy @plan
   @change(apply)
   @add_warning(wording.other_events(before, @plan, event))
@@ -188,6 +192,10 @@ pub fn App.answer_dialog(edit self, answer: Answer) {
   claim if old @dialog is some(:place(picker)) {
     @plan.meet == old @plan.meet
       or only_places_differ(old @plan.meet, @plan.meet, picker.event, picker.entry)
+  } else if old @dialog is some(:event_copy(original, _)) {
+    fails
+      or answer is :undecided | :canceled
+      or only_adds_copy(old @plan.meet, @plan.meet, original)
   } else {
     keeps_fixed_places(old @plan.meet, @plan.meet)
   }
@@ -219,9 +227,8 @@ pub fn App.answer_dialog(edit self, answer: Answer) {
         }
       }
     }
-    :event(at, form) => @submit_event(at, form) catch NameTaken(_) {
-      fail Mistake { field: "Name", message: "Another event has that name." }
-    }
+    :event(at, form) => @submit_event(at, form) catch NameTaken(_) { fail event_name_taken }
+    :event_copy(original, form) => @submit_copy(original, form)
     :band(picker) => @submit_band(picker)
     :place(picker) if answer is :substituted => {
       @substitute(picker.event, picker.entry, picker.leg, picker.choices[picker.selected].swimmer)
@@ -303,6 +310,31 @@ fn App.submit_event(edit self, at: Size?, form: EventForm) {
 
   @change((edit meet) => meet.add_event(name, category, kind))
   @select_row(Row { event: @plan.teams.size - 1, entry: none })
+}
+
+pub fn App.open_copy(edit self, original: Size) {
+  @dialog =
+    :event_copy(original, EventForm { ..EventForm.of(@plan.meet.events[original]), name: "" })
+}
+
+fn App.submit_copy(edit self, original: Size, form: EventForm) {
+  claim if fails { @plan.meet == old @plan.meet }
+  claim if succeeds { only_adds_copy(old @plan.meet, @plan.meet, original) }
+
+  (name, category, kind) = form.read()
+
+  // The original counts as another event, since with limits the copy can alter who swims in it.
+  @change_event(
+    none,
+    (edit meet) => meet.copy_event(original, name, category, kind),
+  ) catch refusal {
+    fail match refusal {
+      NameTaken(_) => event_name_taken
+      OverLimit(over) => Mistake { field: "Name", message: wording.over_limit(over) }
+    }
+  }
+
+  @select_row(Row { event: original + 1, entry: none })
 }
 
 pub fn App.open_sitting_out(edit self, event: Size) {

@@ -50,6 +50,7 @@ fn event_keys(edit app: App, event: Size) {
     app.dialog = :event(event, EventForm.of(app.plan.meet.events[event]))
   }
 
+  if ui.is_pressed(:char('c'), help: "copy") { app.open_copy(event) }
   if ui.is_pressed(:char('x'), help: "sit out") { app.open_sitting_out(event) }
   if event > 0 and ui.is_pressed(:char('['), help: "up") { app.move_event(event, event - 1) }
 

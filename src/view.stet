@@ -98,7 +98,7 @@ fn show_dialog(edit app: App) {
   answer = match edit dialog {
     :meet(form) => form_view.meet_form(edit form, app.mistake)
     :swimmer(_, form) => form_view.swimmer_form(edit form, app.mistake)
-    :event(_, form) => form_view.event_form(edit form, app.mistake)
+    :event(_, form) | :event_copy(_, form) => form_view.event_form(edit form, app.mistake)
     :band(picker) => picker_view.band_picker(app.plan, edit picker)
     :place(picker) => picker_view.place_picker(app.plan, edit picker, app.mistake)
     :sitting_out(picker) => picker_view.sitting_out_picker(app.plan, edit picker)

@@ -77,9 +77,9 @@ pub fn other_changes(before: [Team?], after: [Team?], entry: Size) -> Text? {
   if sentences.is_empty() { none } else { sentences.join(" ") }
 }
 
-// Names each event that has someone else in any leg, apart from the one that was at `changed`. No
-// other event's details differ, so each is found by those, wherever it has moved to.
-pub fn other_events(before: Plan, after: Plan, changed: Size) -> Text? {
+// Names each event that has someone else in any leg, apart from one that's new or was at `changed`.
+// No other event's details differ, so each is found by those, wherever it has moved to.
+pub fn other_events(before: Plan, after: Plan, changed: Size?) -> Text? {
   var altered = List<Text>()
   for at, event in after.meet.events {
     was_at = before.meet.events.find(event) else continue
