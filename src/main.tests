@@ -497,3 +497,29 @@ test "the sheet ends with everyone's swims, so a new limit puts it out of date" 
     expect read_file("entries.txt") == written.replace("Ivy (0/2)", "Ivy (0/1)")
   })
 }
+
+test "a copy is the same after a restart, and is still an event of its own" with scenarios {
+  on_machine(() => {
+    var club = examples.three_event_meet()
+    club.add_entry(0, :from_160)
+    club.add_entry(0, :from_200)
+    club.set_fixed(0, 0, [none, 9, none, none])
+    club.set_sitting_out(0, [1])
+    write_file("meet.json", club.to_json())
+    first = start_form()
+    press(first, "\tcEvent 4\r", "Event 4: Open")
+    shown = screen(first)
+    expect shown.count("2:14.00") == 2 and shown.count("2:22.00") == 2
+    expect shown.contains("Sitting out: Bea  ")
+    end_run(first, :keys("q"))
+
+    second = start_form()
+    press(second, "\t{"\x1b[B".repeat(4)}", shown)
+    press(second, "\x1b[B", "2 Free   * Jan")
+    press(second, "o\x1b[Ax\x1b[B \r", "Dee, Cat, Bea, Ann")
+    expect screen(second).count("2:14.00") == 1
+    end_run(second, :keys("q"))
+    saved = Meet.from_json(read_file("meet.json") else panic("the meet is saved"))
+    expect saved.events[0] == club.events[0] and saved.events[2..] == club.events[1..]
+  })
+}

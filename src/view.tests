@@ -290,6 +290,7 @@ const moves: List<Text> = [
   "3",
   "4",
   "b",
+  "c",
   "d",
   "f",
   "o",
@@ -306,6 +307,7 @@ const moves: List<Text> = [
   escape,
   "t\r",
   "x \r",
+  "{home}cFINAL\r",
   "aEvent 2\t\t{right}\r",
   "aIvy\t1/1/1950\tf\t50\t50\t50\t50\r",
   "m\t{erase_field}1/1/2000\r",
@@ -1049,4 +1051,48 @@ test "an event's keys fit 80 columns" {
   screen = Desk.new(three_event_meet()).press("\t{to_event(2)}")
   expect screen.lines().last()?.trim()
     == "a add event  t add team  d delete  enter edit  c copy  x sit out  [ up  ] down"
+}
+
+// Copies the event at this position, and checks that against the ticket's words.
+fn Desk.expect_copy(edit self, original: Int, name: Str) {
+  before = @app().plan
+  row = @app().rows().find(Row { event: original, entry: none }) else panic("that event exists")
+  screen = @press("{home}{down.repeat(row)}c{name}\r")
+  after = @app().plan
+  var expected = copy before.meet.events
+  expected.insert(original + 1, relay.Event { ..expected[original], name })
+  is_anyone_over = before.meet.squad.positions().any(swimmer => {
+    limit = before.meet.squad.limit(swimmer) else return false
+    expected.count(event => event.fixes(swimmer)) > limit
+  })
+
+  expect screen.contains("would be fixed in more events") == is_anyone_over
+  expect after.meet.events == if is_anyone_over { before.meet.events } else { expected }
+  expect after.teams == Plan.new(Meet.from_json(after.meet.to_json())).teams
+  expect_nobody_overused(after.meet, after.teams)
+
+  message = @app().notice?.text else ""
+  expect not message.contains(name)
+  for other, teams in teams_by_event(before) {
+    expect message.contains(other) == (teams != teams_by_event(after)[other])
+  }
+}
+
+test "after any changes, a copy is exact or refused, and names just the events it alters" (
+  seed: u32,
+) {
+  var rng = random.new(seed), desk = own_limits_desk()
+  _ = desk.press("\t")
+  for name in ["Heat", "Semi", "Final"] {
+    for _ in 0..2 {
+      _ = desk.press("{home}{down.repeat(rng.below(7))}{event_moves[rng.below(event_moves.size)]}")
+      _ = desk.press(escape)
+      _ = desk.press(if desk.app().page is :squad { "\t" } else { "" })
+    }
+
+    events = desk.app().plan.meet.events.size
+    if events == 0 { break }
+    desk.expect_copy(rng.below(events), name)
+    _ = desk.press(escape)
+  }
 }
