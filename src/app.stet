@@ -4,8 +4,9 @@ part app_proof
 import ./choices { Choice }
 import ./forms { EventForm, MeetForm, Mistake, SwimmerForm }
 import ./meet {
-  AlreadyFixed, Meet, NameTaken, OverLimit, is_same_outside, keeps_fixed_places, only_adds_copy,
-  only_fixes, only_places_differ, opens_only_places_of, would_fix_twice, would_pass_limit,
+  AlreadyFixed, Meet, NameTaken, OverLimit, is_same_outside, keeps_fixed_places, keeps_other_events,
+  only_adds_copy, only_fixes, only_places_differ, opens_only_places_of, would_fix_twice,
+  would_pass_limit,
 }
 import ./plan { Plan, fixed_team_is_entered, fixing_changes_no_team, places_can_be_fixed }
 import ./relay { Band, Leg, Places }
@@ -210,6 +211,10 @@ pub fn App.answer_dialog(edit self, answer: Answer) {
       )
   }
 
+  claim if old @dialog is some(:sitting_out(picker)) {
+    keeps_other_events(old @plan.meet, @plan.meet, picker.event)
+  }
+
   if answer is :undecided { return }
   if answer is :canceled { return @close_dialog() }
   dialog = @dialog else return
@@ -349,6 +354,7 @@ fn App.submit_sitting_out(edit self, picker: SittingOutPicker) {
   }
 
   claim keeps_fixed_places(old @plan.meet, @plan.meet)
+  claim keeps_other_events(old @plan.meet, @plan.meet, picker.event)
 
   marked = @plan.meet.squad.positions().filter(swimmer => picker.is_out[swimmer])
   @change_event(picker.event, (edit meet) => meet.set_sitting_out(picker.event, marked))

@@ -60,6 +60,12 @@ pub spec fn is_same_outside(before: Meet, after: Meet, event: Size) -> Bool {
     })
 }
 
+// Every other event is as it was.
+pub spec fn keeps_other_events(before: Meet, after: Meet, changed: Size) -> Bool {
+  after.events.size == before.events.size
+    and every at, event in before.events { at == changed or after.events[at] == event }
+}
+
 // The meet's date and its limit are the same.
 spec fn has_same_terms(before: Squad, after: Squad) -> Bool {
   after.age_date == before.age_date and after.max_relays == before.max_relays
