@@ -80,8 +80,8 @@ def make_edge_meet():
     return meet_of(swimmers, events)
 
 
-def write_entries(meet):
-    """Presses w and then q, on a pseudo-terminal, and returns the sheet."""
+def write_entries(meet, keys=b""):
+    """Presses the keys, w and then q, on a pseudo-terminal, and returns the sheet."""
     with open("meet.json", "w") as file:
         json.dump(meet, file)
     keyboard, terminal = pty.openpty()
@@ -92,7 +92,7 @@ def write_entries(meet):
     screen = b""
     while b"coming" not in screen:
         screen += os.read(keyboard, 4096)
-    os.write(keyboard, b"wq")
+    os.write(keyboard, keys + b"wq")
     try:
         while os.read(keyboard, 4096):
             pass
@@ -316,6 +316,20 @@ def check_large(meet):
     assert entered >= 30
 
 
+def check_copy(rng, meet):
+    """Has the program make E1, as a medley copy of the top event, in a meet with limits."""
+    events = meet["events"]
+    events[1] = {**events[0], "name": "E1", "relay": "medley"}
+    share_out(rng, meet)
+    events[1]["sitting_out"] = events[0]["sitting_out"]
+    start = time.monotonic()
+    sheet = write_entries({**meet, "events": events[:1] + events[2:]}, keys=b"\tcE1\t\t\x1b[C\r")
+    print(f"started, copied an event and wrote the entries in {time.monotonic() - start:.2f} s")
+    check(meet, sheet, tries_every_team=False)
+    with open("meet.json") as file:
+        assert json.load(file)["events"] == events
+
+
 rng = random.Random(1)
 bands = check_small(make_meet(rng, 13, 3) for _ in range(6))
 assert len(bands) >= 30
@@ -332,5 +346,6 @@ meet = make_meet(rng, swimmer_count, 8)
 check_large(meet)
 check_large(share_out(rng, meet))
 assert len(check_small(share_out(rng, make_meet(rng, 16, 2)) for _ in range(16))) >= 40
+check_copy(rng, make_meet(rng, swimmer_count, 8))
 
 assert sorted(os.listdir()) == ["entries.txt", "meet.json"]
