@@ -20,3 +20,21 @@ I saw each of these, and left it as it is, since the spec allows it. The owner h
 - **O'Neil and O’Neil are different names,** so someone could be listed once with each apostrophe.
 - **"Entries written" follows the meet, and not the file.** It stays on if the sheet is removed during the run, and goes off after `f`, though the sheet would be the same.
 - **A change to the squad picks every team again.** That took 0.2 s for 60 swimmers and 60 entries, and 1.2 s for 200 and 96, where everyone has all four times and the events are open or mixed.
+
+## 8 January 2027: second review, after limits, sitting out and copying
+I read the code and its claims, and drove the built program on a terminal. I made 60 runs of 120 random actions and resizes, with limits, sitting out, copies and tied times. Each run's sheet was the same after a restart, and each meet passed test/entries.py's check against every team. I also tried pasted text, typing ahead, linked, empty and cut-short files, two runs at once, signals, Ctrl-Z and then a closed window, and ending a run while it was busy, with up to 600 swimmers. I saw no panic and no wrong choice of team.
+
+### Bugs
+1. **Unsaved work is lost, with no rescue copy, if the window is closed while the program is catching up with keys.**
+   - *Input.* Open a meet of 200 swimmers who each have all four times, and 12 open or mixed events of 8 teams, in bands from 120 to 319. Add a blank line to meet.json from outside. Add a swimmer, Zed, and wait until the screen counts him and says "Not saved". Press ↑ and Space eight times, five times a second, as when ticking off who's away. The screen freezes. Close the window 1.5 s later, or send SIGTERM.
+   - *Right answer.* meet.json.unsaved has the meet as it was last shown, with Zed. NOTES.md promises a copy whenever a closed window or a signal ends a run with work that can't be saved, and rule 7 says that what's typed isn't lost.
+   - *What it did.* In five runs of five, it ended after 5 s with no copy, and didn't print the meet. Zed was in no file, so all the work since "Not saved" appeared was gone. After SIGTERM it said "stopped: the grace period after a signal ran out".
+   - With 60 swimmers and 60 entries, holding Space for 3 to 5 s did the same in three runs of six. The copy was made whenever the program was idle, and Zed was kept when the meet's file could be saved.
+
+### For the owner to decide
+I saw each of these, and the spec allows it. The first three use the ticket's meet: Ann to Jan, all aged 45, with free times of 30.00 to 39.00, and three freestyle events.
+- **Two substitutions from the sheet can take someone over their limit.** With a limit of 2, Eve swims Event 3, and is the first substitute in both Event 1 and Event 2. Using her in both makes three swims. The sheet warns only that "Each may swim only once in the event". It could mention the limit too.
+- **The sheet says "No substitute keeps the band" when it's the limit that rules them out.** Delete Ivy and Jan, and set a limit of 2. Event 3 then has that line, though Ann, Bea, Cat and Dee would each keep the band. On the day, a coach might scratch a team that one extra swim would save.
+- **A colon in place of the point makes a time 60 times as long, with no warning.** Ann's 30.00, typed as `30:00`, is accepted as half an hour. She drops out of all three teams, and has no ! mark. The Squad page shows `30:00.…`, as it has no room for ten minutes or more. Refusing or marking it needs an upper limit from you.
+- **A pasted date or time that looks right can be refused.** `14/3/1975` or `34.56` with a no-break space after it, or the date with direction marks in it, gets "Type a date as day/month/year" or "Type a time like 34.56". Typing it again works. Names are cleaned of those characters, and these could be too.
+- **There's no rescue copy if the meet's folder is missing.** `relays no/meet.json entries.txt` starts a new meet and says "Not saved". `q` prints the meet, but a closed window loses it. The program could refuse to start, or put the copy somewhere else.
