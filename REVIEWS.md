@@ -38,3 +38,26 @@ I saw each of these, and the spec allows it. The first three use the ticket's me
 - **A colon in place of the point makes a time 60 times as long, with no warning.** Ann's 30.00, typed as `30:00`, is accepted as half an hour. She drops out of all three teams, and has no ! mark. The Squad page shows `30:00.…`, as it has no room for ten minutes or more. Refusing or marking it needs an upper limit from you.
 - **A pasted date or time that looks right can be refused.** `14/3/1975` or `34.56` with a no-break space after it, or the date with direction marks in it, gets "Type a date as day/month/year" or "Type a time like 34.56". Typing it again works. Names are cleaned of those characters, and these could be too.
 - **There's no rescue copy if the meet's folder is missing.** `relays no/meet.json entries.txt` starts a new meet and says "Not saved". `q` prints the meet, but a closed window loses it. The program could refuse to start, or put the copy somewhere else.
+
+## 8 January 2027: third review, of what the second left out
+I drove the built program on a terminal, and compared it with a separate model of what each key should do. In 48 runs of 150 random actions, with clicks and undo, they agreed on the saved meet, the refusals, and the teams and events that each message named. Twenty meets that two earlier versions saved, with tied times and lookalike names, opened with the same teams and substitutes. I also tried names in other languages, a name of 100,000 characters, pasted spreadsheet rows, odd file names, one file as both meet and sheet, sheets with changed line endings or a byte-order mark, years from 0000 to 9999, 80 kills at about the moment of a save, getting work back from rescue copies, and keys that are pressed while the screen is frozen. I saw no panic. The second review's bug is still open.
+
+### Bugs
+1. **A Turkish name can be listed again in capitals, and that person then swims twice in an event.**
+   - *Input.* In the ticket's meet, add `Ayşe Yılmaz`, born 1/1/1982, with a free time of 25. Add her again as `Ayşe YILMAZ`, and press `w`.
+   - *Right answer.* The second is refused, as `EVA WEISS` is after `Eva Weiß`. NOTES.md says that no two swimmers have the same name, "whatever the case".
+   - *What it did.* It accepted both, and the sheet had her in legs 1 and 2 of Event 1's team, at 1:51.00. `Deniz Çelik` and `Deniz ÇELİK` did the same.
+2. **Esc is lost if it and the next key are pressed while the teams are being picked, so later typing goes into the canceled form and is saved.**
+   - *Input.* Open a meet of 200 swimmers, S000 to S199, who each have all four times, and 12 open or mixed events of 8 teams, in bands from 120 to 319. At five keys a second, press Space, then Enter as if by mistake, and Esc. Go on to add an event: Tab, `a`, `Event 13`, Enter.
+   - *Right answer.* S000 is marked as away, and there's a new Event 13. The form says "Esc cancel", and that's what the same keys do if you wait after Space.
+   - *What it did.* In five runs of five, it added no event, renamed the swimmer `S000aEvent 13`, and saved that with no message. `u` brings the name back, if the coach notices before quitting. It happened in one run of five with 100 swimmers and 72 entries, and in none with 60 and 60.
+
+### For the owner to decide
+I saw each of these, and the spec allows it. NOTES.md names the first two.
+- **Saved work is lost without warning if the meet's file is replaced after the last change.** Add Zed, let it save, and put the older meet.json back from outside, as a syncing folder might. "Not saved" never shows, and `q` prints nothing and makes no copy, so Zed is in no file. If the file is deleted instead, the whole meet is gone. The program could look at the file again on the way out.
+- **The reminder names the oldest rescue copy, and not the newest.** One run left Yan in meet.json.unsaved, and the next left Zed in meet.json.unsaved-2, each with its window closed. The third named only the first copy. Once I'd renamed that to meet.json, there was no reminder at all, so nothing had ever said where Zed was. It could name every copy.
+- **Keys that the screen hasn't caught up with can be lost when the window is closed, even if the meet can be saved.** In bug 2's meet, tick off eight swimmers, add Zed, and press `w` and `q`, at five keys or ticks a second. Close the window 1.5 s later, or send SIGTERM. In five runs of five there was no Zed and no sheet, and up to seven of the ticks were lost. All that the screen had shown was saved. With the window left open, it finished everything in 13 s.
+- **A rescue copy of a private meet isn't private.** With meet.json readable only by its owner (mode 600), saving keeps it so, but the copy, with everyone's birth dates, was readable by all (644).
+- **An empty entry's reason points to the band when it's a blank Sex that rules everyone out.** Change the ticket's Event 1 to Women's, and the sheet says "No four available swimmers fit 160-199", though any four of them total 180. It could say that nobody is marked F.
+- **An accent makes a different name.** `Zoë Wu` and `Zoe Wu` were both accepted, and picked for one team. So were `O'Neil` and `O´Neil`. The form could warn of a near match.
+- **Names are cut short at 80 by 24.** On the heading of an event with six teams and full names, the list of who sits out shrank to one line, with just one of its four names in full. On the Squad page, Alexandra Roberts and Alexandra Robertson both showed as `Alexandra Rober…`.
