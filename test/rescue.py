@@ -8,13 +8,40 @@ import fcntl
 import json
 import os
 import pty
+import random
+import select
 import signal
 import struct
 import subprocess
 import termios
+import time
 from pathlib import Path
 
 EMPTY_MEET = {"name": "Meet", "squad": {"age_date": "2027-12-31", "swimmers": []}, "events": []}
+
+
+def large_meet():
+    """A meet whose teams take long enough to pick that keys pile up."""
+    rng = random.Random(1)
+    swimmers = [
+        {
+            "name": f"S{number:03}",
+            "born": f"{2027 - rng.randint(22, 87)}-01-01",
+            "sex": ["female", "male"][number % 2],
+            "times": {stroke: rng.randint(2500, 9000) for stroke in ["back", "breast", "fly", "free"]},
+        }
+        for number in range(200)
+    ]
+    events = [
+        {
+            "name": f"Event {number + 1}",
+            "category": ["open", "mixed"][number % 2],
+            "relay": ["freestyle", "medley"][number // 2 % 2],
+            "entries": [{"band": f"from_{120 + team % 5 * 40}", "fixed": [None] * 4} for team in range(8)],
+        }
+        for number in range(12)
+    ]
+    return {"name": "Meet", "squad": {"age_date": "2027-12-31", "swimmers": swimmers}, "events": events}
 
 
 def wait_for(keyboard, text):
@@ -23,9 +50,19 @@ def wait_for(keyboard, text):
         screen += os.read(keyboard, 4096)
 
 
-def start(meet):
+def watch(keyboard, seconds):
+    """Takes the program's output as a terminal would, for this long or until it ends."""
+    deadline = time.monotonic() + seconds
+    while (left := deadline - time.monotonic()) > 0 and select.select([keyboard], [], [], left)[0]:
+        try:
+            os.read(keyboard, 4096)
+        except OSError:
+            return  # On Linux, this is how a read says that the program has closed the terminal.
+
+
+def start(meet, contents):
     """Returns the program, and the keyboard of its controlling terminal."""
-    meet.write_text(json.dumps(EMPTY_MEET))
+    meet.write_text(json.dumps(contents))
     keyboard, terminal = pty.openpty()
     fcntl.ioctl(terminal, termios.TIOCSWINSZ, struct.pack("4H", 24, 80, 0, 0))
     program = subprocess.Popen(
@@ -42,26 +79,54 @@ def start(meet):
     return program, keyboard
 
 
-signal.alarm(60)  # If the program hangs, this ends the script, which closes its terminal.
+def end(program, keyboard, ending):
+    if ending == "close":
+        os.close(keyboard)
+        assert program.wait() == -signal.SIGHUP
+    else:
+        program.send_signal(ending)
+        watch(keyboard, 60)
+        assert program.wait() == -ending
+        os.close(keyboard)
+
+
+def swimmers_in(meet):
+    return json.loads(meet.read_text())["squad"]["swimmers"]
+
+
+def check_busy_run(keys, ending):
+    """Adds Zed when he can't be saved, and ends the run while it's working through the keys."""
+    meet, copy = Path("meet.json").absolute(), Path("meet.json.unsaved")
+    program, keyboard = start(meet, large_meet())
+    changed = meet.read_text() + "\n"
+    meet.write_text(changed)
+    os.write(keyboard, b"aZed\t1/1/1982\r")
+    wait_for(keyboard, b"saved:")
+    os.write(keyboard, keys)
+    watch(keyboard, 0.2)
+    end(program, keyboard, ending)
+
+    swimmers = swimmers_in(copy)
+    assert len(swimmers) == 201 and swimmers[-1]["name"] == "Zed"
+    assert meet.read_text() == changed
+    copy.unlink()
+
+
+signal.alarm(180)  # If the program hangs, this ends the script, which closes its terminal.
 os.mkdir("desk")
 os.mkdir("meets")
 meet = Path("meets/meet.json").absolute()
 endings = ["close", signal.SIGTERM, signal.SIGINT, signal.SIGUSR1, signal.SIGALRM]
 copies = ["meet.json.unsaved"] + [f"meet.json.unsaved-{number}" for number in range(2, len(endings) + 1)]
 for number, (ending, copy) in enumerate(zip(endings, copies)):
-    program, keyboard = start(meet)
+    program, keyboard = start(meet, EMPTY_MEET)
     meet.unlink()
     os.write(keyboard, f"aS{number}\t1/1/1982\r".encode())
     wait_for(keyboard, b"saved:")
-    if ending == "close":
-        os.close(keyboard)
-        assert program.wait() == -signal.SIGHUP
-    else:
-        program.send_signal(ending)
-        assert program.wait() == -ending
-        os.close(keyboard)
-
-    swimmers = json.loads(meet.with_name(copy).read_text())["squad"]["swimmers"]
-    assert [swimmer["name"] for swimmer in swimmers] == [f"S{number}"]
+    end(program, keyboard, ending)
+    assert [swimmer["name"] for swimmer in swimmers_in(meet.with_name(copy))] == [f"S{number}"]
 
 assert sorted(os.listdir("meets")) == copies
+
+for ending in ["close", signal.SIGTERM]:
+    check_busy_run(b"\x1b[A " * 8, ending)
