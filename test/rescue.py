@@ -1,8 +1,8 @@
 #!/usr/bin/env python3
 """Ends runs of the built program, $PROGRAM, while they can't save, and checks the copies they leave.
 
-This covers what a simulated machine can't: a terminal that's really closed, real signals, and the
-limits in package.stet, for a meet that's outside the working folder.
+This covers what a simulated machine can't: a terminal that's really closed, real signals, keys that
+take time, and the limits in package.stet, for a meet that's outside the working folder.
 """
 import fcntl
 import json
@@ -20,7 +20,7 @@ from pathlib import Path
 EMPTY_MEET = {"name": "Meet", "squad": {"age_date": "2027-12-31", "swimmers": []}, "events": []}
 
 
-def large_meet():
+def large_meet(event_count=12, age_date="2027-12-31"):
     """A meet whose teams take long enough to pick that keys pile up."""
     rng = random.Random(1)
     swimmers = [
@@ -39,9 +39,9 @@ def large_meet():
             "relay": ["freestyle", "medley"][number // 2 % 2],
             "entries": [{"band": f"from_{120 + team % 5 * 40}", "fixed": [None] * 4} for team in range(8)],
         }
-        for number in range(12)
+        for number in range(event_count)
     ]
-    return {"name": "Meet", "squad": {"age_date": "2027-12-31", "swimmers": swimmers}, "events": events}
+    return {"name": "Meet", "squad": {"age_date": age_date, "swimmers": swimmers}, "events": events}
 
 
 def wait_for(keyboard, text):
@@ -79,12 +79,14 @@ def start(meet, contents):
     return program, keyboard
 
 
-def end(program, keyboard, ending):
+def end(program, keyboard, ending, times=1):
     if ending == "close":
         os.close(keyboard)
         assert program.wait() == -signal.SIGHUP
     else:
-        program.send_signal(ending)
+        for _ in range(times):
+            program.send_signal(ending)
+            watch(keyboard, 0.3)
         watch(keyboard, 60)
         assert program.wait() == -ending
         os.close(keyboard)
@@ -94,17 +96,17 @@ def swimmers_in(meet):
     return json.loads(meet.read_text())["squad"]["swimmers"]
 
 
-def check_busy_run(keys, ending):
+def check_busy_run(contents, keys, ending, times=1):
     """Adds Zed when he can't be saved, and ends the run while it's working through the keys."""
     meet, copy = Path("meet.json").absolute(), Path("meet.json.unsaved")
-    program, keyboard = start(meet, large_meet())
+    program, keyboard = start(meet, contents)
     changed = meet.read_text() + "\n"
     meet.write_text(changed)
-    os.write(keyboard, b"aZed\t1/1/1982\r")
+    os.write(keyboard, b"aZed\t1/1/1945\r")
     wait_for(keyboard, b"saved:")
     os.write(keyboard, keys)
     watch(keyboard, 0.2)
-    end(program, keyboard, ending)
+    end(program, keyboard, ending, times)
 
     swimmers = swimmers_in(copy)
     assert len(swimmers) == 201 and swimmers[-1]["name"] == "Zed"
@@ -112,7 +114,7 @@ def check_busy_run(keys, ending):
     copy.unlink()
 
 
-signal.alarm(180)  # If the program hangs, this ends the script, which closes its terminal.
+signal.alarm(300)  # If the program hangs, this ends the script, which closes its terminal.
 os.mkdir("desk")
 os.mkdir("meets")
 meet = Path("meets/meet.json").absolute()
@@ -129,4 +131,16 @@ for number, (ending, copy) in enumerate(zip(endings, copies)):
 assert sorted(os.listdir("meets")) == copies
 
 for ending in ["close", signal.SIGTERM]:
-    check_busy_run(b"\x1b[A " * 8, ending)
+    check_busy_run(large_meet(), b"\x1b[A " * 8, ending)
+
+check_busy_run(large_meet(), b" " * 150, "close")
+check_busy_run(large_meet(), b" ", signal.SIGINT, times=2)
+
+# Any keys may be waiting. These would take minutes, and none of them deletes Zed.
+rng = random.Random(1)
+slow_keys = [b"\x1b[H ", b"\x1b[Hdu", b"m\t\t\x153\ru", b"\t]\t", b"w"]
+for ending in endings:
+    check_busy_run(large_meet(3), b" " + b"".join(rng.choices(slow_keys, k=500)), ending)
+
+# One key may take any time. Nobody is old enough to be picked until the date is changed.
+check_busy_run(large_meet(72, age_date="1950-01-01"), b"m\t\x1531/12/2027\r", "close")
