@@ -28,6 +28,8 @@
 16. Copying an event leaves every other event's bands, fixed places and sitting out as they were.
 17. A copy is an event of its own. Changing its bands, fixed places or sitting out never changes the
     original's, nor the other way round.
+18. After `q`, Ctrl-C, a closed window or a signal that can be caught, every change that I saw is in
+    the meet's file or a rescue copy, so long as its folder can be written.
 
 ## Other rules
 - The age bands are 72-119, then 120-159 and so on in steps of 40, up to 360-399. A swimmer has to
@@ -112,6 +114,8 @@
   The last line that's printed names the copy, or says why it couldn't be made. A run whose work was
   saved leaves no copy, even if the file has been moved since. Stet can't catch SIGKILL, or a crash's
   signal such as SIGABRT.
+- After a closed window or a signal, the program finishes the key that it's on, drops those that are
+  waiting, and saves. It takes as long as that needs, and only SIGKILL stops it sooner.
 - While meet.json.unsaved exists, a run on meet.json says so on its first screen, even for a new
   meet. The later copies aren't looked for, and the program never removes one.
 - The entries overwrite only an empty file or an earlier sheet, of any meet. A sheet is known by its

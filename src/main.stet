@@ -25,8 +25,9 @@ data Options {
 
 Options is cli.Cli { meet as "MEET", entries as "ENTRIES" }
 
-// How long the program has to finish after a signal such as SIGTERM.
-const time_to_stop = 5s
+// How long the program has to finish after a signal such as SIGTERM. Picking the teams can't be
+// interrupted, so with any limit, a large enough meet would be killed before it was saved.
+const time_to_stop = forever
 const save_interval = 200ms
 
 // Every signal that would end the program, and can be caught.
@@ -57,6 +58,9 @@ fn write_entries(options: Options, edit app: App) {
 
 fn run_view(options: Options, edit state: State) -> ui.Ending {
   ui.run(edit state, (edit draft, edit provider) => with ui.View = edit provider {
+    // A signal only arrives at a wait. Quitting drops the keys that haven't been handled yet.
+    if tasks.sleep(0s) is not :woke { return ui.quit() }
+
     view.show(edit draft.stage)
     if edit draft.stage is :running(app) {
       autosave(options, edit draft.file, edit app)
@@ -65,12 +69,19 @@ fn run_view(options: Options, edit state: State) -> ui.Ending {
   })
 }
 
+// `full_screen` takes the usual signals, such as SIGTERM, and the rest come through a queue. So
+// does SIGINT, since `full_screen` would kill the program at a second one.
+fn run_until_signal(options: Options, edit state: State) -> ui.Ending {
+  sockets.ignore_signals([:int], () => sockets.receive_signals(ending_signals, signals => {
+    tasks.cancel_when(() => run_view(options, edit state), () => exit_by(signals.next()))
+  }))
+}
+
 // Takes over the terminal, runs the view until it ends or a signal comes, and then puts the
 // terminal back. Returns the exit code.
-fn run_on_screen(options: Options, edit state: State, signals: sockets.SignalQueue) -> u8 {
-  // `full_screen` takes the usual signals, such as SIGTERM, and the rest come through the queue.
+fn run_on_screen(options: Options, edit state: State) -> u8 {
   (ending, received) = terminal.full_screen(time_to_stop, screen => with ScreenIo = screen.io() {
-    tasks.cancel_when(() => run_view(options, edit state), () => exit_by(signals.next()))
+    run_until_signal(options, edit state)
   }) catch e {
     return io.report(1, "relays: can't use the terminal: {e}")
   }
@@ -127,8 +138,10 @@ fn main() -> u8 {
 
   found = Findings { sheet: last_sheet, warning: rescue.reminder(options.meet.path()) }
   var state = State { stage: Stage.new(file.meet(), found), file }
-  sockets.receive_signals(ending_signals, signals => {
-    exit_code = run_on_screen(options, edit state, signals)
+
+  // This queue is never read, so no signal can cut the last save short.
+  sockets.receive_signals(ending_signals, _ => {
+    exit_code = run_on_screen(options, edit state)
     if save_at_end(options.meet.path(), edit state) { exit_code } else { 1 }
   })
 }
