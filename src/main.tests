@@ -312,6 +312,28 @@ test "however a run ends, its work is in the meet's file or else in a copy" with
   })
 }
 
+// A run on the usual nine swimmers, which has added a tenth and saved that.
+fn start_with_saved(name: Str) -> HostProcess {
+  write_file("meet.json", two_team_meet().to_json())
+  program = start_form()
+  press(program, "a{name}\t15/6/1982\r", "10 of 10 coming")
+  expect becomes_true(1s, () => read_file("meet.json") == json_with(name))
+  wait(1s)
+  program
+}
+
+test "saved work is copied and printed if the older file has been put back" with scenarios {
+  on_machine(() => {
+    program = start_with_saved("Zed")
+    write_file("meet.json", two_team_meet().to_json())
+    end_run(program, :keys("q"))
+    expect read_file("meet.json.unsaved") == json_with("Zed")
+    expect read_file("meet.json") == two_team_meet().to_json()
+    expect program.exit_code() == 1 and last_words(program).contains(`"name": "Zed"`)
+    expect last_words(program).trim_end().ends_with("meet.json.unsaved")
+  })
+}
+
 test "a copy takes the first free name, and replaces nothing" with scenarios {
   on_machine(() => {
     names = ["", "-2", "-3", "-4"].map(ending => "meet.json.unsaved{ending}")
