@@ -267,6 +267,8 @@ test "closing the window keeps unsaved work in a copy, which the next run names"
 
 type WayOut = keys(Text) | signal(SignalKind) | end_of_input
 
+const usual_ways_out: List<WayOut> = [:keys("q"), :keys("\x03"), :signal(:hup), :signal(:term)]
+
 // This has every signal that ends a program and can be caught.
 fn ways_out() -> List<WayOut> {
   var ways: List<WayOut> = [:keys("q"), :keys("\x03"), :end_of_input]
@@ -331,6 +333,78 @@ test "saved work is copied and printed if the older file has been put back" with
     expect read_file("meet.json") == two_team_meet().to_json()
     expect program.exit_code() == 1 and last_words(program).contains(`"name": "Zed"`)
     expect last_words(program).trim_end().ends_with("meet.json.unsaved")
+  })
+}
+
+// What something else may do to the meet's file, and whether that leaves the same meet in it.
+table Meddling | keeps_meet: Bool {
+  nothing      | true
+  blank_line   | true
+  one_line     | true
+  other_time   | false
+  other_band   | false
+  cut_short    | false
+  emptied      | false
+  deleted      | false
+  denied       | false
+}
+
+// Returns what the file then holds.
+fn meddle(meddling: Meddling) -> Text? {
+  saved = read_file("meet.json") else panic("the meet is saved")
+  left: Text? = match meddling {
+    :nothing | :denied => saved
+    :blank_line => "{saved}\n"
+    :one_line => saved.replace("\n", "")
+    :other_time => saved.replace("3800", "3801")
+    :other_band => saved.replace("from_160", "from_200")
+    :cut_short => saved.first_bytes(saved.size / 2)
+    :emptied => ""
+    :deleted => none
+  }
+
+  if left is some(text) { write_file("meet.json", text) } else { remove_file("meet.json") }
+  if meddling is :denied {
+    scenarios.main_host().edit_disk(disk => disk.denied.push("meet.json"))
+  }
+
+  left
+}
+
+test "however a run ends, saved work is copied just if its file no longer has it" with scenarios {
+  on_machine(() => {
+    program = start_with_saved("Zed")
+    meddling = each(Meddling.all)
+    left = meddle(meddling)
+    end_run(program, each(usual_ways_out))
+    expect read_file("meet.json") == left
+    expect read_file("meet.json.unsaved")
+      == if meddling.keeps_meet { none } else { some(json_with("Zed")) }
+    expect last_words(program).contains(`"name": "Zed"`) != meddling.keeps_meet
+  })
+}
+
+test "a run that saved and then undid its change still copies a meet that's gone" with scenarios {
+  on_machine(() => {
+    program = start_with_saved("Zed")
+    press(program, "u", "9 of 9 coming")
+    wait(1s)
+    remove_file("meet.json")
+    end_run(program, each(ways_out()))
+    expect read_file("meet.json.unsaved") == two_team_meet().to_json()
+    expect read_file("meet.json") is none
+  })
+}
+
+test "a run that changed nothing leaves no copy, whatever became of its file" with scenarios {
+  on_machine(() => {
+    write_file("meet.json", two_team_meet().to_json())
+    program = start_form()
+    press(program, "", "9 of 9 coming")
+    left = meddle(each(Meddling.all))
+    end_run(program, :keys("\r\rq"))
+    expect program.exit_code() == 0 and read_file("meet.json") == left
+    expect read_file("meet.json.unsaved") is none
   })
 }
 
