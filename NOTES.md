@@ -111,9 +111,11 @@
   screen then says that the form isn't saved, and it's printed on the way out.
 - If a run ends with work that can't be saved, by `q`, Ctrl-C, a closed window or any signal that can
   be caught, it's copied to the first free name of meet.json.unsaved, meet.json.unsaved-2 and so on.
-  The last line that's printed names the copy, or says why it couldn't be made. A run whose work was
-  saved leaves no copy, even if the file has been moved since. Stet can't catch SIGKILL, or a crash's
-  signal such as SIGABRT.
+  The last line that's printed names the copy, or says why it couldn't be made. Stet can't catch
+  SIGKILL, or a crash's signal such as SIGABRT.
+- A run that has saved anything reads the file again as it ends. If it's missing, can't be read or
+  holds a different meet, the work counts as unsaved, and the file is left as it was found. The same
+  meet in another layout counts as saved. A run that changed nothing leaves no copy.
 - After a closed window or a signal, the program finishes the key that it's on, drops those that are
   waiting, and saves. It takes as long as that needs, and only SIGKILL stops it sooner.
 - While meet.json.unsaved exists, a run on meet.json says so on its first screen, even for a new

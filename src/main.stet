@@ -100,16 +100,15 @@ fn exit_by(received: SignalKind?) {
 
 // Returns whether the meet is in its file. If it can't be, it's copied and printed.
 fn save_at_end(path: Path, edit state: State) -> Bool {
-  // A copy is tried exactly when the save fails, and it's of the meet that was on the screen.
-  claim after MeetFile.save failed _ { rescue.save called }
+  // A copy is tried exactly when the work isn't in the file, and it's of the latest meet.
+  claim after MeetFile.finish failed _ { rescue.save called }
   claim before rescue.save(_, copied) {
-    MeetFile.save failed _ and old state.stage is :running(shown) and copied == shown.plan.meet
+    MeetFile.finish failed _ and old state.stage is :running(shown) and copied == shown.plan.meet
   }
 
   :running(app) = state.stage else return true
   meet = app.plan.meet
-  if state.file.holds(meet) { return true }
-  state.file.save(path, meet) catch e {
+  state.file.finish(path, meet) catch e {
     // The copy comes first, since there may be no window left to print in.
     about_copy = make_copy(path, meet)
     Console.print(meet.to_json())
