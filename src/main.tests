@@ -619,3 +619,16 @@ test "a copy is the same after a restart, and is still an event of its own" with
     expect saved.events[0] == club.events[0] and saved.events[2..] == club.events[1..]
   })
 }
+
+test "Esc cancels a form even if Tab arrives with it" with scenarios {
+  on_machine(() => {
+    var club = examples.three_event_meet()
+    write_file("meet.json", club.to_json())
+    program = start_form()
+    press(program, "\r", "Esc cancel")
+    program.type_text("\x1b\taEvent 4\r")
+    end_run(program, :keys("q"))
+    club.add_event("Event 4", :open, :freestyle)
+    expect read_file("meet.json") == club.to_json()
+  })
+}
