@@ -1,6 +1,9 @@
 # Notes
 
 ## Open questions
+- Is rxvt ever used? It sends Shift and an arrow as Esc `[a` to Esc `[d`, which are also keys that
+  cancel a form, move an event up and go on. They're taken as those keys, so that Esc isn't lost. In
+  rxvt, Shift-← would then delete a row, until `u` brought it back.
 - What should a copy do if someone who's fixed in the original is already fixed in as many events as
   their limit? It can't keep their place without breaking rule 12, so it's refused, and names them.
   It could instead be made with their place open.
@@ -30,6 +33,7 @@
     original's, nor the other way round.
 18. After `q`, Ctrl-C, a closed window or a signal that can be caught, every change that I saw is in
     the meet's file or a rescue copy, so long as its folder can be written.
+19. The same keys make the same meet, however fast I press them.
 
 ## Other rules
 - The age bands are 72-119, then 120-159 and so on in steps of 40, up to 360-399. A swimmer has to
@@ -106,6 +110,10 @@
 - If a meet's file has two names that differ only in an unusual space, apostrophe or hyphen, or an
   invisible character, it opens with the odd one numbered, as in "Bea Wu (2)", or the later one if
   they're as odd as each other. They count as two until one is deleted.
+- Esc is a key of its own however soon the next one comes, so Alt and a key count as Esc and then
+  that key. The exception is what a terminal sends for keys like the arrows: Esc, then `[` or `O`,
+  any digits, and a capital or a sign such as `~` or `;`. So are Esc `O` and `a` to `d`, and Esc `[[`
+  and `A` to `E`.
 - Undo goes back as far as the start of this run.
 - The meet's file is never overwritten if it can't be read, or if something else has changed it. The
   screen then says that the form isn't saved, and it's printed on the way out.

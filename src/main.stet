@@ -11,6 +11,7 @@ import terminal
 import unix { SignalKind }
 import extra/term_ui as ui
 import ./app { App, Findings, Notice, Stage }
+import ./keyboard { Backlog, Keyboard, Typed }
 import ./meet { Meet }
 import ./meet_file { MeetFile }
 import ./rescue
@@ -81,7 +82,7 @@ fn run_until_signal(options: Options, edit state: State) -> ui.Ending {
 // terminal back. Returns the exit code.
 fn run_on_screen(options: Options, edit state: State) -> u8 {
   (ending, received) = terminal.full_screen(time_to_stop, screen => with ScreenIo = screen.io() {
-    run_until_signal(options, edit state)
+    with Typed = Backlog.new(), ScreenIo = Keyboard {} { run_until_signal(options, edit state) }
   }) catch e {
     return io.report(1, "relays: can't use the terminal: {e}")
   }

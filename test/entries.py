@@ -330,6 +330,16 @@ def check_copy(rng, meet):
         assert json.load(file)["events"] == events
 
 
+def check_escape(meet):
+    """Opens a form, cancels it and adds an event, all while the teams are being picked."""
+    write_entries(meet, keys=b" \r\x1b\taFinal\r")
+    with open("meet.json") as file:
+        saved = json.load(file)
+    before, after = meet["squad"]["swimmers"][0], saved["squad"]["swimmers"][0]
+    assert after["name"] == before["name"] and after["is_coming"] != before["is_coming"]
+    assert [event["name"] for event in saved["events"][len(meet["events"]) :]] == ["Final"]
+
+
 rng = random.Random(1)
 bands = check_small(make_meet(rng, 13, 3) for _ in range(6))
 assert len(bands) >= 30
@@ -347,5 +357,6 @@ check_large(meet)
 check_large(share_out(rng, meet))
 assert len(check_small(share_out(rng, make_meet(rng, 16, 2)) for _ in range(16))) >= 40
 check_copy(rng, make_meet(rng, swimmer_count, 8))
+check_escape(meet)
 
 assert sorted(os.listdir()) == ["entries.txt", "meet.json"]
