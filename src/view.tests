@@ -113,6 +113,38 @@ test "a file with both kinds of apostrophe opens with the curly one numbered" {
   expect screen.contains("Ivy O\u{2019}Neil (2) 15/06/1967")
 }
 
+test "a Turkish name isn't a second swimmer in capitals, or without its dots" {
+  var desk = Desk.new(three_event_meet())
+  expect desk.press("aAyşe Yılmaz\t1/1/1982\raDeniz Çelik\t1/1/1982\r").contains("12 of 12 coming")
+  name = each("Ayşe YILMAZ", "Ayşe Yilmaz", "Deniz ÇELİK")
+  expect desk.press("a{name}\t1/1/1982\r").contains("Someone has that name already.")
+  expect desk.press(escape).contains("Ayşe Yılmaz")
+}
+
+test "a Turkish name isn't a second event in capitals" {
+  var desk = Desk.new(three_event_meet())
+  expect desk.press("\taKarışık\raKARIŞIK\r").contains("Another event has that name.")
+}
+
+test "any other accent makes a different name" {
+  var desk = Desk.new(three_event_meet())
+  (first, second) = each(("Zoë Wu", "Zoe Wu"), ("Loïc", "Loic"), ("Í", "İ"), ("Żak", "Zak"))
+  expect desk.press("a{first}\t1/1/1982\ra{second}\t1/1/1982\r").contains("12 of 12 coming")
+}
+
+test "a file with a Turkish name twice opens with the later one numbered, and the same teams" {
+  var club = three_event_meet()
+  for name in ["Ayşe Yılmaz", "Twin"] {
+    club.add_swimmer(Swimmer { name, born: examples.date("1/1/1982"), times: Times { free: 2500 } })
+  }
+
+  var desk = Desk.new(Meet.from_json(club.to_json().replace("Twin", "Ayşe YILMAZ")))
+  screen = desk.words("")
+  expect screen.contains("12 of 12 coming")
+  expect screen.contains("Ayşe Yılmaz 01/01") and screen.contains("Ayşe YILMAZ (2) 01/01")
+  expect desk.times("\t").starts_with("1:51.00")
+}
+
 test "an invisible name is a blank one" {
   var desk = Desk.new(club_meet())
   expect desk.press("a\u{2060}\t15/6/1992\r").contains("Type a name.")
