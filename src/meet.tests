@@ -53,6 +53,21 @@ test "any two apostrophes are the same in a name, and so are any two hyphens" {
   }
 }
 
+test "a name is the same in capitals or in small letters, in any alphabet" {
+  for code in 0..0x20000 {
+    char = Char.of(u32(code)) else continue
+    name = "a{char}b"
+    if unicode.is_upper(char) { expect_same_name(name, unicode.lower(name)) }
+    if unicode.is_lower(char) { expect_same_name(name, unicode.upper(name)) }
+  }
+}
+
+test "I is one letter with or without its dot, however that's typed" {
+  letters = ["I", "i", "İ", "ı", "I\u{307}", "i\u{307}"]
+  accent = each("", "\u{302}")
+  expect_same_name("Al{each(letters)}{accent}", "Al{each(letters)}{accent}")
+}
+
 // No earlier version counted two of these as the same. U+0149 is an apostrophe and an n in one.
 const once_distinct: List<Name> = [
   "O'Neil",
@@ -65,6 +80,10 @@ const once_distinct: List<Name> = [
   "O\u{2014}Neil",
   "'n",
   "\u{149}",
+  "O'Neıl",
+  "O'NEİL",
+  "O\u{2019}Neıl",
+  "O'NEİL (2)",
 ]
 
 test "a file opens whatever lookalikes it has, and only the repeats are numbered" (seed: u32) {
@@ -93,6 +112,11 @@ test "of two names with a curly apostrophe, the one with a hidden character is s
   saved =
     club_meet().to_json().replace("Ann", "O\u{2019}Neil\u{2060}").replace("Bob", "O\u{2019}Neil")
   expect Meet.from_json(saved).to_json() == saved.replace("\u{2060}", "\u{2060} (2)")
+}
+
+test "a file that repeats one spelling of a Turkish name is refused" {
+  saved = club_meet().to_json().replace("Ann", "Işık").replace("Bob", "IŞIK")
+  expect Meet.from_json(saved.replace("Cat", each("Işık", "IŞIK"))) fails NameTaken { .. }
 }
 
 test "a meet reads back as it was saved" {
