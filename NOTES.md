@@ -107,9 +107,11 @@
   invisible characters. U+2018, U+2019 and U+02BC count as the plain apostrophe, and U+2010 to U+2014
   as the plain hyphen, though they show as typed. When a name is typed or pasted, any kind of space
   becomes a plain one, and zero-width spaces and direction marks are dropped.
-- If a meet's file has two names that differ only in an unusual space, apostrophe or hyphen, or an
-  invisible character, it opens with the odd one numbered, as in "Bea Wu (2)", or the later one if
-  they're as odd as each other. They count as two until one is deleted.
+- I, i, İ and ı are one letter in the order of names too.
+- If a meet's file has two names that differ only in an unusual space, apostrophe or hyphen, an
+  invisible character or the dot of an I, it opens with the odd one numbered, as in "Bea Wu (2)", or
+  the later one if they're as odd as each other. No I is odder than another. They count as two until
+  one is deleted.
 - Esc is a key of its own however soon the next one comes, so Alt and a key count as Esc and then
   that key. The exception is what a terminal sends for keys like the arrows: Esc, then `[` or `O`,
   any digits, and a capital or a sign such as `~` or `;`. So are Esc `O` and `a` to `d`, and Esc `[[`

@@ -25,9 +25,14 @@ fn tidied(text: Str, is_dropped: fn(Char) -> Bool) -> Text {
   unicode.words(unicode.split_where(text, is_dropped).join("")).join(" ")
 }
 
-// Names that differ only in case, spacing, invisible characters or their kind of apostrophe or
-// hyphen have the same key.
+// Names that differ only in case, spacing, invisible characters, the dot of an I or their kind of
+// apostrophe or hyphen have the same key.
 pub fn key(name: Str) -> Text {
+  // Turkish pairs I with ı, and İ with i. Folding the case leaves İ as an i and a separate dot.
+  unicode.nfc(key_with_dots(name).replace("ı", "i").replace("i\u{307}", "i"))
+}
+
+fn key_with_dots(name: Str) -> Text {
   var plain = ""
   for char in unicode.name_key(tidied(name, unicode.is_default_ignorable)).chars {
     plain.push_char(plain_mark(char))
@@ -44,17 +49,18 @@ table plain_mark(char: Char) -> Char {
 
 // Earlier versions told more spellings apart, so a meet's file may have two names that are now the
 // same. This numbers the odder one, as in "Bea Wu (2)", so that the file opens and the coach can
-// tell them apart. A plain name that's repeated is left as it is.
+// tell them apart. A plain name that's repeated, dots and all, is left as it is.
 pub fn number_lookalikes(saved: [Name]) -> List<Name> {
   claim result.size == saved.size
 
   var taken = Set.of(saved.map(name => key(name))), seen = Set<Text>()
-  var numbered = copy saved
+  var seen_with_dots = Set<Text>(), numbered = copy saved
   for spelling in Spelling.all {
     for at, name in saved {
       if spelling_of(name) != spelling { continue }
       is_first = seen.add(key(name))
-      if is_first or spelling is :plain { continue }
+      is_repeat = not seen_with_dots.add(key_with_dots(name))
+      if is_first or (is_repeat and spelling is :plain) { continue }
 
       var number = 1
       while not taken.add(key(numbered[at])) {
