@@ -3,6 +3,7 @@ import time { Date }
 import ./examples { club_meet }
 import ./meet { Meet }
 import ./names { Name }
+import ./squad { Swimmer }
 
 with Fs, Disk, FileInfo, FileControl = FakeDisk.new()
 
@@ -55,6 +56,46 @@ test "the sheet has each team and its substitutes, and then those that couldn't 
     Hal (0): no swim
 
     """
+}
+
+const no_substitute = "No substitute keeps the band."
+const only_at_limit = "Only swimmers who are at their limit keep the band."
+
+// Ann to Hil, with a limit of 2.
+fn eight_swimmer_meet() -> Meet {
+  var club = examples.limited_meet(2)
+  for _ in 0..2 { club.remove_swimmer(8) }
+  club
+}
+
+// The line below Event 3's team, which has to be Eve, Fay, Gay and Hil.
+fn line_below_last_team(club: Meet) -> Text {
+  lines = text(Plan.new(club)).cut_text("\n\nSWIMS").0.lines().map(line => copy line.trim())
+  expect lines[lines.size - 6] == "Team 1, band 160-199, total age 180, entry time 2:22.00"
+  lines[lines.size - 1]
+}
+
+test "the sheet says if only their limits keep swimmers from being substitutes" {
+  var club = eight_swimmer_meet()
+  expect line_below_last_team(club) == only_at_limit
+  expect text(Plan.new(club)).count(": Eve; Fay; Gay\n") == 8
+
+  club.set_sitting_out(2, [0, 1, 2, 3])
+  expect line_below_last_team(club) == no_substitute
+}
+
+fn Meet.set_birth(edit self, swimmer: Size, born: Str) {
+  @replace_swimmer(swimmer, Swimmer { ..@squad.swimmers[swimmer], born: examples.date(born) })
+}
+
+test "the limits aren't blamed unless someone who's at theirs would keep the band" {
+  var club = eight_swimmer_meet()
+  for swimmer in 0..4 { club.set_birth(swimmer, "1/1/1962") }
+  for event in 0..2 { club.set_band(event, 0, :from_240) }
+  expect line_below_last_team(club) == no_substitute
+
+  club.set_birth(0, "1/1/1963")
+  expect line_below_last_team(club) == only_at_limit
 }
 
 // Whether writing the entries replaces a file with these contents. If not, it has to be untouched.
