@@ -88,9 +88,25 @@ pub spec fn is_spoken_for(event: Event, entry: Int, teams: [Team?], swimmer: Siz
     }
 }
 
-// The swimmer isn't in the event yet, has a relay to spare, and makes a legal team with the entry's
-// other three.
 pub spec fn is_substitute(plan: Plan, at: Size, entry: Size, leg: Leg, swimmer: Size) -> Bool {
+  fits_place(plan, at, entry, leg, swimmer)
+    and has_relay_to_spare(plan.meet, plan.teams, at, swimmer)
+}
+
+pub spec fn has_substitute(plan: Plan, at: Size, entry: Size) -> Bool {
+  any leg in 0..4 {
+    any swimmer in 0..plan.meet.squad.swimmers.size { is_substitute(plan, at, entry, leg, swimmer) }
+  }
+}
+
+pub spec fn anyone_fits(plan: Plan, at: Size, entry: Size) -> Bool {
+  any leg in 0..4 {
+    any swimmer in 0..plan.meet.squad.swimmers.size { fits_place(plan, at, entry, leg, swimmer) }
+  }
+}
+
+// The swimmer isn't in the event yet, and makes a legal team with the entry's other three.
+pub spec fn fits_place(plan: Plan, at: Size, entry: Size, leg: Leg, swimmer: Size) -> Bool {
   if at >= plan.teams.size { return false }
   (squad, event, teams) = (plan.meet.squad, plan.meet.events[at], plan.teams[at])
   if entry >= teams.size or entry >= event.entries.size { return false }
@@ -100,7 +116,6 @@ pub spec fn is_substitute(plan: Plan, at: Size, entry: Size, leg: Leg, swimmer: 
   fourth = member(event.entries[entry], teams[entry], 3, leg, swimmer) else return false
   is_legal(squad, event, event.entries[entry].band, [first, second, third, fourth])
     and not is_spoken_for(event, entry, teams, swimmer)
-    and has_relay_to_spare(plan.meet, plan.teams, at, swimmer)
 }
 
 // Who swims a leg once the substitute has stepped in.

@@ -4,6 +4,7 @@ import unicode
 import ./dates
 import ./plan { Plan }
 import ./relay { stroke_of }
+import ./rules
 import ./search { Team }
 import ./selection
 import ./substitutes
@@ -118,6 +119,10 @@ fn team_text(plan: Plan, at: Size, entry: Size, team: Team) -> Text {
 }
 
 fn substitutes_text(plan: Plan, at: Size, entry: Size, team: Team) -> Text {
+  claim (result == "    No substitute keeps the band.\n") == not rules.anyone_fits(plan, at, entry)
+  claim (result == "    Only swimmers who are at their limit keep the band.\n")
+    == (rules.anyone_fits(plan, at, entry) and not rules.has_substitute(plan, at, entry))
+
   swimmers = plan.meet.squad.swimmers
   var lines = ""
   for leg in relay.legs {

@@ -226,14 +226,15 @@ def check_teams(swimmers, event, teams, barred, tries_every_team):
             assert total_time == min(filter(None, times), default=None), (event, team)
 
 
-def substitute_lines(swimmers, event, entry, team, spare):
-    lines = []
+def substitute_lines(swimmers, event, entry, team, unused, barred):
+    lines, anyone_fits = [], False
     for leg, replaced in enumerate(team):
-        times = {other: legal_time(swimmers, event, entry, team[:leg] + [other] + team[leg + 1 :]) for other in spare}
-        if fastest := sorted(filter(times.get, spare), key=times.get)[:3]:
+        times = {other: legal_time(swimmers, event, entry, team[:leg] + [other] + team[leg + 1 :]) for other in unused}
+        anyone_fits |= any(times.values())
+        if fastest := sorted(filter(times.get, sorted(unused - barred)), key=times.get)[:3]:
             lines.append(f"for S{replaced}: " + "; ".join(f"S{other}" for other in fastest))
     if not lines:
-        return ["No substitute keeps the band."]
+        return ["Only swimmers who are at their limit keep the band." if anyone_fits else "No substitute keeps the band."]
     return ["Any one substitute keeps the band. Each may swim only once in the event."] + lines
 
 
@@ -282,13 +283,13 @@ def check(meet, sheet, tries_every_team):
         teams = [printed_teams.get((at, entry)) for entry in range(len(event["entries"]))]
         above = {place: team for place, team in printed_teams.items() if place[0] < at}
         check_teams(swimmers, event, teams, at_limit(meet, above, at), tries_every_team)
-        spare = sorted(left_by(swimmers, event, teams) - at_limit(meet, printed_teams, at))
+        unused, barred = left_by(swimmers, event, teams), at_limit(meet, printed_teams, at)
         if any(teams):
             expected.append(f"E{at}: {TITLES[event['category']]} {event['relay']} relay")
         for number, (entry, team) in enumerate(zip(event["entries"], teams), 1):
             if team:
                 expected += team_lines(swimmers, event, number, entry, team)
-                expected += substitute_lines(swimmers, event, entry, team, spare)
+                expected += substitute_lines(swimmers, event, entry, team, unused, barred)
                 bands.append(entry["band"])
             else:
                 free = left_by(swimmers, event, teams[:number])
