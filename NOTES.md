@@ -95,6 +95,9 @@
 - Each substitute keeps the band if they're the only change. One may be offered to several teams.
   The sheet lists the three fastest for each place, with a tie going to whoever was added first. A
   place's own list has them all.
+- If a team has no substitute, but someone would be one for any of its places but for their limit,
+  the sheet says "Only swimmers who are at their limit keep the band." They aren't listed, and `s`
+  doesn't accept them.
 - Swapping in a substitute frees the swimmer who had the place, so another of the event's teams may
   change, unless it's fixed.
 - When swapping in a substitute, fixing or opening places, or changing a band alters who swims any leg

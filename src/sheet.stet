@@ -123,6 +123,11 @@ fn substitutes_text(plan: Plan, at: Size, entry: Size, team: Team) -> Text {
   claim (result == "    Only swimmers who are at their limit keep the band.\n")
     == (rules.anyone_fits(plan, at, entry) and not rules.has_substitute(plan, at, entry))
 
+  if not substitutes.anyone_fits(plan, at, entry) { return "    No substitute keeps the band.\n" }
+  if not substitutes.has_any(plan, at, entry) {
+    return "    Only swimmers who are at their limit keep the band.\n"
+  }
+
   swimmers = plan.meet.squad.swimmers
   var lines = ""
   for leg in relay.legs {
@@ -134,6 +139,5 @@ fn substitutes_text(plan: Plan, at: Size, entry: Size, team: Team) -> Text {
     }
   }
 
-  if lines.is_empty() { return "    No substitute keeps the band.\n" }
   "    Any one substitute keeps the band. Each may swim only once in the event.\n{lines}"
 }

@@ -44,11 +44,42 @@ pub fn find(plan: Plan, at: Size, entry: Size, leg: Leg) -> List<Size> {
 pub fn is_substitute(plan: Plan, at: Size, entry: Size, leg: Leg, swimmer: Size) -> Bool {
   claim result == rules.is_substitute(plan, at, entry, leg, swimmer)
 
+  fits_place(plan, at, entry, leg, swimmer)
+    and limits.has_relay_to_spare(plan.meet, plan.teams, at, swimmer)
+}
+
+pub fn has_any(plan: Plan, at: Size, entry: Size) -> Bool {
+  claim result == rules.has_substitute(plan, at, entry)
+
+  for leg in 0..4 {
+    for swimmer in 0..plan.meet.squad.swimmers.size {
+      if is_substitute(plan, at, entry, leg, swimmer) { return true }
+    }
+  }
+
+  false
+}
+
+// Whether someone would be a substitute for one of the entry's places, leaving their limit aside.
+pub fn anyone_fits(plan: Plan, at: Size, entry: Size) -> Bool {
+  claim result == rules.anyone_fits(plan, at, entry)
+
+  for leg in 0..4 {
+    for swimmer in 0..plan.meet.squad.swimmers.size {
+      if fits_place(plan, at, entry, leg, swimmer) { return true }
+    }
+  }
+
+  false
+}
+
+fn fits_place(plan: Plan, at: Size, entry: Size, leg: Leg, swimmer: Size) -> Bool {
+  claim result == rules.fits_place(plan, at, entry, leg, swimmer)
+
   event = plan.meet.events[at]
   team = swapped(plan.places(at, entry), leg, swimmer) else return false
   is_legal(plan.meet.squad, event, event.entries[entry].band, team)
     and selection.is_free(event, entry, plan.teams[at], swimmer)
-    and limits.has_relay_to_spare(plan.meet, plan.teams, at, swimmer)
 }
 
 // The team with this swimmer in the leg, unless another of its places is empty.
