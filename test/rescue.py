@@ -114,6 +114,21 @@ def check_busy_run(contents, keys, ending, times=1):
     copy.unlink()
 
 
+def check_file_taken_away(put_in_its_place):
+    """Saves Zed, takes the file away, and closes the window."""
+    meet, copy = Path("meet.json").absolute(), Path("meet.json.unsaved")
+    program, keyboard = start(meet, EMPTY_MEET)
+    os.write(keyboard, b"aZed\t1/1/1982\r")
+    while not swimmers_in(meet):
+        watch(keyboard, 0.1)
+    meet.unlink()
+    put_in_its_place(meet)
+    end(program, keyboard, "close")
+    assert [swimmer["name"] for swimmer in swimmers_in(copy)] == ["Zed"] and not meet.is_file()
+    meet.unlink(missing_ok=True)
+    copy.unlink()
+
+
 signal.alarm(300)  # If the program hangs, this ends the script, which closes its terminal.
 os.mkdir("desk")
 os.mkdir("meets")
@@ -129,6 +144,9 @@ for number, (ending, copy) in enumerate(zip(endings, copies)):
     assert [swimmer["name"] for swimmer in swimmers_in(meet.with_name(copy))] == [f"S{number}"]
 
 assert sorted(os.listdir("meets")) == copies
+
+check_file_taken_away(lambda meet: None)
+check_file_taken_away(os.mkfifo)
 
 for ending in ["close", signal.SIGTERM]:
     check_busy_run(large_meet(), b"\x1b[A " * 8, ending)
