@@ -4,9 +4,6 @@
 - Is rxvt ever used? It sends Shift and an arrow as Esc `[a` to Esc `[d`, which are also keys that
   cancel a form, move an event up and go on. They're taken as those keys, so that Esc isn't lost. In
   rxvt, Shift-← would then delete a row, until `u` brought it back.
-- What should a copy do if someone who's fixed in the original is already fixed in as many events as
-  their limit? It can't keep their place without breaking rule 12, so it's refused, and names them.
-  It could instead be made with their place open.
 
 ## Rules that must always hold
 1. A team's ages, in whole years on the meet's stated date, add up to a total in its entered band.

@@ -25,6 +25,8 @@ I saw each of these, and left it as it is, since the spec allows it. The owner h
 I read the code and its claims, and drove the built program on a terminal. I made 60 runs of 120 random actions and resizes, with limits, sitting out, copies and tied times. Each run's sheet was the same after a restart, and each meet passed test/entries.py's check against every team. I also tried pasted text, typing ahead, linked, empty and cut-short files, two runs at once, signals, Ctrl-Z and then a closed window, and ending a run while it was busy, with up to 600 swimmers. I saw no panic and no wrong choice of team.
 
 ### Bugs
+It has since been fixed.
+
 1. **Unsaved work is lost, with no rescue copy, if the window is closed while the program is catching up with keys.**
    - *Input.* Open a meet of 200 swimmers who each have all four times, and 12 open or mixed events of 8 teams, in bands from 120 to 319. Add a blank line to meet.json from outside. Add a swimmer, Zed, and wait until the screen counts him and says "Not saved". Press ↑ and Space eight times, five times a second, as when ticking off who's away. The screen freezes. Close the window 1.5 s later, or send SIGTERM.
    - *Right answer.* meet.json.unsaved has the meet as it was last shown, with Zed. NOTES.md promises a copy whenever a closed window or a signal ends a run with work that can't be saved, and rule 7 says that what's typed isn't lost.
@@ -32,7 +34,7 @@ I read the code and its claims, and drove the built program on a terminal. I mad
    - With 60 swimmers and 60 entries, holding Space for 3 to 5 s did the same in three runs of six. The copy was made whenever the program was idle, and Zed was kept when the meet's file could be saved.
 
 ### For the owner to decide
-I saw each of these, and the spec allows it. The first three use the ticket's meet: Ann to Jan, all aged 45, with free times of 30.00 to 39.00, and three freestyle events.
+I saw each of these, and the spec allows it. The first three use the ticket's meet: Ann to Jan, all aged 45, with free times of 30.00 to 39.00, and three freestyle events. The second has since been changed, and the owner has let the rest stand.
 - **Two substitutions from the sheet can take someone over their limit.** With a limit of 2, Eve swims Event 3, and is the first substitute in both Event 1 and Event 2. Using her in both makes three swims. The sheet warns only that "Each may swim only once in the event". It could mention the limit too.
 - **The sheet says "No substitute keeps the band" when it's the limit that rules them out.** Delete Ivy and Jan, and set a limit of 2. Event 3 then has that line, though Ann, Bea, Cat and Dee would each keep the band. On the day, a coach might scratch a team that one extra swim would save.
 - **A colon in place of the point makes a time 60 times as long, with no warning.** Ann's 30.00, typed as `30:00`, is accepted as half an hour. She drops out of all three teams, and has no ! mark. The Squad page shows `30:00.…`, as it has no room for ten minutes or more. Refusing or marking it needs an upper limit from you.
@@ -40,9 +42,11 @@ I saw each of these, and the spec allows it. The first three use the ticket's me
 - **There's no rescue copy if the meet's folder is missing.** `relays no/meet.json entries.txt` starts a new meet and says "Not saved". `q` prints the meet, but a closed window loses it. The program could refuse to start, or put the copy somewhere else.
 
 ## 8 January 2027: third review, of what the second left out
-I drove the built program on a terminal, and compared it with a separate model of what each key should do. In 48 runs of 150 random actions, with clicks and undo, they agreed on the saved meet, the refusals, and the teams and events that each message named. Twenty meets that two earlier versions saved, with tied times and lookalike names, opened with the same teams and substitutes. I also tried names in other languages, a name of 100,000 characters, pasted spreadsheet rows, odd file names, one file as both meet and sheet, sheets with changed line endings or a byte-order mark, years from 0000 to 9999, 80 kills at about the moment of a save, getting work back from rescue copies, and keys that are pressed while the screen is frozen. I saw no panic. The second review's bug is still open.
+I drove the built program on a terminal, and compared it with a separate model of what each key should do. In 48 runs of 150 random actions, with clicks and undo, they agreed on the saved meet, the refusals, and the teams and events that each message named. Twenty meets that two earlier versions saved, with tied times and lookalike names, opened with the same teams and substitutes. I also tried names in other languages, a name of 100,000 characters, pasted spreadsheet rows, odd file names, one file as both meet and sheet, sheets with changed line endings or a byte-order mark, years from 0000 to 9999, 80 kills at about the moment of a save, getting work back from rescue copies, and keys that are pressed while the screen is frozen. I saw no panic. The second review's bug was still open.
 
 ### Bugs
+Both have since been fixed.
+
 1. **A Turkish name can be listed again in capitals, and that person then swims twice in an event.**
    - *Input.* In the ticket's meet, add `Ayşe Yılmaz`, born 1/1/1982, with a free time of 25. Add her again as `Ayşe YILMAZ`, and press `w`.
    - *Right answer.* The second is refused, as `EVA WEISS` is after `Eva Weiß`. NOTES.md says that no two swimmers have the same name, "whatever the case".
@@ -53,7 +57,7 @@ I drove the built program on a terminal, and compared it with a separate model o
    - *What it did.* In five runs of five, it added no event, renamed the swimmer `S000aEvent 13`, and saved that with no message. `u` brings the name back, if the coach notices before quitting. It happened in one run of five with 100 swimmers and 72 entries, and in none with 60 and 60.
 
 ### For the owner to decide
-I saw each of these, and the spec allows it. NOTES.md names the first two.
+I saw each of these, and the spec allows it. The first has since been changed, and the owner has let the rest stand.
 - **Saved work is lost without warning if the meet's file is replaced after the last change.** Add Zed, let it save, and put the older meet.json back from outside, as a syncing folder might. "Not saved" never shows, and `q` prints nothing and makes no copy, so Zed is in no file. If the file is deleted instead, the whole meet is gone. The program could look at the file again on the way out.
 - **The reminder names the oldest rescue copy, and not the newest.** One run left Yan in meet.json.unsaved, and the next left Zed in meet.json.unsaved-2, each with its window closed. The third named only the first copy. Once I'd renamed that to meet.json, there was no reminder at all, so nothing had ever said where Zed was. It could name every copy.
 - **Keys that the screen hasn't caught up with can be lost when the window is closed, even if the meet can be saved.** In bug 2's meet, tick off eight swimmers, add Zed, and press `w` and `q`, at five keys or ticks a second. Close the window 1.5 s later, or send SIGTERM. In five runs of five there was no Zed and no sheet, and up to seven of the ticks were lost. All that the screen had shown was saved. With the window left open, it finished everything in 13 s.
