@@ -101,7 +101,9 @@ fn exit_by(received: SignalKind?) {
 
 // Returns whether the meet is in its file. If it can't be, it's copied and printed.
 fn save_at_end(path: Path, edit state: State) -> Bool {
-  // A copy is tried exactly when the work isn't in the file, and it's of the latest meet.
+  // A copy is tried exactly when the last save or look at the file fails, and it's of the latest
+  // meet.
+  claim after MeetFile.save failed _ { rescue.save called }
   claim after MeetFile.finish failed _ { rescue.save called }
   claim before rescue.save(_, copied) {
     MeetFile.finish failed _ and old state.stage is :running(shown) and copied == shown.plan.meet
