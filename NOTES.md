@@ -24,19 +24,20 @@
 
 ### Swimmers
 - A swimmer has to be 18, and to have a time for the stroke, even in a fixed place. One whose Sex is
-  blank can swim only in open events.
+  blank can swim only in open events, though an empty entry's reason says so only if they're fixed.
 - Someone born on 29 February is a year older on 1 March in other years.
 - The swimmer's form refuses a time under 10.00, a birth after the meet's date, and an age over 110.
   Such a figure that's already saved, or that a new date produces, stays and counts, though it has to
   be mended before that swimmer's form is accepted again. `w` still writes, and names each swimmer in
   a team whose age, or time for their leg, is one. It doesn't name substitutes.
+- A slow time is neither refused nor marked, so `30:00` is taken as half an hour.
 
 ### Names
 - Spacing and invisible characters don't make a different name. U+2018, U+2019 and U+02BC count as
   the plain apostrophe, and U+2010 to U+2014 as the plain hyphen, though they show as typed. Names are
   sorted as they're compared, so I, i, İ and ı are one letter there too.
 - When a name is typed or pasted, any kind of space becomes a plain one, and zero-width spaces and
-  direction marks are dropped.
+  direction marks are dropped. A date or a time with any of those in it is refused.
 - A meet's file that repeats a name is refused, unless the two differ in the dot of an I, or one has
   an unusual apostrophe, hyphen or space or an invisible character. It then opens with the odder one
   numbered, as in "Bea Wu (2)", or the later one if they're as odd as each other. No I is odder than
@@ -84,7 +85,7 @@
 
 ### The screen and the keys
 - The Squad page counts those who are coming and have no swim. It fits 80 columns, with 16 to 23 for
-  a name, depending on which strokes have a time of a minute or more.
+  a name, depending on which strokes have a time of a minute or more. What doesn't fit is cut short.
 - Esc is a key of its own however soon the next one comes, unless together they spell what a terminal
   sends for a key like an arrow. That is Esc, then `[` or `O`, any digits, and a capital or a sign
   such as `~` or `;`. So are Esc `O` and `a` to `d`, and Esc `[[` and `A` to `E`.
@@ -99,12 +100,13 @@
   isn't watched during the run. A failed `w` clears it until one succeeds.
 
 ### Saving and rescue copies
-- The meet's file is never overwritten if it can't be read, or if something else has changed it. The
-  screen then says "Not saved".
+- The meet's file is never overwritten if it can't be read, or if something else has changed it, and
+  its folder isn't made if it's missing. The screen then says "Not saved".
 - A run ends with a rescue copy, under the first free name, if it can't save, or if it has saved and
   the file is now missing, can't be read or holds a different meet. The same meet in another layout
   counts as saved, and a run that changed nothing leaves no copy. The meet is also printed, and the
-  last line names the copy, or says why it couldn't be made.
+  last line names the copy, or says why it couldn't be made. A copy has a new file's usual
+  permissions, even if the meet's file is private.
 - After a closed window or a signal, the program finishes the key that it's on, drops those that are
   waiting, and takes as long as it needs to save. Only SIGKILL, or a crash's signal such as SIGABRT,
   stops it sooner.
