@@ -1,4 +1,6 @@
-// All that the coach has entered for one meet.
+// All that the coach has entered for one meet, and each change that can be made to it.
+part meet_json, meet_proof, meet_refusals
+
 import json { Json }
 import time { Date }
 import ./names { Name }
@@ -37,130 +39,8 @@ pub type Meet {
     }
   }
 
-// Every entry is still there, with the same places fixed and the same ones open.
-pub spec fn keeps_fixed_places(before: Meet, after: Meet) -> Bool {
-  every event in 0..before.events.size {
-    every entry in 0..before.events[event].entries.size {
-      event < after.events.size
-        and entry < after.events[event].entries.size
-        and after.events[event].entries[entry].fixed == before.events[event].entries[entry].fixed
-    }
-  }
-}
-
-// Nothing differs but this event's entries.
-pub spec fn is_same_outside(before: Meet, after: Meet, event: Size) -> Bool {
-  after.name == before.name
-    and after.squad == before.squad
-    and event < before.events.size
-    and event < after.events.size
-    and after.events == before.events.with_item_at(event, Event {
-      ..before.events[event],
-      entries: after.events[event].entries,
-    })
-}
-
-// Every other event is as it was.
-pub spec fn keeps_other_events(before: Meet, after: Meet, changed: Size) -> Bool {
-  after.events.size == before.events.size
-    and every at, event in before.events { at == changed or after.events[at] == event }
-}
-
-// The meet's date and its limit are the same.
-spec fn has_same_terms(before: Squad, after: Squad) -> Bool {
-  after.age_date == before.age_date and after.max_relays == before.max_relays
-}
-
-// The person who is fixed in a place, whatever their position in the squad.
-pub spec fn fixed_swimmer(meet: Meet, event: Int, entry: Int, leg: Leg) -> Swimmer? {
-  if not (0 <= event < meet.events.size and 0 <= entry < meet.events[event].entries.size) {
-    return none
-  }
-
-  meet.squad.swimmers.get(try meet.events[event].entries[entry].fixed[leg])
-}
-
-// Whoever is fixed in a place is in the squad, and nobody is fixed twice in one event.
-spec fn are_places_valid(squad: Squad, events: [Event]) -> Bool {
-  every event in events {
-    is_fixed_once(event.entries) and every entry in event.entries {
-      every leg in 0..4 {
-        if entry.fixed[leg] is some(swimmer) { swimmer < squad.swimmers.size }
-      }
-    }
-  }
-}
-
-// Whoever is marked as sitting out is in the squad.
-spec fn are_marks_valid(squad: Squad, events: [Event]) -> Bool {
-  every event in events {
-    every swimmer in event.sitting_out { swimmer < squad.swimmers.size }
-  }
-}
-
-spec fn is_fixed_once(entries: [Entry]) -> Bool {
-  every first in 0..entries.size {
-    every second in 0..entries.size {
-      every leg in 0..4 {
-        every other_leg in 0..4 {
-          entries[first].fixed[leg] is none
-            or entries[first].fixed[leg] != entries[second].fixed[other_leg]
-            or (first == second and leg == other_leg)
-        }
-      }
-    }
-  }
-}
-
-// A meet as its file holds it. Its names are left to `check_names`, which says which one is
-// repeated, and is much faster than testing `Meet`'s claims on every pair.
-type SavedMeet { name: Name, squad: Squad, events: List<Event> = [] }
-  claim are_places_valid(@squad, @events)
-  claim are_marks_valid(@squad, @events)
-
-SavedMeet is Json { is_saved = true }
-
-// If a swimmer or an event were listed twice, someone could be picked twice for one event.
-pub data NameTaken { name: Text }
-
-NameTaken is Shown {
-  fn text(self) -> LogLine { "the name {@name} is used twice" }
-}
-
-// It's for the coach to say which of their fixed places this swimmer gives up.
-pub data OverLimit { name: Text, limit: MaxRelays }
-
-OverLimit is Shown {
-  fn text(self) -> LogLine {
-    "{@name} is fixed in more events than their limit of {@limit}"
-  }
-}
-
 pub fn Meet.new(name: Name, age_date: Date, max_relays: MaxRelays? = none) -> Meet {
   Meet { name, squad: Squad { age_date, max_relays } }
-}
-
-pub fn Meet.from_json(contents: [u8]) -> Meet {
-  saved = json.decode_saved<SavedMeet>(contents)
-  swimmer_names = names.number_lookalikes(saved.squad.swimmers.map(swimmer => swimmer.name))
-  event_names = names.number_lookalikes(saved.events.map(event => event.name))
-  check_names(swimmer_names)
-  check_names(event_names)
-
-  swimmers = List.filled_by(swimmer_names.size, at => Swimmer {
-    ..saved.squad.swimmers[at],
-    name: swimmer_names[at],
-  })
-
-  events =
-    List.filled_by(event_names.size, at => Event { ..saved.events[at], name: event_names[at] })
-  squad = Squad { ..saved.squad, swimmers }
-  check_limits(squad, events)
-  Meet { name: saved.name, squad, events }
-}
-
-pub fn Meet.to_json(self) -> Text {
-  json.pretty(json.encode(SavedMeet { name: @name, squad: @squad, events: @events })) + "\n"
 }
 
 pub fn Meet.set_details(edit self, name: Name, age_date: Date, max_relays: MaxRelays?) {
@@ -176,6 +56,8 @@ pub fn Meet.set_details(edit self, name: Name, age_date: Date, max_relays: MaxRe
   check_limits(squad, @events)
   (@name, @squad) = (name, squad)
 }
+
+// ---- Swimmers
 
 pub fn Meet.add_swimmer(edit self, swimmer: Swimmer) {
   claim succeeds
@@ -244,55 +126,6 @@ pub fn Meet.remove_swimmer(edit self, swimmer: Size) {
   }
 }
 
-proof fn is_fixed_no_more(before: [Event], was: Size, after: [Event], now: Size) {
-  require after.size == before.size
-  require every at, event in after {
-    if rules.is_fixed_in(event, now) { rules.is_fixed_in(before[at], was) }
-  }
-
-  claim rules.times_fixed(after, now) <= rules.times_fixed(before, was)
-}
-
-spec fn old_position(swimmer: Size, removed: Size) -> Int {
-  if swimmer < removed { swimmer } else { swimmer + 1 }
-}
-
-// The events and their entries are the same, apart from who is fixed in them or sits them out.
-spec fn has_same_entries(before: Meet, after: Meet) -> Bool {
-  after.events.size == before.events.size and every at, event in after.events {
-    event == Event { ..before.events[at], entries: event.entries, sitting_out: event.sitting_out }
-      and event.entries.size == before.events[at].entries.size
-      and every entry in 0..event.entries.size {
-        event.entries[entry].band == before.events[at].entries[entry].band
-      }
-  }
-}
-
-pub spec fn opens_only_places_of(before: Meet, after: Meet, removed: Size) -> Bool {
-  every event in 0..before.events.size {
-    every entry in 0..before.events[event].entries.size {
-      every leg in 0..4 {
-        fixed_swimmer(after, event, entry, leg)
-          == if before.events[event].entries[entry].fixed[leg] == removed {
-            none
-          } else {
-            fixed_swimmer(before, event, entry, leg)
-          }
-      }
-    }
-  }
-}
-
-// Everyone who's left sits out the same events as before.
-spec fn keeps_others_sitting_out(before: Meet, after: Meet, removed: Size) -> Bool {
-  after.events.size == before.events.size and every at, event in after.events {
-    every swimmer in 0..after.squad.swimmers.size {
-      event.sitting_out.has(swimmer)
-        == before.events[at].sitting_out.has(old_position(swimmer, removed))
-    }
-  }
-}
-
 fn renumbered(fixed: Places, removed: Size) -> Places {
   var places = relay.all_open
   for leg in 0..4 {
@@ -306,6 +139,8 @@ fn renumbered(fixed: Places, removed: Size) -> Places {
 fn new_position(swimmer: Size, removed: Size) -> Size? {
   if swimmer < removed { swimmer } else if swimmer > removed { swimmer - 1 } else { none }
 }
+
+// ---- Events
 
 pub fn Meet.add_event(edit self, name: Name, category: Category, relay: Relay) {
   claim succeeds == names.all_differ((old @events).map(event => event.name) + [name])
@@ -333,28 +168,6 @@ pub fn Meet.copy_event(edit self, original: Size, name: Name, category: Category
   events.insert(original + 1, Event { ..@events[original], name, category, relay })
   check_limits(@squad, events)
   @events = events
-}
-
-// Nothing differs but a new event below the original, with the same entries and people sitting out.
-pub spec fn only_adds_copy(before: Meet, after: Meet, original: Size) -> Bool {
-  after.name == before.name
-    and after.squad == before.squad
-    and original + 1 < after.events.size
-    and after.events.without(original + 1) == before.events
-    and after.events[original + 1].entries == after.events[original].entries
-    and after.events[original + 1].sitting_out == after.events[original].sitting_out
-}
-
-// Someone who's fixed in the original can't be fixed in one event more.
-spec fn would_copy_pass_limit(meet: Meet, original: Size) -> Bool {
-  original < meet.events.size and any swimmer in 0..meet.squad.swimmers.size {
-    rules.is_fixed_in(meet.events[original], swimmer)
-      and not rules.is_within_limit(
-        meet.squad,
-        swimmer,
-        rules.times_fixed(meet.events, swimmer) + 1,
-      )
-  }
 }
 
 pub fn Meet.change_event(edit self, at: Size, name: Name, category: Category, relay: Relay) {
@@ -396,6 +209,8 @@ pub fn Meet.set_sitting_out(edit self, event: Size, sitting_out: List<Size>) {
   @events[event].sitting_out = sitting_out
 }
 
+// ---- An event's entries
+
 pub fn Meet.add_entry(edit self, event: Size, band: Band) {
   claim is_same_outside(old self, self, event)
   claim @events[event].entries == (old @events)[event].entries + [Entry { band, fixed: [none; 4] }]
@@ -428,8 +243,6 @@ pub fn Meet.set_band(edit self, event: Size, entry: Size, band: Band) {
   @events[event].entries[entry].band = band
 }
 
-pub data AlreadyFixed { swimmer: Size }
-
 // Sets all four of an entry's places. This refuses a swimmer who would then be fixed twice in the
 // event, or in more events than their limit, since it's for the coach to say which place they give
 // up.
@@ -454,92 +267,4 @@ pub fn Meet.set_fixed(edit self, event: Size, entry: Size, fixed: Places) {
 
   @events[event].entries[entry].fixed = fixed
   proof stays_fixed_once((old @events)[event], entry, @events[event].entries)
-}
-
-fn fixed_twice(event: Event, entry: Size, fixed: Places) -> Size? {
-  claim (result is not none) == would_fix_twice(event, entry, fixed)
-
-  for leg in 0..4 {
-    swimmer = fixed[leg] else continue
-    if fixed[..leg].has(swimmer) or event.is_fixed_outside(entry, swimmer) { return swimmer }
-  }
-
-  none
-}
-
-// The entry has just these places fixed now, and nothing else differs.
-pub spec fn only_fixes(before: Meet, after: Meet, event: Size, entry: Size, fixed: Places) -> Bool {
-  if not is_same_outside(before, after, event) { return false }
-  entries = before.events[event].entries
-  entry < entries.size
-    and after.events[event].entries
-      == entries.with_item_at(entry, Entry { ..entries[entry], fixed })
-}
-
-// Nothing differs but who is fixed in this entry.
-pub spec fn only_places_differ(before: Meet, after: Meet, event: Size, entry: Size) -> Bool {
-  opaque
-  event < after.events.size
-    and entry < after.events[event].entries.size
-    and only_fixes(before, after, event, entry, after.events[event].entries[entry].fixed)
-}
-
-// Someone is in two of these places, or is already fixed in another of the event's entries.
-pub spec fn would_fix_twice(event: Event, entry: Size, fixed: Places) -> Bool {
-  any leg in 0..4 {
-    fixed[leg] is some(swimmer)
-      and ((any other_leg in 0..4 { other_leg != leg and fixed[other_leg] == swimmer })
-        or rules.is_spoken_for(event, entry, [], swimmer))
-  }
-}
-
-// One of these swimmers is new to the event's fixed places, and can't be fixed in one event more.
-pub spec fn would_pass_limit(meet: Meet, event: Size, fixed: Places) -> Bool {
-  event < meet.events.size and any leg in 0..4 {
-    fixed[leg] is some(swimmer)
-      and not rules.is_fixed_in(meet.events[event], swimmer)
-      and not rules.is_within_limit(
-        meet.squad,
-        swimmer,
-        rules.times_fixed(meet.events, swimmer) + 1,
-      )
-  }
-}
-
-proof fn stays_fixed_once(before: Event, entry: Size, after: [Entry]) {
-  require is_fixed_once(before.entries), entry < before.entries.size, entry < after.size
-  require after == before.entries.with_item_at(entry, after[entry])
-  require not would_fix_twice(before, entry, after[entry].fixed)
-  claim is_fixed_once(after)
-}
-
-fn check_names(all_names: [Name]) {
-  claim succeeds == names.all_differ(all_names)
-
-  var seen = Set<Text>()
-  for name in all_names {
-    if not seen.add(names.key(name)) { fail NameTaken { name } }
-  }
-}
-
-fn check_limits(squad: Squad, events: [Event]) {
-  claim succeeds == rules.are_fixed_within_limits(squad, events)
-
-  for swimmer in 0..squad.swimmers.size {
-    check_limit(squad, swimmer, times_fixed(events, swimmer))
-  }
-}
-
-fn check_limit(squad: Squad, swimmer: Size, relays: Int) {
-  claim succeeds == rules.is_within_limit(squad, swimmer, relays)
-
-  if squad.limit(swimmer) is some(limit) and relays > limit {
-    fail OverLimit { name: squad.swimmers[swimmer].name, limit }
-  }
-}
-
-fn times_fixed(events: [Event], swimmer: Size) -> Int {
-  claim result == rules.times_fixed(events, swimmer)
-
-  events.count(event => event.fixes(swimmer))
 }
