@@ -1,37 +1,17 @@
 // These tests type into the view, which a Session runs with no terminal.
 import random
 import ./app { Row }
+import ./desk {
+  Desk, event_moves, expect_nobody_overused, freestyle_desk, medley_desk, own_limits_desk,
+  set_meet_limit, set_own_limit, teams_by_event, to_event, to_team,
+}
 import ./examples { club_meet, limited_meet, three_event_meet, two_team_meet }
+import ./key_codes { down, end, erase_field, escape, home, pasted, right, up }
 import ./plan { Plan }
 import ./relay
-import ./search
 import ./sheet
 import ./squad { Swimmer, Times }
 import ./substitutes
-
-const up = "\x1b[A"
-const right = "\x1b[C"
-const home = "\x1b[H"
-const end = "\x1b[F"
-const down = "\x1b[B"
-const escape = "\x1b"
-const erase_field = "\x15"
-
-type Desk { stage: Stage, session: ui.Session }
-
-fn Desk.new(saved: Meet?) -> Desk {
-  Desk { stage: Stage.new(saved), session: ui.Session.new((80, 24)) }
-}
-
-// Types the keys, and returns the text on the screen.
-fn Desk.press(edit self, keys: Str) -> Text {
-  @session.send_keys(keys)
-  edit stage = @stage
-  @session.render((edit provider) => with ui.View = edit provider { show(edit stage) }).text()
-}
-
-// The screen with one space between words, so that a test needn't spell out the columns.
-fn Desk.words(edit self, keys: Str) -> Text { @press(keys).words().list().join(" ") }
 
 test "a new meet asks for its name and date, and goes back to the field that's wrong" {
   var desk = Desk.new(none)
@@ -94,7 +74,7 @@ test "a name that was saved with a no-break space can't be typed again plainly" 
 
 test "a name that's pasted with direction marks around it is added" {
   var desk = Desk.new(club_meet())
-  screen = desk.words("a\x1b[200~\u{202a}Zoe Wu\u{202c}\x1b[201~\t1/1/1970\r")
+  screen = desk.words("a{pasted("\u{202a}Zoe Wu\u{202c}")}\t1/1/1970\r")
   expect screen.contains("Zoe Wu 01/01/1970")
 }
 
@@ -165,13 +145,6 @@ test "swimmers are deleted one after another" {
   expect desk.press("ddddddd").contains("Nobody is in the squad yet.")
 }
 
-// The relays page, with an open medley and its fastest team in 120-159 selected.
-fn medley_desk() -> Desk {
-  var desk = Desk.new(club_meet())
-  _ = desk.press("\taEvent 1\t\t{right}\rt\r")
-  desk
-}
-
 test "a new team is chosen from the fastest in each band" {
   var desk = Desk.new(club_meet())
   screen = desk.words("\taEvent 1\t{right}\rt")
@@ -210,34 +183,6 @@ test "the fastest substitutes are shown under each place" {
   var desk = Desk.new(club_meet())
   screen = desk.words("\taEvent 1\rt{down}\r")
   expect screen.contains("4 Free Ann 30 28.00│ │ ││ or Cat 40 30.00│ │ ││ or Fay 55 35.00│")
-}
-
-// The relays page, with Eve, Dev, Bob and Ann selected as a freestyle team in 160-199.
-fn freestyle_desk() -> Desk {
-  var desk = Desk.new(club_meet())
-  _ = desk.press("\taEvent 1\rt{down}\r")
-  desk
-}
-
-fn Desk.app(self) -> App {
-  :running(app) = @stage else panic("the meet is set up")
-  app
-}
-
-// The event's teams, with a star after each fixed swimmer.
-fn Desk.teams(edit self, keys: Str) -> List<Text> {
-  _ = @press(keys)
-  plan = @app().plan
-  List.filled_by(
-    plan.teams[0].size,
-    entry => relay.legs
-      .map(leg => {
-        swimmer = plan.places(0, entry)[leg] else return "open"
-        is_fixed = plan.meet.events[0].entries[entry].fixed[leg] is not none
-        "{plan.meet.squad.swimmers[swimmer].name}{if is_fixed { "*" } else { "" }}"
-      })
-      .join(" "),
-  )
 }
 
 test "a team between two others gets what its band showed, around its fixed place" {
@@ -407,8 +352,7 @@ test "the sheet has the teams that are on the screen" (seed: u32) {
 
   rows = desk.app().rows()
   var written = teams_on_sheet(desk.app().plan)
-  _ = desk.press(escape)
-  _ = desk.press(if desk.app().page is :squad { "\t" } else { "" })
+  desk.return_to_relays()
   _ = desk.press(up.repeat(rows.size))
   for row in rows {
     screen = desk.words("").replace(" * ", " ")
@@ -586,47 +530,6 @@ test "after any change to a team's places or band, just the other teams that cha
   }
 }
 
-// The keys that select an event of `three_event_meet`, counting from 1 at the top.
-fn to_event(number: Int) -> Text { "{home}{down.repeat(2 * number - 2)}" }
-
-fn to_team(event_number: Int) -> Text { "{to_event(event_number)}{down}" }
-
-// Each team's time as the relays page lists it, from the top.
-fn Desk.times(edit self, keys: Str) -> Text {
-  @press(keys)
-    .lines()
-    .filter(line => line.starts_with("│  Team"))
-    .map(line => line.trim_prefix("│").cut_text("│").0.words().list()[3..].join(" "))
-    .join(", ")
-}
-
-// Opens the list for the selected team's leg, counting from 1, and moves to the swimmer.
-fn Desk.point_at(edit self, leg: Int, name: Str) {
-  _ = @press("{leg}")
-  app = @app()
-  some(:place(picker)) = app.dialog else panic("a team is selected")
-  row = picker.choices.find_where(
-    choice => app.plan.meet.squad.swimmers[choice.swimmer].name == name
-  )
-  _ = @press(down.repeat(row else panic("the whole squad is listed")))
-}
-
-// The substitutes that the selected team's places list, which have to be the same for all four.
-fn Desk.substitutes(edit self) -> Text {
-  var lists = List<Text>()
-  for leg in 1..=4 {
-    rows = @press("{leg}")
-      .lines()
-      .filter(line => line.contains("substitute,"))
-      .map(line => line.replace("│", ""))
-    lists.push_unique(rows.filter_map(row => row.words().first()).join(" "))
-    _ = @press(escape)
-  }
-
-  expect lists.size == 1
-  lists[0]
-}
-
 test "someone who sits an event out isn't picked, offered or fixed there" {
   var desk = Desk.new(three_event_meet())
   expect desk.times("\t{to_event(2)}x \r") == "2:06.00, 2:10.00, 2:06.00"
@@ -670,11 +573,6 @@ test "the list of who sits out opens with nobody in the squad" {
   expect desk.press("Relays\t31/12/2027\r\taEvent 1\rx {down} ").contains("Who sits out Event 1")
   expect not desk.press("\r").contains("Who sits out")
 }
-
-fn set_meet_limit(limit: Str) -> Text { "m\t\t{erase_field}{limit}\r" }
-
-// This is for the swimmer who's selected on the Squad page.
-fn set_own_limit(limit: Str) -> Text { "\r{"\t".repeat(7)}{erase_field}{limit}\r" }
 
 test "either form refuses a limit that isn't a whole number from 1 to 99, at its field" {
   var desk = Desk.new(three_event_meet())
@@ -750,13 +648,6 @@ test "the meet's limit shares out the swims from the top, and is undone" {
   expect desk.times("u") == "2:06.00, 2:06.00, 2:22.00" and desk.app().plan.meet == limited_meet(2)
 }
 
-// The Squad page, where the meet's limit is 2, Ann's is 1 and Bea's is 3.
-fn own_limits_desk() -> Desk {
-  var desk = Desk.new(limited_meet(2))
-  _ = desk.press("{set_own_limit("1")}{down}{set_own_limit("3")}")
-  desk
-}
-
 test "a swimmer's own limit can lower the meet's, but can't raise it" {
   expect own_limits_desk().times("\t") == "2:06.00, 2:10.00, 2:22.00"
   expect own_limits_desk().words("\t{to_event(2)}").contains("Eve, Dee, Cat, Bea")
@@ -818,11 +709,7 @@ test "an event moves with all that it has, and the sheet follows" {
   before = desk.app().plan.meet
   expect desk.times("[]]]") == "2:06.00, 2:22.00, 2:06.00"
   expect desk.app().plan.meet.events == [1, 2, 0].map(at => before.events[at])
-  headings = sheet.text(desk.app().plan)
-    .lines()
-    .filter_map(line => line.strip_suffix(": Open freestyle relay"))
-    .join(", ")
-  expect headings == "Event 2, Event 3, Event 1"
+  expect desk.sheet_headings() == "Event 2, Event 3, Event 1"
   expect desk.press("uu").contains("Event 1: Open") and desk.app().plan.meet == before
 }
 
@@ -832,31 +719,6 @@ test "a message about other events keeps the one about a deletion or other teams
     .contains("Deleted Event 1. Press u to undo. This changes who swims in Event 2; Event 3.")
   expect not desk.press("u").contains("This changes")
   expect desk.words("t\r{up}b{up}\r").contains("Team 2 changed. This changes who swims in Event 2.")
-}
-
-// Keys that act on the selected event or team, where there's such an action.
-const event_moves: List<Text> = [
-  "f",
-  "o",
-  "[",
-  "]",
-  "d",
-  "t\r",
-  "b{up}\r",
-  "b{down}\r",
-  "1{end}\r",
-  "2{end}{up}\r",
-  "4{down}s",
-  "1o",
-  "x \r",
-  "x{down} {down} \r",
-  "\r\t{right}\r",
-]
-
-fn teams_by_event(plan: Plan) -> Map<Text, List<search.Team?>> {
-  var teams = Map<Text, List<search.Team?>>()
-  for at, event in plan.meet.events { teams[event.name] = plan.teams[at] }
-  teams
 }
 
 test "after any change to an event or its teams, just the other events that changed are named" (
@@ -886,15 +748,6 @@ test "after any change to an event or its teams, just the other events that chan
   }
 }
 
-// The Squad page's last column, for those who are coming.
-fn Desk.swims(edit self, keys: Str) -> Text {
-  screen = @press(keys).replace("│", "")
-  screen.lines()
-    .filter(line => line.starts_with("✓"))
-    .filter_map(line => line.words().last())
-    .join(" ")
-}
-
 test "the Squad page shows each swimmer's swims and limit, and counts those who have none" {
   var desk = Desk.new(three_event_meet())
   expect desk.swims("") == "3 3 3 3 0 0 0 0 0 0"
@@ -914,19 +767,6 @@ test "a long name isn't cut short by room for minutes that no time needs" {
   var desk = Desk.new(limited_meet(2))
   expect desk.words("aAlexandra Papadopoulos\t1/1/1982\tf\t59.99\t1:00\t10\t40\r")
     .contains("Alexandra Papadopoulos F 01/01/1982 45 59.99 1:00.00 10.00 40.00 0/2")
-}
-
-fn expect_nobody_overused(meet: Meet, teams: [List<search.Team?>]) {
-  for at, swimmer in meet.squad.swimmers {
-    var swims = 0
-    for event, of_event in teams {
-      count = of_event.count(picked => picked is some(team) and team.has(at))
-      expect count == 0 or not meet.events[event].sitting_out.has(at)
-      swims += count
-    }
-
-    expect [meet.squad.max_relays, swimmer.max_relays].all(limit => swims <= (limit else swims))
-  }
 }
 
 test "nobody is over their limit or swims an event they sit out, even with any one substitute" (
@@ -956,26 +796,22 @@ test "nobody is over their limit or swims an event they sit out, even with any o
 fn event_names(meet: Meet) -> Text { meet.events.map(event => event.name).join(", ") }
 
 // What the copy's form holds, if it's open.
-fn Desk.copy_form(edit self, keys: Str) -> forms.EventForm? {
-  _ = @press(keys)
-  some(:event_copy(_, form)) = @app().dialog else return none
+fn copy_form(edit desk: Desk, keys: Str) -> forms.EventForm? {
+  _ = desk.press(keys)
+  some(:event_copy(_, form)) = desk.app().dialog else return none
   form
 }
 
 test "a copy goes below its original and is selected, and one u takes it away" {
   var desk = Desk.new(three_event_meet())
-  expect desk.copy_form("\tc") == forms.EventForm { name: "", category: 0, relay: 0 }
+  expect copy_form(edit desk, "\tc") == forms.EventForm { name: "", category: 0, relay: 0 }
   expect desk.times("Event 4\r") == "2:06.00, 2:06.00, 2:06.00, 2:06.00"
   app = desk.app()
   expect event_names(app.plan.meet) == "Event 1, Event 4, Event 2, Event 3"
   expect app.selected_row() == Row { event: 1, entry: none }
   expect desk.press("").contains("Event 4: Open freestyle relay") and app.notice is none
   expect app.plan.meet.events.all(event => event.entries == [relay.Entry { band: :from_160 }])
-  headings = sheet.text(app.plan)
-    .lines()
-    .filter_map(line => line.strip_suffix(": Open freestyle relay"))
-    .join(", ")
-  expect headings == "Event 1, Event 4, Event 2, Event 3"
+  expect desk.sheet_headings() == "Event 1, Event 4, Event 2, Event 3"
   expect desk.press("u").contains("Event 1: Open") and desk.app().plan.meet == three_event_meet()
 }
 
@@ -1043,7 +879,8 @@ test "a copy can be another kind of relay, and keeps its fixed places even so" {
   screen = desk.words(down)
   expect screen.contains("1 Back * Ann") and screen.contains("Ann has no back time.")
   expect desk.press(home).contains("Event 1: Open freestyle relay")
-  expect desk.copy_form("{to_event(2)}c") == forms.EventForm { name: "", category: 0, relay: 1 }
+  expect copy_form(edit desk, "{to_event(2)}c")
+    == forms.EventForm { name: "", category: 0, relay: 1 }
 
   expect desk.press("Event 5\t{right}\r").contains("Event 5: Women's medley relay")
   expect desk.press("cEvent 6\r").contains("Event 6: Women's medley relay")
@@ -1085,12 +922,13 @@ test "an event's keys fit 80 columns" {
     == "a add event  t add team  d delete  enter edit  c copy  x sit out  [ up  ] down"
 }
 
-// Copies the event at this position, and checks that against the ticket's words.
-fn Desk.expect_copy(edit self, original: Int, name: Str) {
-  before = @app().plan
-  row = @app().rows().find(Row { event: original, entry: none }) else panic("that event exists")
-  screen = @press("{home}{down.repeat(row)}c{name}\r")
-  after = @app().plan
+// Copies the event at this position. The copy has to be exact, or else refused for a limit, and its
+// message has to name just the events whose teams changed.
+fn expect_copy(edit desk: Desk, original: Int, name: Str) {
+  before = desk.app().plan
+  row = desk.app().rows().find(Row { event: original, entry: none }) else panic("that event exists")
+  screen = desk.press("{home}{down.repeat(row)}c{name}\r")
+  after = desk.app().plan
   var expected = copy before.meet.events
   expected.insert(original + 1, relay.Event { ..expected[original], name })
   is_anyone_over = before.meet.squad.positions().any(swimmer => {
@@ -1103,7 +941,7 @@ fn Desk.expect_copy(edit self, original: Int, name: Str) {
   expect after.teams == Plan.new(Meet.from_json(after.meet.to_json())).teams
   expect_nobody_overused(after.meet, after.teams)
 
-  message = @app().notice?.text else ""
+  message = desk.app().notice?.text else ""
   expect not message.contains(name)
   for other, teams in teams_by_event(before) {
     expect message.contains(other) == (teams != teams_by_event(after)[other])
@@ -1118,13 +956,12 @@ test "after any changes, a copy is exact or refused, and names just the events i
   for name in ["Heat", "Semi", "Final"] {
     for _ in 0..2 {
       _ = desk.press("{home}{down.repeat(rng.below(7))}{event_moves[rng.below(event_moves.size)]}")
-      _ = desk.press(escape)
-      _ = desk.press(if desk.app().page is :squad { "\t" } else { "" })
+      desk.return_to_relays()
     }
 
     events = desk.app().plan.meet.events.size
     if events == 0 { break }
-    desk.expect_copy(rng.below(events), name)
+    expect_copy(edit desk, rng.below(events), name)
     _ = desk.press(escape)
   }
 }

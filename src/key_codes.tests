@@ -1,0 +1,10 @@
+// What a terminal sends for the keys that tests press.
+pub const up = "\x1b[A"
+pub const down = "\x1b[B"
+pub const right = "\x1b[C"
+pub const home = "\x1b[H"
+pub const end = "\x1b[F"
+pub const escape = "\x1b"
+pub const erase_field = "\x15"
+
+pub fn pasted(text: Str) -> Text { "\x1b[200~{text}\x1b[201~" }
