@@ -4,6 +4,7 @@ import ./dates
 import ./meet { Meet }
 import ./squad { MaxRelays, Sex, Swimmer, Times }
 import ./swim_time
+import ./relay
 
 pub fn date(text: Str) -> Date { dates.parse(text) else panic("{text} isn't a date") }
 
@@ -75,5 +76,17 @@ pub fn three_event_meet() -> Meet {
 pub fn limited_meet(max_relays: MaxRelays) -> Meet {
   var club = three_event_meet()
   club.set_details(club.name, club.squad.age_date, max_relays) catch _ { panic("nobody is fixed") }
+  club
+}
+
+// `club_meet` with one medley event, whose two teams have these places fixed.
+pub fn with_fixed(first: relay.Places, second: relay.Places) -> Meet {
+  var club = club_meet()
+  club.add_event("Event 1", :open, :medley)
+  for entry, fixed in [first, second] {
+    club.add_entry(0, :from_160)
+    club.set_fixed(0, entry, fixed)
+  }
+
   club
 }

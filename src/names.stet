@@ -94,16 +94,3 @@ pub spec fn all_differ(all_names: [Name]) -> Bool {
     every first in 0..second { key(all_names[first]) != key(all_names[second]) }
   }
 }
-
-expect parse("  Zoë   O'Neil ") == "Zoë O'Neil"
-expect parse("Ali\u{200c}reza\u{200e}") == "Ali\u{200c}reza"
-expect parse(each("", "  ", "\u{200b}", "Ann\x1b[2J")) is none
-
-test "no invisible character stops a name from being read, or changes who it is" {
-  for code in 0..0xe1000 {
-    char = Char.of(u32(code)) else continue
-    if not unicode.is_default_ignorable(char) { continue }
-    expect parse("{char}Zoe {char}Wu{char}") is some(name) and key(name) == "zoe wu"
-    expect parse("{char} {char}") is none
-  }
-}

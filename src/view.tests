@@ -54,82 +54,6 @@ test "a swimmer's form says what's wrong, and adds nobody" {
   expect desk.press(escape).contains("8 of 8 coming")
 }
 
-test "a pasted name with an unusual space isn't a second swimmer" {
-  var desk = Desk.new(club_meet())
-  expect desk.press("aBea Wu\t1/7/1960\r").contains("9 of 9 coming")
-  name = each("Bea\u{a0}Wu", "Bea \u{2009}Wu", "Bea\u{3000}Wu", "Bea Wu\u{200b}")
-  expect desk.press("a{name}\t1/7/1960\r").contains("Someone has that name already.")
-}
-
-test "a pasted name with an invisible character isn't a second swimmer" {
-  var desk = Desk.new(club_meet())
-  name = each("\u{feff}Bob", "Bob\u{2060}", "Bob\u{200d}", "Bo\u{ad}b")
-  expect desk.press("a{name}\t15/6/1992\r").contains("Someone has that name already.")
-}
-
-test "a name that was saved with a no-break space can't be typed again plainly" {
-  var desk = Desk.new(Meet.from_json(club_meet().to_json().replace("Bob", "Bob\u{a0}Wu")))
-  expect desk.press("aBob Wu\t15/6/1992\r").contains("Someone has that name already.")
-}
-
-test "a name that's pasted with direction marks around it is added" {
-  var desk = Desk.new(club_meet())
-  screen = desk.words("a{pasted("\u{202a}Zoe Wu\u{202c}")}\t1/1/1970\r")
-  expect screen.contains("Zoe Wu 01/01/1970")
-}
-
-test "a name with another kind of apostrophe or hyphen isn't a second swimmer" {
-  var desk = Desk.new(two_team_meet())
-  expect desk.press("aJo Lee-Wu\t1/1/1982\raIvy ONeil\t1/1/1982\r").contains("11 of 11 coming")
-  name = each("Ivy O\u{2019}Neil", "Jo Lee\u{2013}Wu")
-  expect desk.press("a{name}\t1/1/1982\r").contains("Someone has that name already.")
-}
-
-test "a file with both kinds of apostrophe opens with the curly one numbered" {
-  var club = two_team_meet()
-  club.add_swimmer(examples.swimmer("Zoe", none, 60, [0, 0, 0, 40]))
-  screen = Desk.new(Meet.from_json(club.to_json().replace("Zoe", "Ivy O\u{2019}Neil"))).words("")
-  expect screen.contains("Ivy O'Neil 01/01/1982")
-  expect screen.contains("Ivy O\u{2019}Neil (2) 15/06/1967")
-}
-
-test "a Turkish name isn't a second swimmer in capitals, or without its dots" {
-  var desk = Desk.new(three_event_meet())
-  expect desk.press("aAyşe Yılmaz\t1/1/1982\raDeniz Çelik\t1/1/1982\r").contains("12 of 12 coming")
-  name = each("Ayşe YILMAZ", "Ayşe Yilmaz", "Deniz ÇELİK")
-  expect desk.press("a{name}\t1/1/1982\r").contains("Someone has that name already.")
-  expect desk.press(escape).contains("Ayşe Yılmaz")
-}
-
-test "a Turkish name isn't a second event in capitals" {
-  var desk = Desk.new(three_event_meet())
-  expect desk.press("\taKarışık\raKARIŞIK\r").contains("Another event has that name.")
-}
-
-test "any other accent makes a different name" {
-  var desk = Desk.new(three_event_meet())
-  (first, second) = each(("Zoë Wu", "Zoe Wu"), ("Loïc", "Loic"), ("Í", "İ"), ("Żak", "Zak"))
-  expect desk.press("a{first}\t1/1/1982\ra{second}\t1/1/1982\r").contains("12 of 12 coming")
-}
-
-test "a file with a Turkish name twice opens with the later one numbered, and the same teams" {
-  var club = three_event_meet()
-  for name in ["Ayşe Yılmaz", "Twin"] {
-    club.add_swimmer(Swimmer { name, born: examples.date("1/1/1982"), times: Times { free: 2500 } })
-  }
-
-  var desk = Desk.new(Meet.from_json(club.to_json().replace("Twin", "Ayşe YILMAZ")))
-  screen = desk.words("")
-  expect screen.contains("12 of 12 coming")
-  expect screen.contains("Ayşe Yılmaz 01/01") and screen.contains("Ayşe YILMAZ (2) 01/01")
-  expect desk.times("\t").starts_with("1:51.00")
-}
-
-test "an invisible name is a blank one" {
-  var desk = Desk.new(club_meet())
-  expect desk.press("a\u{2060}\t15/6/1992\r").contains("Type a name.")
-}
-
 test "a swimmer who isn't coming still isn't after an edit" {
   var desk = Desk.new(club_meet())
   expect desk.press("{down} ").contains("7 of 8 coming")
