@@ -109,6 +109,11 @@ pub fn Desk.times(edit self, keys: Str) -> Text {
     .join(", ")
 }
 
+// Whether the relays page lists the two teams of `two_team_meet` with these times.
+pub fn has_times(screen: Str, first: Str, second: Str) -> Bool {
+  screen.contains("Team 1 160-199 {first}") and screen.contains("Team 2 160-199 {second}")
+}
+
 // The Squad page's last column, for those who are coming.
 pub fn Desk.swims(edit self, keys: Str) -> Text {
   screen = @press(keys).replace("│", "")

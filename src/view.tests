@@ -2,15 +2,14 @@
 import random
 import ./app { Row }
 import ./desk {
-  Desk, event_moves, expect_nobody_overused, freestyle_desk, medley_desk, own_limits_desk,
-  set_meet_limit, set_own_limit, teams_by_event, to_event, to_team,
+  Desk, event_moves, expect_nobody_overused, freestyle_desk, has_times, medley_desk,
+  own_limits_desk, set_meet_limit, set_own_limit, teams_by_event, to_event, to_team,
 }
 import ./examples { club_meet, limited_meet, three_event_meet, two_team_meet }
 import ./key_codes { down, end, erase_field, escape, home, pasted, right, up }
 import ./plan { Plan }
 import ./relay
 import ./sheet
-import ./squad { Swimmer, Times }
 import ./substitutes
 
 test "a new meet asks for its name and date, and goes back to the field that's wrong" {
@@ -32,143 +31,6 @@ test "the meet's date can be changed, and Esc leaves it as it was" {
   _ = desk.press("State Relays\t31/12/2027\r")
   expect desk.press("m\t{erase_field}1/5/2027{escape}").contains("Ages on 31/12/2027")
   expect desk.press("m\t{erase_field}1/5/2027\r").contains("Ages on 01/05/2027")
-}
-
-test "a swimmer is added, and listed in order with their age on the meet's date" {
-  var desk = Desk.new(club_meet())
-  screen = desk.words("aBea Wu\t1/7/1960\tf\t45.5\t\t1:02.25\t39\r")
-  expect screen.contains("28.00 0 │ │✓ Bea Wu F 01/07/1960 67 45.50 - 1:02.25 39.00")
-  expect screen.contains("9 of 9 coming")
-  expect desk.words("m\t{erase_field}30/6/2027\r").contains("Bea Wu F 01/07/1960 66")
-}
-
-test "a swimmer's form says what's wrong, and adds nobody" {
-  (keys, message) = each(
-    ("ann\t1/7/1960", "Someone has that name already."),
-    ("Bea\t1/7/60", "Type a date"),
-    ("Bea\t1/7/1960\tx", "Type F or M"),
-    ("Bea\t1/7/1960\t\t1.02.25", "Type a time"),
-  )
-  var desk = Desk.new(club_meet())
-  expect desk.press("a{keys}\r").contains(message)
-  expect desk.press(escape).contains("8 of 8 coming")
-}
-
-test "a swimmer who isn't coming still isn't after an edit" {
-  var desk = Desk.new(club_meet())
-  expect desk.press("{down} ").contains("7 of 8 coming")
-  screen = desk.words("\rby\r")
-  expect screen.contains("Bobby M 15/06/1992 35 34.00") and screen.contains("7 of 8 coming")
-}
-
-test "swimmers are deleted one after another" {
-  var desk = Desk.new(club_meet())
-  screen = desk.words("{down}dd")
-  expect screen.contains("Ann F") and not screen.contains("Bob") and screen.count("Cat") == 1
-  expect screen.contains("Deleted Cat.")
-  expect desk.press("ddddddd").contains("Nobody is in the squad yet.")
-}
-
-test "a new team is chosen from the fastest in each band" {
-  var desk = Desk.new(club_meet())
-  screen = desk.words("\taEvent 1\t{right}\rt")
-  expect screen.contains("120-159 no team")
-    and screen.contains("160-199 175 2:06.00 Fay, Eve, Cat, Ann")
-  expect desk.words("\r").contains("Team 1, 160-199 Ages 175 2:06.00")
-  expect desk.words("b{down}\r").contains("No four available swimmers fit 200-239.")
-}
-
-test "the teams follow the squad" {
-  var desk = medley_desk()
-  expect desk.words("").contains("2 Breast Bob 35 35.00")
-  expect desk.words("\t{down} \t").contains("Team 1 120-159 no team")
-  expect desk.words("\t \t").contains("2 Breast Bob 35 35.00")
-}
-
-test "a team that's moved up chooses first" {
-  var desk = medley_desk()
-  expect desk.words("t{up}{up}\r").contains("Team 2 160-199 no team")
-  screen = desk.words("[")
-  expect screen.contains("Team 1, 160-199 Ages") and screen.contains("Team 2 120-159 no team")
-  expect desk.words("]").contains("Team 2, 160-199")
-}
-
-test "an event is edited and deleted" {
-  var desk = medley_desk()
-  expect desk.press("aevent 1\r").contains("Another event has that name.")
-  _ = desk.press(escape)
-  expect desk.press("{up}\r\t{right}{right}\r").contains("Event 1: Men's medley relay")
-  expect desk.press("{down}d").contains("No teams yet.")
-  expect desk.press("d").contains("No events yet.")
-}
-
-test "the fastest substitutes are shown under each place" {
-  expect medley_desk().words("").contains("3 Fly Dev 45 33.00│ │ ││ │ │ ││4 Free Cat 40 30.00│")
-  var desk = Desk.new(club_meet())
-  screen = desk.words("\taEvent 1\rt{down}\r")
-  expect screen.contains("4 Free Ann 30 28.00│ │ ││ or Cat 40 30.00│ │ ││ or Fay 55 35.00│")
-}
-
-test "a team between two others gets what its band showed, around its fixed place" {
-  var club = club_meet()
-  for at, name in ["Ivy", "Jo", "Kim", "Lou", "Max", "Ned"] {
-    club.add_swimmer(examples.swimmer(name, none, 25 + 10 * at, [0, 0, 0, 40 + at]))
-  }
-
-  club.add_event("Event 1", :open, :freestyle)
-  for band in [relay.Band.from_120, :from_160, :from_200] { club.add_entry(0, band) }
-  club.set_fixed(0, 1, [none, 7, none, none])
-  club.set_fixed(0, 2, [4, none, none, none])
-  var desk = Desk.new(club)
-  expect desk.words("\t{down}{down}b").contains("240-279 245 2:44.00 Jo, Hal, Gus, Fay")
-  expect desk.teams("{down}{down}\r")[..2] == ["Dev Cat Bob Ann", "Jo Hal* Gus Fay"]
-}
-
-test "a place's list says what each choice would mean" {
-  var desk = freestyle_desk()
-  screen = desk.words("2")
-  expect screen.contains("Dev 45 29.00 has this place")
-  expect screen.contains("Fay 55 35.00 substitute, ages 170, 2:03.00")
-  expect screen.contains("Bob 35 27.00 in team 1, leg 3")
-  expect screen.contains("Hal 85 50.00 ages 200, outside the band")
-}
-
-test "fixing a swimmer picks the other places again, and opening the place undoes that" {
-  var desk = freestyle_desk()
-  expect desk.teams("2{down}\r") == ["Dev Fay* Bob Ann"]
-  expect desk.words("").contains("2 Free * Fay 55 35.00")
-  expect desk.teams("2o") == ["Eve Dev Bob Ann"]
-}
-
-test "swapping in a substitute leaves the other three as they were" {
-  var desk = freestyle_desk()
-  expect desk.teams("2{down}s") == ["Eve* Fay* Bob* Ann*"]
-  expect desk.teams("o") == ["Eve Dev Bob Ann"]
-}
-
-test "a fixed swimmer who pulls out is named, and a substitute mends the team" {
-  var desk = freestyle_desk()
-  expect desk.words("f\t{down}{down}{down} \t").contains("Dev isn't coming.")
-  expect desk.teams("2s") == ["Eve* Fay* Bob* Ann*"]
-}
-
-test "two fixed swimmers in a team change legs" {
-  var desk = freestyle_desk()
-  expect desk.teams("f1{down}{down}{down}{down}\r") == ["Bob* Dev* Eve* Ann*"]
-}
-
-test "a swimmer is taken from a suggested team, but not from a fixed place" {
-  var desk = freestyle_desk()
-  expect desk.teams("t\r") == ["Eve Dev Bob Ann", "Hal Gus Fay Cat"]
-  take_bob = "1{down}\r"
-  expect desk.teams(take_bob) == ["Eve Dev Cat Ann", "Bob* Hal Gus Fay"]
-  expect desk.press("{up}{take_bob}")
-    .contains("Bob is fixed in team 2, leg 1. Open that place first.")
-}
-
-test "a swimmer who can't swim the leg can't be fixed in it" {
-  var desk = medley_desk()
-  expect desk.press("3{end}\r").contains("Hal has no fly time.")
 }
 
 test "undo brings back a deleted swimmer, in their fixed place" {
@@ -289,118 +151,6 @@ test "the sheet has the teams that are on the screen" (seed: u32) {
   }
 
   expect written.is_empty()
-}
-
-test "a short screen drops substitutes before it drops a swimmer" {
-  var desk = freestyle_desk()
-  desk.session.resize((80, each(11..30)))
-  expect desk.words("").contains("4 Free Ann 30 28.00")
-}
-
-test "the squad opens at its first name" {
-  var club = club_meet()
-  club.add_swimmer(examples.swimmer("Abe", none, 60, [0, 0, 0, 40]))
-  var desk = Desk.new(club)
-  expect desk.press("d").contains("Deleted Abe.")
-}
-
-test "an impossible time or birth is refused at its field, with the limit" {
-  (keys, message, correction) = each(
-    ("1/1/1982\t\t\t\t\t1.04", "Free can't be under 10.00.", "40"),
-    ("1/1/1982\t\t\t\t\t9.99", "Free can't be under 10.00.", "40"),
-    ("1/1/1982\t\t9.99", "Back can't be under 10.00.", "40"),
-    ("31/12/1916", "Nobody can be over 110 on 31/12/2027.", "1/1/1982"),
-    ("1/1/2028", "Nobody can be born after the meet's date, 31/12/2027.", "1/1/1982"),
-  )
-  var desk = Desk.new(two_team_meet())
-  expect desk.press("aZoe\t{keys}\t\r").contains(message)
-  expect desk.app().plan.meet == two_team_meet()
-  expect desk.press("{erase_field}{correction}\r").contains("10 of 10 coming")
-}
-
-// Whether the relays page lists the two teams of `two_team_meet` with these times.
-fn has_times(screen: Str, first: Str, second: Str) -> Bool {
-  screen.contains("Team 1 160-199 {first}") and screen.contains("Team 2 160-199 {second}")
-}
-
-test "a time or a birth at its limit is accepted, and isn't marked" {
-  (born, free, first, second) = each(
-    ("1/1/1982", "10.00", "1:43.00", "2:18.00"),
-    ("1/1/1917", "59.00", "2:06.00", "2:22.00"),
-    ("31/12/2027", "10.00", "2:06.00", "2:22.00"),
-  )
-  var desk = Desk.new(two_team_meet())
-  screen = desk.press("aZoe\t{born}\t\t\t\t\t{free}\r")
-  expect screen.contains("10 of 10 coming") and not screen.contains("!")
-  expect has_times(desk.words("\t"), first, second)
-}
-
-// A swimmer whose age and four times are each at a limit or beyond it, and which of those five are
-// beyond it.
-fn drawn_swimmer(edit rng: random.Rng, name: Str) -> (Swimmer, List<Bool>) {
-  slips = List.filled_by(5, _ => rng.below(5) == 0)
-  births = if slips[0] {
-    ["31/12/1916", "5/5/1868", "1/1/2028", "1/1/9182"]
-  } else {
-    ["1/1/1917", "1/1/1982", "31/12/2009", "31/12/2027"]
-  }
-
-  times = slips[1..].map(is_slip => {
-    distance = rng.below(2) * rng.below(999)
-    if is_slip { 999 - distance } else { 1000 + distance }
-  })
-
-  swimmer = Swimmer {
-    name,
-    born: examples.date(births[rng.below(4)]),
-    times: Times { back: times[0], breast: times[1], fly: times[2], free: times[3] },
-  }
-
-  (swimmer, slips)
-}
-
-test "a swimmer, new or edited, is refused exactly if a figure is impossible" (seed: u32) {
-  var rng = random.new(seed), desk = Desk.new(club_meet())
-  (zoe, slips) = drawn_swimmer(edit rng, "Zoe")
-  form = forms.SwimmerForm.of(zoe)
-  fields = [form.name, form.born, form.sex] + form.times
-  _ = desk.press("{each("a", "\r")}{fields.map(field => "{erase_field}{field}").join("\t")}\r")
-  meet = desk.app().plan.meet
-  expect if slips.has(true) { meet == club_meet() } else { meet.squad.swimmers.has(zoe) }
-}
-
-test "each impossible figure is marked, and w warns of just those that are entered" (seed: u32) {
-  var rng = random.new(seed), club = Meet.new("State Relays", examples.date("31/12/2027"))
-  drawn = List.filled_by(10, at => drawn_swimmer(edit rng, "S{at}"))
-  for (swimmer, _) in drawn { club.add_swimmer(swimmer) }
-  for event, kind in [relay.Relay.medley, :freestyle] {
-    club.add_event(kind.title, :open, kind)
-    club.add_entry(event, relay.Band.all[rng.below(8)])
-  }
-
-  var desk = Desk.new(Meet.from_json(club.to_json())), app = desk.app()
-  rows = desk.press("").lines()
-  app.note_written()
-  notice = app.notice else panic("w leaves a notice")
-  for at, (swimmer, slips) in drawn {
-    expect rows.first_where(row => row.contains(swimmer.name))?.count("!") == slips.count(it => it)
-
-    medley_leg = app.plan.places(0, 0).find(at)
-    is_warned_of = (medley_leg is some(leg) and (slips[0] or slips[1 + leg]))
-      or (app.plan.places(1, 0).has(at) and (slips[0] or slips[4]))
-    expect notice.text.count(swimmer.name) == if is_warned_of { 1 } else { 0 }
-    expect notice.is_warning or not is_warned_of
-  }
-}
-
-test "a new date for the meet is accepted, and the ages that it makes impossible are marked" {
-  var desk = Desk.new(club_meet())
-  screen = desk.words("m\t{erase_field}15/6/2053\r")
-  expect screen.contains("Hal M 15/06/1942 !111") and screen.contains("Gus M 15/06/1957 96")
-  expect screen.contains(
-    "! Check: a time under 10.00, born after the meet's date, or aged over 110"
-  )
-  expect desk.words("m\t{erase_field}14/6/1997\r").contains("Ann F 15/06/1997 !-1")
 }
 
 test "a swap that changes another team says so, unless that one is fixed" {
@@ -627,16 +377,6 @@ test "swapping in a substitute gives the swimmer a relay to spare for a later ev
   expect desk.words(to_event(3)).contains("Gay, Fay, Eve, Ann")
 }
 
-test "an event moves with all that it has, and the sheet follows" {
-  var desk = Desk.new(limited_meet(2))
-  _ = desk.press("\t{to_team(1)}f{up}x{end} \r")
-  before = desk.app().plan.meet
-  expect desk.times("[]]]") == "2:06.00, 2:22.00, 2:06.00"
-  expect desk.app().plan.meet.events == [1, 2, 0].map(at => before.events[at])
-  expect desk.sheet_headings() == "Event 2, Event 3, Event 1"
-  expect desk.press("uu").contains("Event 1: Open") and desk.app().plan.meet == before
-}
-
 test "a message about other events keeps the one about a deletion or other teams" {
   var desk = Desk.new(limited_meet(1))
   expect desk.words("\td")
@@ -670,27 +410,6 @@ test "after any change to an event or its teams, just the other events that chan
 
     _ = desk.press(escape)
   }
-}
-
-test "the Squad page shows each swimmer's swims and limit, and counts those who have none" {
-  var desk = Desk.new(three_event_meet())
-  expect desk.swims("") == "3 3 3 3 0 0 0 0 0 0"
-  expect desk.press("").contains("10 of 10 coming, 6 have no swim")
-  expect own_limits_desk().swims("") == "1/1 2/2 2/2 2/2 2/2 1/2 1/2 1/2 0/2 0/2"
-  expect Desk.new(limited_meet(2)).press("{end} ").contains("9 of 10 coming, 1 has no swim")
-}
-
-test "the Squad page fits 80 columns" {
-  var desk = Desk.new(limited_meet(99))
-  screen = desk.words("aBob Papadopoulos\t1/1/1920\tm\t1:01\t1:02\t1:03\t1:04\r")
-  expect screen.contains("In Name Sex Born Age Back Breast Fly Free Swims")
-  expect screen.contains("✓ Bob Papadopoulos M 01/01/1920 107 1:01.00 1:02.00 1:03.00 1:04.00 0/99")
-}
-
-test "a long name isn't cut short by room for minutes that no time needs" {
-  var desk = Desk.new(limited_meet(2))
-  expect desk.words("aAlexandra Papadopoulos\t1/1/1982\tf\t59.99\t1:00\t10\t40\r")
-    .contains("Alexandra Papadopoulos F 01/01/1982 45 59.99 1:00.00 10.00 40.00 0/2")
 }
 
 test "nobody is over their limit or swims an event they sit out, even with any one substitute" (
@@ -838,12 +557,6 @@ test "a copy that would have someone fixed too often is refused, and names them"
   expect desk.press("\t{to_event(2)}cEvent 4\r")
     .contains("Bea would be fixed in more events than their limit of 1.")
   expect desk.app().plan.meet == club and desk.app().history.is_empty()
-}
-
-test "an event's keys fit 80 columns" {
-  screen = Desk.new(three_event_meet()).press("\t{to_event(2)}")
-  expect screen.lines().last()?.trim()
-    == "a add event  t add team  d delete  enter edit  c copy  x sit out  [ up  ] down"
 }
 
 // Copies the event at this position. The copy has to be exact, or else refused for a limit, and its
