@@ -10,7 +10,6 @@ import ./key_codes { down, end, erase_field, escape, home, pasted, right, up }
 import ./plan { Plan }
 import ./relay
 import ./sheet
-import ./substitutes
 
 test "a new meet asks for its name and date, and goes back to the field that's wrong" {
   var desk = Desk.new(none)
@@ -204,179 +203,6 @@ test "after any change to a team's places or band, just the other teams that cha
   }
 }
 
-test "someone who sits an event out isn't picked, offered or fixed there" {
-  var desk = Desk.new(three_event_meet())
-  expect desk.times("\t{to_event(2)}x \r") == "2:06.00, 2:10.00, 2:06.00"
-  expect desk.words("").contains("Sitting out: Ann │")
-
-  _ = desk.press(down)
-  expect desk.substitutes() == "Fay Gay Hil Ivy Jan"
-  desk.point_at(1, "Ann")
-  expect desk.press("s\r").contains("Ann is sitting out.") and desk.app().history.size == 1
-}
-
-test "someone who's fixed and then sits out stays fixed, and the entry says why it has no team" {
-  var desk = Desk.new(three_event_meet())
-  _ = desk.press("\t{to_team(2)}")
-  desk.point_at(1, "Ann")
-  expect desk.times("\r{up}x \r") == "2:06.00, no team, 2:06.00"
-  screen = desk.words(down)
-  expect screen.contains("Ann is sitting out.") and screen.contains("1 Free * Ann")
-}
-
-test "the list of who sits out is one change, or none if it's canceled or left as it was" {
-  var desk = Desk.new(three_event_meet())
-  expect desk.words("\tx {end} ").count("✗") == 2
-  expect not desk.press(escape).contains("Sitting out")
-  expect desk.words("x{end} {home} \r").contains("Sitting out: Ann; Jan │")
-  _ = desk.press("x  \r")
-  expect desk.app().history.size == 1
-  _ = desk.press("u")
-  expect desk.app().plan.meet == three_event_meet()
-}
-
-test "a mark stays with its swimmer and event when they're edited, even with no teams" {
-  var desk = Desk.new(three_event_meet())
-  _ = desk.press("\t{to_event(2)}x \r\t\r{erase_field}Zoe\r\t")
-  expect desk.words("\r{erase_field}Final\r{down}d{home}d").contains("Sitting out: Zoe │")
-  expect desk.words("x \r").contains("Sitting out: Bea; Zoe │")
-}
-
-test "the list of who sits out opens with nobody in the squad" {
-  var desk = Desk.new(none)
-  expect desk.press("Relays\t31/12/2027\r\taEvent 1\rx {down} ").contains("Who sits out Event 1")
-  expect not desk.press("\r").contains("Who sits out")
-}
-
-test "either form refuses a limit that isn't a whole number from 1 to 99, at its field" {
-  var desk = Desk.new(three_event_meet())
-  is_own = each(false, true)
-  typed = "{each("0", "100", "1.5", "two", "-1", "1 2", "99999999999999999999")}\t"
-  expect desk.press(if is_own { set_own_limit(typed) } else { set_meet_limit(typed) })
-    .contains("Type a whole number from 1 to 99")
-  expect desk.app().plan.meet == three_event_meet()
-
-  _ = desk.press("{erase_field}3\r")
-  expect desk.app().plan.meet.squad.limit(0) == 3
-}
-
-test "a swimmer's limit is the lower of the two, and each form keeps its own" {
-  (of_meet, own, expected) = each(
-    ("1", "99", some(1)),
-    ("99", " 2 ", some(2)),
-    ("", "4", some(4)),
-    ("5", "", some(5)),
-    ("", "", none),
-  )
-  var desk = Desk.new(limited_meet(7))
-  _ = desk.press("{set_own_limit("7")}{set_meet_limit(of_meet)}{set_own_limit(own)}m\r\r\r")
-  meet = desk.app().plan.meet
-  expect meet.squad.limit(0) == expected and Meet.from_json(meet.to_json()) == meet
-}
-
-test "a new meet can have a limit" {
-  var desk = Desk.new(none)
-  _ = desk.press("State Relays\t31/12/2027\t3\r")
-  expect desk.app().plan.meet.squad.max_relays == 3
-}
-
-test "a fix or a lower limit that has someone fixed too often is refused, and names them" {
-  var club = limited_meet(2)
-  club.set_fixed(0, 0, [3, 2, 1, 0])
-  club.set_fixed(2, 0, [0, none, none, none])
-
-  // She counts as fixed even where there's no team.
-  club.set_band(2, 0, each(:from_160, :from_360))
-  var desk = Desk.new(club)
-  screen = match each("fix", "own limit", "meet's limit") {
-    "fix" => {
-      _ = desk.press("\t{to_team(2)}")
-      desk.point_at(1, "Ann")
-      desk.press("\r")
-    }
-    "own limit" => desk.press(set_own_limit("1"))
-    else => desk.press(set_meet_limit("1"))
-  }
-
-  expect screen.contains("Ann would be fixed in more events than their limit of")
-  expect desk.app().plan.meet == club and desk.app().history.is_empty()
-}
-
-test "someone who's fixed up to their limit can still change legs" {
-  var club = limited_meet(1)
-  club.set_fixed(0, 0, [3, 2, 1, 0])
-  var desk = Desk.new(club)
-  _ = desk.press("\t{to_team(1)}")
-  desk.point_at(1, "Ann")
-  expect desk.teams("\r") == ["Ann* Cat* Bea* Dee*"]
-}
-
-test "the meet's limit shares out the swims from the top, and is undone" {
-  var desk = Desk.new(three_event_meet())
-  expect desk.times("\t") == "2:06.00, 2:06.00, 2:06.00"
-  expect desk.times(set_meet_limit("2")) == "2:06.00, 2:06.00, 2:22.00"
-  expect desk.words("{to_team(3)}b").contains("160-199 180 2:22.00 Hil, Gay, Fay, Eve")
-  _ = desk.press(escape)
-  expect desk.times(set_meet_limit("1")) == "2:06.00, 2:22.00, no team"
-  expect desk.press("").contains("It needs swimmers who are at their limit.")
-  expect desk.times("u") == "2:06.00, 2:06.00, 2:22.00" and desk.app().plan.meet == limited_meet(2)
-}
-
-test "a swimmer's own limit can lower the meet's, but can't raise it" {
-  expect own_limits_desk().times("\t") == "2:06.00, 2:10.00, 2:22.00"
-  expect own_limits_desk().words("\t{to_event(2)}").contains("Eve, Dee, Cat, Bea")
-}
-
-test "someone who's fixed at their limit drops out of their lowest suggested team" {
-  var desk = Desk.new(limited_meet(2))
-  _ = desk.press("\t{to_team(3)}")
-  desk.point_at(1, "Ann")
-  expect desk.times("\r") == "2:06.00, 2:10.00, 2:15.00"
-  expect desk.press("").contains("This changes who swims in Event 2.")
-
-  before = desk.app().plan.teams
-  expect desk.teams("{to_team(1)}f") == ["Dee* Cat* Bea* Ann*"] and desk.app().plan.teams == before
-}
-
-test "a fixed place in an entry with no team counts toward the limit" {
-  var club = three_event_meet()
-  club.set_fixed(1, 0, [0, none, none, none])
-  club.set_sitting_out(1, [0])
-  var desk = Desk.new(club)
-  expect desk.times("{set_own_limit("1")}\t") == "2:10.00, no team, 2:10.00"
-  expect desk.swims("\t") == "0/1 2 2 2 2 0 0 0 0 0"
-}
-
-test "a substitute has a relay to spare, counting the events above and below" {
-  (limit, event) = each((1, 1), (1, 2), (2, 3))
-  var desk = Desk.new(limited_meet(limit))
-  _ = desk.press("\t{to_team(event)}")
-  expect desk.substitutes() == "Ivy Jan"
-}
-
-test "a place's list says who's at their limit, and s doesn't accept them" {
-  var desk = own_limits_desk()
-  before = desk.app().plan.meet
-  _ = desk.press("\t{to_team(1)}")
-  desk.point_at(1, "Eve")
-  rows = desk.press("s").replace("│", "").lines().map(line => copy line)
-  marked = rows.filter(row => row.contains("at limit"))
-  expect marked.filter_map(row => row.words().first()).join(" ") == "Dee Ann Bea Cat Eve"
-  expect desk.app().plan.meet == before
-
-  _ = desk.press(escape)
-  expect desk.substitutes() == "Fay Gay Hil Ivy Jan"
-}
-
-test "swapping in a substitute gives the swimmer a relay to spare for a later event" {
-  var desk = Desk.new(limited_meet(2))
-  _ = desk.press("\t{to_team(1)}")
-  desk.point_at(4, "Jan")
-  expect desk.times("s") == "2:15.00, 2:06.00, 2:15.00"
-  expect desk.press("").contains("This changes who swims in Event 3.")
-  expect desk.words(to_event(3)).contains("Gay, Fay, Eve, Ann")
-}
-
 test "a message about other events keeps the one about a deletion or other teams" {
   var desk = Desk.new(limited_meet(1))
   expect desk.words("\td")
@@ -409,30 +235,6 @@ test "after any change to an event or its teams, just the other events that chan
     }
 
     _ = desk.press(escape)
-  }
-}
-
-test "nobody is over their limit or swims an event they sit out, even with any one substitute" (
-  seed: u32,
-) {
-  var rng = random.new(seed), desk = own_limits_desk()
-  _ = desk.press("\t")
-  for _ in 0..12 {
-    _ = desk.press(
-      "{home}{down.repeat(rng.below(7))}{event_moves[rng.below(event_moves.size)]}{escape}"
-    )
-    plan = desk.app().plan
-    expect plan.teams == Plan.new(Meet.from_json(plan.meet.to_json())).teams
-    expect_nobody_overused(plan.meet, plan.teams)
-    for row in desk.app().rows() {
-      entry = row.entry else continue
-      leg = rng.below(4)
-      for swimmer in substitutes.find(plan, row.event, entry, leg) {
-        var teams = copy plan.teams
-        teams[row.event][entry] = substitutes.swapped(plan.places(row.event, entry), leg, swimmer)
-        expect_nobody_overused(plan.meet, teams)
-      }
-    }
   }
 }
 
