@@ -4,7 +4,11 @@ pub const down = "\x1b[B"
 pub const right = "\x1b[C"
 pub const home = "\x1b[H"
 pub const end = "\x1b[F"
+pub const page_down = "\x1b[6~"
+pub const shift_tab = "\x1b[Z"
 pub const escape = "\x1b"
+pub const backspace = "\x7f"
 pub const erase_field = "\x15"
+pub const ctrl_c = "\x03"
 
 pub fn pasted(text: Str) -> Text { "\x1b[200~{text}\x1b[201~" }

@@ -7,12 +7,13 @@ import server/scenarios {
   wait, write_file,
 }
 import ./examples { club_meet, two_team_meet }
-import ./meet
+import ./key_codes {
+  backspace, ctrl_c, down, end, erase_field, escape, page_down, pasted, right, shift_tab, up,
+}
 import ./plan { Plan }
 
 const arguments = "meet.json entries.txt"
 const leave_full_screen = "\x1b[?1049l"
-const erase_field = "\x15"
 
 fn on_machine(scene: fn()) { scenarios.run(main, autostart: false, scene) }
 
@@ -30,6 +31,11 @@ fn press(program: HostProcess, keys: Str, expected: Str) {
 
 fn start_form() -> HostProcess { start_command(arguments, has_terminal: true) }
 
+fn start_on(club: Meet) -> HostProcess {
+  write_file("meet.json", club.to_json())
+  start_form()
+}
+
 fn start_new_meet() -> HostProcess {
   program = start_form()
   press(program, "State Relays\t31/12/2027\r", "Ages on 31/12/2027")
@@ -37,9 +43,8 @@ fn start_new_meet() -> HostProcess {
   program
 }
 
-fn saved_name() -> Text {
-  saved = read_file("meet.json") else return "no file"
-  meet.Meet.from_json(saved).name
+fn saved_meet() -> Meet {
+  Meet.from_json(read_file("meet.json") else panic("the meet is saved"))
 }
 
 test "a change is kept and the terminal is put back, however the program ends" with scenarios {
@@ -53,7 +58,7 @@ test "a change is kept and the terminal is put back, however the program ends" w
         expect program.wait_for_exit(5s) == 0
       }
       "Ctrl-C" => {
-        program.type_text("\x03")
+        program.type_text(ctrl_c)
         expect program.wait_for_exit(5s) == 130
       }
       "SIGTERM" => program.signal(:term)
@@ -78,7 +83,7 @@ test "whatever fails during a save, the file holds the old meet or the new one" 
       wait(1s)
     })
 
-    expect saved_name() is "State Relays" | "Nationals"
+    expect saved_meet().name is "State Relays" | "Nationals"
   })
 }
 
@@ -89,7 +94,7 @@ test "a save that fails is shown, and is made once there's room" with scenarios 
     press(program, "m{erase_field}Nationals\r", "Not saved")
     set_disk_fault(:ok)
     expect becomes_true(1s, () => not screen(program).contains("Not saved"))
-    expect saved_name() == "Nationals"
+    expect saved_meet().name == "Nationals"
   })
 }
 
@@ -104,7 +109,7 @@ test "of two runs on one file, the second to save overwrites nothing and prints 
     press(second, "m{erase_field}Worlds\r", "Not saved")
     second.type_text("q")
     expect second.wait_for_exit(5s) == 1 and second.terminal_output().contains(`"name": "Worlds"`)
-    expect saved_name() == "Nationals"
+    expect saved_meet().name == "Nationals"
   })
 }
 
@@ -116,9 +121,9 @@ test "of two runs that save at once, one is saved and the other is told" with sc
     first.type_text("m{erase_field}Nationals\r")
     second.type_text("m{erase_field}Worlds\r")
     wait(2s)
-    expect screen(first).contains("Not saved") == (saved_name() != "Nationals")
-    expect screen(second).contains("Not saved") == (saved_name() != "Worlds")
-    expect saved_name() != "State Relays"
+    expect screen(first).contains("Not saved") == (saved_meet().name != "Nationals")
+    expect screen(second).contains("Not saved") == (saved_meet().name != "Worlds")
+    expect saved_meet().name != "State Relays"
   })
 }
 
@@ -155,8 +160,7 @@ test "it says so if there's no terminal" with scenarios {
 test "w writes the teams on the screen, and the screen says when they're out of date"
     with scenarios {
   on_machine(() => {
-    write_file("meet.json", club_meet().to_json())
-    first = start_form()
+    first = start_on(club_meet())
     press(first, "\taEvent 1\rt\rt\rt\r", "no team")
     expect read_file("entries.txt") is none
     press(first, "w", "Wrote the entries for 2 teams. 1 more couldn't be filled.")
@@ -196,7 +200,7 @@ test "the entries never overwrite the meet" with scenarios {
     wait(1s)
     press(program, "w", "something other than relay")
     expect run_command("entries.txt meet.json", has_terminal: true).exit_code == 1
-    expect saved_name() == "State Relays"
+    expect saved_meet().name == "State Relays"
   })
 }
 
@@ -223,22 +227,33 @@ test "an impossible time that's saved counts, but is marked and warned of until 
     press(program, "w", "Check the age or time of Ivy O'Neil.")
     expect read_file("entries.txt") is some(text) and text.contains("entry time 1:34.04")
 
-    press(program, "\t\x1b[F\r\t\t\t\t\t\t{erase_field}38.00\r", "-   38.00")
+    press(program, "\t{end}\r\t\t\t\t\t\t{erase_field}38.00\r", "-   38.00")
     press(program, "w", "Wrote the entries for 2 teams.")
     expect not screen(program).contains("!") and not screen(program).contains("Check")
   })
 }
 
-// A run on the usual nine swimmers, which has added a tenth after its file was taken away.
-fn start_with_unsaved(name: Str) -> HostProcess {
-  write_file("meet.json", two_team_meet().to_json())
-  program = start_form()
+type Work = saved | unsaved
+
+// A run on `two_team_meet` that has added a tenth swimmer. To leave that unsaved, it takes the
+// meet's file away first.
+fn start_and_add(name: Str, work: Work) -> HostProcess {
+  program = start_on(two_team_meet())
   press(program, "", "9 of 9 coming")
-  remove_file("meet.json")
-  press(program, "a{name}\t15/6/1982\r", "Not saved")
+  if work is :unsaved { remove_file("meet.json") }
+  press(program, "a{name}\t15/6/1982\r", "10 of 10 coming")
+  match work {
+    :unsaved => press(program, "", "Not saved")
+    :saved => {
+      expect becomes_true(1s, () => read_file("meet.json") == json_with(name))
+      wait(1s)
+    }
+  }
+
   program
 }
 
+// The meet that `start_and_add` makes, as a file holds it.
 fn json_with(name: Str) -> Text {
   var club = two_team_meet()
   club.add_swimmer(examples.swimmer(name, none, 45, [0; 4]))
@@ -247,7 +262,7 @@ fn json_with(name: Str) -> Text {
 
 test "closing the window keeps unsaved work in a copy, which the next run names" with scenarios {
   on_machine(() => {
-    first = start_with_unsaved("Zoe")
+    first = start_and_add("Zoe", :unsaved)
     first.signal(:hup)
     expect first.wait_for_exit(5s) is not none
     expect read_file("meet.json.unsaved") == json_with("Zoe") and read_file("meet.json") is none
@@ -257,7 +272,7 @@ test "closing the window keeps unsaved work in a copy, which the next run names"
     press(new_meet, "", "The meet")
     expect screen(new_meet).contains("meet.json.unsaved")
 
-    second = start_with_unsaved("Yve")
+    second = start_and_add("Yve", :unsaved)
     second.signal(:hup)
     expect second.wait_for_exit(5s) is not none
     expect read_file("meet.json.unsaved-2") == json_with("Yve")
@@ -267,11 +282,11 @@ test "closing the window keeps unsaved work in a copy, which the next run names"
 
 type WayOut = keys(Text) | signal(SignalKind) | end_of_input
 
-const usual_ways_out: List<WayOut> = [:keys("q"), :keys("\x03"), :signal(:hup), :signal(:term)]
+const usual_ways_out: List<WayOut> = [:keys("q"), :keys(ctrl_c), :signal(:hup), :signal(:term)]
 
 // This has every signal that ends a program and can be caught.
 fn ways_out() -> List<WayOut> {
-  var ways: List<WayOut> = [:keys("q"), :keys("\x03"), :end_of_input]
+  var ways: List<WayOut> = [:keys("q"), :keys(ctrl_c), :end_of_input]
   for kind in SignalKind.all {
     if kind.can_be_received and kind is not :winch | :chld | :cont | :tstp {
       ways.push(:signal(kind))
@@ -299,7 +314,7 @@ fn last_words(program: HostProcess) -> Text {
 
 test "however a run ends, its work is in the meet's file or else in a copy" with scenarios {
   on_machine(() => {
-    program = start_with_unsaved("Zoe")
+    program = start_and_add("Zoe", :unsaved)
     is_file_back = each(false, true)
     if is_file_back { write_file("meet.json", two_team_meet().to_json()) }
     end_run(program, each(ways_out()))
@@ -314,19 +329,9 @@ test "however a run ends, its work is in the meet's file or else in a copy" with
   })
 }
 
-// A run on the usual nine swimmers, which has added a tenth and saved that.
-fn start_with_saved(name: Str) -> HostProcess {
-  write_file("meet.json", two_team_meet().to_json())
-  program = start_form()
-  press(program, "a{name}\t15/6/1982\r", "10 of 10 coming")
-  expect becomes_true(1s, () => read_file("meet.json") == json_with(name))
-  wait(1s)
-  program
-}
-
 test "saved work is copied and printed if the older file has been put back" with scenarios {
   on_machine(() => {
-    program = start_with_saved("Zed")
+    program = start_and_add("Zed", :saved)
     write_file("meet.json", two_team_meet().to_json())
     end_run(program, :keys("q"))
     expect read_file("meet.json.unsaved") == json_with("Zed")
@@ -373,7 +378,7 @@ fn meddle(meddling: Meddling) -> Text? {
 
 test "however a run ends, saved work is copied just if its file no longer has it" with scenarios {
   on_machine(() => {
-    program = start_with_saved("Zed")
+    program = start_and_add("Zed", :saved)
     meddling = each(Meddling.all)
     left = meddle(meddling)
     end_run(program, each(usual_ways_out))
@@ -386,7 +391,7 @@ test "however a run ends, saved work is copied just if its file no longer has it
 
 test "a run that saved and then undid its change still copies a meet that's gone" with scenarios {
   on_machine(() => {
-    program = start_with_saved("Zed")
+    program = start_and_add("Zed", :saved)
     press(program, "u", "9 of 9 coming")
     wait(1s)
     remove_file("meet.json")
@@ -398,8 +403,7 @@ test "a run that saved and then undid its change still copies a meet that's gone
 
 test "a run that changed nothing leaves no copy, whatever became of its file" with scenarios {
   on_machine(() => {
-    write_file("meet.json", two_team_meet().to_json())
-    program = start_form()
+    program = start_on(two_team_meet())
     press(program, "", "9 of 9 coming")
     left = meddle(each(Meddling.all))
     end_run(program, :keys("\r\rq"))
@@ -422,7 +426,7 @@ test "a copy takes the first free name, and replaces nothing" with scenarios {
     first_free = expected.find(none) else panic("the last is free")
     expected[first_free] = json_with("Zoe")
 
-    program = start_with_unsaved("Zoe")
+    program = start_and_add("Zoe", :unsaved)
     end_run(program, :keys("q"))
     expect names.map(name => read_file(name)) == expected
     expect last_words(program).trim_end().ends_with(names[first_free])
@@ -446,7 +450,7 @@ test "two runs that end at once each get a copy of their own" with scenarios {
 
 test "if the copy can't be made either, the meet is printed and it says so" with scenarios {
   on_machine(() => {
-    program = start_with_unsaved("Zoe")
+    program = start_and_add("Zoe", :unsaved)
     set_disk_fault(:full)
     end_run(program, :keys("q"))
     expect program.exit_code() == 1 and read_file("meet.json.unsaved") is none
@@ -469,7 +473,7 @@ test "the first screen names a copy just if there is one, for a new meet or an o
 
 test "closing the window just after q doesn't cut short a slow save or copy" with scenarios {
   on_machine(() => {
-    program = start_with_unsaved("Zoe")
+    program = start_and_add("Zoe", :unsaved)
     set_disk_fault(:slow(3s))
     is_file_back = each(false, true)
     if is_file_back { write_file("meet.json", two_team_meet().to_json()) }
@@ -485,20 +489,19 @@ test "closing the window just after q doesn't cut short a slow save or copy" wit
 
 test "the entries count as written whenever the sheet would be the same" with scenarios {
   on_machine(() => {
-    write_file("meet.json", two_team_meet().to_json())
-    program = start_form()
+    program = start_on(two_team_meet())
     press(program, "w", "Entries written")
-    press(program, "\t\x1b[Bf", "* Dee")
+    press(program, "\t{down}f", "* Dee")
     expect screen(program).contains("Entries written")
 
     // The sheet lists Ivy as a substitute.
-    press(program, "\t\x1b[F ", "Entries not written")
+    press(program, "\t{end} ", "Entries not written")
     press(program, " ", "Entries written")
   })
 }
 
 // Keys for the relays page. Some change the sheet, some only the meet, and some change it back.
-const heading_moves: List<Text> = ["w", "u", "q", "\x1b[Ff", "\x1b[Fo", "\x1b[F[", "\t\x1b[F \t"]
+const heading_moves: List<Text> = ["w", "u", "q", "{end}f", "{end}o", "{end}[", "\t{end} \t"]
 
 test "the heading says written exactly when w would leave the file as it is" (seed: u32)
     with scenarios {
@@ -512,8 +515,7 @@ test "the heading says written exactly when w would leave the file as it is" (se
       if program.wait_for_exit(300ms) is not none { program = start_form() }
       press(program, "", "Ages on")
 
-      saved = Meet.from_json(read_file("meet.json") else panic("the meet is saved"))
-      is_same = read_file("entries.txt") == sheet.text(Plan.new(saved))
+      is_same = read_file("entries.txt") == sheet.text(Plan.new(saved_meet()))
       expect screen(program).contains("Entries written") == is_same
     }
   })
@@ -550,9 +552,8 @@ test "after a w that fails, the entries aren't written until one succeeds" with 
 
 test "limits, sitting out and the events' order are the same after a restart" with scenarios {
   on_machine(() => {
-    write_file("meet.json", examples.three_event_meet().to_json())
-    first = start_form()
-    press(first, "m\t\t2\r\t\x1b[F\x1b[Ax{"\x1b[B".repeat(4)} \r", "2:26.00")
+    first = start_on(examples.three_event_meet())
+    press(first, "m\t\t2\r\t{end}{up}x{down.repeat(4)} \r", "2:26.00")
     press(first, "[", "2:22.00")
     expect screen(first).count("2:06.00") == 2
     expect screen(first).contains("This changes who swims in Event 2.")
@@ -563,15 +564,14 @@ test "limits, sitting out and the events' order are the same after a restart" wi
       == "2:10.00 2:11.00 2:22.00"
 
     end_run(first, :keys("q"))
-    press(start_form(), "\t\x1b[B\x1b[B", shown)
+    press(start_form(), "\t{down}{down}", shown)
   })
 }
 
 test "the sheet ends with everyone's swims, so a new limit puts it out of date" with scenarios {
   on_machine(() => {
-    write_file("meet.json", examples.limited_meet(2).to_json())
-    program = start_form()
-    press(program, "\x1b[F w", "Entries written")
+    program = start_on(examples.limited_meet(2))
+    press(program, "{end} w", "Entries written")
     written = read_file("entries.txt") else panic("w wrote the sheet")
     expect written.ends_with("""
 
@@ -588,7 +588,7 @@ test "the sheet ends with everyone's swims, so a new limit puts it out of date" 
 
       """)
 
-    press(program, "\x1b[A\r{"\t".repeat(7)}1\r", "Entries not written")
+    press(program, "{up}\r{"\t".repeat(7)}1\r", "Entries not written")
     press(program, "w", "Entries written")
     expect read_file("entries.txt") == written.replace("Ivy (0/2)", "Ivy (0/1)")
   })
@@ -601,8 +601,7 @@ test "a copy is the same after a restart, and is still an event of its own" with
     club.add_entry(0, :from_200)
     club.set_fixed(0, 0, [none, 9, none, none])
     club.set_sitting_out(0, [1])
-    write_file("meet.json", club.to_json())
-    first = start_form()
+    first = start_on(club)
     press(first, "\tcEvent 4\r", "Event 4: Open")
     shown = screen(first)
     expect shown.count("2:14.00") == 2 and shown.count("2:22.00") == 2
@@ -610,12 +609,12 @@ test "a copy is the same after a restart, and is still an event of its own" with
     end_run(first, :keys("q"))
 
     second = start_form()
-    press(second, "\t{"\x1b[B".repeat(4)}", shown)
-    press(second, "\x1b[B", "2 Free   * Jan")
-    press(second, "o\x1b[Ax\x1b[B \r", "Dee, Cat, Bea, Ann")
+    press(second, "\t{down.repeat(4)}", shown)
+    press(second, down, "2 Free   * Jan")
+    press(second, "o{up}x{down} \r", "Dee, Cat, Bea, Ann")
     expect screen(second).count("2:14.00") == 1
     end_run(second, :keys("q"))
-    saved = Meet.from_json(read_file("meet.json") else panic("the meet is saved"))
+    saved = saved_meet()
     expect saved.events[0] == club.events[0] and saved.events[2..] == club.events[1..]
   })
 }
@@ -623,10 +622,9 @@ test "a copy is the same after a restart, and is still an event of its own" with
 test "Esc cancels a form even if Tab arrives with it" with scenarios {
   on_machine(() => {
     var club = examples.three_event_meet()
-    write_file("meet.json", club.to_json())
-    program = start_form()
+    program = start_on(club)
     press(program, "\r", "Esc cancel")
-    program.type_text("\x1b\taEvent 4\r")
+    program.type_text("{escape}\taEvent 4\r")
     end_run(program, :keys("q"))
     club.add_event("Event 4", :open, :freestyle)
     expect read_file("meet.json") == club.to_json()
@@ -646,7 +644,7 @@ fn outcome_of(pieces: [List<u8>], gap: Duration) -> (Text, Text?) {
 
   wait(2s)
   shown = screen(program)
-  end_run(program, :keys("\x03"))
+  end_run(program, :keys(ctrl_c))
   (shown, read_file("meet.json"))
 }
 
@@ -658,8 +656,6 @@ fn expect_same_at_any_speed(keys: [Text]) {
   expect outcome_of(bytes.map(byte => List.filled(1, byte)), 5ms) == slowly
 }
 
-const down = "\x1b[B"
-
 // The keys that open each form and list.
 const openings: List<List<Text>> = [
   ["m"],
@@ -669,29 +665,29 @@ const openings: List<List<Text>> = [
   ["\t", down, down, "c"],
   ["\t", down, down, "x", " "],
   ["\t", down, "t", "\r", "b", down],
-  ["\t", down, "t", "\r", "\x1b[A", "1", down],
+  ["\t", down, "t", "\r", up, "1", down],
 ]
 
 // Keys of every kind, a paste and a click. There are no capitals, as Esc [ A is the up arrow.
 const any_keys: List<Text> = "acdtxbfosmuw14[] _".chars.map(char => "{char}") + [
-  "\x1b",
+  escape,
   "\t",
   "\r",
-  "\x7f",
+  backspace,
   "é",
   down,
-  "\x1b[A",
-  "\x1bOB",
-  "\x1b[C",
-  "\x1b[6~",
-  "\x1b[Z",
-  "\x1b[200~Zoe\x1b[201~",
-  "\x1b[<0;5;7M\x1b[<0;5;7m",
+  up,
+  "\x1bOB",  // down, as some terminals send it
+  right,
+  page_down,
+  shift_tab,
+  pasted("Zoe"),
+  "\x1b[<0;5;7M\x1b[<0;5;7m",  // a click
 ]
 
 test "the key after Esc does the same however soon it comes" with scenarios {
   key = each(any_keys + ["O", "P", "X"])
-  on_machine(() => expect_same_at_any_speed(["\t", down, down, "\r", "\x1b", key, "\r"]))
+  on_machine(() => expect_same_at_any_speed(["\t", down, down, "\r", escape, key, "\r"]))
 }
 
 test "the same keys make the same meet, however fast they're pressed" (seed: u32) with scenarios {
@@ -699,7 +695,7 @@ test "the same keys make the same meet, however fast they're pressed" (seed: u32
   for _ in 0..3 {
     keys.extend(openings[rng.below(openings.size)])
     for _ in 0..rng.below(3) { keys.push(any_keys[rng.below(any_keys.size)]) }
-    keys.push("\x1b")
+    keys.push(escape)
     for _ in 0..rng.below(3) { keys.push(["[", "]", "1"][rng.below(3)]) }
     for _ in 0..rng.below(4) { keys.push(any_keys[rng.below(any_keys.size)]) }
   }
