@@ -128,7 +128,7 @@ fn make_copy(meet_path: Path, meet: Meet) -> LogLine {
   "relays: a copy is saved in {path}"
 }
 
-fn main() -> u8 {
+pub fn main() -> u8 {
   options = cli.read<Options>("relays") catch e { return cli.report(e) }
   file = MeetFile.open(options.meet.path()) catch e {
     return io.report(1, "relays: can't read the meet: {e}")
