@@ -4,7 +4,7 @@ import ./dates
 import ./meet { Meet }
 import ./squad { MaxRelays, Sex, Swimmer, Times }
 import ./swim_time
-import ./relay
+import ./relay { Places }
 
 pub fn date(text: Str) -> Date { dates.parse(text) else panic("{text} isn't a date") }
 
@@ -80,7 +80,7 @@ pub fn limited_meet(max_relays: MaxRelays) -> Meet {
 }
 
 // `club_meet` with one medley event, whose two teams have these places fixed.
-pub fn with_fixed(first: relay.Places, second: relay.Places) -> Meet {
+pub fn with_fixed(first: Places, second: Places) -> Meet {
   var club = club_meet()
   club.add_event("Event 1", :open, :medley)
   for entry, fixed in [first, second] {

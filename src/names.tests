@@ -5,6 +5,7 @@ import ./desk { Desk }
 import ./examples { club_meet, swimmer, three_event_meet, two_team_meet, with_fixed }
 import ./key_codes { escape, pasted }
 import ./meet { Meet, NameTaken }
+import ./sheet
 import ./relay
 import ./squad { Swimmer, Times }
 
@@ -156,6 +157,19 @@ test "any other accent makes a different name" {
   expect desk.press("a{first}\t1/1/1982\ra{second}\t1/1/1982\r").contains("12 of 12 coming")
 }
 
+test "every kind of I sorts as i, on the Squad page and in the sheet" {
+  var desk = Desk.new(three_event_meet())
+  screen = desk.press("aİlker\t1/1/1982\raIan\t1/1/1982\raırmak\t1/1/1982\r")
+  on_page = screen.lines().filter_map(line => line.strip_prefix("│✓"))
+  written = sheet.text(desk.app().plan)
+  for rows in [on_page, written.lines()] {
+    expect rows
+      .filter_map(row => row.words().first())
+      .join(" ")
+      .ends_with("Hil Ian İlker ırmak Ivy Jan")
+  }
+}
+
 // ---- Opening a file that has lookalikes
 
 test "a file that already has lookalikes opens, with the odd ones numbered" {
@@ -219,6 +233,14 @@ test "of two names with a curly apostrophe, the one with a hidden character is s
 test "a file that repeats one spelling of a Turkish name is refused" {
   saved = club_meet().to_json().replace("Ann", "Işık").replace("Bob", "IŞIK")
   expect Meet.from_json(saved.replace("Cat", each("Işık", "IŞIK"))) fails NameTaken { .. }
+}
+
+test "a file is refused for the first plain name that it repeats, and not for an odd one" {
+  odd: List<Name> = ["O\u{2019}Neil", "O\u{2019}Neil", "Bea\u{a0}Wu", "Bea\u{a0}Wu"]
+  expect Meet.from_json(meet.json_with_names(odd)).squad.swimmers.map(member => member.name)
+    == [odd[0], "{odd[1]} (2)", odd[2], "{odd[3]} (2)"]
+  repeats = meet.json_with_names(odd + ["Ann", "Bob", "BOB", "ANN"])
+  expect Meet.from_json(repeats) fails NameTaken { name: "BOB" }
 }
 
 test "a file with both kinds of apostrophe opens with the curly one numbered" {

@@ -84,6 +84,12 @@ fn meddle(meddling: Meddling) -> Text? {
   left
 }
 
+fn names_on_disk() -> List<Text> {
+  var found = List<Text>()
+  scenarios.main_host().edit_disk(disk => { found = disk.files.keys() + disk.folders.keys() })
+  found
+}
+
 // ---- Work that can't be saved
 
 test "closing the window keeps unsaved work in a copy, which the next run names" with scenarios {
@@ -238,6 +244,20 @@ test "if the copy can't be made either, the meet is printed and it says so" with
   })
 }
 
+test "a meet whose folder is missing is only printed, and no folder is made" with scenarios {
+  on_machine(() => {
+    before = names_on_disk()
+    program = start_command("no/meet.json entries.txt", has_terminal: true)
+    press(program, "State Relays\t31/12/2027\r", "Not saved")
+    end_run(program, :keys("q"))
+    printed = last_words(program)
+    expect program.exit_code() == 1 and printed.contains(`"name": "State Relays"`)
+    expect printed.trim_end().lines().last() is some(line)
+      and line.contains("a copy couldn't be made")
+    expect names_on_disk() == before
+  })
+}
+
 // ---- The reminder
 
 test "the first screen names a copy just if there is one, for a new meet or an old one"
@@ -249,5 +269,22 @@ test "the first screen names a copy just if there is one, for a new meet or an o
     program = start_form()
     press(program, "", "Ages on")
     expect screen(program).contains("meet.json.unsaved") == has_copy
+  })
+}
+
+test "a later copy isn't looked for or removed, and undo doesn't reach an earlier run"
+    with scenarios {
+  on_machine(() => {
+    write_file("meet.json.unsaved-2", json_with("Zoe"))
+    first = start_on(examples.three_event_meet())
+    press(first, "", "10 of 10 coming")
+    expect not screen(first).contains("unsaved")
+    press(first, "d", "Deleted Ann.")
+    end_run(first, :keys("q"))
+
+    second = start_form()
+    press(second, "u", "There's nothing to undo.")
+    expect screen(second).contains("9 of 9 coming")
+    expect read_file("meet.json.unsaved-2") == json_with("Zoe")
   })
 }

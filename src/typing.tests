@@ -71,6 +71,19 @@ test "Esc cancels a form even if Tab arrives with it" with scenarios {
   })
 }
 
+test "Alt with a key cancels a form, and then counts as that key" with scenarios {
+  on_machine(() => {
+    program = start_on(examples.three_event_meet())
+    press(program, "", "10 of 10 coming")
+    squad_page = screen(program)
+    press(program, "\rie", "Annie")
+    press(program, "{escape}b", squad_page)
+    press(program, "\rie", "Annie")
+    press(program, "{escape}d", "Deleted Ann. Press u to undo.")
+    press(program, "u", squad_page)
+  })
+}
+
 test "the key after Esc does the same however soon it comes" with scenarios {
   key = each(any_keys + ["O", "P", "X"])
   on_machine(() => expect_same_at_any_speed(["\t", down, down, "\r", escape, key, "\r"]))

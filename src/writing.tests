@@ -1,10 +1,12 @@
 // Writing the entries with w, in runs on a simulated machine.
 import random
-import server/scenarios { read_file, run_command, set_disk_fault, start_command, wait, write_file }
+import server/scenarios {
+  read_file, remove_file, run_command, set_disk_fault, start_command, wait, write_file,
+}
 import ./examples { club_meet, two_team_meet }
 import ./key_codes { down, end, erase_field, up }
 import ./machine {
-  arguments, on_machine, press, saved_meet, screen, start_form, start_new_meet, start_on,
+  arguments, end_run, on_machine, press, saved_meet, screen, start_form, start_new_meet, start_on,
 }
 import ./meet { Meet }
 import ./plan { Plan }
@@ -134,6 +136,27 @@ test "a sheet that's found at the start counts once the meet matches it" with sc
     program = start_form()
     press(program, if is_new { "Club Relays\t31/12/2027\r" } else { "" }, "Entries not written")
     press(program, "m{erase_field}State Relays\r", "Entries written")
+  })
+}
+
+test "the sheet's file is looked at only at the start, and w replaces notes below a sheet"
+    with scenarios {
+  on_machine(() => {
+    first = start_on(examples.three_event_meet())
+    press(first, "w", "Entries written")
+    written = read_file("entries.txt") else panic("w wrote the sheet")
+    remove_file("entries.txt")
+    press(first, "\t", "Events")
+    expect screen(first).contains("Entries written")
+    press(first, "w", "Wrote the entries")
+    expect read_file("entries.txt") == written
+    end_run(first, :keys("q"))
+
+    write_file("entries.txt", "{written}Ann owes $20\n")
+    second = start_form()
+    press(second, "", "Entries not written")
+    press(second, "w", "Entries written")
+    expect read_file("entries.txt") == written
   })
 }
 
