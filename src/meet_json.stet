@@ -1,7 +1,7 @@
 // A meet as its file holds it.
 part of meet
 
-// Its names are left to `check_names`, which says which one is repeated, and is much faster than
+// Its names are left to `read_names`, which says which one is repeated, and is much faster than
 // testing `Meet`'s claims on every pair.
 type SavedMeet { name: Name, squad: Squad, events: List<Event> = [] }
   claim are_places_valid(@squad, @events)
@@ -15,10 +15,8 @@ pub fn Meet.to_json(self) -> Text {
 
 pub fn Meet.from_json(contents: [u8]) -> Meet {
   saved = json.decode_saved<SavedMeet>(contents)
-  swimmer_names = names.number_lookalikes(saved.squad.swimmers.map(swimmer => swimmer.name))
-  event_names = names.number_lookalikes(saved.events.map(event => event.name))
-  check_names(swimmer_names)
-  check_names(event_names)
+  swimmer_names = read_names(saved.squad.swimmers.map(swimmer => swimmer.name))
+  event_names = read_names(saved.events.map(event => event.name))
 
   swimmers = List.filled_by(swimmer_names.size, at => Swimmer {
     ..saved.squad.swimmers[at],
@@ -30,4 +28,15 @@ pub fn Meet.from_json(contents: [u8]) -> Meet {
   squad = Squad { ..saved.squad, swimmers }
   check_limits(squad, events)
   Meet { name: saved.name, squad, events }
+}
+
+fn read_names(saved: [Name]) -> List<Name> {
+  claim if succeeds { result.size == saved.size and names.all_differ(result) }
+
+  if names.first_repeat(saved) is some(name) { fail NameTaken { name } }
+  numbered = names.number_lookalikes(saved)
+
+  // The numbering is only tested, so the claim rests on this check.
+  check_names(numbered)
+  numbered
 }

@@ -32,6 +32,8 @@ pub fn key(name: Str) -> Text {
   unicode.nfc(key_with_dots(name).replace("ı", "i").replace("i\u{307}", "i"))
 }
 
+// Like `key`, but Turkish ı and İ differ from i and from each other, as they did in earlier
+// versions.
 fn key_with_dots(name: Str) -> Text {
   var plain = ""
   for char in unicode.name_key(tidied(name, unicode.is_default_ignorable)).chars {
@@ -47,36 +49,55 @@ table plain_mark(char: Char) -> Char {
   else                                  => char
 }
 
-// Earlier versions told more spellings apart, so a meet's file may have two names that are now the
-// same. This numbers the odder one, as in "Bea Wu (2)", so that the file opens and the coach can
-// tell them apart. A plain name that's repeated, dots and all, is left as it is.
+// No two of these are the same name.
+pub spec fn all_differ(all_names: [Name]) -> Bool {
+  every second in 0..all_names.size {
+    every first in 0..second { key(all_names[first]) != key(all_names[second]) }
+  }
+}
+
+// ---- Names in a meet's file
+//
+// Earlier versions told more spellings apart, so a file may have two names that are now the same.
+// It's refused only for a `first_repeat`, and otherwise opens with its lookalikes numbered.
+
+// The first name that repeats another, with nothing odd about either and the same dots on their Is.
+// No version has let that in, so it comes from editing the file.
+pub fn first_repeat(saved: [Name]) -> Name? {
+  var seen = Set<Text>()
+  for name in saved {
+    if oddness(name) is :plain and not seen.add(key_with_dots(name)) { return name }
+  }
+
+  none
+}
+
+// Of the names that share a key, the least odd stays as it is, or the first if they're as odd as
+// each other. The rest are numbered, as in "Bea Wu (2)", so that the coach can tell them apart.
 pub fn number_lookalikes(saved: [Name]) -> List<Name> {
   claim result.size == saved.size
 
-  var taken = Set.of(saved.map(name => key(name))), seen = Set<Text>()
-  var seen_with_dots = Set<Text>(), numbered = copy saved
-  for spelling in Spelling.all {
-    for at, name in saved {
-      if spelling_of(name) != spelling { continue }
-      is_first = seen.add(key(name))
-      is_repeat = not seen_with_dots.add(key_with_dots(name))
-      if is_first or (is_repeat and spelling is :plain) { continue }
-
-      var number = 1
-      while not taken.add(key(numbered[at])) {
-        number += 1
-        numbered[at] = "{name} ({number})"
-      }
-    }
+  keys = saved.map(name => key(name))
+  ranks = saved.map(name => Int(oddness(name)))
+  var numbered = copy saved, taken = Set.of(keys), kept = Set<Text>()
+  for at in List.filled_by(saved.size, at => at).sorted_by(at => ranks[at]) {
+    if not kept.add(keys[at]) { numbered[at] = with_free_number(saved[at], edit taken) }
   }
 
   numbered
 }
 
-// These go from the least odd to the most.
-type Spelling = plain | unusual_mark | hidden_char
+// Numbers the name from 2 until its key isn't taken, and takes that key.
+fn with_free_number(name: Name, edit taken: Set<Text>) -> Name {
+  var number = 2
+  while not taken.add(key("{name} ({number})")) { number += 1 }
+  "{name} ({number})"
+}
 
-fn spelling_of(name: Str) -> Spelling {
+// These go from the least odd to the most.
+type Oddness = plain | unusual_mark | hidden_char
+
+fn oddness(name: Str) -> Oddness {
   if has_hidden_char(name) { return :hidden_char }
 
   // Folding the case can bring out an apostrophe, as it does from U+0149.
@@ -86,11 +107,4 @@ fn spelling_of(name: Str) -> Spelling {
 
 fn has_hidden_char(name: Str) -> Bool {
   name.chars.any(char => unicode.is_default_ignorable(char) or (char.is_space() and char != ' '))
-}
-
-// No two of these are the same name.
-pub spec fn all_differ(all_names: [Name]) -> Bool {
-  every second in 0..all_names.size {
-    every first in 0..second { key(all_names[first]) != key(all_names[second]) }
-  }
 }
