@@ -17,7 +17,7 @@ pub fn for_place(plan: Plan, at: Size, entry: Size, leg: Leg) -> List<Choice> {
   (squad, event) = (plan.meet.squad, plan.meet.events[at])
   found = Set.of(substitutes.find(plan, at, entry, leg))
   choices = squad.by_name().map(swimmer => {
-    is_at_limit = limits.is_reached(plan.meet, plan.teams, swimmer)
+    is_at_limit = limits.is_used_up(plan.meet, plan.teams, swimmer)
     if selection.obstacle(squad, event, swimmer, leg) is some(obstacle) {
       Choice {
         swimmer,
@@ -71,7 +71,7 @@ fn effect(plan: Plan, at: Size, entry: Size, leg: Leg, swimmer: Size) -> Text {
   team = substitutes.swapped(plan.places(at, entry), leg, swimmer) else return ""
   ages = selection.total_age(squad, team)
   if not event.entries[entry].band.has(ages) { return "ages {ages}, outside the band" }
-  if not substitutes.is_legal(squad, event, event.entries[entry].band, team) {
+  if not selection.is_legal(squad, event, event.entries[entry].band, team) {
     return "needs other changes"
   }
 

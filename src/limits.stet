@@ -4,8 +4,9 @@ import ./meet { Meet }
 import ./rules
 import ./search { Team }
 
-// Those who can't be picked for the next event.
-pub fn reached(meet: Meet, teams: [List<Team?>]) -> List<Size> {
+// Those who can't be picked for the event below these teams, since the other events use up their
+// limit. A fixed place in that event itself isn't counted.
+pub fn barred_from_next_event(meet: Meet, teams: [List<Team?>]) -> List<Size> {
   claim result == rules.who_is_at_limit(meet, teams)
 
   meet.squad.positions().filter(swimmer => not has_relay_to_spare(meet, teams, teams.size, swimmer))
@@ -19,7 +20,8 @@ pub fn has_relay_to_spare(meet: Meet, teams: [List<Team?>], event: Size, swimmer
   relays_outside(meet, teams, event, swimmer) < limit
 }
 
-pub fn is_reached(meet: Meet, teams: [List<Team?>], swimmer: Size) -> Bool {
+// Whether all of the events together use up the swimmer's limit.
+pub fn is_used_up(meet: Meet, teams: [List<Team?>], swimmer: Size) -> Bool {
   meet.squad.limit(swimmer) is some(limit) and relays_outside(meet, teams, none, swimmer) >= limit
 }
 

@@ -41,7 +41,7 @@ pub fn Plan.revised(self, meet: Meet) -> Plan {
   for at, event in meet.events {
     invariant teams.size == at and rules.is_planned(meet, teams)
 
-    at_limit = limits.reached(meet, teams)
+    at_limit = limits.barred_from_next_event(meet, teams)
     if @find_alike(meet.squad, event, at_limit) is some(same) {
       teams.push(@teams[same])
       held_back.push(@held_back[same])
@@ -57,7 +57,7 @@ pub fn Plan.revised(self, meet: Meet) -> Plan {
 // Where this plan has filled the same event from the same swimmers.
 fn Plan.find_alike(self, squad: Squad, event: Event, at_limit: [Size]) -> Size? {
   same = try @meet.events.find(event)
-  if squad == @meet.squad and at_limit == limits.reached(@meet, @teams[..same]) {
+  if squad == @meet.squad and at_limit == limits.barred_from_next_event(@meet, @teams[..same]) {
     same
   } else {
     none
@@ -194,7 +194,7 @@ pub fn Plan.team_in_band(self, event: Size, entry: Size?, band: Band) -> Team? {
   var trial = copy @meet.events[event]
   at = entry else trial.entries.size
   if entry is none { trial.entries.push(Entry { band }) } else { trial.entries[at].band = band }
-  at_limit = limits.reached(@meet, @teams[..event])
+  at_limit = limits.barred_from_next_event(@meet, @teams[..event])
   team = selection.suggest(@meet.squad, trial, at_limit, at, @teams[event][..at])
   prove every later: Plan {
     if later.follows_band_change(self, event, entry, band) { later.teams[event][at] == team }

@@ -1,5 +1,5 @@
 // Who may swim where, and the team that's suggested for each entry.
-import ./relay { Category, Event, Leg, stroke_of }
+import ./relay { Band, Category, Event, Leg, stroke_of }
 import ./rules
 import ./search { Candidate, Goal, Team }
 import ./squad { Sex, Squad }
@@ -27,6 +27,20 @@ table admits(category: Category, sex: Sex?) -> Bool {
   :women or :mixed | some(:female) => true
   :men or :mixed   | some(:male)   => true
   _                | _             => false
+}
+
+// Whether the meet would accept this team in this band.
+pub fn is_legal(squad: Squad, event: Event, band: Band, team: Team) -> Bool {
+  claim result == rules.is_legal(squad, event, band, team)
+
+  var women = 0
+  for leg in 0..4 {
+    if team[..leg].has(team[leg]) { return false }
+    if obstacle(squad, event, team[leg], leg) is not none { return false }
+    if squad.swimmers[team[leg]].sex is some(:female) { women += 1 }
+  }
+
+  band.has(total_age(squad, team)) and (event.category is not :mixed or women == 2)
 }
 
 pub fn leg_time(squad: Squad, event: Event, swimmer: Size, leg: Leg) -> SwimTime? {

@@ -123,9 +123,10 @@ fn substitutes_text(plan: Plan, at: Size, entry: Size, team: Team) -> Text {
   claim (result == "    Only swimmers who are at their limit keep the band.\n")
     == (rules.anyone_fits(plan, at, entry) and not rules.has_substitute(plan, at, entry))
 
-  if not substitutes.anyone_fits(plan, at, entry) { return "    No substitute keeps the band.\n" }
-  if not substitutes.has_any(plan, at, entry) {
-    return "    Only swimmers who are at their limit keep the band.\n"
+  match substitutes.cover(plan, at, entry) {
+    :nobody_fits => return "    No substitute keeps the band.\n"
+    :only_at_limit => return "    Only swimmers who are at their limit keep the band.\n"
+    :has_substitute => {}
   }
 
   swimmers = plan.meet.squad.swimmers

@@ -1,11 +1,10 @@
 // Who could step into a place, with the rest of the team left as it is.
 import ./limits
 import ./plan { Plan }
-import ./relay { Band, Event, Leg, Places }
+import ./relay { Leg, Places }
 import ./rules
 import ./search { Team }
 import ./selection
-import ./squad { Squad }
 
 // Everyone who keeps the team in its band, isn't swimming in the event and has a relay to spare,
 // fastest first. This also works for an entry with no team if its other three places are fixed, as
@@ -48,37 +47,32 @@ pub fn is_substitute(plan: Plan, at: Size, entry: Size, leg: Leg, swimmer: Size)
     and limits.has_relay_to_spare(plan.meet, plan.teams, at, swimmer)
 }
 
-pub fn has_any(plan: Plan, at: Size, entry: Size) -> Bool {
-  claim result == rules.has_substitute(plan, at, entry)
+// Who could step into any of an entry's places.
+pub type Cover = nobody_fits | only_at_limit | has_substitute
 
+pub fn cover(plan: Plan, at: Size, entry: Size) -> Cover {
+  claim (result is :has_substitute) == rules.has_substitute(plan, at, entry)
+  claim (result is :nobody_fits) == not rules.anyone_fits(plan, at, entry)
+
+  var anyone_fits = false
   for leg in 0..4 {
     for swimmer in 0..plan.meet.squad.swimmers.size {
-      if is_substitute(plan, at, entry, leg, swimmer) { return true }
+      if not fits_place(plan, at, entry, leg, swimmer) { continue }
+      if limits.has_relay_to_spare(plan.meet, plan.teams, at, swimmer) { return :has_substitute }
+      anyone_fits = true
     }
   }
 
-  false
+  if anyone_fits { :only_at_limit } else { :nobody_fits }
 }
 
-// Whether someone would be a substitute for one of the entry's places, leaving their limit aside.
-pub fn anyone_fits(plan: Plan, at: Size, entry: Size) -> Bool {
-  claim result == rules.anyone_fits(plan, at, entry)
-
-  for leg in 0..4 {
-    for swimmer in 0..plan.meet.squad.swimmers.size {
-      if fits_place(plan, at, entry, leg, swimmer) { return true }
-    }
-  }
-
-  false
-}
-
+// Whether the swimmer would be a substitute, leaving their limit aside.
 fn fits_place(plan: Plan, at: Size, entry: Size, leg: Leg, swimmer: Size) -> Bool {
   claim result == rules.fits_place(plan, at, entry, leg, swimmer)
 
   event = plan.meet.events[at]
   team = swapped(plan.places(at, entry), leg, swimmer) else return false
-  is_legal(plan.meet.squad, event, event.entries[entry].band, team)
+  selection.is_legal(plan.meet.squad, event, event.entries[entry].band, team)
     and selection.is_free(event, entry, plan.teams[at], swimmer)
 }
 
@@ -87,17 +81,4 @@ pub fn swapped(places: Places, leg: Leg, swimmer: Size) -> Team? {
   var changed = places
   changed[leg] = swimmer
   [try changed[0], try changed[1], try changed[2], try changed[3]]
-}
-
-pub fn is_legal(squad: Squad, event: Event, band: Band, team: Team) -> Bool {
-  claim result == rules.is_legal(squad, event, band, team)
-
-  var women = 0
-  for leg in 0..4 {
-    if team[..leg].has(team[leg]) { return false }
-    if selection.obstacle(squad, event, team[leg], leg) is not none { return false }
-    if squad.swimmers[team[leg]].sex is some(:female) { women += 1 }
-  }
-
-  band.has(selection.total_age(squad, team)) and (event.category is not :mixed or women == 2)
 }
