@@ -13,9 +13,9 @@ pub type Standing = current | substitute | other | unable
 pub data Choice { swimmer: Size, standing: Standing, note: Text, is_at_limit: Bool }
 
 // The whole squad, with the likeliest choices first.
-pub fn for_place(plan: Plan, at: Size, entry: Size, leg: Leg) -> List<Choice> {
-  (squad, event) = (plan.meet.squad, plan.meet.events[at])
-  found = Set.of(substitutes.find(plan, at, entry, leg))
+pub fn for_place(plan: Plan, event_at: Size, entry: Size, leg: Leg) -> List<Choice> {
+  (squad, event) = (plan.meet.squad, plan.meet.events[event_at])
+  found = Set.of(substitutes.find(plan, event_at, entry, leg))
   choices = squad.by_name().map(swimmer => {
     is_at_limit = limits.is_used_up(plan.meet, plan.teams, swimmer)
     if selection.obstacle(squad, event, swimmer, leg) is some(obstacle) {
@@ -25,20 +25,20 @@ pub fn for_place(plan: Plan, at: Size, entry: Size, leg: Leg) -> List<Choice> {
         note: wording.obstacle(obstacle, squad, event, swimmer, leg),
         is_at_limit,
       }
-    } else if plan.places(at, entry)[leg] == swimmer {
+    } else if plan.places(event_at, entry)[leg] == swimmer {
       Choice { swimmer, standing: :current, note: "has this place", is_at_limit }
     } else if found.has(swimmer) {
       Choice {
         swimmer,
         standing: :substitute,
-        note: "substitute, {effect(plan, at, entry, leg, swimmer)}",
+        note: "substitute, {effect(plan, event_at, entry, leg, swimmer)}",
         is_at_limit,
       }
     } else {
       Choice {
         swimmer,
         standing: :other,
-        note: whereabouts(plan, at, swimmer) else effect(plan, at, entry, leg, swimmer),
+        note: whereabouts(plan, event_at, swimmer) else effect(plan, event_at, entry, leg, swimmer),
         is_at_limit,
       }
     }
@@ -51,13 +51,13 @@ pub fn for_place(plan: Plan, at: Size, entry: Size, leg: Leg) -> List<Choice> {
 }
 
 // Where the swimmer already is in this event.
-fn whereabouts(plan: Plan, at: Size, swimmer: Size) -> Text? {
-  if plan.meet.events[at].fixed_place(swimmer) is some((entry, leg)) {
+fn whereabouts(plan: Plan, event_at: Size, swimmer: Size) -> Text? {
+  if plan.meet.events[event_at].fixed_place(swimmer) is some((entry, leg)) {
     return "fixed in team {entry + 1}, leg {leg + 1}"
   }
 
-  for entry in 0..plan.teams[at].size {
-    if plan.places(at, entry).find(swimmer) is some(leg) {
+  for entry in 0..plan.teams[event_at].size {
+    if plan.places(event_at, entry).find(swimmer) is some(leg) {
       return "in team {entry + 1}, leg {leg + 1}"
     }
   }
@@ -66,9 +66,9 @@ fn whereabouts(plan: Plan, at: Size, swimmer: Size) -> Text? {
 }
 
 // The team's total age and time, if the swimmer took this place and the other three stayed.
-fn effect(plan: Plan, at: Size, entry: Size, leg: Leg, swimmer: Size) -> Text {
-  (squad, event) = (plan.meet.squad, plan.meet.events[at])
-  team = substitutes.swapped(plan.places(at, entry), leg, swimmer) else return ""
+fn effect(plan: Plan, event_at: Size, entry: Size, leg: Leg, swimmer: Size) -> Text {
+  (squad, event) = (plan.meet.squad, plan.meet.events[event_at])
+  team = substitutes.swapped(plan.places(event_at, entry), leg, swimmer) else return ""
   ages = selection.total_age(squad, team)
   if not event.entries[entry].band.has(ages) { return "ages {ages}, outside the band" }
   if not selection.is_legal(squad, event, event.entries[entry].band, team) {

@@ -13,11 +13,11 @@ pub fn barred_from_next_event(meet: Meet, teams: [List<Team?>]) -> List<Size> {
 }
 
 // Whether the other events leave the swimmer a relay for this one.
-pub fn has_relay_to_spare(meet: Meet, teams: [List<Team?>], event: Size, swimmer: Size) -> Bool {
-  claim result == rules.has_relay_to_spare(meet, teams, event, swimmer)
+pub fn has_relay_to_spare(meet: Meet, teams: [List<Team?>], event_at: Size, swimmer: Size) -> Bool {
+  claim result == rules.has_relay_to_spare(meet, teams, event_at, swimmer)
 
   limit = meet.squad.limit(swimmer) else return true
-  relays_outside(meet, teams, event, swimmer) < limit
+  relays_outside(meet, teams, event_at, swimmer) < limit
 }
 
 // Whether all of the events together use up the swimmer's limit.
@@ -29,10 +29,10 @@ fn relays_outside(meet: Meet, teams: [List<Team?>], left_out: Size?, swimmer: Si
   claim result == rules.relays_outside(meet, teams, left_out, swimmer)
 
   var relays = 0
-  for at, event in meet.events {
-    is_in_team =
-      at < teams.size and teams[at].any(picked => picked is some(team) and team.has(swimmer))
-    if at != left_out and (is_in_team or event.fixes(swimmer)) { relays += 1 }
+  for event_at, event in meet.events {
+    is_in_team = event_at < teams.size
+      and teams[event_at].any(picked => picked is some(team) and team.has(swimmer))
+    if event_at != left_out and (is_in_team or event.fixes(swimmer)) { relays += 1 }
   }
 
   relays

@@ -64,16 +64,18 @@ pub fn is_current(contents: List<u8>?, plan: Plan) -> Bool {
 pub fn text(plan: Plan) -> Text {
   squad = plan.meet.squad
   var entered = "", left_out = ""
-  for at, event in plan.meet.events {
-    if plan.teams[at].any(picked => picked is not none) {
+  for event_at, event in plan.meet.events {
+    if plan.teams[event_at].any(picked => picked is not none) {
       entered.add("\n{event.name}: {event.kind()}\n")
     }
 
-    for entry, picked in plan.teams[at] {
+    for entry, picked in plan.teams[event_at] {
       if picked is some(team) {
-        entered.add("\n{team_text(plan, at, entry, team)}")
+        entered.add("\n{team_text(plan, event_at, entry, team)}")
       } else {
-        left_out.add("  {event.name}, team {entry + 1}: {wording.why_no_team(plan, at, entry)}\n")
+        left_out.add(
+          "  {event.name}, team {entry + 1}: {wording.why_no_team(plan, event_at, entry)}\n"
+        )
       }
     }
   }
@@ -85,20 +87,20 @@ pub fn text(plan: Plan) -> Text {
 
 fn swims_text(plan: Plan) -> Text {
   var lines = ""
-  for at in plan.meet.squad.by_name() {
-    swimmer = plan.meet.squad.swimmers[at]
+  for swimmer_at in plan.meet.squad.by_name() {
+    swimmer = plan.meet.squad.swimmers[swimmer_at]
     if not swimmer.is_coming { continue }
-    teams =
-      plan.swims(at).map(((event, entry)) => "{plan.meet.events[event].name} team {entry + 1}")
+    teams = plan.swims(swimmer_at)
+      .map(((event_at, entry)) => "{plan.meet.events[event_at].name} team {entry + 1}")
     listed = if teams.is_empty() { "no swim" } else { teams.join("; ") }
-    lines.add("{swimmer.name} ({wording.swim_count(plan, at)}): {listed}\n")
+    lines.add("{swimmer.name} ({wording.swim_count(plan, swimmer_at)}): {listed}\n")
   }
 
   lines
 }
 
-fn team_text(plan: Plan, at: Size, entry: Size, team: Team) -> Text {
-  (squad, event) = (plan.meet.squad, plan.meet.events[at])
+fn team_text(plan: Plan, event_at: Size, entry: Size, team: Team) -> Text {
+  (squad, event) = (plan.meet.squad, plan.meet.events[event_at])
   rows = relay.legs.map(leg => {
     swimmer = squad.swimmers[team[leg]]
     cells: List<Text> = [
@@ -115,15 +117,17 @@ fn team_text(plan: Plan, at: Size, entry: Size, team: Team) -> Text {
   "  Team {entry + 1}, band {band.title()}, total age {selection.total_age(squad, team)}, "
     + "entry time {wording.team_time(squad, event, team)}\n"
     + unicode.format_table(rows, [:left, :left, :left, :right, :right])
-    + substitutes_text(plan, at, entry, team)
+    + substitutes_text(plan, event_at, entry, team)
 }
 
-fn substitutes_text(plan: Plan, at: Size, entry: Size, team: Team) -> Text {
-  claim (result == "    No substitute keeps the band.\n") == not rules.anyone_fits(plan, at, entry)
+fn substitutes_text(plan: Plan, event_at: Size, entry: Size, team: Team) -> Text {
+  claim (result == "    No substitute keeps the band.\n")
+    == not rules.anyone_fits(plan, event_at, entry)
   claim (result == "    Only swimmers who are at their limit keep the band.\n")
-    == (rules.anyone_fits(plan, at, entry) and not rules.has_substitute(plan, at, entry))
+    == (rules.anyone_fits(plan, event_at, entry)
+      and not rules.has_substitute(plan, event_at, entry))
 
-  match substitutes.cover(plan, at, entry) {
+  match substitutes.cover(plan, event_at, entry) {
     :nobody_fits => return "    No substitute keeps the band.\n"
     :only_at_limit => return "    Only swimmers who are at their limit keep the band.\n"
     :has_substitute => {}
@@ -132,7 +136,7 @@ fn substitutes_text(plan: Plan, at: Size, entry: Size, team: Team) -> Text {
   swimmers = plan.meet.squad.swimmers
   var lines = ""
   for leg in relay.legs {
-    found = substitutes.find(plan, at, entry, leg)
+    found = substitutes.find(plan, event_at, entry, leg)
       .first_items(listed_substitutes)
       .map(swimmer => swimmers[swimmer].name)
     if not found.is_empty() {

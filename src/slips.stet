@@ -31,8 +31,8 @@ pub fn are_in(squad: Squad) -> Bool {
 pub fn entered_swimmers(plan: Plan) -> List<Size> {
   squad = plan.meet.squad
   var found = Set<Size>()
-  for at, event in plan.meet.events {
-    for picked in plan.teams[at] {
+  for event_at, event in plan.meet.events {
+    for picked in plan.teams[event_at] {
       team = picked else continue
       for leg in relay.legs {
         has_slip = in_birth(squad.swimmers[team[leg]].born, squad.age_date) is not none

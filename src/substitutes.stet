@@ -9,22 +9,22 @@ import ./selection
 // Everyone who keeps the team in its band, isn't swimming in the event and has a relay to spare,
 // fastest first. This also works for an entry with no team if its other three places are fixed, as
 // when someone pulls out.
-pub fn find(plan: Plan, at: Size, entry: Size, leg: Leg) -> List<Size> {
-  claim every swimmer in result { is_substitute(plan, at, entry, leg, swimmer) }
+pub fn find(plan: Plan, event_at: Size, entry: Size, leg: Leg) -> List<Size> {
+  claim every swimmer in result { is_substitute(plan, event_at, entry, leg, swimmer) }
   claim every swimmer in 0..plan.meet.squad.swimmers.size {
-    if is_substitute(plan, at, entry, leg, swimmer) { result.has(swimmer) }
+    if is_substitute(plan, event_at, entry, leg, swimmer) { result.has(swimmer) }
   }
 
   // Nobody is listed twice, or above someone faster.
   claim every lower in 0..result.size {
     every higher in 0..lower {
       result[higher] != result[lower]
-        and rules.time(plan.meet.squad, plan.meet.events[at], result[higher], leg)
-          <= rules.time(plan.meet.squad, plan.meet.events[at], result[lower], leg)
+        and rules.time(plan.meet.squad, plan.meet.events[event_at], result[higher], leg)
+          <= rules.time(plan.meet.squad, plan.meet.events[event_at], result[lower], leg)
     }
   }
 
-  (squad, event) = (plan.meet.squad, plan.meet.events[at])
+  (squad, event) = (plan.meet.squad, plan.meet.events[event_at])
   var found = List<Size>()
   for swimmer in 0..squad.swimmers.size {
     invariant every earlier in found { earlier < swimmer }
@@ -32,7 +32,7 @@ pub fn find(plan: Plan, at: Size, entry: Size, leg: Leg) -> List<Size> {
       every higher in 0..lower { found[higher] != found[lower] }
     }
 
-    if is_substitute(plan, at, entry, leg, swimmer) { found.push(swimmer) }
+    if is_substitute(plan, event_at, entry, leg, swimmer) { found.push(swimmer) }
   }
 
   found.sorted_by(
@@ -40,25 +40,28 @@ pub fn find(plan: Plan, at: Size, entry: Size, leg: Leg) -> List<Size> {
   )
 }
 
-pub fn is_substitute(plan: Plan, at: Size, entry: Size, leg: Leg, swimmer: Size) -> Bool {
-  claim result == rules.is_substitute(plan, at, entry, leg, swimmer)
+pub fn is_substitute(plan: Plan, event_at: Size, entry: Size, leg: Leg, swimmer: Size) -> Bool {
+  claim result == rules.is_substitute(plan, event_at, entry, leg, swimmer)
 
-  fits_place(plan, at, entry, leg, swimmer)
-    and limits.has_relay_to_spare(plan.meet, plan.teams, at, swimmer)
+  fits_place(plan, event_at, entry, leg, swimmer)
+    and limits.has_relay_to_spare(plan.meet, plan.teams, event_at, swimmer)
 }
 
 // Who could step into any of an entry's places.
 pub type Cover = nobody_fits | only_at_limit | has_substitute
 
-pub fn cover(plan: Plan, at: Size, entry: Size) -> Cover {
-  claim (result is :has_substitute) == rules.has_substitute(plan, at, entry)
-  claim (result is :nobody_fits) == not rules.anyone_fits(plan, at, entry)
+pub fn cover(plan: Plan, event_at: Size, entry: Size) -> Cover {
+  claim (result is :has_substitute) == rules.has_substitute(plan, event_at, entry)
+  claim (result is :nobody_fits) == not rules.anyone_fits(plan, event_at, entry)
 
   var anyone_fits = false
   for leg in 0..4 {
     for swimmer in 0..plan.meet.squad.swimmers.size {
-      if not fits_place(plan, at, entry, leg, swimmer) { continue }
-      if limits.has_relay_to_spare(plan.meet, plan.teams, at, swimmer) { return :has_substitute }
+      if not fits_place(plan, event_at, entry, leg, swimmer) { continue }
+      if limits.has_relay_to_spare(plan.meet, plan.teams, event_at, swimmer) {
+        return :has_substitute
+      }
+
       anyone_fits = true
     }
   }
@@ -67,13 +70,13 @@ pub fn cover(plan: Plan, at: Size, entry: Size) -> Cover {
 }
 
 // Whether the swimmer would be a substitute, leaving their limit aside.
-fn fits_place(plan: Plan, at: Size, entry: Size, leg: Leg, swimmer: Size) -> Bool {
-  claim result == rules.fits_place(plan, at, entry, leg, swimmer)
+fn fits_place(plan: Plan, event_at: Size, entry: Size, leg: Leg, swimmer: Size) -> Bool {
+  claim result == rules.fits_place(plan, event_at, entry, leg, swimmer)
 
-  event = plan.meet.events[at]
-  team = swapped(plan.places(at, entry), leg, swimmer) else return false
+  event = plan.meet.events[event_at]
+  team = swapped(plan.places(event_at, entry), leg, swimmer) else return false
   selection.is_legal(plan.meet.squad, event, event.entries[entry].band, team)
-    and selection.is_free(event, entry, plan.teams[at], swimmer)
+    and selection.is_free(event, entry, plan.teams[event_at], swimmer)
 }
 
 // The team with this swimmer in the leg, unless another of its places is empty.

@@ -37,18 +37,18 @@ pub fn obstacle(found: Obstacle, squad: Squad, event: Event, swimmer: Size, leg:
   }
 }
 
-pub fn why_no_team(plan: Plan, event_at: Size, at: Size) -> Text {
-  if plan.held_back[event_at][at] { return "It needs swimmers who are at their limit." }
+pub fn why_no_team(plan: Plan, event_at: Size, entry: Size) -> Text {
+  if plan.held_back[event_at][entry] { return "It needs swimmers who are at their limit." }
 
   (squad, event) = (plan.meet.squad, plan.meet.events[event_at])
-  entry = event.entries[at]
+  (band, places) = (event.entries[entry].band, event.entries[entry].fixed)
   for leg in relay.legs {
-    swimmer = entry.fixed[leg] else continue
+    swimmer = places[leg] else continue
     found = selection.obstacle(squad, event, swimmer, leg) else continue
     return "{squad.swimmers[swimmer].name} {obstacle(found, squad, event, swimmer, leg)}."
   }
 
-  fixed = entry.fixed.filter_map(place => place)
+  fixed = places.filter_map(place => place)
   for sex in Sex.all {
     if event.category is :mixed and fixed.count(swimmer => squad.swimmers[swimmer].sex == sex) > 2 {
       return "A mixed team is two women and two men."
@@ -56,9 +56,9 @@ pub fn why_no_team(plan: Plan, event_at: Size, at: Size) -> Text {
   }
 
   match fixed.size {
-    0 => "No four available swimmers fit {entry.band.title()}."
-    4 => "Their ages total {fixed.sum(swimmer => squad.age(swimmer))}, which is outside {entry.band.title()}."
-    else => "No available swimmers complete the fixed places within {entry.band.title()}."
+    0 => "No four available swimmers fit {band.title()}."
+    4 => "Their ages total {fixed.sum(swimmer => squad.age(swimmer))}, which is outside {band.title()}."
+    else => "No available swimmers complete the fixed places within {band.title()}."
   }
 }
 
@@ -69,9 +69,9 @@ pub fn over_limit(refusal: OverLimit) -> Text {
 // Names each of an event's teams, apart from this entry's, that has someone else in any leg.
 pub fn other_changes(before: [Team?], after: [Team?], entry: Size) -> Text? {
   var sentences = List<Text>()
-  for at, team in after {
-    if at == entry or team == before[at] { continue }
-    sentences.push("Team {at + 1} {if team is none { "now has no team" } else { "changed" }}.")
+  for other, team in after {
+    if other == entry or team == before[other] { continue }
+    sentences.push("Team {other + 1} {if team is none { "now has no team" } else { "changed" }}.")
   }
 
   if sentences.is_empty() { none } else { sentences.join(" ") }
@@ -81,9 +81,11 @@ pub fn other_changes(before: [Team?], after: [Team?], entry: Size) -> Text? {
 // No other event's details differ, so each is found by those, wherever it has moved to.
 pub fn other_events(before: Plan, after: Plan, changed: Size?) -> Text? {
   var altered = List<Text>()
-  for at, event in after.meet.events {
+  for event_at, event in after.meet.events {
     was_at = before.meet.events.find(event) else continue
-    if was_at != changed and after.teams[at] != before.teams[was_at] { altered.push(event.name) }
+    if was_at != changed and after.teams[event_at] != before.teams[was_at] {
+      altered.push(event.name)
+    }
   }
 
   if altered.is_empty() { none } else { "This changes who swims in {altered.join("; ")}." }
