@@ -37,10 +37,10 @@ pub type Dialog =
 pub type Answer = undecided | canceled | submitted | substituted | unfixed
 
 // `teams` has what the entry would get in each band. `entry` is none for a new one.
-pub data BandPicker { event: Size, entry: Size?, teams: List<Team?>, selected: Size }
+pub data BandPicker { event_at: Size, entry: Size?, teams: List<Team?>, selected: Size }
 
 pub data PlacePicker {
-  event: Size,
+  event_at: Size,
   entry: Size,
   leg: Leg,
   choices: List<Choice>,
@@ -49,12 +49,12 @@ pub data PlacePicker {
 
 // `is_out` has a mark for each swimmer. `selected` is a row of the squad, in the order of their
 // names.
-pub data SittingOutPicker { event: Size, is_out: List<Bool>, selected: Size = 0 }
+pub data SittingOutPicker { event_at: Size, is_out: List<Bool>, selected: Size = 0 }
 
 pub type Page = squad | relays
 
 // A line of the relays page, which is an event's heading or one of its entries.
-pub data Row { event: Size, entry: Size? }
+pub data Row { event_at: Size, entry: Size? }
 
 pub data Notice { text: Text, is_warning: Bool = false }
 
@@ -145,18 +145,18 @@ fn App.set_meet(edit self, meet: Meet) {
 
 // A change to one event or its teams. It says what that does to the other events. `event` is none
 // for a new one.
-fn App.change_event<E>(edit self, event: Size?, apply: fn(edit Meet) fails E) {
+fn App.change_event<E>(edit self, event_at: Size?, apply: fn(edit Meet) fails E) {
   before = copy @plan
   @change(apply)
-  @add_warning(wording.other_events(before, @plan, event))
+  @add_warning(wording.other_events(before, @plan, event_at))
 }
 
 // A change to one entry's places or band. It also says what that does to the event's other teams.
-fn App.change_entry<E>(edit self, event: Size, entry: Size, apply: fn(edit Meet) fails E) {
+fn App.change_entry<E>(edit self, event_at: Size, entry: Size, apply: fn(edit Meet) fails E) {
   before = copy @plan
   @change(apply)
-  @add_warning(wording.other_changes(before.teams[event], @plan.teams[event], entry))
-  @add_warning(wording.other_events(before, @plan, event))
+  @add_warning(wording.other_changes(before.teams[event_at], @plan.teams[event_at], entry))
+  @add_warning(wording.other_events(before, @plan, event_at))
 }
 
 // This keeps whatever the same key has already said.
@@ -192,7 +192,7 @@ pub fn App.answer_dialog(edit self, answer: Answer) {
   claim if fails or answer is :undecided | :canceled { @plan.meet == old @plan.meet }
   claim if old @dialog is some(:place(picker)) {
     @plan.meet == old @plan.meet
-      or only_places_differ(old @plan.meet, @plan.meet, picker.event, picker.entry)
+      or only_places_differ(old @plan.meet, @plan.meet, picker.event_at, picker.entry)
   } else if old @dialog is some(:event_copy(original, _)) {
     fails
       or answer is :undecided | :canceled
@@ -205,14 +205,14 @@ pub fn App.answer_dialog(edit self, answer: Answer) {
     succeeds
       and @plan.follows_band_change(
         old @plan,
-        picker.event,
+        picker.event_at,
         picker.entry,
         Band.all[picker.selected],
       )
   }
 
   claim if old @dialog is some(:sitting_out(picker)) {
-    keeps_other_events(old @plan.meet, @plan.meet, picker.event)
+    keeps_other_events(old @plan.meet, @plan.meet, picker.event_at)
   }
 
   if answer is :undecided { return }
@@ -220,9 +220,9 @@ pub fn App.answer_dialog(edit self, answer: Answer) {
   dialog = @dialog else return
   match dialog {
     :meet(form) => @submit_meet(form)
-    :swimmer(at, form) => {
+    :swimmer(swimmer_at, form) => {
       swimmer = form.read(@plan.meet.squad.age_date)
-      @submit_swimmer(at, swimmer) catch refusal {
+      @submit_swimmer(swimmer_at, swimmer) catch refusal {
         fail match refusal {
           NameTaken(_) => Mistake {
             field: "Name",
@@ -232,11 +232,18 @@ pub fn App.answer_dialog(edit self, answer: Answer) {
         }
       }
     }
-    :event(at, form) => @submit_event(at, form) catch NameTaken(_) { fail event_name_taken }
+    :event(event_at, form) => @submit_event(event_at, form) catch NameTaken(_) {
+      fail event_name_taken
+    }
     :event_copy(original, form) => @submit_copy(original, form)
     :band(picker) => @submit_band(picker)
     :place(picker) if answer is :substituted => {
-      @substitute(picker.event, picker.entry, picker.leg, picker.choices[picker.selected].swimmer)
+      @substitute(
+        picker.event_at,
+        picker.entry,
+        picker.leg,
+        picker.choices[picker.selected].swimmer,
+      )
     }
     :place(picker) if answer is :unfixed => @unfix_place(picker)
     :place(picker) => @submit_place(picker)
@@ -256,12 +263,12 @@ fn App.submit_meet(edit self, form: MeetForm) {
   }
 }
 
-fn App.submit_swimmer(edit self, at: Size?, swimmer: Swimmer) {
+fn App.submit_swimmer(edit self, swimmer_at: Size?, swimmer: Swimmer) {
   proved require rules.is_plausible(swimmer, @plan.meet.squad.age_date)
   claim if fails { @plan.meet == old @plan.meet }
   claim keeps_fixed_places(old @plan.meet, @plan.meet)
 
-  if at is some(existing) {
+  if swimmer_at is some(existing) {
     return @change((edit meet) => meet.replace_swimmer(existing, swimmer))
   }
 
@@ -292,9 +299,9 @@ pub fn App.remove_swimmer(edit self) {
 
 pub fn App.rows(self) -> List<Row> {
   var rows = List<Row>()
-  for event, teams in @plan.teams {
-    rows.push(Row { event, entry: none })
-    for entry in 0..teams.size { rows.push(Row { event, entry }) }
+  for event_at, teams in @plan.teams {
+    rows.push(Row { event_at, entry: none })
+    for entry in 0..teams.size { rows.push(Row { event_at, entry }) }
   }
 
   rows
@@ -304,17 +311,17 @@ pub fn App.selected_row(self) -> Row? { @rows().get(@row) }
 
 fn App.select_row(edit self, row: Row) { @row = @rows().find(row) else panic("that row exists") }
 
-fn App.submit_event(edit self, at: Size?, form: EventForm) {
+fn App.submit_event(edit self, event_at: Size?, form: EventForm) {
   claim if fails { @plan.meet == old @plan.meet }
   claim keeps_fixed_places(old @plan.meet, @plan.meet)
 
   (name, category, kind) = form.read()
-  if at is some(existing) {
+  if event_at is some(existing) {
     return @change_event(existing, (edit meet) => meet.change_event(existing, name, category, kind))
   }
 
   @change((edit meet) => meet.add_event(name, category, kind))
-  @select_row(Row { event: @plan.teams.size - 1, entry: none })
+  @select_row(Row { event_at: @plan.teams.size - 1, entry: none })
 }
 
 pub fn App.open_copy(edit self, original: Size) {
@@ -339,54 +346,59 @@ fn App.submit_copy(edit self, original: Size, form: EventForm) {
     }
   }
 
-  @select_row(Row { event: original + 1, entry: none })
+  @select_row(Row { event_at: original + 1, entry: none })
 }
 
-pub fn App.open_sitting_out(edit self, event: Size) {
-  sitting_out = @plan.meet.events[event].sitting_out
+pub fn App.open_sitting_out(edit self, event_at: Size) {
+  sitting_out = @plan.meet.events[event_at].sitting_out
   is_out = List.filled_by(@plan.meet.squad.swimmers.size, swimmer => sitting_out.has(swimmer))
-  @dialog = :sitting_out(SittingOutPicker { event, is_out })
+  @dialog = :sitting_out(SittingOutPicker { event_at, is_out })
 }
 
 fn App.submit_sitting_out(edit self, picker: SittingOutPicker) {
   claim every swimmer in 0..@plan.meet.squad.swimmers.size {
-    @plan.meet.events[picker.event].sitting_out.has(swimmer) == picker.is_out[swimmer]
+    @plan.meet.events[picker.event_at].sitting_out.has(swimmer) == picker.is_out[swimmer]
   }
 
   claim keeps_fixed_places(old @plan.meet, @plan.meet)
-  claim keeps_other_events(old @plan.meet, @plan.meet, picker.event)
+  claim keeps_other_events(old @plan.meet, @plan.meet, picker.event_at)
 
   marked = @plan.meet.squad.positions().filter(swimmer => picker.is_out[swimmer])
-  @change_event(picker.event, (edit meet) => meet.set_sitting_out(picker.event, marked))
+  @change_event(picker.event_at, (edit meet) => meet.set_sitting_out(picker.event_at, marked))
 }
 
 // A new entry starts at the youngest band that can be filled.
-pub fn App.open_bands(edit self, event: Size, entry: Size?) {
-  teams = Band.all.map(band => @plan.team_in_band(event, entry, band))
-  selected: Size = if entry is some(at) {
-    Int(@plan.meet.events[event].entries[at].band)
+pub fn App.open_bands(edit self, event_at: Size, entry: Size?) {
+  teams = Band.all.map(band => @plan.team_in_band(event_at, entry, band))
+  selected: Size = if entry is some(existing) {
+    Int(@plan.meet.events[event_at].entries[existing].band)
   } else {
     teams.find_where(team => team is not none) else 0
   }
 
-  @dialog = :band(BandPicker { event, entry, teams, selected })
+  @dialog = :band(BandPicker { event_at, entry, teams, selected })
 }
 
 fn App.submit_band(edit self, picker: BandPicker) {
-  claim @plan.follows_band_change(old @plan, picker.event, picker.entry, Band.all[picker.selected])
+  claim @plan.follows_band_change(
+    old @plan,
+    picker.event_at,
+    picker.entry,
+    Band.all[picker.selected],
+  )
   claim keeps_fixed_places(old @plan.meet, @plan.meet)
 
   band = Band.all[picker.selected]
   if picker.entry is some(entry) {
     return @change_entry(
-      picker.event,
+      picker.event_at,
       entry,
-      (edit meet) => meet.set_band(picker.event, entry, band),
+      (edit meet) => meet.set_band(picker.event_at, entry, band),
     )
   }
 
-  @change_event(picker.event, (edit meet) => meet.add_entry(picker.event, band))
-  @select_row(Row { event: picker.event, entry: @plan.teams[picker.event].size - 1 })
+  @change_event(picker.event_at, (edit meet) => meet.add_entry(picker.event_at, band))
+  @select_row(Row { event_at: picker.event_at, entry: @plan.teams[picker.event_at].size - 1 })
 }
 
 pub fn App.move_event(edit self, from: Size, to: Size) {
@@ -395,63 +407,68 @@ pub fn App.move_event(edit self, from: Size, to: Size) {
   claim @plan.meet.squad == old @plan.meet.squad
 
   @change_event(from, (edit meet) => meet.swap_events(from, to))
-  @select_row(Row { event: to, entry: none })
+  @select_row(Row { event_at: to, entry: none })
 }
 
-pub fn App.move_entry(edit self, event: Size, from: Size, to: Size) {
-  spec before = (old @plan).meet.events[event].entries
-  claim is_same_outside(old @plan.meet, @plan.meet, event)
-  claim @plan.meet.events[event].entries
+pub fn App.move_entry(edit self, event_at: Size, from: Size, to: Size) {
+  spec before = (old @plan).meet.events[event_at].entries
+  claim is_same_outside(old @plan.meet, @plan.meet, event_at)
+  claim @plan.meet.events[event_at].entries
     == before.with_item_at(from, before[to]).with_item_at(to, before[from])
 
-  @change_event(event, (edit meet) => meet.swap_entries(event, from, to))
-  @select_row(Row { event, entry: to })
+  @change_event(event_at, (edit meet) => meet.swap_entries(event_at, from, to))
+  @select_row(Row { event_at, entry: to })
 }
 
 pub fn App.remove_row(edit self, row: Row) {
   spec before = (old @plan).meet
   claim if row.entry is some(entry) {
-    is_same_outside(before, @plan.meet, row.event)
-      and @plan.meet.events[row.event].entries == before.events[row.event].entries.without(entry)
+    is_same_outside(before, @plan.meet, row.event_at)
+      and @plan.meet.events[row.event_at].entries
+        == before.events[row.event_at].entries.without(entry)
   } else {
-    @plan.meet.events == before.events.without(row.event) and @plan.meet.squad == before.squad
+    @plan.meet.events == before.events.without(row.event_at) and @plan.meet.squad == before.squad
   }
 
   what: Text = if row.entry is some(entry) {
     "team {entry + 1}"
   } else {
-    @plan.meet.events[row.event].name
+    @plan.meet.events[row.event_at].name
   }
 
   @notice = Notice { text: "Deleted {what}. Press u to undo." }
-  @change_event(row.event, (edit meet) => {
+  @change_event(row.event_at, (edit meet) => {
     if row.entry is some(entry) {
-      meet.remove_entry(row.event, entry)
+      meet.remove_entry(row.event_at, entry)
     } else {
-      meet.remove_event(row.event)
+      meet.remove_event(row.event_at)
     }
   })
 
-  if @row > 0 and @selected_row()?.event != row.event { @row -= 1 }
+  if @row > 0 and @selected_row()?.event_at != row.event_at { @row -= 1 }
 }
 
-pub fn App.open_choices(edit self, event: Size, entry: Size, leg: Leg) {
-  @dialog =
-    :place(PlacePicker { event, entry, leg, choices: choices.for_place(@plan, event, entry, leg) })
+pub fn App.open_choices(edit self, event_at: Size, entry: Size, leg: Leg) {
+  @dialog = :place(PlacePicker {
+    event_at,
+    entry,
+    leg,
+    choices: choices.for_place(@plan, event_at, entry, leg),
+  })
 }
 
 // Fixes the chosen swimmer. If they're fixed in another leg of the same team, the two legs swap.
 fn App.submit_place(edit self, picker: PlacePicker) {
   spec chosen = picker.choices[picker.selected].swimmer
-  spec before = (old @plan).meet.events[picker.event].entries[picker.entry].fixed
+  spec before = (old @plan).meet.events[picker.event_at].entries[picker.entry].fixed
   claim if fails { @plan.meet == old @plan.meet }
   claim if succeeds {
-    only_places_differ(old @plan.meet, @plan.meet, picker.event, picker.entry)
+    only_places_differ(old @plan.meet, @plan.meet, picker.event_at, picker.entry)
   }
 
   claim if succeeds {
     every leg in 0..4 {
-      @plan.meet.events[picker.event].entries[picker.entry].fixed[leg]
+      @plan.meet.events[picker.event_at].entries[picker.entry].fixed[leg]
         == if leg == picker.leg {
           some(chosen)
         } else if before[leg] == chosen {
@@ -468,13 +485,13 @@ fn App.submit_place(edit self, picker: PlacePicker) {
     fail Mistake { field: "choices", message: "{name} {choice.note}." }
   }
 
-  var fixed = copy @plan.meet.events[picker.event].entries[picker.entry].fixed
+  var fixed = copy @plan.meet.events[picker.event_at].entries[picker.entry].fixed
   if fixed.find(choice.swimmer) is some(other_leg) { fixed[other_leg] = fixed[picker.leg] }
   fixed[picker.leg] = choice.swimmer
   @change_entry(
-    picker.event,
+    picker.event_at,
     picker.entry,
-    (edit meet) => meet.set_fixed(picker.event, picker.entry, fixed),
+    (edit meet) => meet.set_fixed(picker.event_at, picker.entry, fixed),
   ) catch refusal {
     message = match refusal {
       AlreadyFixed(_) => "{name} is {choice.note}. Open that place first."
@@ -486,81 +503,81 @@ fn App.submit_place(edit self, picker: PlacePicker) {
 }
 
 // The whole team is fixed, or else its other three places could be picked afresh.
-fn App.substitute(edit self, event: Size, entry: Size, leg: Leg, swimmer: Size) {
+fn App.substitute(edit self, event_at: Size, entry: Size, leg: Leg, swimmer: Size) {
   spec before = old @plan
-  claim succeeds == rules.is_substitute(before, event, entry, leg, swimmer)
+  claim succeeds == rules.is_substitute(before, event_at, entry, leg, swimmer)
   claim if fails { @plan.meet == before.meet }
-  claim if succeeds { only_places_differ(before.meet, @plan.meet, event, entry) }
+  claim if succeeds { only_places_differ(before.meet, @plan.meet, event_at, entry) }
   claim if succeeds {
-    @plan.teams[event][entry] is some(team)
-      and only_fixes(before.meet, @plan.meet, event, entry, [team[0], team[1], team[2], team[3]])
+    @plan.teams[event_at][entry] is some(team)
+      and only_fixes(before.meet, @plan.meet, event_at, entry, [team[0], team[1], team[2], team[3]])
       and every place in 0..4 {
         if place == leg {
           team[place] == swimmer
         } else {
-          team[place] == before.places(event, entry)[place]
+          team[place] == before.places(event_at, entry)[place]
         }
       }
   }
 
-  if not substitutes.is_substitute(@plan, event, entry, leg, swimmer) {
+  if not substitutes.is_substitute(@plan, event_at, entry, leg, swimmer) {
     name = @plan.meet.squad.swimmers[swimmer].name
     fail Mistake { field: "choices", message: "{name} isn't a substitute for this place." }
   }
 
-  var places = @plan.places(event, entry)
+  var places = @plan.places(event_at, entry)
   places[leg] = swimmer
-  proof places_can_be_fixed(@plan, event, entry, places)
-  @fix_places(event, entry, places)
+  proof places_can_be_fixed(@plan, event_at, entry, places)
+  @fix_places(event_at, entry, places)
   proof if substitutes.swapped(places, leg, swimmer) is some(team) {
-    fixed_team_is_entered(@plan, event, entry, team)
+    fixed_team_is_entered(@plan, event_at, entry, team)
   }
 }
 
 fn App.unfix_place(edit self, picker: PlacePicker) {
-  spec before = (old @plan).meet.events[picker.event].entries[picker.entry].fixed
-  claim only_places_differ(old @plan.meet, @plan.meet, picker.event, picker.entry)
+  spec before = (old @plan).meet.events[picker.event_at].entries[picker.entry].fixed
+  claim only_places_differ(old @plan.meet, @plan.meet, picker.event_at, picker.entry)
   claim every leg in 0..4 {
-    @plan.meet.events[picker.event].entries[picker.entry].fixed[leg]
+    @plan.meet.events[picker.event_at].entries[picker.entry].fixed[leg]
       == if leg == picker.leg { none } else { before[leg] }
   }
 
-  var fixed = copy @plan.meet.events[picker.event].entries[picker.entry].fixed
+  var fixed = copy @plan.meet.events[picker.event_at].entries[picker.entry].fixed
   fixed[picker.leg] = none
-  @fix_places(picker.event, picker.entry, fixed)
+  @fix_places(picker.event_at, picker.entry, fixed)
 }
 
-pub fn App.fix_team(edit self, event: Size, entry: Size) {
-  claim only_fixes(old @plan.meet, @plan.meet, event, entry, (old @plan).places(event, entry))
+pub fn App.fix_team(edit self, event_at: Size, entry: Size) {
+  claim only_fixes(old @plan.meet, @plan.meet, event_at, entry, (old @plan).places(event_at, entry))
   claim @plan.teams == old @plan.teams
 
-  places = @plan.places(event, entry)
-  proof places_can_be_fixed(@plan, event, entry, places)
-  @fix_places(event, entry, places)
-  proof fixing_changes_no_team(old @plan, @plan, event, entry)
+  places = @plan.places(event_at, entry)
+  proof places_can_be_fixed(@plan, event_at, entry, places)
+  @fix_places(event_at, entry, places)
+  proof fixing_changes_no_team(old @plan, @plan, event_at, entry)
 }
 
-pub fn App.unfix_team(edit self, event: Size, entry: Size) {
-  claim only_fixes(old @plan.meet, @plan.meet, event, entry, [none; 4])
+pub fn App.unfix_team(edit self, event_at: Size, entry: Size) {
+  claim only_fixes(old @plan.meet, @plan.meet, event_at, entry, [none; 4])
 
-  @fix_places(event, entry, relay.all_open)
+  @fix_places(event_at, entry, relay.all_open)
 }
 
-fn App.fix_places(edit self, event: Size, entry: Size, places: Places) {
+fn App.fix_places(edit self, event_at: Size, entry: Size, places: Places) {
   // Each caller proves that `set_fixed` will accept its places, so the panic is never reached.
-  proved require if event < @plan.meet.events.size {
-    not would_fix_twice(@plan.meet.events[event], entry, places)
+  proved require if event_at < @plan.meet.events.size {
+    not would_fix_twice(@plan.meet.events[event_at], entry, places)
   }
 
-  proved require not would_pass_limit(@plan.meet, event, places)
+  proved require not would_pass_limit(@plan.meet, event_at, places)
   proved require every leg in 0..4 {
     if places[leg] is some(swimmer) { swimmer < @plan.meet.squad.swimmers.size }
   }
 
   claim Meet.set_fixed never failed
-  claim only_fixes(old @plan.meet, @plan.meet, event, entry, places)
+  claim only_fixes(old @plan.meet, @plan.meet, event_at, entry, places)
 
-  @change_entry(event, entry, (edit meet) => meet.set_fixed(event, entry, places)) catch _ {
+  @change_entry(event_at, entry, (edit meet) => meet.set_fixed(event_at, entry, places)) catch _ {
     panic("a team's swimmers and substitutes can always be fixed in it")
   }
 }

@@ -14,7 +14,7 @@ test "only a substitute can be swapped in, even if the view were to offer someon
   listed = choices.for_place(app.plan, 0, 0, 1)
   selected = listed.find_where(choice => club.squad.swimmers[choice.swimmer].name == name)
     else panic("the whole squad is listed")
-  app.dialog = :place(PlacePicker { event: 0, entry: 0, leg: 1, choices: listed, selected })
+  app.dialog = :place(PlacePicker { event_at: 0, entry: 0, leg: 1, choices: listed, selected })
   expect app.answer_dialog(:substituted) fails Mistake { .. }
   expect app.plan.meet == club and app.history.is_empty()
 }

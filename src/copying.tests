@@ -39,7 +39,7 @@ test "a copy goes below its original and is selected, and one u takes it away" {
   expect desk.times("Event 4\r") == "2:06.00, 2:06.00, 2:06.00, 2:06.00"
   app = desk.app()
   expect event_names(app.plan.meet) == "Event 1, Event 4, Event 2, Event 3"
-  expect app.selected_row() == Row { event: 1, entry: none }
+  expect app.selected_row() == Row { event_at: 1, entry: none }
   expect desk.press("").contains("Event 4: Open freestyle relay") and app.notice is none
   expect app.plan.meet.events.all(event => event.entries == [relay.Entry { band: :from_160 }])
   expect desk.sheet_headings() == "Event 1, Event 4, Event 2, Event 3"
@@ -145,7 +145,8 @@ test "a copy's message names the original, if it alters who swims there" {
 // message has to name just the events whose teams changed.
 fn expect_copy(edit desk: Desk, original: Int, name: Str) {
   before = desk.app().plan
-  row = desk.app().rows().find(Row { event: original, entry: none }) else panic("that event exists")
+  row = desk.app().rows().find(Row { event_at: original, entry: none })
+    else panic("that event exists")
   screen = desk.press("{home}{down.repeat(row)}c{name}\r")
   after = desk.app().plan
   var expected = copy before.meet.events

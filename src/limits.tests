@@ -76,9 +76,10 @@ test "nobody is over their limit or swims an event they sit out, even with any o
     for row in desk.app().rows() {
       entry = row.entry else continue
       leg = rng.below(4)
-      for swimmer in substitutes.find(plan, row.event, entry, leg) {
+      for swimmer in substitutes.find(plan, row.event_at, entry, leg) {
         var teams = copy plan.teams
-        teams[row.event][entry] = substitutes.swapped(plan.places(row.event, entry), leg, swimmer)
+        teams[row.event_at][entry] =
+          substitutes.swapped(plan.places(row.event_at, entry), leg, swimmer)
         expect_nobody_overused(plan.meet, teams)
       }
     }

@@ -83,7 +83,7 @@ test "after any change to an event or its teams, just the other events that chan
     message = desk.app().notice?.text else ""
     named = message.cut_text("who swims in").1 else ""
     for name, teams in teams_by_event(desk.app().plan) {
-      is_other = is_on_relays and name != before.meet.events[rows[row].event].name
+      is_other = is_on_relays and name != before.meet.events[rows[row].event_at].name
       expect named.contains(name) == (is_other and teams != teams_by_event(before)[name])
     }
 

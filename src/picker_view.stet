@@ -33,7 +33,7 @@ const sitting_out_columns = [
 const max_choice_rows = 12
 
 pub fn band_picker(plan: Plan, edit picker: BandPicker) -> Answer {
-  (squad, event) = (plan.meet.squad, plan.meet.events[picker.event])
+  (squad, event) = (plan.meet.squad, plan.meet.events[picker.event_at])
   var answer = Answer.undecided
   ui.dialog("bands", "Age band", width: :fixed(width), () => {
     count = Band.all.size
@@ -68,7 +68,7 @@ pub fn band_picker(plan: Plan, edit picker: BandPicker) -> Answer {
 }
 
 pub fn place_picker(plan: Plan, edit picker: PlacePicker, mistake: Mistake?) -> Answer {
-  (squad, event) = (plan.meet.squad, plan.meet.events[picker.event])
+  (squad, event) = (plan.meet.squad, plan.meet.events[picker.event_at])
   entry = event.entries[picker.entry]
   stroke = stroke_of(event.relay, picker.leg)
   title = "Team {picker.entry + 1}, {entry.band.title()}, leg {picker.leg + 1}: {stroke.title}"
@@ -122,7 +122,7 @@ pub fn place_picker(plan: Plan, edit picker: PlacePicker, mistake: Mistake?) -> 
 pub fn sitting_out_picker(plan: Plan, edit picker: SittingOutPicker) -> Answer {
   squad = plan.meet.squad
   order = squad.by_name()
-  title = "Who sits out {plan.meet.events[picker.event].name}"
+  title = "Who sits out {plan.meet.events[picker.event_at].name}"
   var answer = Answer.undecided
   ui.dialog("sitting out", title, width: :fixed(width), () => {
     picker.selected = ui.table_list(

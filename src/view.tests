@@ -143,7 +143,7 @@ test "the sheet has the teams that are on the screen" (seed: u32) {
   _ = desk.press(up.repeat(rows.size))
   for row in rows {
     screen = desk.words("").replace(" * ", " ")
-    if row.entry is some(entry) and desk.app().plan.teams[row.event][entry] is not none {
+    if row.entry is some(entry) and desk.app().plan.teams[row.event_at][entry] is not none {
       lines = written.remove(0)
       expect lines.size == 5 and lines.all(line => screen.contains(line))
     }
