@@ -179,9 +179,9 @@ pub fn teams_by_event(plan: Plan) -> Map<Text, List<search.Team?>> {
 pub fn expect_nobody_overused(meet: Meet, teams: [List<search.Team?>]) {
   for at, swimmer in meet.squad.swimmers {
     var swims = 0
-    for event, of_event in teams {
+    for event_at, of_event in teams {
       count = of_event.count(picked => picked is some(team) and team.has(at))
-      expect count == 0 or not meet.events[event].sitting_out.has(at)
+      expect count == 0 or not meet.events[event_at].sitting_out.has(at)
       swims += count
     }
 

@@ -170,26 +170,32 @@ pub fn Meet.copy_event(edit self, original: Size, name: Name, category: Category
   @events = events
 }
 
-pub fn Meet.change_event(edit self, at: Size, name: Name, category: Category, relay: Relay) {
-  claim succeeds == names.all_differ((old @events).map(event => event.name).with_item_at(at, name))
+pub fn Meet.change_event(edit self, event_at: Size, name: Name, category: Category, relay: Relay) {
+  claim succeeds
+    == names.all_differ((old @events).map(event => event.name).with_item_at(event_at, name))
   claim if fails { self == old self }
   claim if succeeds {
-    @events == (old @events).with_item_at(at, Event { ..(old @events)[at], name, category, relay })
+    @events == (old @events).with_item_at(event_at, Event {
+      ..(old @events)[event_at],
+      name,
+      category,
+      relay,
+    })
   }
 
   claim @squad == old @squad
 
   var all_names = @events.map(event => event.name)
-  all_names[at] = name
+  all_names[event_at] = name
   check_names(all_names)
-  edit event = @events[at]
+  edit event = @events[event_at]
   (event.name, event.category, event.relay) = (name, category, relay)
 }
 
-pub fn Meet.remove_event(edit self, event: Size) {
-  claim @events == (old @events).without(event) and @squad == old @squad
+pub fn Meet.remove_event(edit self, event_at: Size) {
+  claim @events == (old @events).without(event_at) and @squad == old @squad
 
-  @events.remove(event)
+  @events.remove(event_at)
 }
 
 // Each event takes all that it has with it.
@@ -201,70 +207,72 @@ pub fn Meet.swap_events(edit self, first: Size, second: Size) {
   @events.swap(first, second)
 }
 
-pub fn Meet.set_sitting_out(edit self, event: Size, sitting_out: List<Size>) {
+pub fn Meet.set_sitting_out(edit self, event_at: Size, sitting_out: List<Size>) {
   require every swimmer in sitting_out { swimmer < @squad.swimmers.size }
-  claim @events == (old @events).with_item_at(event, Event { ..(old @events)[event], sitting_out })
+  claim @events
+    == (old @events).with_item_at(event_at, Event { ..(old @events)[event_at], sitting_out })
   claim @squad == old @squad
 
-  @events[event].sitting_out = sitting_out
+  @events[event_at].sitting_out = sitting_out
 }
 
 // ---- An event's entries
 
-pub fn Meet.add_entry(edit self, event: Size, band: Band) {
-  claim is_same_outside(old self, self, event)
-  claim @events[event].entries == (old @events)[event].entries + [Entry { band, fixed: [none; 4] }]
+pub fn Meet.add_entry(edit self, event_at: Size, band: Band) {
+  claim is_same_outside(old self, self, event_at)
+  claim @events[event_at].entries
+    == (old @events)[event_at].entries + [Entry { band, fixed: [none; 4] }]
 
-  @events[event].entries.push(Entry { band })
+  @events[event_at].entries.push(Entry { band })
 }
 
-pub fn Meet.remove_entry(edit self, event: Size, entry: Size) {
-  claim is_same_outside(old self, self, event)
-  claim @events[event].entries == (old @events)[event].entries.without(entry)
+pub fn Meet.remove_entry(edit self, event_at: Size, entry: Size) {
+  claim is_same_outside(old self, self, event_at)
+  claim @events[event_at].entries == (old @events)[event_at].entries.without(entry)
 
-  @events[event].entries.remove(entry)
+  @events[event_at].entries.remove(entry)
 }
 
 // Each entry takes its band and its fixed places with it.
-pub fn Meet.swap_entries(edit self, event: Size, first: Size, second: Size) {
-  spec before = (old @events)[event].entries
-  claim is_same_outside(old self, self, event)
-  claim @events[event].entries
+pub fn Meet.swap_entries(edit self, event_at: Size, first: Size, second: Size) {
+  spec before = (old @events)[event_at].entries
+  claim is_same_outside(old self, self, event_at)
+  claim @events[event_at].entries
     == before.with_item_at(first, before[second]).with_item_at(second, before[first])
 
-  @events[event].entries.swap(first, second)
+  @events[event_at].entries.swap(first, second)
 }
 
-pub fn Meet.set_band(edit self, event: Size, entry: Size, band: Band) {
-  spec before = (old @events)[event].entries
-  claim is_same_outside(old self, self, event)
-  claim @events[event].entries == before.with_item_at(entry, Entry { ..before[entry], band })
+pub fn Meet.set_band(edit self, event_at: Size, entry: Size, band: Band) {
+  spec before = (old @events)[event_at].entries
+  claim is_same_outside(old self, self, event_at)
+  claim @events[event_at].entries == before.with_item_at(entry, Entry { ..before[entry], band })
 
-  @events[event].entries[entry].band = band
+  @events[event_at].entries[entry].band = band
 }
 
 // Sets all four of an entry's places. This refuses a swimmer who would then be fixed twice in the
 // event, or in more events than their limit, since it's for the coach to say which place they give
 // up.
-pub fn Meet.set_fixed(edit self, event: Size, entry: Size, fixed: Places) {
-  require event < @events.size and entry < @events[event].entries.size
+pub fn Meet.set_fixed(edit self, event_at: Size, entry: Size, fixed: Places) {
+  require event_at < @events.size and entry < @events[event_at].entries.size
   require every leg in 0..4 {
     if fixed[leg] is some(swimmer) { swimmer < @squad.swimmers.size }
   }
 
   claim fails
-    == (would_fix_twice((old @events)[event], entry, fixed)
-      or would_pass_limit(old self, event, fixed))
+    == (would_fix_twice((old @events)[event_at], entry, fixed)
+      or would_pass_limit(old self, event_at, fixed))
   claim if fails { self == old self }
-  claim if succeeds { only_fixes(old self, self, event, entry, fixed) }
+  claim if succeeds { only_fixes(old self, self, event_at, entry, fixed) }
 
-  if fixed_twice(@events[event], entry, fixed) is some(swimmer) { fail AlreadyFixed { swimmer } }
+  if fixed_twice(@events[event_at], entry, fixed) is some(swimmer) { fail AlreadyFixed { swimmer } }
   for place in fixed {
-    if place is some(swimmer) and not @events[event].fixes(swimmer) {
+    if place is some(swimmer) and not @events[event_at].fixes(swimmer) {
       check_limit(@squad, swimmer, times_fixed(@events, swimmer) + 1)
     }
   }
 
-  @events[event].entries[entry].fixed = fixed
-  proof stays_fixed_once((old @events)[event], entry, @events[event].entries)
+  @events[event_at].entries[entry].fixed = fixed
+  proof stays_fixed_once((old @events)[event_at], entry, @events[event_at].entries)
 }

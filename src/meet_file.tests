@@ -19,7 +19,7 @@ test "a file that isn't a meet is left alone" with scenarios {
 test "a file that has someone fixed over their limit is refused, and names them" with scenarios {
   on_machine(() => {
     var club = examples.limited_meet(2)
-    for event in 0..2 { club.set_fixed(event, 0, [1, none, none, none]) }
+    for event_at in 0..2 { club.set_fixed(event_at, 0, [1, none, none, none]) }
     saved = each(
       club.to_json().replace(`"max_relays": 2`, `"max_relays": 1`),
       club.to_json().replace(`"Bea",`, `"Bea", "max_relays": 1,`),

@@ -40,30 +40,32 @@ spec fn are_marks_valid(squad: Squad, events: [Event]) -> Bool {
 
 // Every entry is still there, with the same places fixed and the same ones open.
 pub spec fn keeps_fixed_places(before: Meet, after: Meet) -> Bool {
-  every event in 0..before.events.size {
-    every entry in 0..before.events[event].entries.size {
-      event < after.events.size
-        and entry < after.events[event].entries.size
-        and after.events[event].entries[entry].fixed == before.events[event].entries[entry].fixed
+  every event_at in 0..before.events.size {
+    every entry in 0..before.events[event_at].entries.size {
+      event_at < after.events.size
+        and entry < after.events[event_at].entries.size
+        and after.events[event_at].entries[entry].fixed
+          == before.events[event_at].entries[entry].fixed
     }
   }
 }
 
 // Every other event is as it was.
 pub spec fn keeps_other_events(before: Meet, after: Meet, changed: Size) -> Bool {
-  after.events.size == before.events.size
-    and every at, event in before.events { at == changed or after.events[at] == event }
+  after.events.size == before.events.size and every event_at, event in before.events {
+    event_at == changed or after.events[event_at] == event
+  }
 }
 
 // Nothing differs but this event's entries.
-pub spec fn is_same_outside(before: Meet, after: Meet, event: Size) -> Bool {
+pub spec fn is_same_outside(before: Meet, after: Meet, event_at: Size) -> Bool {
   after.name == before.name
     and after.squad == before.squad
-    and event < before.events.size
-    and event < after.events.size
-    and after.events == before.events.with_item_at(event, Event {
-      ..before.events[event],
-      entries: after.events[event].entries,
+    and event_at < before.events.size
+    and event_at < after.events.size
+    and after.events == before.events.with_item_at(event_at, Event {
+      ..before.events[event_at],
+      entries: after.events[event_at].entries,
     })
 }
 
@@ -76,24 +78,28 @@ spec fn has_same_terms(before: Squad, after: Squad) -> Bool {
 
 // The events and their entries are the same, apart from who is fixed in them or sits them out.
 spec fn has_same_entries(before: Meet, after: Meet) -> Bool {
-  after.events.size == before.events.size and every at, event in after.events {
-    event == Event { ..before.events[at], entries: event.entries, sitting_out: event.sitting_out }
-      and event.entries.size == before.events[at].entries.size
+  after.events.size == before.events.size and every event_at, event in after.events {
+    event == Event {
+      ..before.events[event_at],
+      entries: event.entries,
+      sitting_out: event.sitting_out,
+    }
+      and event.entries.size == before.events[event_at].entries.size
       and every entry in 0..event.entries.size {
-        event.entries[entry].band == before.events[at].entries[entry].band
+        event.entries[entry].band == before.events[event_at].entries[entry].band
       }
   }
 }
 
 pub spec fn opens_only_places_of(before: Meet, after: Meet, removed: Size) -> Bool {
-  every event in 0..before.events.size {
-    every entry in 0..before.events[event].entries.size {
+  every event_at in 0..before.events.size {
+    every entry in 0..before.events[event_at].entries.size {
       every leg in 0..4 {
-        fixed_swimmer(after, event, entry, leg)
-          == if before.events[event].entries[entry].fixed[leg] == removed {
+        fixed_swimmer(after, event_at, entry, leg)
+          == if before.events[event_at].entries[entry].fixed[leg] == removed {
             none
           } else {
-            fixed_swimmer(before, event, entry, leg)
+            fixed_swimmer(before, event_at, entry, leg)
           }
       }
     }
@@ -101,20 +107,20 @@ pub spec fn opens_only_places_of(before: Meet, after: Meet, removed: Size) -> Bo
 }
 
 // The person who is fixed in a place, whatever their position in the squad.
-pub spec fn fixed_swimmer(meet: Meet, event: Int, entry: Int, leg: Leg) -> Swimmer? {
-  if not (0 <= event < meet.events.size and 0 <= entry < meet.events[event].entries.size) {
+pub spec fn fixed_swimmer(meet: Meet, event_at: Int, entry: Int, leg: Leg) -> Swimmer? {
+  if not (0 <= event_at < meet.events.size and 0 <= entry < meet.events[event_at].entries.size) {
     return none
   }
 
-  meet.squad.swimmers.get(try meet.events[event].entries[entry].fixed[leg])
+  meet.squad.swimmers.get(try meet.events[event_at].entries[entry].fixed[leg])
 }
 
 // Everyone who's left sits out the same events as before.
 spec fn keeps_others_sitting_out(before: Meet, after: Meet, removed: Size) -> Bool {
-  after.events.size == before.events.size and every at, event in after.events {
+  after.events.size == before.events.size and every event_at, event in after.events {
     every swimmer in 0..after.squad.swimmers.size {
       event.sitting_out.has(swimmer)
-        == before.events[at].sitting_out.has(old_position(swimmer, removed))
+        == before.events[event_at].sitting_out.has(old_position(swimmer, removed))
     }
   }
 }
@@ -125,8 +131,8 @@ spec fn old_position(swimmer: Size, removed: Size) -> Int {
 
 proof fn is_fixed_no_more(before: [Event], was: Size, after: [Event], now: Size) {
   require after.size == before.size
-  require every at, event in after {
-    if rules.is_fixed_in(event, now) { rules.is_fixed_in(before[at], was) }
+  require every event_at, event in after {
+    if rules.is_fixed_in(event, now) { rules.is_fixed_in(before[event_at], was) }
   }
 
   claim rules.times_fixed(after, now) <= rules.times_fixed(before, was)
@@ -159,20 +165,26 @@ spec fn would_copy_pass_limit(meet: Meet, original: Size) -> Bool {
 // ---- Fixing places
 
 // The entry has just these places fixed now, and nothing else differs.
-pub spec fn only_fixes(before: Meet, after: Meet, event: Size, entry: Size, fixed: Places) -> Bool {
-  if not is_same_outside(before, after, event) { return false }
-  entries = before.events[event].entries
+pub spec fn only_fixes(
+  before: Meet,
+  after: Meet,
+  event_at: Size,
+  entry: Size,
+  fixed: Places,
+) -> Bool {
+  if not is_same_outside(before, after, event_at) { return false }
+  entries = before.events[event_at].entries
   entry < entries.size
-    and after.events[event].entries
+    and after.events[event_at].entries
       == entries.with_item_at(entry, Entry { ..entries[entry], fixed })
 }
 
 // Nothing differs but who is fixed in this entry.
-pub spec fn only_places_differ(before: Meet, after: Meet, event: Size, entry: Size) -> Bool {
+pub spec fn only_places_differ(before: Meet, after: Meet, event_at: Size, entry: Size) -> Bool {
   opaque
-  event < after.events.size
-    and entry < after.events[event].entries.size
-    and only_fixes(before, after, event, entry, after.events[event].entries[entry].fixed)
+  event_at < after.events.size
+    and entry < after.events[event_at].entries.size
+    and only_fixes(before, after, event_at, entry, after.events[event_at].entries[entry].fixed)
 }
 
 // Someone is in two of these places, or is already fixed in another of the event's entries.
@@ -185,10 +197,10 @@ pub spec fn would_fix_twice(event: Event, entry: Size, fixed: Places) -> Bool {
 }
 
 // One of these swimmers is new to the event's fixed places, and can't be fixed in one event more.
-pub spec fn would_pass_limit(meet: Meet, event: Size, fixed: Places) -> Bool {
-  event < meet.events.size and any leg in 0..4 {
+pub spec fn would_pass_limit(meet: Meet, event_at: Size, fixed: Places) -> Bool {
+  event_at < meet.events.size and any leg in 0..4 {
     fixed[leg] is some(swimmer)
-      and not rules.is_fixed_in(meet.events[event], swimmer)
+      and not rules.is_fixed_in(meet.events[event_at], swimmer)
       and not rules.is_within_limit(
         meet.squad,
         swimmer,

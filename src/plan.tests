@@ -3,9 +3,9 @@ import ./relay
 
 test "a revised plan is the one that a fresh start would give" {
   var club = club_meet()
-  for event, name in ["Event 1", "Event 2"] {
-    club.add_event(name, :open, relay.Relay.all[event])
-    club.add_entry(event, :from_160)
+  for event_at, name in ["Event 1", "Event 2"] {
+    club.add_event(name, :open, relay.Relay.all[event_at])
+    club.add_entry(event_at, :from_160)
   }
 
   before = Plan.new(club)

@@ -10,8 +10,13 @@ import ./swim_time { SwimTime }
 
 // From the top, each of these events is filled without those who have reached their limit.
 pub spec fn is_planned(meet: Meet, teams: [List<Team?>]) -> Bool {
-  teams.size <= meet.events.size and every at in 0..teams.size {
-    is_filled(meet.squad, meet.events[at], who_is_at_limit(meet, teams[..at]), teams[at])
+  teams.size <= meet.events.size and every event_at in 0..teams.size {
+    is_filled(
+      meet.squad,
+      meet.events[event_at],
+      who_is_at_limit(meet, teams[..event_at]),
+      teams[event_at],
+    )
   }
 }
 
@@ -88,27 +93,37 @@ pub spec fn is_spoken_for(event: Event, entry: Int, teams: [Team?], swimmer: Siz
     }
 }
 
-pub spec fn is_substitute(plan: Plan, at: Size, entry: Size, leg: Leg, swimmer: Size) -> Bool {
-  fits_place(plan, at, entry, leg, swimmer)
-    and has_relay_to_spare(plan.meet, plan.teams, at, swimmer)
+pub spec fn is_substitute(
+  plan: Plan,
+  event_at: Size,
+  entry: Size,
+  leg: Leg,
+  swimmer: Size,
+) -> Bool {
+  fits_place(plan, event_at, entry, leg, swimmer)
+    and has_relay_to_spare(plan.meet, plan.teams, event_at, swimmer)
 }
 
-pub spec fn has_substitute(plan: Plan, at: Size, entry: Size) -> Bool {
+pub spec fn has_substitute(plan: Plan, event_at: Size, entry: Size) -> Bool {
   any leg in 0..4 {
-    any swimmer in 0..plan.meet.squad.swimmers.size { is_substitute(plan, at, entry, leg, swimmer) }
+    any swimmer in 0..plan.meet.squad.swimmers.size {
+      is_substitute(plan, event_at, entry, leg, swimmer)
+    }
   }
 }
 
-pub spec fn anyone_fits(plan: Plan, at: Size, entry: Size) -> Bool {
+pub spec fn anyone_fits(plan: Plan, event_at: Size, entry: Size) -> Bool {
   any leg in 0..4 {
-    any swimmer in 0..plan.meet.squad.swimmers.size { fits_place(plan, at, entry, leg, swimmer) }
+    any swimmer in 0..plan.meet.squad.swimmers.size {
+      fits_place(plan, event_at, entry, leg, swimmer)
+    }
   }
 }
 
 // The swimmer isn't in the event yet, and makes a legal team with the entry's other three.
-pub spec fn fits_place(plan: Plan, at: Size, entry: Size, leg: Leg, swimmer: Size) -> Bool {
-  if at >= plan.teams.size { return false }
-  (squad, event, teams) = (plan.meet.squad, plan.meet.events[at], plan.teams[at])
+pub spec fn fits_place(plan: Plan, event_at: Size, entry: Size, leg: Leg, swimmer: Size) -> Bool {
+  if event_at >= plan.teams.size { return false }
+  (squad, event, teams) = (plan.meet.squad, plan.meet.events[event_at], plan.teams[event_at])
   if entry >= teams.size or entry >= event.entries.size { return false }
   first = member(event.entries[entry], teams[entry], 0, leg, swimmer) else return false
   second = member(event.entries[entry], teams[entry], 1, leg, swimmer) else return false
@@ -229,10 +244,10 @@ pub spec fn swims_in(teams: [Team?], swimmer: Size) -> Bool {
 }
 
 // The event counts toward the swimmer's limit. `teams` has the events that have been filled so far.
-pub spec fn is_counted(meet: Meet, teams: [List<Team?>], event: Int, swimmer: Size) -> Bool {
-  0 <= event < meet.events.size
-    and (is_fixed_in(meet.events[event], swimmer)
-      or (event < teams.size and swims_in(teams[event], swimmer)))
+pub spec fn is_counted(meet: Meet, teams: [List<Team?>], event_at: Int, swimmer: Size) -> Bool {
+  0 <= event_at < meet.events.size
+    and (is_fixed_in(meet.events[event_at], swimmer)
+      or (event_at < teams.size and swims_in(teams[event_at], swimmer)))
 }
 
 pub spec fn relays_outside(
@@ -248,10 +263,10 @@ pub spec fn relays_outside(
 pub spec fn has_relay_to_spare(
   meet: Meet,
   teams: [List<Team?>],
-  event: Size,
+  event_at: Size,
   swimmer: Size,
 ) -> Bool {
-  is_within_limit(meet.squad, swimmer, relays_outside(meet, teams, event, swimmer) + 1)
+  is_within_limit(meet.squad, swimmer, relays_outside(meet, teams, event_at, swimmer) + 1)
 }
 
 // Those who have no relay to spare for the next event below these.
@@ -267,8 +282,8 @@ pub spec fn relays_swum(teams: [List<Team?>], swimmer: Size) -> Int {
 pub spec fn overuses_nobody(meet: Meet, teams: [List<Team?>]) -> Bool {
   teams.size == meet.events.size and every swimmer in 0..meet.squad.swimmers.size {
     is_within_limit(meet.squad, swimmer, relays_swum(teams, swimmer))
-      and every at, event in meet.events {
-        not (event.sitting_out.has(swimmer) and swims_in(teams[at], swimmer))
+      and every event_at, event in meet.events {
+        not (event.sitting_out.has(swimmer) and swims_in(teams[event_at], swimmer))
       }
   }
 }

@@ -91,7 +91,7 @@ fn Meet.set_birth(edit self, swimmer: Size, born: Str) {
 test "the limits aren't blamed unless someone who's at theirs would keep the band" {
   var club = eight_swimmer_meet()
   for swimmer in 0..4 { club.set_birth(swimmer, "1/1/1962") }
-  for event in 0..2 { club.set_band(event, 0, :from_240) }
+  for event_at in 0..2 { club.set_band(event_at, 0, :from_240) }
   expect line_below_last_team(club) == no_substitute
 
   club.set_birth(0, "1/1/1963")

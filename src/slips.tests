@@ -81,9 +81,9 @@ test "each impossible figure is marked, and w warns of just those that are enter
   var rng = random.new(seed), club = Meet.new("State Relays", examples.date("31/12/2027"))
   drawn = List.filled_by(10, at => drawn_swimmer(edit rng, "S{at}"))
   for (swimmer, _) in drawn { club.add_swimmer(swimmer) }
-  for event, kind in [relay.Relay.medley, :freestyle] {
+  for event_at, kind in [relay.Relay.medley, :freestyle] {
     club.add_event(kind.title, :open, kind)
-    club.add_entry(event, relay.Band.all[rng.below(8)])
+    club.add_entry(event_at, relay.Band.all[rng.below(8)])
   }
 
   var desk = Desk.new(Meet.from_json(club.to_json())), app = desk.app()

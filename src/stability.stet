@@ -119,39 +119,40 @@ pub proof fn plans_are_unique(meet: Meet, teams: [List<Team?>], others: [List<Te
   claim others[..count] == teams[..count]
 
   if count == 0 { return }
-  at = count - 1
-  plans_are_unique(meet, teams, others, at)
-  at_limit = rules.who_is_at_limit(meet, teams[..at])
-  teams_are_unique(meet.squad, meet.events[at], at_limit, teams[at], others[at])
+  event_at = count - 1
+  plans_are_unique(meet, teams, others, event_at)
+  at_limit = rules.who_is_at_limit(meet, teams[..event_at])
+  teams_are_unique(meet.squad, meet.events[event_at], at_limit, teams[event_at], others[event_at])
 }
 
 // The entry is in this band now, or if there's no entry, a new one in it has been added.
 pub spec fn is_band_change(before: Event, after: Event, entry: Size?, band: Band) -> Bool {
   if after != Event { ..before, entries: after.entries } { return false }
-  at = entry else return after.entries == before.entries + [Entry { band, fixed: [none; 4] }]
-  at < before.entries.size
-    and after.entries == before.entries.with_item_at(at, Entry { ..before.entries[at], band })
+  entry_at = entry else return after.entries == before.entries + [Entry { band, fixed: [none; 4] }]
+  entry_at < before.entries.size
+    and after.entries
+      == before.entries.with_item_at(entry_at, Entry { ..before.entries[entry_at], band })
 }
 
 // A band doesn't affect who's fixed, so the same swimmers reach their limits below the same teams.
 pub proof fn band_keeps_limits(
   before: Meet,
   after: Meet,
-  event: Size,
+  event_at: Size,
   entry: Size?,
   band: Band,
   above: [List<Team?>],
 ) {
-  require is_same_outside(before, after, event)
-  require is_band_change(before.events[event], after.events[event], entry, band)
+  require is_same_outside(before, after, event_at)
+  require is_band_change(before.events[event_at], after.events[event_at], entry, band)
   claim rules.who_is_at_limit(after, above) == rules.who_is_at_limit(before, above)
 
   prove every swimmer: Size {
     rules.relays_outside(after, above, above.size, swimmer)
       == rules.relays_outside(before, above, above.size, swimmer)
   } by {
-    prove rules.is_fixed_in(after.events[event], swimmer)
-      == rules.is_fixed_in(before.events[event], swimmer)
+    prove rules.is_fixed_in(after.events[event_at], swimmer)
+      == rules.is_fixed_in(before.events[event_at], swimmer)
     counting.counts_no_more(before, above, after, above, above.size, swimmer)
     counting.counts_no_more(after, above, before, above, above.size, swimmer)
   }
@@ -173,21 +174,30 @@ pub proof fn band_can_be_tried(
   new_teams: [Team?],
   tried: Team?,
 ) {
-  spec at = entry else teams.size
+  spec entry_at = entry else teams.size
 
   require rules.is_filled(squad, before, at_limit, teams),
     rules.is_filled(squad, after, at_limit, new_teams)
   require is_band_change(before, after, entry, band)
-  require rules.is_best(squad, after, at_limit, at, teams[..at], tried)
+  require rules.is_best(squad, after, at_limit, entry_at, teams[..entry_at], tried)
 
-  claim new_teams[at] == tried
+  claim new_teams[entry_at] == tried
 
-  prove every above in 0..at {
+  prove every above in 0..entry_at {
     narrows_entry(squad, before, after, at_limit, above, teams[..above], teams[above])
   }
 
-  narrowing_keeps_teams(squad, before, after, at_limit, teams, new_teams, at)
-  narrowing_keeps_team(squad, after, after, at_limit, at, teams[..at], tried, new_teams[at])
+  narrowing_keeps_teams(squad, before, after, at_limit, teams, new_teams, entry_at)
+  narrowing_keeps_team(
+    squad,
+    after,
+    after,
+    at_limit,
+    entry_at,
+    teams[..entry_at],
+    tried,
+    new_teams[entry_at],
+  )
 }
 
 // Fixing a team takes its swimmers away from the teams above it, but those didn't pick them.
@@ -209,14 +219,14 @@ pub proof fn fixing_keeps_teams(
     == before.entries.with_item_at(entry, Entry { ..before.entries[entry], fixed })
   claim rules.is_filled(squad, after, at_limit, teams)
 
-  prove every at in 0..teams.size {
-    narrows_entry(squad, before, after, at_limit, at, teams[..at], teams[at])
+  prove every entry_at in 0..teams.size {
+    narrows_entry(squad, before, after, at_limit, entry_at, teams[..entry_at], teams[entry_at])
   } by {
-    prove rules.is_best(squad, before, at_limit, at, teams[..at], teams[at])
+    prove rules.is_best(squad, before, at_limit, entry_at, teams[..entry_at], teams[entry_at])
     prove every swimmer: Size {
-      rules.is_spoken_for(after, at, teams[..at], swimmer)
-        == (rules.is_spoken_for(before, at, teams[..at], swimmer)
-          or (at != entry and fixed.has(swimmer)))
+      rules.is_spoken_for(after, entry_at, teams[..entry_at], swimmer)
+        == (rules.is_spoken_for(before, entry_at, teams[..entry_at], swimmer)
+          or (entry_at != entry and fixed.has(swimmer)))
     }
   }
 }
@@ -225,12 +235,12 @@ pub proof fn fixing_keeps_teams(
 pub spec fn only_fixes_swimmers(before: Meet, after: Meet, teams: [List<Team?>]) -> Bool {
   after.squad == before.squad
     and after.events.size == before.events.size
-    and every at, event in after.events {
+    and every event_at, event in after.events {
       every swimmer: Size {
         if rules.is_fixed_in(event, swimmer) {
-          rules.is_counted(before, teams, at, swimmer)
+          rules.is_counted(before, teams, event_at, swimmer)
         } else {
-          not rules.is_fixed_in(before.events[at], swimmer)
+          not rules.is_fixed_in(before.events[event_at], swimmer)
         }
       }
     }
@@ -238,32 +248,37 @@ pub spec fn only_fixes_swimmers(before: Meet, after: Meet, teams: [List<Team?>])
 
 // Fixing a team may put its swimmers at their limit in a higher event, but only if that didn't pick
 // them.
-pub proof fn fixing_bars_nobody_picked(before: Meet, after: Meet, teams: [List<Team?>], at: Size) {
+pub proof fn fixing_bars_nobody_picked(
+  before: Meet,
+  after: Meet,
+  teams: [List<Team?>],
+  event_at: Size,
+) {
   require rules.is_planned(before, teams),
-    at < teams.size,
+    event_at < teams.size,
     only_fixes_swimmers(before, after, teams)
   claim rules.is_filled(
     before.squad,
-    before.events[at],
-    rules.who_is_at_limit(after, teams[..at]),
-    teams[at],
+    before.events[event_at],
+    rules.who_is_at_limit(after, teams[..event_at]),
+    teams[event_at],
   )
 
-  was = rules.who_is_at_limit(before, teams[..at])
-  now = rules.who_is_at_limit(after, teams[..at])
+  was = rules.who_is_at_limit(before, teams[..event_at])
+  now = rules.who_is_at_limit(after, teams[..event_at])
   prove every swimmer in was { now.has(swimmer) } by {
-    counting.counts_no_more(before, teams[..at], after, teams[..at], at, swimmer)
+    counting.counts_no_more(before, teams[..event_at], after, teams[..event_at], event_at, swimmer)
   }
 
-  prove every swimmer in now { not rules.swims_in(teams[at], swimmer) } by {
+  prove every swimmer in now { not rules.swims_in(teams[event_at], swimmer) } by {
     // A newly fixed place was already counted in the finished plan, which kept every limit.
-    counting.counts_no_more(after, teams[..at], before, teams, at, swimmer)
-    if rules.swims_in(teams[at], swimmer) {
-      counting.has_relay_for_own_event(before, teams, at, swimmer)
+    counting.counts_no_more(after, teams[..event_at], before, teams, event_at, swimmer)
+    if rules.swims_in(teams[event_at], swimmer) {
+      counting.has_relay_for_own_event(before, teams, event_at, swimmer)
     }
   }
 
-  barring_keeps_teams(before.squad, before.events[at], was, now, teams[at])
+  barring_keeps_teams(before.squad, before.events[event_at], was, now, teams[event_at])
 }
 
 proof fn barring_keeps_teams(squad: Squad, event: Event, was: [Size], now: [Size], teams: [Team?]) {

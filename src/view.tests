@@ -128,9 +128,9 @@ const team_moves: List<Text> = [
 
 test "the sheet has the teams that are on the screen" (seed: u32) {
   var club = club_meet()
-  for event, kind in relay.Relay.all {
-    club.add_event("Event {event + 1}", :open, kind)
-    for band in [relay.Band.from_160, :from_240] { club.add_entry(event, band) }
+  for event_at, kind in relay.Relay.all {
+    club.add_event("Event {event_at + 1}", :open, kind)
+    for band in [relay.Band.from_160, :from_240] { club.add_entry(event_at, band) }
   }
 
   var rng = random.new(seed), desk = Desk.new(club)
