@@ -143,20 +143,25 @@ fn App.set_meet(edit self, meet: Meet) {
   @is_written = sheet.is_current(@last_sheet, @plan)
 }
 
-// A change to one event or its teams. It says what that does to the other events. `event` is none
-// for a new one.
-fn App.change_event<E>(edit self, event_at: Size?, apply: fn(edit Meet) fails E) {
-  before = copy @plan
-  @change(apply)
-  @add_warning(wording.other_events(before, @plan, event_at))
+// What a change is made to. It's an entry only for a change to that entry's places or band.
+type Target = new_event | event(Size) | entry(Size, Size)
+
+fn Target.event_at(self) -> Size? {
+  match self {
+    :new_event => none
+    :event(event_at) | :entry(event_at, _) => event_at
+  }
 }
 
-// A change to one entry's places or band. It also says what that does to the event's other teams.
-fn App.change_entry<E>(edit self, event_at: Size, entry: Size, apply: fn(edit Meet) fails E) {
+// A change to the events or their teams, with a warning of what it does beyond its target.
+fn App.change_relays<E>(edit self, target: Target, apply: fn(edit Meet) fails E) {
   before = copy @plan
   @change(apply)
-  @add_warning(wording.other_changes(before.teams[event_at], @plan.teams[event_at], entry))
-  @add_warning(wording.other_events(before, @plan, event_at))
+  if target is :entry(event_at, entry) {
+    @add_warning(wording.other_teams(before.teams[event_at], @plan.teams[event_at], entry))
+  }
+
+  @add_warning(wording.other_events(before, @plan, target.event_at()))
 }
 
 // This keeps whatever the same key has already said.
@@ -317,7 +322,10 @@ fn App.submit_event(edit self, event_at: Size?, form: EventForm) {
 
   (name, category, kind) = form.read()
   if event_at is some(existing) {
-    return @change_event(existing, (edit meet) => meet.change_event(existing, name, category, kind))
+    return @change_relays(
+      :event(existing),
+      (edit meet) => meet.change_event(existing, name, category, kind),
+    )
   }
 
   @change((edit meet) => meet.add_event(name, category, kind))
@@ -336,8 +344,8 @@ fn App.submit_copy(edit self, original: Size, form: EventForm) {
   (name, category, kind) = form.read()
 
   // The original counts as another event, since with limits the copy can alter who swims in it.
-  @change_event(
-    none,
+  @change_relays(
+    :new_event,
     (edit meet) => meet.copy_event(original, name, category, kind),
   ) catch refusal {
     fail match refusal {
@@ -364,7 +372,10 @@ fn App.submit_sitting_out(edit self, picker: SittingOutPicker) {
   claim keeps_other_events(old @plan.meet, @plan.meet, picker.event_at)
 
   marked = @plan.meet.squad.positions().filter(swimmer => picker.is_out[swimmer])
-  @change_event(picker.event_at, (edit meet) => meet.set_sitting_out(picker.event_at, marked))
+  @change_relays(
+    :event(picker.event_at),
+    (edit meet) => meet.set_sitting_out(picker.event_at, marked),
+  )
 }
 
 // A new entry starts at the youngest band that can be filled.
@@ -390,14 +401,13 @@ fn App.submit_band(edit self, picker: BandPicker) {
 
   band = Band.all[picker.selected]
   if picker.entry is some(entry) {
-    return @change_entry(
-      picker.event_at,
-      entry,
+    return @change_relays(
+      :entry(picker.event_at, entry),
       (edit meet) => meet.set_band(picker.event_at, entry, band),
     )
   }
 
-  @change_event(picker.event_at, (edit meet) => meet.add_entry(picker.event_at, band))
+  @change_relays(:event(picker.event_at), (edit meet) => meet.add_entry(picker.event_at, band))
   @select_row(Row { event_at: picker.event_at, entry: @plan.teams[picker.event_at].size - 1 })
 }
 
@@ -406,7 +416,7 @@ pub fn App.move_event(edit self, from: Size, to: Size) {
   claim @plan.meet.events == before.with_item_at(from, before[to]).with_item_at(to, before[from])
   claim @plan.meet.squad == old @plan.meet.squad
 
-  @change_event(from, (edit meet) => meet.swap_events(from, to))
+  @change_relays(:event(from), (edit meet) => meet.swap_events(from, to))
   @select_row(Row { event_at: to, entry: none })
 }
 
@@ -416,7 +426,7 @@ pub fn App.move_entry(edit self, event_at: Size, from: Size, to: Size) {
   claim @plan.meet.events[event_at].entries
     == before.with_item_at(from, before[to]).with_item_at(to, before[from])
 
-  @change_event(event_at, (edit meet) => meet.swap_entries(event_at, from, to))
+  @change_relays(:event(event_at), (edit meet) => meet.swap_entries(event_at, from, to))
   @select_row(Row { event_at, entry: to })
 }
 
@@ -437,7 +447,7 @@ pub fn App.remove_row(edit self, row: Row) {
   }
 
   @notice = Notice { text: "Deleted {what}. Press u to undo." }
-  @change_event(row.event_at, (edit meet) => {
+  @change_relays(:event(row.event_at), (edit meet) => {
     if row.entry is some(entry) {
       meet.remove_entry(row.event_at, entry)
     } else {
@@ -488,9 +498,8 @@ fn App.submit_place(edit self, picker: PlacePicker) {
   var fixed = copy @plan.meet.events[picker.event_at].entries[picker.entry].fixed
   if fixed.find(choice.swimmer) is some(other_leg) { fixed[other_leg] = fixed[picker.leg] }
   fixed[picker.leg] = choice.swimmer
-  @change_entry(
-    picker.event_at,
-    picker.entry,
+  @change_relays(
+    :entry(picker.event_at, picker.entry),
     (edit meet) => meet.set_fixed(picker.event_at, picker.entry, fixed),
   ) catch refusal {
     message = match refusal {
@@ -577,7 +586,10 @@ fn App.fix_places(edit self, event_at: Size, entry: Size, places: Places) {
   claim Meet.set_fixed never failed
   claim only_fixes(old @plan.meet, @plan.meet, event_at, entry, places)
 
-  @change_entry(event_at, entry, (edit meet) => meet.set_fixed(event_at, entry, places)) catch _ {
+  @change_relays(
+    :entry(event_at, entry),
+    (edit meet) => meet.set_fixed(event_at, entry, places),
+  ) catch _ {
     panic("a team's swimmers and substitutes can always be fixed in it")
   }
 }

@@ -67,7 +67,7 @@ pub fn over_limit(refusal: OverLimit) -> Text {
 }
 
 // Names each of an event's teams, apart from this entry's, that has someone else in any leg.
-pub fn other_changes(before: [Team?], after: [Team?], entry: Size) -> Text? {
+pub fn other_teams(before: [Team?], after: [Team?], entry: Size) -> Text? {
   var sentences = List<Text>()
   for other, team in after {
     if other == entry or team == before[other] { continue }
