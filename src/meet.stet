@@ -208,7 +208,7 @@ pub fn Meet.swap_events(edit self, first: Size, second: Size) {
 }
 
 pub fn Meet.set_sitting_out(edit self, event_at: Size, sitting_out: List<Size>) {
-  require every swimmer in sitting_out { swimmer < @squad.swimmers.size }
+  proved require every swimmer in sitting_out { swimmer < @squad.swimmers.size }
   claim @events
     == (old @events).with_item_at(event_at, Event { ..(old @events)[event_at], sitting_out })
   claim @squad == old @squad
