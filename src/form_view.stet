@@ -5,6 +5,7 @@ import ./app { Answer }
 import ./forms { EventForm, MeetForm, Mistake, SwimmerForm }
 import ./relay { Category, Relay }
 import ./squad { Stroke }
+import ./styles
 
 const width = 62
 const label_width = 12
@@ -52,7 +53,7 @@ fn dialog(title: Str, mistake: Mistake?, fields: fn()) -> Answer {
     })
 
     fields()
-    ui.text(mistake?.message else "", style: Style { color: :red, bold: true })
+    ui.text(mistake?.message else "", style: styles.warning)
     ui.label("Tab next field   Enter accept   Esc cancel", style: Style { dim: true })
     if ui.is_pressed(:escape) { answer = :canceled }
   })

@@ -6,6 +6,7 @@ import ./forms { Mistake }
 import ./plan { Plan }
 import ./relay { Band, stroke_of }
 import ./selection
+import ./styles
 import ./wording
 
 const width = 78
@@ -112,7 +113,7 @@ pub fn place_picker(plan: Plan, edit picker: PlacePicker, mistake: Mistake?) -> 
     is_fixed = entry.fixed[picker.leg] is not none
     if is_fixed and ui.is_pressed(:char('o'), help: "open place") { answer = :unfixed }
     if ui.is_pressed(:escape, help: "cancel") { answer = :canceled }
-    ui.text(mistake?.message else "", style: Style { color: :red, bold: true })
+    ui.text(mistake?.message else "", style: styles.warning)
     ui.key_help()
   })
 

@@ -7,13 +7,13 @@ import ./plan { Plan }
 import ./relay { Event, Leg, stroke_of }
 import ./selection
 import ./squad { Squad }
+import ./styles
 import ./substitutes
 import ./wording
 
 const list_width = 31
 const title_width = 10
 const bold = Style { bold: true }
-const warning = Style { color: :red }
 
 pub fn show(edit app: App) {
   ui.row(height: :fill, () => {
@@ -104,7 +104,7 @@ fn list_row(plan: Plan, row: Row) {
   time = picked.map(team => wording.team_time(plan.meet.squad, event, team)) else "no team"
   ui.label(
     "  Team {entry + 1}  {event.entries[entry].band.title().pad_start(7)} {time.pad_start(8)}",
-    style: if picked is none { warning } else { Style {} },
+    style: if picked is none { styles.no_team } else { Style {} },
   )
 }
 
@@ -118,7 +118,7 @@ fn event_details(plan: Plan, event_at: Size) {
     if picked is some(team) {
       ui.text(wording.team_names(squad, team))
     } else {
-      ui.text(wording.why_no_team(plan, event_at, entry), style: warning)
+      ui.text(wording.why_no_team(plan, event_at, entry), style: styles.no_team)
     }
 
     ui.label("")
@@ -145,7 +145,7 @@ fn team_details(plan: Plan, event_at: Size, entry: Size) {
     })
   } else {
     ui.label(heading, style: bold)
-    ui.text(wording.why_no_team(plan, event_at, entry), style: warning)
+    ui.text(wording.why_no_team(plan, event_at, entry), style: styles.no_team)
   }
 
   // All four swimmers come first, then a substitute each, then gaps, and then more substitutes.
@@ -166,7 +166,7 @@ fn place_rows(plan: Plan, event_at: Size, entry: Size, leg: Leg, shown_substitut
   title = "{leg + 1} {stroke_of(event.relay, leg).title.pad_end(6)} {mark}"
   if plan.places(event_at, entry)[leg] is some(swimmer) {
     can_swim = selection.obstacle(squad, event, swimmer, leg) is none
-    swimmer_row(title, squad, event, swimmer, leg, if can_swim { bold } else { warning })
+    swimmer_row(title, squad, event, swimmer, leg, if can_swim { bold } else { styles.no_team })
   } else {
     ui.label("{title} open")
   }

@@ -9,8 +9,7 @@ import ./meet { Meet }
 import ./picker_view
 import ./relays_view
 import ./squad_view
-
-const warning = Style { color: :red, bold: true }
+import ./styles
 
 // This runs again after every key or timer, so it changes the state only inside a handler.
 pub fn show(edit stage: Stage) {
@@ -25,7 +24,7 @@ pub fn show(edit stage: Stage) {
 
 fn ask_for_meet(edit form: MeetForm, edit mistake: Mistake?, notice: Text?) -> Meet? {
   ui.label(" Masters relay entry form", style: Style { bold: true })
-  if notice is some(text) { ui.text(text, style: warning) }
+  if notice is some(text) { ui.text(text, style: styles.warning) }
   answer = form_view.meet_form(edit form, mistake)
   if answer is :canceled { ui.quit() }
   if answer is not :submitted { return none }
@@ -87,9 +86,12 @@ fn header(app: App) {
 }
 
 fn messages(app: App) {
-  if app.save_problem is some(problem) { ui.text("Not saved: {problem}", style: warning) }
+  if app.save_problem is some(problem) { ui.text("Not saved: {problem}", style: styles.warning) }
   if app.notice is some(notice) {
-    ui.text(notice.text, style: if notice.is_warning { warning } else { Style { color: :green } })
+    ui.text(
+      notice.text,
+      style: if notice.is_warning { styles.warning } else { Style { color: :green } },
+    )
   }
 }
 
