@@ -35,8 +35,7 @@ const max_choice_rows = 12
 
 pub fn band_picker(plan: Plan, edit picker: BandPicker) -> Answer {
   (squad, event) = (plan.meet.squad, plan.meet.events[picker.event_at])
-  var answer = Answer.undecided
-  ui.dialog("bands", "Age band", width: :fixed(width), () => {
+  dialog("bands", "Age band", none, (edit answer) => {
     count = Band.all.size
     picker.selected = ui.table_list(
       "bands",
@@ -60,12 +59,7 @@ pub fn band_picker(plan: Plan, edit picker: BandPicker) -> Answer {
     )
 
     if ui.is_pressed(:enter, help: "choose") { answer = :submitted }
-    if ui.is_pressed(:escape, help: "cancel") { answer = :canceled }
-    ui.label("")
-    ui.key_help()
   })
-
-  answer
 }
 
 pub fn place_picker(plan: Plan, edit picker: PlacePicker, mistake: Mistake?) -> Answer {
@@ -73,8 +67,7 @@ pub fn place_picker(plan: Plan, edit picker: PlacePicker, mistake: Mistake?) -> 
   entry = event.entries[picker.entry]
   stroke = stroke_of(event.relay, picker.leg)
   title = "Team {picker.entry + 1}, {entry.band.title()}, leg {picker.leg + 1}: {stroke.title}"
-  var answer = Answer.undecided
-  ui.dialog("place", title, width: :fixed(width), () => {
+  dialog("place", title, mistake, (edit answer) => {
     count = picker.choices.size
 
     // The last column takes room from the names, so it's left out if it would be blank.
@@ -112,20 +105,14 @@ pub fn place_picker(plan: Plan, edit picker: PlacePicker, mistake: Mistake?) -> 
 
     is_fixed = entry.fixed[picker.leg] is not none
     if is_fixed and ui.is_pressed(:char('o'), help: "open place") { answer = :unfixed }
-    if ui.is_pressed(:escape, help: "cancel") { answer = :canceled }
-    ui.text(mistake?.message else "", style: styles.warning)
-    ui.key_help()
   })
-
-  answer
 }
 
 pub fn sitting_out_picker(plan: Plan, edit picker: SittingOutPicker) -> Answer {
   squad = plan.meet.squad
   order = squad.by_name()
   title = "Who sits out {plan.meet.events[picker.event_at].name}"
-  var answer = Answer.undecided
-  ui.dialog("sitting out", title, width: :fixed(width), () => {
+  dialog("sitting out", title, none, (edit answer) => {
     picker.selected = ui.table_list(
       "marks",
       sitting_out_columns,
@@ -148,8 +135,16 @@ pub fn sitting_out_picker(plan: Plan, edit picker: SittingOutPicker) -> Answer {
     }
 
     if ui.is_pressed(:enter, help: "accept") { answer = :submitted }
+  })
+}
+
+// `list` draws the choices and handles their keys, setting the answer if one is given.
+fn dialog(name: Str, title: Str, mistake: Mistake?, list: fn(edit Answer)) -> Answer {
+  var answer = Answer.undecided
+  ui.dialog(name, title, width: :fixed(width), () => {
+    list(edit answer)
     if ui.is_pressed(:escape, help: "cancel") { answer = :canceled }
-    ui.label("")
+    ui.text(mistake?.message else "", style: styles.warning)
     ui.key_help()
   })
 
