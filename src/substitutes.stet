@@ -56,6 +56,8 @@ pub fn cover(plan: Plan, event_at: Size, entry: Size) -> Cover {
 
   var anyone_fits = false
   for leg in 0..4 {
+    invariant if anyone_fits { rules.anyone_fits(plan, event_at, entry) }
+
     for swimmer in 0..plan.meet.squad.swimmers.size {
       if not fits_place(plan, event_at, entry, leg, swimmer) { continue }
       if limits.has_relay_to_spare(plan.meet, plan.teams, event_at, swimmer) {
