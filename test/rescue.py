@@ -1,23 +1,20 @@
 #!/usr/bin/env python3
-"""Ends runs of the built program, $PROGRAM, while they can't save, and checks the copies they leave.
+"""Ends runs of the built program whose work isn't in the meet's file, and checks the copies they leave.
 
-This covers what a simulated machine can't: a terminal that's really closed, real signals, keys that
-take time, and the limits in package.stet, for a meet that's outside the working folder.
+Some couldn't save, and the others saved and then lost the file. This covers what a simulated machine
+can't: a terminal that's really closed, real signals, keys that take time, and the limits in
+package.stet, for a meet that's outside the working folder.
 """
-import fcntl
 import json
 import os
-import pty
 import random
-import select
 import signal
-import struct
-import subprocess
-import termios
-import time
 from pathlib import Path
 
+from terminal import ERASE_FIELD, HOME, UP, Run
+
 EMPTY_MEET = {"name": "Meet", "squad": {"age_date": "2027-12-31", "swimmers": []}, "events": []}
+ENDINGS = ["close", signal.SIGTERM, signal.SIGINT, signal.SIGUSR1, signal.SIGALRM]
 
 
 def large_meet(event_count=12, age_date="2027-12-31"):
@@ -44,121 +41,100 @@ def large_meet(event_count=12, age_date="2027-12-31"):
     return {"name": "Meet", "squad": {"age_date": age_date, "swimmers": swimmers}, "events": events}
 
 
-def wait_for(keyboard, text):
-    screen = b""
-    while text not in screen:
-        screen += os.read(keyboard, 4096)
-
-
-def watch(keyboard, seconds):
-    """Takes the program's output as a terminal would, for this long or until it ends."""
-    deadline = time.monotonic() + seconds
-    while (left := deadline - time.monotonic()) > 0 and select.select([keyboard], [], [], left)[0]:
-        try:
-            os.read(keyboard, 4096)
-        except OSError:
-            return  # On Linux, this is how a read says that the program has closed the terminal.
-
-
 def start(meet, contents):
-    """Returns the program, and the keyboard of its controlling terminal."""
     meet.write_text(json.dumps(contents))
-    keyboard, terminal = pty.openpty()
-    fcntl.ioctl(terminal, termios.TIOCSWINSZ, struct.pack("4H", 24, 80, 0, 0))
-    program = subprocess.Popen(
-        [os.path.abspath(os.environ["PROGRAM"]), meet, "entries.txt"],
-        cwd="desk",
-        stdin=terminal,
-        stdout=terminal,
-        stderr=terminal,
-        start_new_session=True,
-        preexec_fn=lambda: fcntl.ioctl(0, termios.TIOCSCTTY, 0),
-    )
-    os.close(terminal)
-    wait_for(keyboard, b"coming")
-    return program, keyboard
+    run = Run(meet.absolute(), folder="desk")
+    run.wait_for("coming")
+    return run
 
 
-def end(program, keyboard, ending, times=1):
+def end(run, ending, times=1):
     if ending == "close":
-        os.close(keyboard)
-        assert program.wait() == -signal.SIGHUP
+        assert run.close_window() == -signal.SIGHUP
     else:
         for _ in range(times):
-            program.send_signal(ending)
-            watch(keyboard, 0.3)
-        watch(keyboard, 60)
-        assert program.wait() == -ending
-        os.close(keyboard)
+            run.program.send_signal(ending)
+            run.watch(0.3)
+        assert run.wait_for_exit() == -ending
 
 
-def swimmers_in(meet):
-    return json.loads(meet.read_text())["squad"]["swimmers"]
+def names_in(meet):
+    return [swimmer["name"] for swimmer in json.loads(meet.read_text())["squad"]["swimmers"]]
 
 
-def check_busy_run(contents, keys, ending, times=1):
-    """Adds Zed when he can't be saved, and ends the run while it's working through the keys."""
-    meet, copy = Path("meet.json").absolute(), Path("meet.json.unsaved")
-    program, keyboard = start(meet, contents)
-    changed = meet.read_text() + "\n"
-    meet.write_text(changed)
-    os.write(keyboard, b"aZed\t1/1/1945\r")
-    wait_for(keyboard, b"saved:")
-    os.write(keyboard, keys)
-    watch(keyboard, 0.2)
-    end(program, keyboard, ending, times)
+def check_idle_runs():
+    """Ends a run that can't save in each way. Each has to leave the next copy beside the meet."""
+    os.mkdir("meets")
+    meet = Path("meets/meet.json")
+    copies = ["meet.json.unsaved"] + [f"meet.json.unsaved-{number}" for number in range(2, len(ENDINGS) + 1)]
+    for number, (ending, copy) in enumerate(zip(ENDINGS, copies)):
+        run = start(meet, EMPTY_MEET)
+        meet.unlink()
+        run.press(f"aS{number}\t1/1/1982\r")
+        run.wait_for("Not saved:")
+        end(run, ending)
+        assert names_in(meet.with_name(copy)) == [f"S{number}"]
 
-    swimmers = swimmers_in(copy)
-    assert len(swimmers) == 201 and swimmers[-1]["name"] == "Zed"
-    assert meet.read_text() == changed
-    copy.unlink()
+    assert sorted(os.listdir("meets")) == copies
 
 
 def check_file_taken_away(put_in_its_place):
     """Saves Zed, takes the file away, and closes the window."""
-    meet, copy = Path("meet.json").absolute(), Path("meet.json.unsaved")
-    program, keyboard = start(meet, EMPTY_MEET)
-    os.write(keyboard, b"aZed\t1/1/1982\r")
-    while not swimmers_in(meet):
-        watch(keyboard, 0.1)
+    meet, copy = Path("meet.json"), Path("meet.json.unsaved")
+    run = start(meet, EMPTY_MEET)
+    run.press("aZed\t1/1/1982\r")
+    while not names_in(meet):
+        run.watch(0.1)
     meet.unlink()
     put_in_its_place(meet)
-    end(program, keyboard, "close")
-    assert [swimmer["name"] for swimmer in swimmers_in(copy)] == ["Zed"] and not meet.is_file()
+    end(run, "close")
+    assert names_in(copy) == ["Zed"] and not meet.is_file()
     meet.unlink(missing_ok=True)
     copy.unlink()
 
 
-signal.alarm(300)  # If the program hangs, this ends the script, which closes its terminal.
-os.mkdir("desk")
-os.mkdir("meets")
-meet = Path("meets/meet.json").absolute()
-endings = ["close", signal.SIGTERM, signal.SIGINT, signal.SIGUSR1, signal.SIGALRM]
-copies = ["meet.json.unsaved"] + [f"meet.json.unsaved-{number}" for number in range(2, len(endings) + 1)]
-for number, (ending, copy) in enumerate(zip(endings, copies)):
-    program, keyboard = start(meet, EMPTY_MEET)
-    meet.unlink()
-    os.write(keyboard, f"aS{number}\t1/1/1982\r".encode())
-    wait_for(keyboard, b"saved:")
-    end(program, keyboard, ending)
-    assert [swimmer["name"] for swimmer in swimmers_in(meet.with_name(copy))] == [f"S{number}"]
+def check_busy_run(contents, keys, ending, times=1):
+    """Adds Zed when he can't be saved, and ends the run while it's working through the keys."""
+    meet, copy = Path("meet.json"), Path("meet.json.unsaved")
+    run = start(meet, contents)
+    changed = meet.read_text() + "\n"
+    meet.write_text(changed)
+    run.press("aZed\t1/1/1945\r")
+    run.wait_for("Not saved:")
+    run.press(keys)
+    run.watch(0.2)
+    end(run, ending, times)
 
-assert sorted(os.listdir("meets")) == copies
+    assert names_in(copy)[200:] == ["Zed"]
+    assert meet.read_text() == changed
+    copy.unlink()
 
-check_file_taken_away(lambda meet: None)
-check_file_taken_away(os.mkfifo)
 
-for ending in ["close", signal.SIGTERM]:
-    check_busy_run(large_meet(), b"\x1b[A " * 8, ending)
+def check_busy_runs():
+    for ending in ["close", signal.SIGTERM]:
+        check_busy_run(large_meet(), f"{UP} " * 8, ending)
 
-check_busy_run(large_meet(), b" " * 150, "close")
-check_busy_run(large_meet(), b" ", signal.SIGINT, times=2)
+    check_busy_run(large_meet(), " " * 150, "close")
+    check_busy_run(large_meet(), " ", signal.SIGINT, times=2)
 
-# Any keys may be waiting. These would take minutes, and none of them deletes Zed.
-rng = random.Random(1)
-slow_keys = [b"\x1b[H ", b"\x1b[Hdu", b"m\t\t\x153\ru", b"\t]\t", b"w"]
-for ending in endings:
-    check_busy_run(large_meet(3), b" " + b"".join(rng.choices(slow_keys, k=500)), ending)
+    # Any keys may be waiting. These would take minutes, and none of them deletes Zed.
+    rng = random.Random(1)
+    slow_keys = [f"{HOME} ", f"{HOME}du", f"m\t\t{ERASE_FIELD}3\ru", "\t]\t", "w"]
+    for ending in ENDINGS:
+        check_busy_run(large_meet(3), " " + "".join(rng.choices(slow_keys, k=500)), ending)
 
-# One key may take any time. Nobody is old enough to be picked until the date is changed.
-check_busy_run(large_meet(72, age_date="1950-01-01"), b"m\t\x1531/12/2027\r", "close")
+    # One key may take any time. Nobody is old enough to be picked until the date is changed.
+    check_busy_run(large_meet(72, age_date="1950-01-01"), f"m\t{ERASE_FIELD}31/12/2027\r", "close")
+
+
+def main():
+    signal.alarm(300)  # If the program hangs, this ends the script, which closes its terminal.
+    os.mkdir("desk")
+    check_idle_runs()
+    check_file_taken_away(lambda meet: None)
+    check_file_taken_away(os.mkfifo)
+    check_busy_runs()
+
+
+if __name__ == "__main__":
+    main()
