@@ -1,108 +1,34 @@
 #!/usr/bin/env python3
-"""Has the built program, $PROGRAM, write the entries for made-up meets, and checks each sheet.
+"""Has the built program write the entries for made-up meets, and checks each sheet.
 
 The rules are worked out afresh here. Only who swims each leg is read from a sheet. Those teams are
 checked, in the small meets by trying every team, and then every word of the sheet is compared with
 what it should say about them. To time a larger meet, pass its number of swimmers.
 """
-import fcntl
 import itertools
 import json
 import os
-import pty
 import random
 import re
-import struct
-import subprocess
 import sys
-import termios
 import time
+from pathlib import Path
 
-STROKES = ["back", "breast", "fly", "free"]
+from meets import BANDS, STROKES, make_edge_meet, make_meet, share_out
+from terminal import RIGHT, Run
+
 SEXES = {"open": ["female", "male", None], "women": ["female"], "men": ["male"], "mixed": ["female", "male"]}
 TITLES = {"open": "Open", "women": "Women's", "men": "Men's", "mixed": "Mixed"}
-LIMITS = [(72, 119), (120, 159), (160, 199), (200, 239), (240, 279), (280, 319), (320, 359), (360, 399)]
-BANDS = {f"from_{low}": (low, high) for low, high in LIMITS}
 
 
-def meet_of(swimmers, events):
-    return {"name": "Meet", "squad": {"age_date": "2027-06-15", "swimmers": swimmers}, "events": events}
-
-
-def make_meet(rng, swimmer_count, team_count, years=(1935, 2010), lows=(72, 120, 160, 160, 200, 200, 240, 280, 320)):
-    swimmers = [
-        {
-            "name": f"S{number}",
-            "born": f"{rng.randint(*years)}-{rng.randint(1, 12):02}-{rng.randint(14, 16)}",
-            "sex": rng.choice(["female", "male"] * 5 + [None]),
-            "is_coming": rng.random() < 0.9,
-            "times": {stroke: rng.randint(2500, 9000) for stroke in STROKES if rng.random() < 0.85},
-        }
-        for number in range(swimmer_count)
-    ]
-    events = []
-    for category, relay in itertools.product(SEXES, ["freestyle", "medley"]):
-        unfixed = rng.sample(range(swimmer_count), swimmer_count)
-        entries = [
-            {
-                "band": f"from_{rng.choice(lows)}",
-                "fixed": [unfixed.pop() if rng.random() < 0.1 else None for _ in range(4)],
-            }
-            for _ in range(team_count)
-        ]
-        events.append({"name": f"E{len(events)}", "category": category, "relay": relay, "entries": entries})
-    return meet_of(swimmers, events)
-
-
-def share_out(rng, meet):
-    """Adds limits that the fixed places allow, and has some swimmers sit out."""
-    squad, events = meet["squad"], meet["events"]
-    times_fixed = [sum(at in fixed_in(event) for event in events) for at in range(len(squad["swimmers"]))]
-    squad["max_relays"] = rng.choice([None, max(2, *times_fixed)])
-    for swimmer, least in zip(squad["swimmers"], times_fixed):
-        swimmer["max_relays"] = rng.choice([None, max(1, least), max(2, least), 99])
-    for event in events:
-        event["sitting_out"] = [at for at in range(len(times_fixed)) if rng.random() < 0.1]
-    return meet
-
-
-def make_edge_meet():
-    """Has a fixed team at each end of each band, and one that's a year beyond it."""
-    swimmers, events = [], []
-    for band, (low, high) in BANDS.items():
-        for total in [low - 1, low, high, high + 1]:
-            fixed = list(range(len(swimmers), len(swimmers) + 4))
-            for leg, number in enumerate(fixed):
-                born = f"{2027 - (total + leg) // 4}-06-15"
-                swimmers.append({"name": f"S{number}", "born": born, "sex": None, "is_coming": True, "times": {"free": 3000}})
-            entries = [{"band": band, "fixed": fixed}]
-            events.append({"name": f"E{len(events)}", "category": "open", "relay": "freestyle", "entries": entries})
-    return meet_of(swimmers, events)
-
-
-def write_entries(meet, keys=b""):
-    """Presses the keys, w and then q, on a pseudo-terminal, and returns the sheet."""
-    with open("meet.json", "w") as file:
-        json.dump(meet, file)
-    keyboard, terminal = pty.openpty()
-    fcntl.ioctl(terminal, termios.TIOCSWINSZ, struct.pack("4H", 24, 80, 0, 0))
-    program = subprocess.Popen([os.environ["PROGRAM"], "meet.json", "entries.txt"], stdin=terminal, stdout=terminal)
-    os.close(terminal)
-
-    screen = b""
-    while b"coming" not in screen:
-        screen += os.read(keyboard, 4096)
-    os.write(keyboard, keys + b"wq")
-    try:
-        while os.read(keyboard, 4096):
-            pass
-    except OSError:
-        pass  # On Linux, this is how a read says that the program has closed the terminal.
-    os.close(keyboard)
-
-    assert program.wait() == 0
-    with open("entries.txt") as file:
-        return file.read()
+def write_entries(meet, keys=""):
+    """Presses the keys, w and then q, and returns the sheet."""
+    Path("meet.json").write_text(json.dumps(meet))
+    run = Run("meet.json")
+    run.wait_for("coming")
+    run.press(f"{keys}wq")
+    assert run.wait_for_exit() == 0
+    return Path("entries.txt").read_text()
 
 
 def read_teams(sheet):
@@ -324,40 +250,34 @@ def check_copy(rng, meet):
     share_out(rng, meet)
     events[1]["sitting_out"] = events[0]["sitting_out"]
     start = time.monotonic()
-    sheet = write_entries({**meet, "events": events[:1] + events[2:]}, keys=b"\tcE1\t\t\x1b[C\r")
+    sheet = write_entries({**meet, "events": events[:1] + events[2:]}, keys=f"\tcE1\t\t{RIGHT}\r")
     print(f"started, copied an event and wrote the entries in {time.monotonic() - start:.2f} s")
     check(meet, sheet, tries_every_team=False)
     with open("meet.json") as file:
         assert json.load(file)["events"] == events
 
 
-def check_escape(meet):
-    """Opens a form, cancels it and adds an event, all while the teams are being picked."""
-    write_entries(meet, keys=b" \r\x1b\taFinal\r")
-    with open("meet.json") as file:
-        saved = json.load(file)
-    before, after = meet["squad"]["swimmers"][0], saved["squad"]["swimmers"][0]
-    assert after["name"] == before["name"] and after["is_coming"] != before["is_coming"]
-    assert [event["name"] for event in saved["events"][len(meet["events"]) :]] == ["Final"]
+def main():
+    rng = random.Random(1)
+    bands = check_small(make_meet(rng, 13, 3) for _ in range(6))
+    assert len(bands) >= 30
+
+    # A squad of all ages can seldom fill the first band or the last two.
+    bands += check_small([make_meet(rng, 13, 3, years=(1990, 2010), lows=(72, 120))])
+    bands += check_small([make_meet(rng, 13, 3, years=(1922, 1955), lows=(280, 320, 360))])
+    assert set(bands) == set(BANDS)
+
+    assert check_small([make_edge_meet()]) == [band for band in BANDS for _ in range(2)]
+
+    swimmer_count = int(sys.argv[1]) if len(sys.argv) > 1 else 200
+    meet = make_meet(rng, swimmer_count, 8)
+    check_large(meet)
+    check_large(share_out(rng, meet))
+    assert len(check_small(share_out(rng, make_meet(rng, 16, 2)) for _ in range(16))) >= 40
+    check_copy(rng, make_meet(rng, swimmer_count, 8))
+
+    assert sorted(os.listdir()) == ["entries.txt", "meet.json"]
 
 
-rng = random.Random(1)
-bands = check_small(make_meet(rng, 13, 3) for _ in range(6))
-assert len(bands) >= 30
-
-# A squad of all ages can seldom fill the first band or the last two.
-bands += check_small([make_meet(rng, 13, 3, years=(1990, 2010), lows=(72, 120))])
-bands += check_small([make_meet(rng, 13, 3, years=(1922, 1955), lows=(280, 320, 360))])
-assert set(bands) == set(BANDS)
-
-assert check_small([make_edge_meet()]) == [band for band in BANDS for _ in range(2)]
-
-swimmer_count = int(sys.argv[1]) if len(sys.argv) > 1 else 200
-meet = make_meet(rng, swimmer_count, 8)
-check_large(meet)
-check_large(share_out(rng, meet))
-assert len(check_small(share_out(rng, make_meet(rng, 16, 2)) for _ in range(16))) >= 40
-check_copy(rng, make_meet(rng, swimmer_count, 8))
-check_escape(meet)
-
-assert sorted(os.listdir()) == ["entries.txt", "meet.json"]
+if __name__ == "__main__":
+    main()
