@@ -56,7 +56,12 @@ pub fn cover(plan: Plan, event_at: Size, entry: Size) -> Cover {
 
   var anyone_fits = false
   for leg in 0..4 {
-    invariant if anyone_fits { rules.anyone_fits(plan, event_at, entry) }
+    invariant every earlier in 0..leg {
+      every swimmer in 0..plan.meet.squad.swimmers.size {
+        not rules.is_substitute(plan, event_at, entry, earlier, swimmer)
+          and (anyone_fits or not rules.fits_place(plan, event_at, entry, earlier, swimmer))
+      }
+    }
 
     for swimmer in 0..plan.meet.squad.swimmers.size {
       if not fits_place(plan, event_at, entry, leg, swimmer) { continue }
