@@ -44,7 +44,6 @@
   another. They count as two until one is deleted.
 
 ### Teams
-- The age bands are 72-119, then 120-159 and so on in steps of 40, up to 360-399.
 - A swimmer has one time for each stroke, so all of a meet's relays are taken to be one distance. A
   team's entry time is the sum of its four, with no allowance for changeovers.
 - Every fixed place in the meet is set aside first. Then the events, and the teams in each, are filled
@@ -102,11 +101,12 @@
 ### Saving and rescue copies
 - The meet's file is never overwritten if it can't be read, or if something else has changed it, and
   its folder isn't made if it's missing. The screen then says "Not saved".
-- A run ends with a rescue copy, under the first free name, if it can't save, or if it has saved and
-  the file is now missing, can't be read or holds a different meet. The same meet in another layout
-  counts as saved, and a run that changed nothing leaves no copy. The meet is also printed, and the
-  last line names the copy, or says why it couldn't be made. A copy has a new file's usual
-  permissions, even if the meet's file is private.
+- As a run ends, what it saved counts as unsaved if the file is now missing, can't be read or holds a
+  different meet. The same meet in another layout counts as saved, and a run that changed nothing
+  leaves no copy.
+- A rescue copy takes the first free name, and has a new file's usual permissions even if the meet's
+  file is private. The meet is printed too, and the last line names the copy, or says why it couldn't
+  be made.
 - After a closed window or a signal, the program finishes the key that it's on, drops those that are
   waiting, and takes as long as it needs to save. Only SIGKILL, or a crash's signal such as SIGABRT,
   stops it sooner.

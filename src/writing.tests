@@ -14,6 +14,63 @@ import ./sheet
 
 // ---- What w writes
 
+test "the example in README.md goes from no file to its sheet" with scenarios {
+  on_machine(() => {
+    program = start_new_meet()
+    for (name, born, free) in [
+      ("Ann", "14/3/1997", "28.40"),
+      ("Bob", "2/8/1992", "27.15"),
+      ("Cat", "30/11/1987", "30.20"),
+      ("Dev", "9/1/1982", "29.05"),
+      ("Eve", "21/6/1977", "33.60"),
+      ("Fay", "5/5/1972", "35.90"),
+    ] {
+      press(program, "a{name}\t{born}\t\t\t\t\t{free}\r", "✓  {name}")
+    }
+
+    press(
+      program,
+      "\taEvent 1\rt{down}\r",
+      """
+        ╭ Events ─────────────────────╮╭ Event 1: Open freestyle relay ────────────────╮
+        │Event 1 Open freestyle       ││Team 1, 160-199              Ages 160   1:58.20│
+        │  Team 1  160-199  1:58.20   ││                                               │
+        │                             ││1 Free     Eve                      50    33.60│
+        │                             ││        or Fay                      55    35.90│
+        """,
+    )
+
+    end_run(program, :keys("wq"))
+    expect read_file("entries.txt") == """
+      RELAY ENTRIES
+      State Relays
+      Ages on 31/12/2027
+
+      Event 1: Open freestyle relay
+
+        Team 1, band 160-199, total age 160, entry time 1:58.20
+          1 Free  Eve  21/06/1977  50  33.60
+          2 Free  Dev  09/01/1982  45  29.05
+          3 Free  Bob  02/08/1992  35  27.15
+          4 Free  Ann  14/03/1997  30  28.40
+          Any one substitute keeps the band. Each may swim only once in the event.
+            for Eve: Fay
+            for Dev: Fay
+            for Bob: Cat; Fay
+            for Ann: Cat; Fay
+
+      SWIMS
+      Ann (1): Event 1 team 1
+      Bob (1): Event 1 team 1
+      Cat (0): no swim
+      Dev (1): Event 1 team 1
+      Eve (1): Event 1 team 1
+      Fay (0): no swim
+
+      """
+  })
+}
+
 test "w writes the teams on the screen, and the screen says when they're out of date"
     with scenarios {
   on_machine(() => {
