@@ -39,6 +39,7 @@ pub fn Plan.revised(self, meet: Meet) -> Plan {
 
   var teams = List<List<Team?>>(), held_back = List<List<Bool>>()
   for event_at, event in meet.events {
+    // The events above are settled, so they decide who is at their limit in this one.
     invariant teams.size == event_at and rules.is_planned(meet, teams)
 
     at_limit = limits.barred_from_next_event(meet, teams)
