@@ -17,7 +17,7 @@
 10. The written entries are the teams that the coach saw. The screen never says "Entries written"
     when the sheet would now differ from the last one written or found.
 11. The program writes only the meet, the sheet and rescue copies, and a copy never replaces a file.
-12. A meet file from any earlier version opens, with the same swimmers in the same teams.
+12. A meet file that an earlier version opened still opens, with the same swimmers in the same teams.
 13. The same keys make the same meet, however fast they're pressed.
 
 ## Other rules
@@ -37,7 +37,7 @@
   the plain apostrophe, and U+2010 to U+2014 as the plain hyphen, though they show as typed. Names are
   sorted as they're compared, so I, i, İ and ı are one letter there too.
 - When a name is typed or pasted, any kind of space becomes a plain one, and zero-width spaces and
-  direction marks are dropped. A date or a time with any of those in it is refused.
+  direction marks are dropped. Dates and times aren't cleaned in that way.
 - A meet's file that repeats a name is refused, unless the two differ in the dot of an I, or one has
   an unusual apostrophe, hyphen or space or an invisible character. It then opens with the odder one
   numbered, as in "Bea Wu (2)", or the later one if they're as odd as each other. No I is odder than
