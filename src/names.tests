@@ -5,8 +5,8 @@ import ./desk { Desk }
 import ./examples { club_meet, swimmer, three_event_meet, two_team_meet, with_fixed }
 import ./key_codes { escape, pasted }
 import ./meet { Meet, NameTaken }
-import ./sheet
 import ./relay
+import ./sheet
 import ./squad { Swimmer, Times }
 
 // ---- Reading a name
